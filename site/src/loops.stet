@@ -1,0 +1,105 @@
+// A loop, and the sum that says whether it could exist.
+import ./grid { Heading, Point }
+
+// A walk along the grid that ends at the point of the page where it began.
+pub type Loop { pub readonly start: Point, pub readonly steps: List<Heading> }
+  claim @steps.size > 0
+  claim @steps.sum(step => step.dx) == @steps.sum(step => step.dz)
+  claim @steps.sum(step => step.dy) == @steps.sum(step => step.dz)
+
+// How far a walk goes along each axis of space.
+pub data Travel { x: Int, y: Int, z: Int }
+
+fn travel_of(steps: [Heading]) -> Travel {
+  Travel {
+    x: steps.sum(step => step.dx),
+    y: steps.sum(step => step.dy),
+    z: steps.sum(step => step.dz),
+  }
+}
+
+// Returns none unless the steps come back to the same point of the page.
+pub fn Loop.closed(start: Point, steps: [Heading]) -> Loop? {
+  claim if result is some(made) { made.start == start and made.steps == steps }
+
+  travel = travel_of(steps)
+  if steps.is_empty() or travel.x != travel.z or travel.y != travel.z { return none }
+  Loop { start, steps: steps.list() }
+}
+
+pub fn Loop.travel(self) -> Travel { travel_of(@steps) }
+
+// How many steps deeper a lap ends than it began. It's negative for a lap that climbs.
+pub fn Loop.drop(self) -> Int {
+  claim result == -3 * @steps.sum(step => step.dz)
+
+  var depth = 0
+  for i, step in @steps {
+    invariant depth
+      == -(@steps[..i].sum(s => s.dx) + @steps[..i].sum(s => s.dy) + @steps[..i].sum(s => s.dz))
+
+    depth -= step.rise()
+  }
+
+  depth
+}
+
+// Depth is the only thing that the page hides, so it's the only sum that can fail.
+pub fn Loop.is_impossible(self) -> Bool {
+  spec adds_up = @steps.sum(step => step.dx) == 0
+    and @steps.sum(step => step.dy) == 0
+    and @steps.sum(step => step.dz) == 0
+  claim result == not adds_up
+
+  @drop() != 0
+}
+
+// The same loop, taken in the direction that a ball would roll.
+pub fn Loop.downhill(self) -> Loop {
+  claim result.is_impossible() == @is_impossible()
+  claim if @is_impossible() { result.drop() > 0 } else { result.drop() == 0 }
+
+  if @drop() >= 0 { return self }
+  Loop { start: @start, steps: retraced(@steps) }
+}
+
+fn retraced(steps: [Heading]) -> List<Heading> {
+  claim result.size == steps.size
+  claim result.sum(step => step.dx) == -steps.sum(step => step.dx)
+  claim result.sum(step => step.dy) == -steps.sum(step => step.dy)
+  claim result.sum(step => step.dz) == -steps.sum(step => step.dz)
+
+  var back = List<Heading>()
+  for i, step in steps {
+    invariant back.size == i
+    invariant back.sum(s => s.dx) == -steps[..i].sum(s => s.dx)
+    invariant back.sum(s => s.dy) == -steps[..i].sum(s => s.dy)
+    invariant back.sum(s => s.dz) == -steps[..i].sum(s => s.dz)
+
+    back.push(step.opposite())
+  }
+
+  back.reversed()
+}
+
+// The point before each step, and then the start again.
+pub fn Loop.points(self) -> List<Point> {
+  var points: List<Point> = [@start], at = @start
+  for step in @steps {
+    at = at.step(step)
+    points.push(at)
+  }
+
+  points
+}
+
+// The height at each of those points, counting from the start.
+pub fn Loop.heights(self) -> List<Int> {
+  var heights: List<Int> = [0], height = 0
+  for step in @steps {
+    height += step.rise()
+    heights.push(height)
+  }
+
+  heights
+}

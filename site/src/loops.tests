@@ -1,0 +1,31 @@
+fn closed(steps: [Heading]) -> Loop { Loop.closed(Point {}, steps) else panic("it isn't closed") }
+
+test "Penrose's triangle closes on the page, and is impossible" {
+  triangle = closed([:plus_x, :plus_x, :plus_y, :plus_y, :plus_z, :plus_z])
+  expect triangle.is_impossible()
+  expect triangle.travel() == Travel { x: 2, y: 2, z: 2 }
+  expect triangle.drop() == -6
+  expect triangle.downhill().steps == [:minus_z, :minus_z, :minus_y, :minus_y, :minus_x, :minus_x]
+  expect triangle.downhill().heights() == [0, -1, -2, -3, -4, -5, -6]
+}
+
+test "a flat frame and a hexagon round a cube are possible" {
+  expect not closed([:plus_x, :plus_y, :minus_x, :minus_y]).is_impossible()
+  expect not closed(Heading.all).is_impossible()
+}
+
+test "a walk that goes nowhere, or doesn't come back, isn't a loop" {
+  expect Loop.closed(Point {}, []) is none
+  expect Loop.closed(Point {}, [:plus_x, :plus_y]) is none
+}
+
+test "a walk is a loop just when it ends where it began" (steps: List<Heading>) {
+  var at = Point {}
+  for step in steps { at = at.step(step) }
+  expect (Loop.closed(Point {}, steps) is not none) == (steps.size > 0 and at == Point {})
+}
+
+test "a loop that's turned downhill visits the same points" {
+  climb = closed([:plus_x, :plus_x, :plus_y, :plus_z, :minus_x])
+  expect climb.downhill().points() == climb.points().reversed()
+}
