@@ -1,0 +1,126 @@
+// The drawing, and the three things that can be done to it: draw, flip a crossing, and erase.
+import json { Json }
+import ./grid { Axis, Heading, Point, Strut }
+import ./stack { Arrival, Stack }
+
+// A stroke that has been snapped to the grid.
+pub data Stroke { start: Point, steps: List<Heading> = [] }
+
+// A point that has no stack is a plain joint, where everything that meets is joined.
+pub type Figure { pub readonly struts: Set<Strut>, pub readonly stacks: Map<Point, Stack> }
+  claim every strut in @struts { strut.is_on_sheet() }
+
+pub Figure is Json
+
+pub fn Figure.new() -> Figure { Figure { struts: Set(), stacks: Map() } }
+
+pub fn Figure.is_empty(self) -> Bool { @struts.size == 0 }
+
+pub fn Figure.stack(self, point: Point) -> Stack { @stacks.get(point) else Stack {} }
+
+pub fn Figure.has_arm(self, point: Point, heading: Heading) -> Bool {
+  @struts.has(Strut.leaving(point, heading))
+}
+
+pub fn Figure.has_beam(self, point: Point, axis: Axis) -> Bool {
+  @has_arm(point, axis.uphill()) or @has_arm(point, axis.downhill())
+}
+
+pub fn Figure.touches(self, point: Point) -> Bool { Axis.all.any(axis => @has_beam(point, axis)) }
+
+// The axes of the beams at a point, from the back to the front.
+pub fn Figure.beams_at(self, point: Point) -> List<Axis> {
+  Axis.all.filter(axis => @has_beam(point, axis)).sorted_by(axis => @stack(point).level(axis))
+}
+
+// Whether two beams meet at a point, and the first passes in front of the second.
+pub fn Figure.covers(self, point: Point, front: Axis, back: Axis) -> Bool {
+  @has_beam(point, front)
+    and @has_beam(point, back)
+    and @stack(point).level(front) > @stack(point).level(back)
+}
+
+// Whether two different beams meet at a point, and are joined there.
+pub fn Figure.joins(self, point: Point, one: Axis, other: Axis) -> Bool {
+  one != other
+    and @has_beam(point, one)
+    and @has_beam(point, other)
+    and @stack(point).level(one) == @stack(point).level(other)
+}
+
+pub fn Figure.is_crossing(self, point: Point) -> Bool {
+  Axis.all.any(front => Axis.all.any(back => @covers(point, front, back)))
+}
+
+pub fn Figure.crossings(self) -> List<Point> { @stacks.keys().filter(point => @is_crossing(point)) }
+
+// Adds a stroke's beams, apart from any part of them that's off the sheet.
+pub fn Figure.draw(edit self, stroke: Stroke) {
+  var at = stroke.start
+  for i, heading in stroke.steps {
+    @lay(at, heading, goes_on: stroke.steps.get(i + 1) == heading)
+    at = at.step(heading)
+  }
+}
+
+fn Figure.lay(edit self, from: Point, heading: Heading, goes_on: Bool) {
+  strut = Strut.leaving(from, heading)
+  if not strut.is_on_sheet() { return }
+  to = from.step(heading)
+  @make_room(from, heading.axis, passes: false)
+  @make_room(to, heading.axis, passes: goes_on and to.step(heading).is_on_sheet())
+  @struts.add(strut)
+}
+
+// Gives a level to a beam that's new at this point. The beams that are there keep their order.
+fn Figure.make_room(edit self, point: Point, axis: Axis, passes: Bool) {
+  if @has_beam(point, axis) { return }
+  arrival = @arrival(point, passes) else return
+  stack = @stack(point).with_beam(axis, arrival)
+  if stack != @stack(point) { @stacks[point] = stack }
+}
+
+// Beams join where one of them ends or turns, and cross where all of them go straight on. Returns
+// none if there's nothing at the point yet.
+fn Figure.arrival(self, point: Point, passes: Bool) -> Arrival? {
+  beams = @beams_at(point)
+  front = try beams.last()
+  ending =
+    beams.last_where(axis => @has_arm(point, axis.uphill()) != @has_arm(point, axis.downhill()))
+  if ending is some(axis) { return Arrival.joined_to(axis) }
+  if not passes { return Arrival.joined_to(front) }
+
+  // A beam that someone has put in front stays there.
+  if @stack(point).is_chosen { Arrival.behind } else { Arrival.in_front }
+}
+
+// Brings the beam at the back of a crossing to the front.
+pub fn Figure.flip(edit self, point: Point) {
+  if not @is_crossing(point) { return }
+  @stacks[point] = @stack(point).lifted(@beams_at(point)[0])
+}
+
+// The straight piece that a strut is part of, as far as the next joint or end in each direction.
+pub fn Figure.beam_through(self, strut: Strut) -> List<Strut> {
+  if not @struts.has(strut) { return [] }
+  below = @run_from(strut.foot, strut.axis.downhill())
+  above = @run_from(strut.head(), strut.axis.uphill())
+  below.reversed() + [strut] + above
+}
+
+fn Figure.run_from(self, start: Point, heading: Heading) -> List<Strut> {
+  var struts = List<Strut>(), at = start
+  while @has_arm(at, heading) and not Axis.all.any(other => @joins(at, heading.axis, other)) {
+    struts.push(Strut.leaving(at, heading))
+    at = at.step(heading)
+  }
+
+  struts
+}
+
+// A choice is forgotten along with its crossing.
+pub fn Figure.erase(edit self, struts: [Strut]) {
+  for strut in struts { @struts.swap_remove(strut) }
+  crossings = Set.of(@crossings())
+  @stacks.retain((point, _) => crossings.has(point))
+}

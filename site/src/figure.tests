@@ -1,0 +1,89 @@
+import ./helpers { Scribble, scribbled }
+import ./sketch { figure_of, stroke }
+
+const middle = Point {}
+
+fn cross() -> Figure { figure_of([stroke(-2, 0, "+x4"), stroke(0, -2, "+y4")]) }
+
+test "a stroke that passes over a beam crosses in front of it" {
+  expect cross().crossings() == [middle]
+  expect cross().covers(middle, :y, :x)
+}
+
+test "beams join at a corner and at a T, whichever is drawn first" {
+  (bar, stem) = (stroke(-2, 0, "+x4"), stroke(0, 0, "+y2"))
+  expect figure_of([bar, stem]).joins(middle, :x, :y)
+  expect figure_of([stem, bar]).joins(middle, :x, :y)
+  expect figure_of([stroke(-2, 0, "+x2 +y2")]).joins(middle, :x, :y)
+}
+
+test "a joint stays joined when its beams are drawn on past it" {
+  figure = figure_of([stroke(-2, 0, "+x2 +y2"), stroke(-2, 0, "+x4"), stroke(0, -2, "+y4")])
+  expect figure.joins(middle, :x, :y) and figure.crossings() == []
+}
+
+test "drawing a beam again, from either end, changes nothing" {
+  var figure = cross()
+  figure.draw(stroke(2, 0, "-x4"))
+  expect figure == cross()
+}
+
+test "the part of a stroke that's off the sheet is left out" {
+  expect figure_of([stroke(18, 0, "+x5")]) == figure_of([stroke(18, 0, "+x2")])
+}
+
+test "a flip swaps two beams, and does nothing anywhere else" {
+  var figure = cross()
+  figure.flip(Point { a: 1 })
+  expect figure == cross()
+  figure.flip(middle)
+  expect figure.covers(middle, :x, :y)
+  figure.flip(middle)
+  expect figure.covers(middle, :y, :x)
+}
+
+test "each of three beams comes to the front in turn" {
+  var figure = cross()
+  figure.draw(stroke(2, 2, "+z4"))
+  expect figure.beams_at(middle) == [:x, :y, :z]
+  figure.flip(middle)
+  expect figure.beams_at(middle) == [:y, :z, :x]
+  figure.flip(middle)
+  expect figure.beams_at(middle) == [:z, :x, :y]
+}
+
+test "a third beam goes behind a crossing that was chosen by hand" {
+  var figure = cross()
+  figure.flip(middle)
+  figure.draw(stroke(2, 2, "+z4"))
+  expect figure.beams_at(middle) == [:z, :y, :x]
+}
+
+test "a beam runs through crossings, and stops at joints" {
+  var figure = cross()
+  figure.draw(stroke(1, 0, "+y1"))
+  beam = figure.beam_through(Strut { foot: Point { a: -1 }, axis: :x })
+  expect beam.map(strut => strut.foot.a) == [-2, -1, 0]
+}
+
+test "erasing a beam forgets the choice at its crossing" {
+  var figure = cross()
+  figure.flip(middle)
+  figure.erase(figure.beam_through(Strut { foot: middle, axis: :y }))
+  expect figure == figure_of([stroke(-2, 0, "+x4")])
+}
+
+test "joints and chosen crossings survive any stroke" (first: List<Scribble>, later: Scribble) {
+  before = scribbled(first)
+  var after = copy before
+  after.draw(later.stroke())
+  for strut in before.struts {
+    (point, axis) = (strut.foot, strut.axis)
+    for other in Axis.all {
+      if before.joins(point, axis, other) { expect after.joins(point, axis, other) }
+      if before.stack(point).is_chosen and before.covers(point, axis, other) {
+        expect after.covers(point, axis, other)
+      }
+    }
+  }
+}

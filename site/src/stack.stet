@@ -1,0 +1,49 @@
+// Which beam is in front of which, at one point of the grid.
+import json { Json }
+import ./grid { Axis }
+
+// A higher level is nearer to the eye. Beams on the same level are joined.
+pub type Level = Int where 0 <= it <= 2
+
+// At most three beams can meet at a point, one along each axis. The level of an axis that has no
+// beam there means nothing. `is_chosen` says that someone set the order by hand.
+pub data Stack { x: Level = 0, y: Level = 0, z: Level = 0, is_chosen: Bool = false }
+pub Stack is Json
+
+pub fn Stack.level(self, axis: Axis) -> Level {
+  match axis {
+    :x => @x
+    :y => @y
+    :z => @z
+  }
+}
+
+// Gives the axes new levels, in the order of their keys.
+pub fn Stack.ordered_by(self, key: fn(Axis) -> Int) -> Stack {
+  (x, y, z) = (key(:x), key(:y), key(:z))
+  Stack { x: rank(x, y, z), y: rank(y, x, z), z: rank(z, x, y), is_chosen: @is_chosen }
+}
+
+fn rank(key: Int, second: Int, third: Int) -> Level {
+  (if second < key { 1 } else { 0 }) + (if third < key { 1 } else { 0 })
+}
+
+// Where a new beam goes among the ones that are already there.
+pub type Arrival = in_front | behind | joined_to(Axis)
+
+pub fn Stack.with_beam(self, axis: Axis, arrival: Arrival) -> Stack {
+  key: Int = match arrival {
+    :in_front => 3
+    :behind => -1
+    :joined_to(host) => @level(host)
+  }
+
+  @ordered_by(other => if other == axis { key } else { Int(@level(other)) })
+}
+
+// Brings a beam to the front by hand, along with any that are joined to it.
+pub fn Stack.lifted(self, axis: Axis) -> Stack {
+  level = @level(axis)
+  raised = @ordered_by(other => if @level(other) == level { 3 } else { Int(@level(other)) })
+  Stack { ..raised, is_chosen: true }
+}
