@@ -2,6 +2,7 @@
 import json { Json }
 import ./grid { Axis, Heading, Point, Strut }
 import ./stack { Arrival, Stack }
+import ./survey { Survey }
 
 // A stroke that has been snapped to the grid.
 pub data Stroke { start: Point, steps: List<Heading> = [] }
@@ -60,6 +61,18 @@ pub fn Figure.draw(edit self, stroke: Stroke) {
   for i, heading in stroke.steps {
     @lay(at, heading, goes_on: stroke.steps.get(i + 1) == heading)
     at = at.step(heading)
+  }
+
+  @settle()
+}
+
+// Puts the nearer beam in front, at each crossing that has one and that nobody has chosen.
+fn Figure.settle(edit self) {
+  survey = Survey(self)
+  orders = @crossings().filter_map(point => (point, try survey.true_heights(self, point)))
+  for (point, heights) in orders {
+    stack = @stack(point)
+    if not stack.is_chosen { @stacks[point] = stack.by_height(heights) }
   }
 }
 
@@ -123,4 +136,5 @@ pub fn Figure.erase(edit self, struts: [Strut]) {
   for strut in struts { @struts.swap_remove(strut) }
   crossings = Set.of(@crossings())
   @stacks.retain((point, _) => crossings.has(point))
+  @settle()
 }

@@ -47,3 +47,9 @@ pub fn Stack.lifted(self, axis: Axis) -> Stack {
   raised = @ordered_by(other => if @level(other) == level { 3 } else { Int(@level(other)) })
   Stack { ..raised, is_chosen: true }
 }
+
+// Reorders the levels by the height of the beams on each. Those of the same height keep their
+// order.
+pub fn Stack.by_height(self, heights: Map<Level, Int>) -> Stack {
+  @ordered_by(axis => (heights.get(@level(axis)) else 0) * 3 + @level(axis))
+}
