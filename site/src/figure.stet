@@ -20,7 +20,7 @@ pub fn Figure.is_empty(self) -> Bool { @struts.size == 0 }
 pub fn Figure.stack(self, point: Point) -> Stack { @stacks.get(point) else Stack {} }
 
 pub fn Figure.has_arm(self, point: Point, heading: Heading) -> Bool {
-  @struts.has(Strut.leaving(point, heading))
+  point.is_on_sheet() and @struts.has(Strut.leaving(point, heading))
 }
 
 pub fn Figure.has_beam(self, point: Point, axis: Axis) -> Bool {
@@ -49,16 +49,40 @@ pub fn Figure.joins(self, point: Point, one: Axis, other: Axis) -> Bool {
     and @stack(point).level(one) == @stack(point).level(other)
 }
 
+spec fn Figure.is_in_front(self, point: Point, axis: Axis) -> Bool {
+  @has_beam(point, axis) and every other: Axis { not @covers(point, other, axis) }
+}
+
 pub fn Figure.is_crossing(self, point: Point) -> Bool {
   Axis.all.any(front => Axis.all.any(back => @covers(point, front, back)))
 }
 
 pub fn Figure.crossings(self) -> List<Point> { @stacks.keys().filter(point => @is_crossing(point)) }
 
+// Every beam and joint is still there, and so is every choice that was made by hand.
+spec fn preserves(before: Figure, after: Figure) -> Bool {
+  (every strut in before.struts { after.struts.has(strut) })
+    and every point: Point { preserves_at(before, after, point) }
+}
+
+spec fn preserves_at(before: Figure, after: Figure, point: Point) -> Bool {
+  is_chosen = before.stack(point).is_chosen
+  after.stack(point).is_chosen == is_chosen and every one: Axis {
+    every other: Axis {
+      (if before.joins(point, one, other) { after.joins(point, one, other) })
+        and (if is_chosen and before.covers(point, one, other) { after.covers(point, one, other) })
+    }
+  }
+}
+
 // Adds a stroke's beams, apart from any part of them that's off the sheet.
 pub fn Figure.draw(edit self, stroke: Stroke) {
+  claim preserves(old self, self)
+
   var at = stroke.start
   for i, heading in stroke.steps {
+    invariant preserves(old self, self)
+
     @lay(at, heading, goes_on: stroke.steps.get(i + 1) == heading)
     at = at.step(heading)
   }
@@ -68,15 +92,21 @@ pub fn Figure.draw(edit self, stroke: Stroke) {
 
 // Puts the nearer beam in front, at each crossing that has one and that nobody has chosen.
 fn Figure.settle(edit self) {
+  claim preserves(old self, self) and @struts == old @struts
+
   survey = Survey(self)
   orders = @crossings().filter_map(point => (point, try survey.true_heights(self, point)))
   for (point, heights) in orders {
+    invariant preserves(old self, self) and @struts == old @struts
+
     stack = @stack(point)
     if not stack.is_chosen { @stacks[point] = stack.by_height(heights) }
   }
 }
 
 fn Figure.lay(edit self, from: Point, heading: Heading, goes_on: Bool) {
+  claim preserves(old self, self)
+
   strut = Strut.leaving(from, heading)
   if not strut.is_on_sheet() { return }
   to = from.step(heading)
@@ -87,6 +117,8 @@ fn Figure.lay(edit self, from: Point, heading: Heading, goes_on: Bool) {
 
 // Gives a level to a beam that's new at this point. The beams that are there keep their order.
 fn Figure.make_room(edit self, point: Point, axis: Axis, passes: Bool) {
+  claim preserves(old self, self) and @struts == old @struts
+
   if @has_beam(point, axis) { return }
   arrival = @arrival(point, passes) else return
   stack = @stack(point).with_beam(axis, arrival)
@@ -109,6 +141,20 @@ fn Figure.arrival(self, point: Point, passes: Bool) -> Arrival? {
 
 // Brings the beam at the back of a crossing to the front.
 pub fn Figure.flip(edit self, point: Point) {
+  claim @struts == old @struts
+  claim every other: Point { other == point or @stack(other) == old @stack(other) }
+  claim if old @is_crossing(point) { @stack(point).is_chosen } else { identical(self, old self) }
+
+  // No joint is made or broken, so the loops stay as they were.
+  claim every one: Axis {
+    every other: Axis { @joins(point, one, other) == old @joins(point, one, other) }
+  }
+
+  // Whatever was in front is now behind something.
+  claim every front: Axis {
+    if old @is_crossing(point) and old @is_in_front(point, front) { not @is_in_front(point, front) }
+  }
+
   if not @is_crossing(point) { return }
   @stacks[point] = @stack(point).lifted(@beams_at(point)[0])
 }
