@@ -1,5 +1,5 @@
 // A loop, and the sum that says whether it could exist.
-import ./grid { Heading, Point }
+import ./grid { Heading, Point, Strut }
 
 // A walk along the grid that ends at the point of the page where it began.
 pub type Loop { pub readonly start: Point, pub readonly steps: List<Heading> }
@@ -102,4 +102,9 @@ pub fn Loop.heights(self) -> List<Int> {
   }
 
   heights
+}
+
+pub fn Loop.struts(self) -> List<Strut> {
+  points = @points()
+  List.filled_by(@steps.size, i => Strut.leaving(points[i], @steps[i]))
 }

@@ -1,0 +1,119 @@
+// Finds the loops of a figure.
+import ./figure { Figure }
+import ./grid { Heading, Strut }
+import ./loops { Loop }
+import ./survey { Node, Survey, node_at }
+
+// A tangle can have millions of loops, so the search for all of them gives up past these.
+const max_loops = 64
+const max_search_steps = 20_000
+
+// If it isn't complete, it has just enough loops for every other one to be made by combining them.
+// So either way, the figure has an impossible loop just when one of these is.
+pub data Census { loops: List<Loop>, is_complete: Bool }
+
+// The loops run downhill. The impossible ones are first, and then the shortest.
+pub fn take_census(figure: Figure) -> Census {
+  survey = Survey(figure)
+  all = find_loops(figure, survey, wants_all: true)
+  is_complete = all is not none
+  loops =
+    all else (find_loops(figure, survey, wants_all: false) else panic("a short search gave up"))
+  Census {
+    loops: loops.sorted_by(found => (not found.is_impossible(), found.steps.size)),
+    is_complete,
+  }
+}
+
+// Starts from the survey's tree, which has no loops, and puts the other struts back one at a time.
+// Each new loop is that strut, and a way home over the struts that were there before it.
+fn find_loops(figure: Figure, survey: Survey, wants_all: Bool) -> List<Loop>? {
+  var network = Network {}, loops = List<Loop>()
+  for strut in survey.tree { network.connect(figure, strut) }
+  for strut in figure.struts {
+    if survey.tree.has(strut) { continue }
+    (foot, head) =
+      (node_at(figure, strut.foot, strut.axis), node_at(figure, strut.head(), strut.axis))
+    ways = if wants_all {
+      try network.all_ways(head, foot)
+    } else {
+      [network.shortest_way(head, foot)]
+    }
+
+    for way in ways {
+      found =
+        Loop.closed(strut.foot, [strut.axis.uphill()] + way) else panic("a way didn't lead home")
+      loops.push(found.downhill())
+    }
+
+    if wants_all and loops.size > max_loops { return none }
+    network.connect(figure, strut)
+  }
+
+  loops
+}
+
+type Network { links: Map<Node, List<Link>> = Map() }
+data Link { heading: Heading, to: Node }
+
+fn Network.connect(edit self, figure: Figure, strut: Strut) {
+  foot = node_at(figure, strut.foot, strut.axis)
+  head = node_at(figure, strut.head(), strut.axis)
+  @links.get_or_insert(foot, []).push(Link { heading: strut.axis.uphill(), to: head })
+  @links.get_or_insert(head, []).push(Link { heading: strut.axis.downhill(), to: foot })
+}
+
+fn Network.links_from(self, node: Node) -> [Link] {
+  @links.get(node) else panic("the tree doesn't reach this node")
+}
+
+// The search spreads out from the goal, so that each node that it reaches knows its next step.
+fn Network.shortest_way(self, from: Node, goal: Node) -> List<Heading> {
+  var onward = Map<Node, Link>(), waiting = Deque<Node>()
+  waiting.push_back(goal)
+  while not onward.has(from) and waiting.pop_front() is some(node) {
+    for link in @links_from(node) {
+      if link.to == goal or onward.has(link.to) { continue }
+      onward[link.to] = Link { heading: link.heading.opposite(), to: node }
+      waiting.push_back(link.to)
+    }
+  }
+
+  var way = List<Heading>(), at = from
+  while onward.get(at) is some(link) {
+    way.push(link.heading)
+    at = link.to
+  }
+
+  way
+}
+
+data Search {
+  goal: Node,
+  trail: List<Heading> = [],
+  on_trail: Set<Node> = Set(),
+  ways: List<List<Heading>> = [],
+  steps_left: Int = max_search_steps,
+}
+
+// Every way that visits no node twice, or none if the search gave up.
+fn Network.all_ways(self, from: Node, goal: Node) -> List<List<Heading>>? {
+  var search = Search { goal }
+  @explore(from, edit search)
+  if search.steps_left > 0 { search.ways } else { none }
+}
+
+fn Network.explore(self, node: Node, edit search: Search) {
+  if search.steps_left == 0 or search.on_trail.has(node) { return }
+  search.steps_left -= 1
+  if node == search.goal { return search.ways.push(search.trail) }
+
+  search.on_trail.add(node)
+  for link in @links_from(node) {
+    search.trail.push(link.heading)
+    @explore(link.to, edit search)
+    search.trail.pop()
+  }
+
+  search.on_trail.swap_remove(node)
+}
