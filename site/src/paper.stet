@@ -1,0 +1,56 @@
+// Where the grid lies on the page, in SVG's units, with y pointing down.
+import ./grid { Heading, Point }
+
+pub data Vector { x: F64 = 0.0, y: F64 = 0.0 }
+pub Vector is vector
+
+pub fn Vector.dot(self, other: Vector) -> F64 { @x * other.x + @y * other.y }
+pub fn Vector.cross(self, other: Vector) -> F64 { @x * other.y - @y * other.x }
+pub fn Vector.length(self) -> F64 { @dot(self).sqrt() }
+pub fn Vector.distance_to(self, other: Vector) -> F64 { (other - self).length() }
+pub fn Vector.toward(self, other: Vector, share: F64) -> Vector { self + (other - self) * share }
+
+// The two numbers, as a path or a transform takes them.
+pub fn Vector.svg(self) -> Text { "{@x.round_to(1)} {@y.round_to(1)}" }
+
+pub const step_length = 60.0
+
+// This is isometric paper, turned by 15 degrees. All three directions then slant, and a stroke
+// that's level or upright is close to just one of them.
+const step_a = at_angle(45.0)
+const step_b = at_angle(165.0)
+
+fn at_angle(degrees: F64) -> Vector {
+  Vector { x: degrees.to_radians().cos(), y: degrees.to_radians().sin() } * step_length
+}
+
+pub fn position(point: Point) -> Vector { step_a * F64(point.a) + step_b * F64(point.b) }
+
+// One step on the page.
+pub fn stride(heading: Heading) -> Vector { position(Point {}.step(heading)) }
+
+pub data Bounds { low: Vector, high: Vector }
+
+// The smallest box round some positions, or none if there aren't any.
+pub fn Bounds.around(positions: [Vector]) -> Bounds? {
+  var low = try positions.first(), high = low
+  for at in positions {
+    low = Vector { x: min(low.x, at.x), y: min(low.y, at.y) }
+    high = Vector { x: max(high.x, at.x), y: max(high.y, at.y) }
+  }
+
+  Bounds { low, high }
+}
+
+pub fn Bounds.padded(self, margin: F64) -> Bounds {
+  corner = Vector { x: margin, y: margin }
+  Bounds { low: @low - corner, high: @high + corner }
+}
+
+pub fn Bounds.size(self) -> Vector { @high - @low }
+pub fn Bounds.middle(self) -> Vector { @low.toward(@high, 0.5) }
+pub fn Bounds.view_box(self) -> Text { "{@low.svg()} {@size().svg()}" }
+
+// The data of an SVG path through some positions.
+pub fn polyline(positions: [Vector]) -> Text { "M{positions.map(at => at.svg()).join("L")}" }
+pub fn polygon(positions: [Vector]) -> Text { "{polyline(positions)}Z" }
