@@ -7,6 +7,11 @@ import ./survey { Survey }
 // A stroke that has been snapped to the grid.
 pub data Stroke { start: Point, steps: List<Heading> = [] }
 
+// The point before each step, and then the last one.
+pub fn Stroke.points(self) -> List<Point> { @start.walk(@steps) }
+
+pub fn Stroke.end(self) -> Point { @points()[@steps.size] }
+
 // A point that has no stack is a plain joint, where everything that meets is joined.
 pub type Figure { pub readonly struts: Set<Strut>, pub readonly stacks: Map<Point, Stack> }
   claim every strut in @struts { strut.is_on_sheet() }

@@ -53,6 +53,17 @@ pub fn Point.step(self, heading: Heading, count: Int = 1) -> Point {
   Point { a: @a + (heading.dx - heading.dz) * count, b: @b + (heading.dy - heading.dz) * count }
 }
 
+// This point, and then the point after each step.
+pub fn Point.walk(self, steps: [Heading]) -> List<Point> {
+  var points: List<Point> = [self], at = self
+  for heading in steps {
+    at = at.step(heading)
+    points.push(at)
+  }
+
+  points
+}
+
 pub fn Point.steps_to(self, other: Point) -> Int {
   (a, b) = (other.a - @a, other.b - @b)
   max(max(a.abs(), b.abs()), (a - b).abs())

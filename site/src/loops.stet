@@ -83,15 +83,7 @@ fn retraced(steps: [Heading]) -> List<Heading> {
 }
 
 // The point before each step, and then the start again.
-pub fn Loop.points(self) -> List<Point> {
-  var points: List<Point> = [@start], at = @start
-  for step in @steps {
-    at = at.step(step)
-    points.push(at)
-  }
-
-  points
-}
+pub fn Loop.points(self) -> List<Point> { @start.walk(@steps) }
 
 // The height at each of those points, counting from the start.
 pub fn Loop.heights(self) -> List<Int> {

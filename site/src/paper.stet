@@ -29,6 +29,15 @@ pub fn position(point: Point) -> Vector { step_a * F64(point.a) + step_b * F64(p
 // One step on the page.
 pub fn stride(heading: Heading) -> Vector { position(Point {}.step(heading)) }
 
+// The four points of the grid that surround a position, with the nearest first.
+pub fn points_near(at: Vector) -> List<Point> {
+  area = step_a.cross(step_b)
+  a = (at.cross(step_b) / area).floor().to_int() else panic("a position isn't finite")
+  b = (step_a.cross(at) / area).floor().to_int() else panic("a position isn't finite")
+  corners = [(0, 0), (1, 0), (0, 1), (1, 1)].map(((da, db)) => Point { a: a + da, b: b + db })
+  corners.sorted_by(point => position(point).distance_to(at))
+}
+
 pub data Bounds { low: Vector, high: Vector }
 
 // The smallest box round some positions, or none if there aren't any.

@@ -1,0 +1,100 @@
+// Cuts the trail of a pointer into straight runs, each along one of the six headings.
+import ./grid { Heading }
+import ./paper { Vector, step_length, stride }
+
+const spacing = step_length / 5.0
+
+// A turn has to save this much misfit. A sample that's 60 degrees off its heading adds a half.
+const turn_cost = 0.9
+
+// A run that's shorter than this is a hook or a wobble.
+const min_run_length = 0.55 * step_length
+
+pub data Run { heading: Heading, samples: List<Vector> }
+
+pub fn Run.end(self) -> Vector { @samples[@samples.size - 1] }
+
+fn Run.length(self) -> F64 { (@end() - @samples[0]).dot(stride(@heading)) / step_length }
+
+pub fn runs_of(trail: [Vector]) -> List<Run> {
+  samples = evenly_spaced(trail)
+  var runs = List<Run>()
+  for i, heading in best_headings(samples) {
+    if runs.last()?.heading != heading { runs.push(Run { heading, samples: [samples[i]] }) }
+    runs[runs.size - 1].samples.push(samples[i + 1])
+  }
+
+  runs.retain(run => run.length() >= min_run_length)
+  merged(without_rounded_corners(runs))
+}
+
+// This makes the result the same however fast the pointer moved, and smooths out a tremor.
+fn evenly_spaced(trail: [Vector]) -> List<Vector> {
+  var last = trail.first() else return []
+  var samples: List<Vector> = [last]
+  for at in trail {
+    while last.distance_to(at) >= spacing {
+      last = last.toward(at, spacing / last.distance_to(at))
+      samples.push(last)
+    }
+  }
+
+  samples
+}
+
+// A heading for each gap between samples, with the least total of misfits and turns. This is
+// Viterbi's method: `costs[i][h]` is the least that the first i + 1 gaps can cost if the last has
+// heading h.
+fn best_headings(samples: [Vector]) -> List<Heading> {
+  var costs = List<List<F64>>(), latest = List.filled(6, 0.0)
+  for i in 1..samples.size {
+    gap = samples[i] - samples[i - 1]
+    after_turn = latest[Int(cheapest(latest))] + turn_cost
+    latest =
+      Heading.all.map(heading => min(latest[Int(heading)], after_turn) + misfit(gap, heading))
+    costs.push(latest)
+  }
+
+  var headings = List<Heading>(), heading = cheapest(latest)
+  for row in reverse costs {
+    if row[Int(cheapest(row))] + turn_cost < row[Int(heading)] { heading = cheapest(row) }
+    headings.push(heading)
+  }
+
+  headings.reversed()
+}
+
+fn misfit(gap: Vector, heading: Heading) -> F64 {
+  1.0 - gap.dot(stride(heading)) / (spacing * step_length)
+}
+
+fn cheapest(costs: [F64]) -> Heading {
+  Heading.all.min_by(heading => costs[Int(heading)]) else panic("there are no headings")
+}
+
+// A hand that's moving fast swings round a sharp corner, which leaves a short run across it.
+fn without_rounded_corners(runs: [Run]) -> List<Run> {
+  var kept = List<Run>()
+  for i, run in runs {
+    if not (0 < i < runs.size - 1 and rounds_corner(runs[i - 1], run, runs[i + 1])) {
+      kept.push(run)
+    }
+  }
+
+  kept
+}
+
+fn rounds_corner(before: Run, run: Run, after: Run) -> Bool {
+  is_between = [1, -1].any(
+    turn => before.heading.turned(turn) == run.heading and run.heading.turned(turn) == after.heading
+  )
+  is_between
+    and run.length() < 0.45 * min(before.length(), after.length())
+    and run.length() < 1.7 * step_length
+}
+
+fn merged(runs: [Run]) -> List<Run> {
+  runs
+    .chunks_by(run => run.heading)
+    .map(same => Run { heading: same[0].heading, samples: same.flat_map(run => run.samples) })
+}

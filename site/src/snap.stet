@@ -1,0 +1,109 @@
+// Snaps a rough trail to the grid. Each run is put on the ruled line that's nearest to it, and the
+// corners are where those lines meet, so errors don't add up along a stroke.
+import ./figure { Figure, Stroke }
+import ./grid { Axis, Heading, Point }
+import ./paper { Vector, points_near, position, step_length, stride }
+import ./runs { Run, runs_of }
+
+// The end of a stroke is drawn to a beam that's this near.
+const pull = 0.7 * step_length
+
+// Where a stroke that begins here will start.
+pub fn anchor(at: Vector, figure: Figure) -> Point {
+  nearest_where(at, point => figure.touches(point)) else points_near(at)[0]
+}
+
+fn nearest_where(at: Vector, is_taken: fn(Point) -> Bool) -> Point? {
+  points_near(at).first_where(point => position(point).distance_to(at) <= pull and is_taken(point))
+}
+
+// The trail has at least one position.
+pub fn snap(trail: [Vector], figure: Figure) -> Stroke {
+  var stroke = Stroke { start: anchor(trail[0], figure) }
+  runs = runs_of(trail)
+  last = runs.last() else return stroke
+  end = trail[trail.size - 1]
+
+  // The last run is left until it's known where it should end, since that decides its line.
+  for i in 2..runs.size { turn_onto(edit stroke, runs[i - 2], runs[i - 1], none) }
+  goal = if is_closing(trail, runs) {
+    stroke.start
+  } else {
+    nearest_where(end, point => figure.touches(point) or stroke.points().has(point))
+  }
+
+  if runs.size >= 2 { turn_onto(edit stroke, runs[runs.size - 2], last, goal) }
+  if goal is some(point) {
+    go_to(edit stroke, point, last.heading)
+  } else {
+    go_level_with(edit stroke, end, last.heading)
+  }
+
+  stroke
+}
+
+// The rougher a stroke is, the further it may miss its own start and still be taken for a loop.
+fn is_closing(trail: [Vector], runs: [Run]) -> Bool {
+  reach = (0.6 + 4.0 * roughness(runs)).clamp(0.7, 2.0) * step_length
+  runs.size >= 3 and trail[0].distance_to(trail[trail.size - 1]) <= reach
+}
+
+// How far the samples stray from straight lines along their headings, on average, in rows.
+fn roughness(runs: [Run]) -> F64 {
+  strays = runs.flat_map(run => {
+    middle = mean_row(run)
+    run.samples.map(at => (row(at, run.heading.axis) - middle).abs())
+  })
+
+  strays.sum() / F64(strays.size)
+}
+
+// The ruled lines along an axis are numbered, and this says where a position is among them.
+fn row(at: Vector, axis: Axis) -> F64 {
+  along = stride(axis.uphill())
+  along.cross(at) / along.cross(stride(axis.uphill().turned(1)))
+}
+
+fn mean_row(run: Run) -> F64 {
+  run.samples.sum(at => row(at, run.heading.axis)) / F64(run.samples.size)
+}
+
+// Draws `run` as far as the line of `next`, which passes through `goal` if there is one.
+fn turn_onto(edit stroke: Stroke, run: Run, next: Run, goal: Point?) {
+  axis = next.heading.axis
+  if axis == run.heading.axis { return go_level_with(edit stroke, run.end(), run.heading) }
+  wanted = goal.map(point => row(position(point), axis)) else mean_row(next)
+  rows_away = wanted - row(position(stroke.end()), axis)
+  go(edit stroke, run.heading, whole(rows_away / row(stride(run.heading), axis)))
+}
+
+fn go_level_with(edit stroke: Stroke, at: Vector, heading: Heading) {
+  distance = (at - position(stroke.end())).dot(stride(heading)) / step_length
+  go(edit stroke, heading, whole(distance / step_length))
+}
+
+// Keeps to the heading for as long as that gets nearer, and then makes up any miss.
+fn go_to(edit stroke: Stroke, goal: Point, heading: Heading) {
+  var course = heading
+  while stroke.end() != goal {
+    at = stroke.end()
+    while at.step(course).steps_to(goal) >= at.steps_to(goal) { course = course.turned(1) }
+    go(edit stroke, course, 1)
+  }
+}
+
+// Going back over the last step takes it away, so an overshoot can be put right.
+fn go(edit stroke: Stroke, heading: Heading, count: Int) {
+  step = if count < 0 { heading.opposite() } else { heading }
+  for _ in 0..count.abs() {
+    if stroke.steps.last() == step.opposite() {
+      stroke.steps.pop()
+    } else {
+      stroke.steps.push(step)
+    }
+  }
+}
+
+fn whole(number: F64) -> Int {
+  number.round().to_int() else panic("a position isn't finite")
+}

@@ -1,0 +1,91 @@
+import math { pi }
+import ./census { take_census }
+import ./helpers { Near, RunLength }
+import ./sketch { figure_of, stroke }
+
+fn traced(neat: Stroke) -> List<Vector> { neat.points().map(position) }
+
+// A hand's version of a path. It wobbles by up to `wobble`, and rounds the corners off.
+fn by_hand(corners: [Vector], wobble: F64, phase: F64) -> List<Vector> {
+  var trail = List<Vector>(), hand = corners[0]
+  for i in 1..corners.size {
+    for tick in 0..=30 {
+      time = F64(trail.size) * 0.21 + phase
+      shake = Vector { x: time.sin(), y: (time * 1.3).cos() } * wobble
+      hand = hand.toward(corners[i - 1].toward(corners[i], F64(tick) / 30.0) + shake, 0.35)
+      trail.push(hand)
+    }
+  }
+
+  trail
+}
+
+test "a tap, or a twitch, draws nothing" {
+  expect snap([Vector { x: 3.0 }], Figure()) == stroke(0, 0, "")
+  expect snap([Vector {}, Vector { x: 20.0 }], Figure()) == stroke(0, 0, "")
+}
+
+test "level and upright strokes each become one straight beam" {
+  expect snap([Vector {}, Vector { x: 310.0 }], Figure()) == stroke(0, 0, "-y5")
+  expect snap([Vector {}, Vector { y: 310.0 }], Figure()) == stroke(0, 0, "-z5")
+}
+
+test "a neat stroke is kept as it is" (a: Near, b: Near, legs: List<(Bool, RunLength)>) {
+  // It zigzags, so it never comes back near itself.
+  var neat = stroke(a, b, "")
+  for i, (is_sharp, length) in legs.first_items(6) {
+    heading: Heading = if i % 2 == 0 { :plus_x } else if is_sharp { :plus_y } else { :minus_z }
+    neat.steps.grow_by(length + 1, heading)
+  }
+
+  expect snap(traced(neat), Figure()) == neat
+}
+
+test "a jog of one step is kept" {
+  for runs in ["+x3 -z1 +x3", "+x3 +y1 +x3", "+x1 -z1 +y1 -x1 +z1 -y1", "+x1 +y1 +z1"] {
+    expect snap(traced(stroke(0, 0, runs)), Figure()) == stroke(0, 0, runs)
+  }
+}
+
+test "a rough triangle becomes Penrose's, at any likely size and tilt" {
+  for radius in [130.0, 180.0, 260.0] {
+    for tilt in [-15.0, -8.0, 0.0, 8.0, 15.0] {
+      for phase in 0..6 {
+        angles = [15.0, 135.0, 255.0, 15.0].map(degrees => (degrees + tilt) * pi / 180.0)
+        offset = Vector { x: F64(phase) * 11.0, y: F64(phase) * -7.0 }
+        corners = angles.map(angle => Vector { x: angle.cos(), y: angle.sin() } * radius + offset)
+        snapped = snap(by_hand(corners, 12.0, F64(phase)), Figure())
+        expect snapped.end() == snapped.start
+        expect snapped.steps.chunks_by(step => step).size == 3
+        expect take_census(figure_of([snapped])).loops.map(found => found.is_impossible()) == [true]
+      }
+    }
+  }
+}
+
+test "a neat stroke that stops a step short of its start stays open" {
+  open = stroke(0, 0, "+x4 +y4 +z3")
+  expect snap(traced(open), Figure()) == open
+}
+
+test "going back along a stroke shortens it" {
+  expect snap([0, 5, 3].map(a => position(Point { a })), Figure()) == stroke(0, 0, "+x3")
+}
+
+test "both ends of a stroke are drawn to beams that they nearly reach" {
+  rails = figure_of([stroke(0, -2, "+y4"), stroke(5, -2, "+y4")])
+  trail = [stride(:plus_x) * 0.6, stride(:plus_x) * 4.4]
+  expect snap(trail, rails) == stroke(0, 0, "+x5")
+  expect snap(trail, Figure()) == stroke(1, 0, "+x3")
+}
+
+test "a straight stroke bends to reach a beam's end that's off its line" {
+  post = figure_of([stroke(5, 1, "+y3")])
+  expect snap([Vector {}, position(Point { a: 5, b: 1 })], post) == stroke(0, 0, "+x4 -z1")
+}
+
+test "any trail can be snapped, and never doubles back" (trail: List<(i8, i8)>) {
+  snapped =
+    snap([Vector {}] + trail.map(((x, y)) => Vector { x: F64(x), y: F64(y) } * 3.0), Figure())
+  for i in 1..snapped.steps.size { expect snapped.steps[i] != snapped.steps[i - 1].opposite() }
+}
