@@ -55,7 +55,15 @@
   display: block;
   width: 100%;
   height: 100%;
+  cursor: crosshair;
+  touch-action: none;
+  user-select: none;
 }
+
+#sheet:has(.crossing) { cursor: pointer }
+
+/* Shapes come and go under a finger, so its events have to belong to the sheet itself. */
+.world { pointer-events: none }
 
 .ruled {
   fill: none;
@@ -67,3 +75,13 @@
   stroke-width: 1.5;
   stroke-linejoin: round;
 }
+
+.trail {
+  fill: none;
+  stroke-width: 3;
+  stroke-linecap: round;
+  stroke-linejoin: round;
+  opacity: 0.7;
+}
+
+.crossing { fill-opacity: 0.15; stroke-width: 2.5 }

@@ -1,24 +1,75 @@
 // The sheet, and everything that's drawn on it.
+import extra/zoomable/buttons
+import ./camera { frame }
+import ./hand
+import ./paper { polyline, position }
+import ./picking { crossing_at }
 import ./picture { faces_of, ruled_lines }
+import ./snap { anchor }
 import ./studio
 
 const ruled = ruled_lines()
 
 pub view Stage() {
-  live faces = faces_of(studio.figure)
-
   <section class="stage" style.background-color={studio.material.paper}>
-    <svg id="sheet" viewBox="-300 -300 600 600" role="img" aria-label="The drawing">
-      <path class="ruled" d={ruled} stroke={studio.material.side}/>
-      <g class="beams" stroke={studio.material.edge}>
-        for side in @faces {
-          <path
-            class="faces-{side.facing.name}"
-            d={side.path}
-            fill={studio.material.shade(side.facing)}
-          />
-        }
+    <svg
+      id="sheet"
+      viewBox="{-frame / 2.0} {-frame / 2.0} {frame} {frame}"
+      role="img"
+      aria-label="The drawing"
+      on.pointerdown={hand.press(event)}
+      on.pointermove={hand.move(event)}
+      on.pointerup={hand.lift(event)}
+      on.pointercancel={hand.cancel(event)}
+      on.pointerleave={hand.leave()}
+      on.wheel={hand.turn_wheel(event)}
+      on.contextmenu={event.prevent_default()}
+    >
+      <g
+        class="world"
+        transform="translate({camera.placement.x} {camera.placement.y}) scale({camera.placement.scale})"
+      >
+        <path class="ruled" d={ruled} stroke={studio.material.side}/>
+        <Beams/>
+        <Guides/>
       </g>
     </svg>
+    <buttons.Buttons
+      can_zoom_in={camera.can_zoom_in}
+      can_zoom_out={camera.can_zoom_out}
+      on.zoom={if value == 0.0 { camera.fit(studio.figure) } else { camera.zoom(value.sqrt()) }}
+    />
   </section>
+}
+
+view Beams() {
+  live faces = faces_of(hand.preview)
+
+  <g class="beams" stroke={studio.material.edge}>
+    for side in @faces {
+      <path
+        class="faces-{side.facing.name}"
+        d={side.path}
+        fill={studio.material.shade(side.facing)}
+      />
+    }
+  </g>
+}
+
+// Marks that show what the pointer is doing, or what a press would do.
+view Guides() {
+  <g class="guides" fill={studio.material.ball} stroke={studio.material.ball}>
+    if hand.trail.size > 1 { <path class="trail" d={polyline(hand.trail)}/> }
+    if hand.hover is some(at) {
+      if crossing_at(studio.figure, at) is some(point) {
+        <circle class="crossing" r="34" transform="translate({position(point).svg()})"/>
+      } else if anchor(at, studio.figure).is_on_sheet() {
+        <circle
+          class="anchor"
+          r="5"
+          transform="translate({position(anchor(at, studio.figure)).svg()})"
+        />
+      }
+    }
+  </g>
 }

@@ -1,0 +1,51 @@
+// Steps for page tests, which work the sheet as a person would and read the picture back.
+import test_tabs { BrowserTab, css }
+import ./figure { Figure, Stroke }
+import ./grid { Point }
+import ./paper { Vector, position }
+import ./picture { faces_of }
+
+pub const sheet = css("#sheet")
+
+// The numbers in an attribute, such as a transform.
+pub fn numbers_in(tab: BrowserTab, selector: Str, attribute: Str) -> List<F64> {
+  var text = tab.attribute(css(selector), attribute) else panic("there's no such attribute")
+  for mark in ["(", ")", "M", "L", "Z"] { text = text.replace(mark, " ") }
+  text.split(' ').list().filter_map(word => word.to_float())
+}
+
+// Where the camera puts some positions, in the units of the sheet's viewBox.
+pub fn in_view(tab: BrowserTab, positions: [Vector]) -> List<Vector> {
+  [x, y, scale] = numbers_in(tab, ".world", "transform") else panic("the camera has another form")
+  positions.map(at => at * scale + Vector { x, y })
+}
+
+pub fn move_along(tab: BrowserTab, positions: [Vector]) {
+  for at in in_view(tab, positions) { tab.point_at(sheet, at.x, at.y) }
+}
+
+// Traces a stroke, a little to one side of the grid, and leaves the pointer down.
+pub fn begin(tab: BrowserTab, stroke: Stroke) {
+  trail = stroke.points().map(point => position(point) + Vector { x: 7.0, y: -5.0 })
+  move_along(tab, trail[..1])
+  tab.pointer_down()
+  move_along(tab, trail[1..])
+}
+
+pub fn draw(tab: BrowserTab, stroke: Stroke) {
+  begin(tab, stroke)
+  tab.pointer_up()
+}
+
+pub fn click_at(tab: BrowserTab, a: Int, b: Int) { draw(tab, Stroke { start: Point { a, b } }) }
+
+pub fn open_example(tab: BrowserTab, label: Str) {
+  tab.click("Examples")
+  tab.click(label)
+}
+
+// Whether the page draws just this figure.
+pub fn shows(tab: BrowserTab, figure: Figure) -> Bool {
+  faces_of(figure)
+    .all(side => tab.attribute(css(".beams .faces-{side.facing.name}"), "d") == side.path)
+}

@@ -1,0 +1,100 @@
+import test_tabs { BrowserTab, css, open_blank_tab, open_tab }
+import ./driver { begin, click_at, draw, in_view, move_along, numbers_in, sheet, shows }
+import ./examples { Example }
+import ./grid { Point }
+import ./paper { position }
+import ./sketch { stroke }
+
+with test_tabs
+
+// It crosses the opening triangle's x beam at (0, -1).
+const bar = stroke(0, -3, "+y3")
+
+fn triangle_and(strokes: [Stroke]) -> Figure {
+  var figure = Example.triangle.figure()
+  for next in strokes { figure.draw(next) }
+  figure
+}
+
+fn touch_screen() -> BrowserTab {
+  tab = open_blank_tab()
+  tab.add_touch_screen()
+  tab.visit("/")
+  tab
+}
+
+test "a stroke shows as a beam while it's drawn, and stays" {
+  tab = open_tab("/")
+  begin(tab, bar)
+  expect shows(tab, triangle_and([bar])) and tab.count(css(".trail")) == 1
+  tab.pointer_up()
+  expect shows(tab, triangle_and([bar])) and tab.count(css(".trail")) == 0
+}
+
+test "a click flips a crossing, and the choice survives a later stroke" {
+  tab = open_tab("/")
+  draw(tab, bar)
+  click_at(tab, 0, -1)
+  expect tab.count(css(".crossing")) == 1
+  var expected = triangle_and([bar])
+  expected.flip(Point { a: 0, b: -1 })
+  expect shows(tab, expected) and not shows(tab, triangle_and([bar]))
+
+  draw(tab, bar)
+  draw(tab, stroke(1, 0, "+z3"))
+  expected.draw(stroke(1, 0, "+z3"))
+  expect shows(tab, expected) and expected.beams_at(Point { a: 0, b: -1 }) == [:z, :y, :x]
+}
+
+test "a click on a joint or on bare paper changes nothing" {
+  tab = open_tab("/")
+  click_at(tab, 2, -1)
+  click_at(tab, 0, 0)
+  expect shows(tab, triangle_and([]))
+}
+
+test "Escape abandons a stroke" {
+  tab = open_tab("/")
+  begin(tab, bar)
+  tab.press("escape")
+  move_along(tab, [position(Point { a: 0, b: 1 })])
+  tab.pointer_up()
+  expect shows(tab, triangle_and([]))
+}
+
+test "a stroke lands under the pointer after a zoom and a pan" {
+  tab = open_tab("/")
+  before = numbers_in(tab, ".world", "transform")
+  tab.click("Zoom out")
+  tab.scroll_by(sheet, 60.0, 40.0)
+  after = numbers_in(tab, ".world", "transform")
+  expect after[0] < before[0] and after[2] < before[2]
+  draw(tab, bar)
+  expect shows(tab, triangle_and([bar]))
+}
+
+test "a finger draws, unless its touch is canceled" {
+  tab = touch_screen()
+  [from, to] = in_view(tab, [position(bar.start), position(bar.end())]) else panic("two positions")
+  tab.finger_down(sheet, from.x, from.y)
+  tab.finger_move(sheet, to.x, to.y)
+  tab.cancel_touch()
+  expect shows(tab, triangle_and([]))
+  tab.finger_down(sheet, from.x, from.y)
+  tab.finger_move(sheet, to.x, to.y)
+  tab.finger_up()
+  expect shows(tab, triangle_and([bar]))
+}
+
+test "a second finger turns a stroke into a pinch" {
+  tab = touch_screen()
+  tab.finger_down(sheet, -200.0, 0.0)
+  tab.finger_move(sheet, 0.0, 0.0)
+  tab.finger_down(sheet, 100.0, 0.0, finger: 2)
+  tab.finger_move(sheet, 200.0, 0.0, finger: 2)
+  tab.finger_up(finger: 2)
+  tab.finger_move(sheet, 0.0, 200.0)
+  tab.finger_up()
+  expect shows(tab, triangle_and([]))
+  expect numbers_in(tab, ".world", "transform")[2].is_near(2.0, 0.01)
+}
