@@ -60,7 +60,7 @@
   user-select: none;
 }
 
-#sheet:has(.crossing) { cursor: pointer }
+#sheet:has(.crossing, .doomed) { cursor: pointer }
 
 /* Shapes come and go under a finger, so its events have to belong to the sheet itself. */
 .world { pointer-events: none }
@@ -85,3 +85,23 @@
 }
 
 .crossing { fill-opacity: 0.15; stroke-width: 2.5 }
+
+.doomed { stroke-width: 42; stroke-linecap: round; opacity: 0.55 }
+
+.toolbar {
+  position: absolute;
+  inset: 0.75rem auto auto 50%;
+  translate: -50%;
+  display: flex;
+  gap: 2px;
+  padding: 4px;
+  border: 1px solid var(--border);
+  border-radius: 14px;
+  background: var(--background);
+  box-shadow: 0 4px 16px #0002;
+  white-space: nowrap;
+}
+
+.toolbar hr { height: auto; margin: 4px; border: 0; border-left: 1px solid var(--border) }
+
+.toolbar [aria-pressed="true"] { background: var(--foreground); color: var(--background) }

@@ -1,11 +1,16 @@
 // Impossible Beam Brush. README.md says what's in each file.
-import ./hand
+import widgets/shortcuts
+import widgets/tooltips
+import ./commands { commands, run }
 import ./header { Header }
 import ./stage { Stage }
 
 view Page() {
-  <div class="studio" on.keydown.escape={hand.abandon()}>
+  var listener = shortcuts.Listener()
+
+  <div class="studio" on.keydown={if @listener.press(event, commands) is some(id) { run(id) }}>
     <Header/>
     <main><Stage/></main>
+    <tooltips.Tooltips/>
   </div>
 }

@@ -37,7 +37,8 @@ pub fn visible_facets(figure: Figure) -> Map<Point, Facet> {
     nodes.add(node_at(figure, strut.head(), strut.axis))
   }
 
-  for node in nodes {
+  // They're sorted so that a figure has the same paths, whatever order it was drawn in.
+  for node in nodes.keys().sorted_by(node => (node.point.a, node.point.b, node.level)) {
     for facet in facets_of(node, arms_of(figure, node)) {
       id = facet.triangle.id()
       is_hidden = seen.get(id) is some(other) and other.nearness > facet.nearness

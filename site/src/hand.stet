@@ -2,14 +2,22 @@
 import extra/gestures
 import ./camera
 import ./figure { Figure, Stroke }
+import ./grid { Strut }
 import ./paper { Vector }
-import ./picking { crossing_at }
+import ./picking { beam_at, beams_along, crossing_at }
 import ./snap { snap }
 import ./studio
 
-// An abandoned gesture is idle, even though its pointer may still be down.
-type Gesture = idle | drawing(trail: List<Vector>) | panning
+pub type Tool = brush | eraser
 
+// An abandoned gesture is idle, even though its pointer may still be down.
+type Gesture =
+  | idle
+  | drawing(trail: List<Vector>)
+  | erasing(last: Vector, struts: Set<Strut>)
+  | panning
+
+pub var tool = Tool.brush
 var pointers = gestures.Pointers.new()
 var gesture = Gesture.idle
 
@@ -18,29 +26,43 @@ pub var hover: Vector? = none
 
 pub live trail: List<Vector> = if @gesture is :drawing(so_far) { so_far } else { [] }
 live draft: Stroke? = if @trail.size > 1 { snap(@trail, studio.figure) } else { none }
+live erased: List<Strut> = if @gesture is :erasing(_, struts) { struts.keys() } else { [] }
 
 // The figure as it would be if the pointer were lifted now.
-pub live preview = with_draft(studio.figure, @draft)
+pub live preview = changed(studio.figure, @draft, @erased)
 
-fn with_draft(take figure: Figure, stroke: Stroke?) -> Figure {
-  if stroke is some(drawn) { figure.draw(drawn) }
+fn changed(take figure: Figure, drawn: Stroke?, struts: [Strut]) -> Figure {
+  if drawn is some(stroke) { figure.draw(stroke) }
+  if not struts.is_empty() { figure.erase(struts) }
   figure
+}
+
+pub fn pick_up(chosen: Tool) {
+  @tool = chosen
+  abandon()
 }
 
 pub fn press(event: PointerEvent) {
   @pointers.press(event)
   @hover = none
+  at = camera.under(event)
 
   // A second finger turns a stroke into a pinch.
-  is_panning = @pointers.count() > 1 or event.button != 0
-  @gesture = if is_panning { :panning } else { :drawing([camera.under(event)]) }
+  @gesture = match @tool {
+    _ if @pointers.count() > 1 or event.button != 0 => :panning
+    :brush => :drawing([at])
+    :eraser => :erasing(at, Set.of(beam_at(studio.figure, at)))
+  }
 }
 
 pub fn move(event: PointerEvent) {
-  if @pointers.count() == 0 and not event.touch { @hover = camera.under(event) }
+  at = camera.under(event)
+  if @pointers.count() == 0 and not event.touch { @hover = at }
   motion = @pointers.move(event) else return
   match @gesture {
-    :drawing(so_far) => @gesture = :drawing(so_far + [camera.under(event)])
+    :drawing(so_far) => @gesture = :drawing(so_far + [at])
+    :erasing(last, struts) =>
+      @gesture = :erasing(at, Set.of(struts.keys() + beams_along(studio.figure, last, at)))
     :panning => camera.follow(motion, event)
     :idle => {}
   }
@@ -49,16 +71,16 @@ pub fn move(event: PointerEvent) {
 pub fn lift(event: PointerEvent) {
   is_tap = @pointers.lift(event)
   if @pointers.count() > 0 { return }
-  if @gesture is :drawing(_) {
-    if is_tap { tap(camera.under(event)) } else if @draft is some(stroke) { studio.draw(stroke) }
-  }
-
+  at = camera.under(event)
+  if is_tap and @gesture is :drawing(_) { flip_at(at) } else { studio.change_to(@preview) }
   abandon()
-  if not event.touch { @hover = camera.under(event) }
+  if not event.touch { @hover = at }
 }
 
-fn tap(at: Vector) {
-  if crossing_at(studio.figure, at) is some(point) { studio.flip(point) }
+fn flip_at(at: Vector) {
+  var flipped = copy studio.figure
+  flipped.flip(crossing_at(flipped, at) else return)
+  studio.change_to(flipped)
 }
 
 pub fn cancel(event: PointerEvent) {

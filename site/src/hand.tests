@@ -3,7 +3,7 @@ import ./driver { begin, click_at, draw, in_view, move_along, numbers_in, sheet,
 import ./examples { Example }
 import ./grid { Point }
 import ./paper { position }
-import ./sketch { stroke }
+import ./sketch { figure_of, stroke }
 
 with test_tabs
 
@@ -97,4 +97,35 @@ test "a second finger turns a stroke into a pinch" {
   tab.finger_up()
   expect shows(tab, triangle_and([]))
   expect numbers_in(tab, ".world", "transform")[2].is_near(2.0, 0.01)
+}
+
+test "the eraser takes the beam that's in front at a crossing, from joint to joint" {
+  tab = open_tab("/")
+  draw(tab, bar)
+  tab.click("Erase")
+  move_along(tab, [position(Point { a: 0, b: -1 })])
+  expect tab.count(css(".doomed")) == 1
+  click_at(tab, 0, -1)
+  expect shows(tab, triangle_and([]))
+}
+
+test "one sweep of the eraser takes every beam that it passes, and is one step to undo" {
+  tab = open_tab("/")
+  tab.press("e")
+  move_along(tab, [position(Point { a: -1, b: -2 })])
+  tab.pointer_down()
+  move_along(tab, [position(Point { a: 3, b: 2 })])
+  tab.pointer_up()
+  expect shows(tab, figure_of([stroke(2, 4, "+z5")]))
+  tab.click("Undo")
+  expect shows(tab, triangle_and([])) and tab.is_disabled("Undo")
+}
+
+test "Undo in the middle of a stroke abandons it" {
+  tab = open_tab("/")
+  draw(tab, bar)
+  begin(tab, stroke(1, 0, "+z3"))
+  tab.press("ctrl+z")
+  tab.pointer_up()
+  expect shows(tab, triangle_and([])) and tab.is_enabled("Redo")
 }

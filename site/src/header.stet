@@ -1,6 +1,7 @@
 // The bar along the top of the page.
 import icons { Icon }
 import widgets/menus
+import ./commands { start_on }
 import ./examples { Example }
 import ./figure { Figure }
 import ./materials { Material }
@@ -23,7 +24,7 @@ view ExampleMenu() {
       <Icon name={icons.shapes}/><span class="wide-only">"Examples"</span>
     }
     for example in Example.all {
-      <menus.MenuItem on.click={studio.open(example.figure())}>
+      <menus.MenuItem on.click={start_on(example.figure())}>
         <Thumbnail figure={example.figure()} material={studio.material}/>
         {example.label}
       </menus.MenuItem>

@@ -1,10 +1,39 @@
 // What's under the pointer.
 import ./figure { Figure }
-import ./grid { Point }
-import ./paper { Vector, points_near, position, step_length }
+import ./grid { Heading, Point, Strut }
+import ./paper { Vector, points_near, position, step_length, stride }
+
+// A little more than half of a beam's width.
+const beam_reach = 0.33 * step_length
 
 pub fn crossing_at(figure: Figure, at: Vector) -> Point? {
   points_near(at).first_where(
     point => position(point).distance_to(at) <= 0.6 * step_length and figure.is_crossing(point)
   )
+}
+
+// The struts of the beam that's seen at a position.
+pub fn beam_at(figure: Figure, at: Vector) -> List<Strut> {
+  point = points_near(at)[0]
+  offset = at - position(point)
+  arms = Heading.all.filter(arm => figure.has_arm(point, arm) and gap(offset, arm) <= beam_reach)
+  arm = arms.min_by(arm => (-Int(figure.stack(point).level(arm.axis)), gap(offset, arm)))
+    else return []
+  figure.beam_through(Strut.leaving(point, arm))
+}
+
+// How far a position is from an arm that starts at the origin.
+fn gap(offset: Vector, arm: Heading) -> F64 {
+  if offset.dot(stride(arm)) < 0.0 {
+    offset.length()
+  } else {
+    offset.cross(stride(arm)).abs() / step_length
+  }
+}
+
+// The struts of every beam that the eraser passes over. A fast drag has few events, so this looks
+// between them too.
+pub fn beams_along(figure: Figure, from: Vector, to: Vector) -> List<Strut> {
+  looks = (from.distance_to(to) / beam_reach).ceil().to_int_clamped(1, 1000)
+  List.filled_by(looks + 1, i => beam_at(figure, from.toward(to, F64(i) / F64(looks)))).flatten()
 }

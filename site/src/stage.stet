@@ -1,12 +1,11 @@
 // The sheet, and everything that's drawn on it.
 import extra/zoomable/buttons
 import ./camera { frame }
+import ./guides { Guides }
 import ./hand
-import ./paper { polyline, position }
-import ./picking { crossing_at }
 import ./picture { faces_of, ruled_lines }
-import ./snap { anchor }
 import ./studio
+import ./toolbar { Toolbar }
 
 const ruled = ruled_lines()
 
@@ -34,6 +33,7 @@ pub view Stage() {
         <Guides/>
       </g>
     </svg>
+    <Toolbar/>
     <buttons.Buttons
       can_zoom_in={camera.can_zoom_in}
       can_zoom_out={camera.can_zoom_out}
@@ -52,24 +52,6 @@ view Beams() {
         d={side.path}
         fill={studio.material.shade(side.facing)}
       />
-    }
-  </g>
-}
-
-// Marks that show what the pointer is doing, or what a press would do.
-view Guides() {
-  <g class="guides" fill={studio.material.ball} stroke={studio.material.ball}>
-    if hand.trail.size > 1 { <path class="trail" d={polyline(hand.trail)}/> }
-    if hand.hover is some(at) {
-      if crossing_at(studio.figure, at) is some(point) {
-        <circle class="crossing" r="34" transform="translate({position(point).svg()})"/>
-      } else if anchor(at, studio.figure).is_on_sheet() {
-        <circle
-          class="anchor"
-          r="5"
-          transform="translate({position(anchor(at, studio.figure)).svg()})"
-        />
-      }
     }
   </g>
 }

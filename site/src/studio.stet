@@ -1,20 +1,45 @@
-// What's being drawn, and how it's shown.
+// What's being drawn. It's kept in the browser, and each change to it can be undone.
+import storage
+import extra/undo { History }
 import ./camera
 import ./examples { Example }
-import ./figure { Figure, Stroke }
-import ./grid { Point }
+import ./figure { Figure }
 import ./materials { Material }
 
-pub var figure = Example.triangle.figure()
-pub var material = Material.sunset
+var history = History<Figure>.new(max_steps: 200)
 
-pub fn draw(stroke: Stroke) { @figure.draw(stroke) }
+// Undo mustn't erase what was drawn in another tab.
+live saved_figure =
+  storage.slot("figure", Example.triangle.figure(), on.outside_change: @history.clear())
 
-pub fn flip(point: Point) { @figure.flip(point) }
+live saved_material = storage.slot("material", Material.sunset)
+
+pub live figure = @saved_figure.value
+pub live material = @saved_material.value
+pub live can_undo = @history.can_undo()
+pub live can_redo = @history.can_redo()
+
+task fit_at_start { camera.fit(@figure) }
+
+pub fn change_to(next: Figure) {
+  if next == @figure { return }
+  @history.record(@figure)
+  @saved_figure.set(next)
+}
 
 pub fn open(other: Figure) {
-  @figure = other
+  change_to(other)
   camera.fit(other)
 }
 
-pub fn choose_material(chosen: Material) { @material = chosen }
+pub fn undo() {
+  var earlier = copy @figure
+  if @history.undo(edit earlier) { @saved_figure.set(earlier) }
+}
+
+pub fn redo() {
+  var later = copy @figure
+  if @history.redo(edit later) { @saved_figure.set(later) }
+}
+
+pub fn choose_material(chosen: Material) { @saved_material.set(chosen) }

@@ -1,0 +1,68 @@
+import json
+import test_tabs { css, open_tab }
+import ./driver { click_at, draw, open_example, shows }
+import ./sketch { figure_of, stroke }
+
+with test_tabs
+
+const bar = stroke(-2, 0, "+x4")
+const post = stroke(0, -2, "+y4")
+
+test "strokes, flips and a new sheet are undone and redone one at a time" {
+  tab = open_tab("/")
+  expect tab.is_disabled("Undo") and tab.is_disabled("Redo")
+  tab.click("New sheet")
+  draw(tab, bar)
+  draw(tab, post)
+  click_at(tab, 0, 0)
+  tab.click("Undo")
+  expect shows(tab, figure_of([bar, post]))
+  tab.press("ctrl+z")
+  expect shows(tab, figure_of([bar]))
+  tab.press("ctrl+shift+z")
+  expect shows(tab, figure_of([bar, post]))
+  for _ in 0..3 { tab.click("Undo") }
+  expect shows(tab, Example.triangle.figure()) and tab.is_disabled("Undo")
+}
+
+test "a stroke that adds nothing isn't a step to undo" {
+  tab = open_tab("/")
+  draw(tab, stroke(-3, -1, "+x3"))
+  expect tab.is_disabled("Undo")
+}
+
+test "the figure, its chosen crossings and its colors are there after a reload" {
+  tab = open_tab("/")
+  open_example(tab, "Woven star")
+  tab.click("Colors")
+  tab.click("Midnight")
+  tab.reload()
+  expect shows(tab, Example.star.figure())
+  expect tab.attribute(css(".beams .faces-z"), "fill") == "#c9f0ff"
+  expect json.try_decode<Figure>(tab.stored(:local, "figure") else "") == Example.star.figure()
+}
+
+test "another tab's drawing appears, and can't be undone from here" {
+  (first, second) = (open_tab("/"), open_tab("/"))
+  first.click("New sheet")
+  open_example(second, "Waterfall")
+  expect shows(first, Example.waterfall.figure()) and first.is_disabled("Undo")
+}
+
+test "a saved figure that's damaged, or off the sheet, gives way to the triangle" {
+  for text in ["\{", `{"struts":[{"foot":{"a":900,"b":0},"axis":"x"}],"stacks":[]}`] {
+    tab = open_tab("/")
+    tab.store(:local, "figure", text)
+    tab.reload()
+    expect shows(tab, Example.triangle.figure())
+  }
+}
+
+test "drawing goes on when the browser's storage is full" {
+  tab = open_tab("/")
+  tab.set_storage_full(true)
+  tab.click("New sheet")
+  draw(tab, bar)
+  draw(tab, post)
+  expect shows(tab, figure_of([bar, post]))
+}

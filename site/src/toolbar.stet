@@ -1,0 +1,33 @@
+// The buttons that float over the sheet.
+import icons { Icon }
+import ./commands { Action, run }
+import ./hand
+import ./studio
+
+pub view Toolbar() {
+  <div class="toolbar" role="group" aria-label="Tools">
+    <ActionButton id={:draw} aria-pressed={hand.tool == :brush}>
+      <Icon name={icons.brush}/><span>"Draw"</span>
+    </ActionButton>
+    <ActionButton id={:erase} aria-pressed={hand.tool == :eraser}>
+      <Icon name={icons.eraser}/><span>"Erase"</span>
+    </ActionButton>
+    <hr/>
+    <ActionButton id={:undo} disabled={not studio.can_undo}>
+      <Icon name={icons.undo_2}/>
+    </ActionButton>
+    <ActionButton id={:redo} disabled={not studio.can_redo}>
+      <Icon name={icons.redo_2}/>
+    </ActionButton>
+    <hr/>
+    <ActionButton id={:clear} disabled={studio.figure.is_empty()}>
+      <Icon name={icons.file}/><span>"New sheet"</span>
+    </ActionButton>
+  </div>
+}
+
+view ActionButton(id: Action, children: view(), ...button) {
+  <button class="ghost" aria-label={id.label} data-tip={id.label} on.click={run(id)} ...>
+    children()
+  </button>
+}
