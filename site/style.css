@@ -5,6 +5,8 @@
 :root {
   --font-heading: "Iowan Old Style", "Palatino Linotype", Palatino, Georgia, serif;
   --radius: 10px;
+  --impossible: #b3264f;
+  --possible: #256b55;
 }
 
 /* The frame */
@@ -17,7 +19,7 @@
 
 .studio > main {
   display: grid;
-  grid-template: minmax(0, 1fr) / minmax(0, 1fr);
+  grid-template: minmax(0, 1fr) / minmax(0, 1fr) 22rem;
 }
 
 .masthead {
@@ -105,3 +107,74 @@
 .toolbar hr { height: auto; margin: 4px; border: 0; border-left: 1px solid var(--border) }
 
 .toolbar [aria-pressed="true"] { background: var(--foreground); color: var(--background) }
+
+.halo { fill: none; stroke-width: 58; stroke-linejoin: round; opacity: 0.25 }
+
+.tag rect { fill: var(--possible) }
+.tag.impossible rect { fill: var(--impossible) }
+.tag text { fill: white; font-size: 15px; font-weight: 600; text-anchor: middle }
+
+/* The report */
+
+.panel {
+  display: flex;
+  flex-direction: column;
+  gap: 0.9rem;
+  padding: 1.25rem;
+  border-left: 1px solid var(--border);
+  overflow-y: auto;
+}
+
+.panel h2 { margin: 0; font-size: 1.6rem }
+.panel p { margin: 0 }
+
+.cheat { padding-left: 0.75rem; border-left: 3px solid var(--impossible) }
+
+.ledger { display: grid; gap: 0.9rem }
+
+.tally { display: grid; grid-template-columns: repeat(3, 1fr); gap: 0.4rem; margin: 0 }
+.tally div { padding: 0.5rem 0; border-radius: var(--radius); background: var(--muted); text-align: center }
+.tally dd { margin: 0 }
+.tally dt, .tally .parts { color: var(--muted-foreground); font-size: 0.75rem }
+.tally .total { font-size: 1.5rem; font-weight: 600; line-height: 1.3 }
+
+.loops {
+  flex: 0 1 auto;
+  min-height: 3.5rem;
+  margin: 0 -0.5rem;
+  padding: 2px;
+  list-style: none;
+  overflow-y: auto;
+}
+
+.loops li { margin: 0 }
+
+.loops button {
+  display: flex;
+  align-items: center;
+  gap: 0.75rem;
+  width: 100%;
+  height: 52px;
+  padding: 0 0.5rem;
+  border-radius: var(--radius);
+}
+
+.loops button:hover, .loops [aria-pressed="true"] { background: var(--muted) }
+.loops .name { flex: 1; text-align: start }
+.loops small { color: var(--muted-foreground) }
+
+.loops svg { width: 42px; height: 42px; fill: none; stroke: currentColor; stroke-linejoin: round }
+.loops path { vector-effect: non-scaling-stroke }
+.skeleton-line { opacity: 0.25 }
+.loop-line { stroke-width: 2 }
+
+.verdict {
+  padding: 0.15rem 0.6rem;
+  border-radius: 1rem;
+  background: var(--possible);
+  color: white;
+  font-size: 0.75rem;
+  font-weight: 600;
+}
+
+.verdict.impossible { background: var(--impossible) }

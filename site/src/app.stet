@@ -3,6 +3,7 @@ import widgets/shortcuts
 import widgets/tooltips
 import ./commands { commands, run }
 import ./header { Header }
+import ./panel { Panel }
 import ./stage { Stage }
 
 view Page() {
@@ -10,7 +11,7 @@ view Page() {
 
   <div class="studio" on.keydown={if @listener.press(event, commands) is some(id) { run(id) }}>
     <Header/>
-    <main><Stage/></main>
+    <main><Stage/><Panel/></main>
     <tooltips.Tooltips/>
   </div>
 }

@@ -25,6 +25,21 @@ pub fn take_census(figure: Figure) -> Census {
   }
 }
 
+pub fn Census.index_of(self, wanted: Loop?) -> Int? {
+  struts = Set.of((try wanted).struts())
+  @loops.find_where(found => Set.of(found.struts()) == struts)
+}
+
+// After a change, attention goes to a loop that's new. If there isn't one, it stays where it was.
+pub fn Census.next_to_follow(self, earlier: [Loop], followed: Loop?) -> Loop? {
+  known = Set.of(earlier.flat_map(found => found.struts()))
+  if @loops.first_where(found => found.struts().any(strut => not known.has(strut))) is some(fresh) {
+    return fresh
+  }
+
+  if @index_of(followed) is not none { followed } else { @loops.first() }
+}
+
 // Starts from the survey's tree, which has no loops, and puts the other struts back one at a time.
 // Each new loop is that strut, and a way home over the struts that were there before it.
 fn find_loops(figure: Figure, survey: Survey, wants_all: Bool) -> List<Loop>? {
@@ -43,7 +58,7 @@ fn find_loops(figure: Figure, survey: Survey, wants_all: Bool) -> List<Loop>? {
     for way in ways {
       found =
         Loop.closed(strut.foot, [strut.axis.uphill()] + way) else panic("a way didn't lead home")
-      loops.push(found.downhill())
+      loops.push(found.downhill().from_top())
     }
 
     if wants_all and loops.size > max_loops { return none }

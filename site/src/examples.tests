@@ -17,5 +17,5 @@ expect counts(:ring) == (0, 1, 0)
 
 test "one of the cube's crossings defies depth" {
   cube = Example.cube.figure()
-  expect cube.crossings().count(point => Survey(cube).is_defied_at(cube, point)) == 1
+  expect Survey(cube).defiant_crossings(cube) == [Point { a: 1, b: -1 }]
 }

@@ -100,3 +100,16 @@ pub fn Loop.struts(self) -> List<Strut> {
   points = @points()
   List.filled_by(@steps.size, i => Strut.leaving(points[i], @steps[i]))
 }
+
+// The same loop, starting from its highest corner.
+pub fn Loop.from_top(self) -> Loop {
+  heights = @heights()
+  var top: Int? = none
+  for i, step in @steps {
+    is_corner = step != @steps[(i - 1).floor_mod(@steps.size)]
+    if is_corner and heights[i] >= heights[top else i] { top = i }
+  }
+
+  first = top else panic("a loop has no corner")
+  Loop.closed(@points()[first], @steps[first..] + @steps[..first]) else panic("a loop came open")
+}

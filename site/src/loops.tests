@@ -29,3 +29,8 @@ test "a loop that's turned downhill visits the same points" {
   climb = closed([:plus_x, :plus_x, :plus_y, :plus_z, :minus_x])
   expect climb.downhill().points() == climb.points().reversed()
 }
+
+test "a loop can be started from its highest corner" {
+  frame = closed([:plus_x, :plus_x, :plus_y, :minus_x, :minus_x, :minus_y]).from_top()
+  expect frame.start == Point { a: 2, b: 1 } and frame.heights() == [0, -1, -2, -3, -2, -1, 0]
+}

@@ -3,6 +3,8 @@ import extra/zoomable/buttons
 import ./camera { frame }
 import ./guides { Guides }
 import ./hand
+import ./inspection
+import ./labels { Halo, Tag }
 import ./picture { faces_of, ruled_lines }
 import ./studio
 import ./toolbar { Toolbar }
@@ -29,7 +31,11 @@ pub view Stage() {
         transform="translate({camera.placement.x} {camera.placement.y}) scale({camera.placement.scale})"
       >
         <path class="ruled" d={ruled} stroke={studio.material.side}/>
+        if inspection.followed is some(found) and inspection.census.loops.size > 1 {
+          <Halo found={found}/>
+        }
         <Beams/>
+        if inspection.followed is some(found) { <Tag found={found}/> }
         <Guides/>
       </g>
     </svg>

@@ -75,8 +75,12 @@ pub fn Survey.true_heights(self, figure: Figure, point: Point) -> Map<Level, Int
   Map.of(nodes, node => (node.level, @place(node).height))
 }
 
+pub fn Survey.defiant_crossings(self, figure: Figure) -> List<Point> {
+  figure.crossings().filter(point => @is_defied_at(figure, point))
+}
+
 // Whether a crossing shows a beam in front of one that's really nearer, as Escher's cube does.
-pub fn Survey.is_defied_at(self, figure: Figure, point: Point) -> Bool {
+fn Survey.is_defied_at(self, figure: Figure, point: Point) -> Bool {
   heights = @true_heights(figure, point) else return false
   heights.any((front, low) => heights.any((back, high) => front > back and low < high))
 }

@@ -1,0 +1,65 @@
+import test_tabs { BrowserTab, css, open_tab }
+import ./driver { click_at, draw, numbers_in, open_example }
+import ./sketch { stroke }
+
+with test_tabs
+
+fn headline_of(tab: BrowserTab) -> Text { tab.texts(css(".panel h2"))[0] }
+
+fn followed_name(tab: BrowserTab) -> List<Text> {
+  tab.texts(css(".loops [aria-pressed=true] .name"))
+}
+
+test "the opening triangle is reported as impossible, with its sums" {
+  tab = open_tab("/")
+  expect headline_of(tab) == "This loop can't exist"
+  expect tab.texts(css(".total")) == ["−5", "−5", "−5"]
+  expect tab.texts(css(".parts"))[0] == "0 up, 5 down"
+  expect tab.is_visible("A lap looks as if it ends where it began, but it's 15 steps further down.")
+  expect tab.texts(css(".tag")) == ["Impossible"] and tab.count(css(".cheat")) == 0
+}
+
+test "a loop is reported once it's closed, and no longer once it's cut" {
+  tab = open_tab("/")
+  tab.click("New sheet")
+  draw(tab, stroke(0, 0, "+x3 +y2 -x3"))
+  expect headline_of(tab) == "No loops yet" and tab.count(css(".tag")) == 0
+  draw(tab, stroke(0, 2, "-y2"))
+  expect headline_of(tab) == "This loop could exist"
+  expect tab.texts(css(".parts")) == ["3 up, 3 down", "2 up, 2 down", "0 up, 0 down"]
+  expect tab.texts(css(".total")) == ["0", "0", "0"] and tab.texts(css(".tag")) == ["Possible"]
+  tab.click("Erase")
+  click_at(tab, 1, 0)
+  expect headline_of(tab) == "No loops yet" and tab.count(css(".ledger")) == 0
+}
+
+test "each loop has its own label, and any of them can be followed" {
+  tab = open_tab("/")
+  open_example(tab, "Waterfall")
+  expect headline_of(tab) == "4 of 6 loops can't exist"
+  expect tab.texts(css(".loops small")) == [9, 9, 9, 15, 12, 12].map(size => "{size} steps")
+  expect tab.texts(css(".verdict"))
+    == List<Text>.filled(4, "Impossible") + List<Text>.filled(2, "Possible")
+  tab.click(css(".loops .name", text: "Loop 5 12 steps"))
+  expect followed_name(tab) == ["Loop 5 12 steps"] and tab.texts(css(".tag")) == ["Possible"]
+  expect numbers_in(tab, ".halo", "d").size == 2 * 13
+}
+
+test "a new loop is followed, and stays so through a stroke that closes none" {
+  tab = open_tab("/")
+  draw(tab, stroke(-2, 2, "+x1 +y1 -x1 -y1"))
+  expect followed_name(tab) == ["Loop 2 4 steps"]
+  draw(tab, stroke(0, -3, "+y3"))
+  expect followed_name(tab) == ["Loop 2 4 steps"]
+}
+
+test "Escher's cube cheats at a crossing, though its loops add up" {
+  tab = open_tab("/")
+  open_example(tab, "Escher's cube")
+  expect headline_of(tab) == "Every loop adds up"
+  expect tab.is_visible(
+    "1 crossing cheats: the beam that's shown in front is really the further one."
+  )
+  click_at(tab, 1, -1)
+  expect headline_of(tab) == "Every loop adds up" and tab.count(css(".cheat")) == 0
+}

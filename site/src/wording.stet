@@ -1,0 +1,37 @@
+// The sentences that report on a figure.
+import ./census { Census }
+import ./loops { Loop }
+
+pub fn verdict(found: Loop) -> Str {
+  if found.is_impossible() { "Impossible" } else { "Possible" }
+}
+
+pub fn headline(census: Census) -> Text {
+  total = census.loops.size
+  impossible = census.loops.count(found => found.is_impossible())
+  match (total, impossible) {
+    (0, _) => "No loops yet"
+    (1, 0) => "This loop could exist"
+    (1, _) => "This loop can't exist"
+    (_, 0) => "Every loop adds up"
+    _ if not census.is_complete => "At least {impossible.with_noun("loop", "loops")} can't exist"
+    _ => "{impossible} of {total} loops can't exist"
+  }
+}
+
+pub fn explanation(found: Loop) -> Text {
+  if not found.is_impossible() {
+    return "The steps cancel out, so a lap ends just where it began."
+  }
+
+  "A lap looks as if it ends where it began, but it's {found.drop()} steps further down."
+}
+
+pub fn defiance(crossings: Int) -> Text {
+  cheats = crossings.with_noun("crossing cheats", "crossings cheat")
+  "{cheats}: the beam that's shown in front is really the further one."
+}
+
+pub fn signed(number: Int) -> Text {
+  if number > 0 { "+{number}" } else if number < 0 { "−{-number}" } else { "0" }
+}
