@@ -16,7 +16,7 @@ pub fn faces_of(figure: Figure) -> List<Faces> {
   })
 }
 
-fn cube_position(point: Point) -> Vector { position(point) / F64(cubes_per_step) }
+pub fn cube_position(point: Point) -> Vector { position(point) / F64(cubes_per_step) }
 
 // The box round the middles of a figure's beams, or none if it has no beams.
 pub fn bounds_of(figure: Figure) -> Bounds? {
