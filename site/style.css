@@ -132,6 +132,26 @@
 
 .ledger { display: grid; gap: 0.9rem }
 
+.altimeter { margin: 0; padding: 0.5rem; border: 1px solid var(--border); border-radius: var(--radius) }
+.altimeter > svg { display: block; width: 100%; max-height: 9rem }
+.altimeter text { fill: var(--muted-foreground); font-size: 11px }
+
+.altimeter figcaption {
+  display: flex;
+  align-items: center;
+  justify-content: space-between;
+  padding-left: 0.5rem;
+  color: var(--foreground);
+  font-weight: 600;
+  font-variant-numeric: tabular-nums;
+}
+
+.ground { fill: var(--muted) }
+.profile { fill: none; stroke: var(--foreground); stroke-width: 2; stroke-linejoin: round }
+.start-level { stroke: var(--muted-foreground); stroke-dasharray: 3 4 }
+.shortfall { stroke: var(--impossible); stroke-width: 3; stroke-linecap: round }
+.dot { stroke: var(--foreground) }
+
 .tally { display: grid; grid-template-columns: repeat(3, 1fr); gap: 0.4rem; margin: 0 }
 .tally div { padding: 0.5rem 0; border-radius: var(--radius); background: var(--muted); text-align: center }
 .tally dd { margin: 0 }

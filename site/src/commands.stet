@@ -2,15 +2,17 @@
 import widgets/shortcuts { Command, Keys }
 import ./figure { Figure }
 import ./hand
+import ./rolling
 import ./studio
 
-pub table Action | label: Str         | keys: Str {
-  draw           | "Draw"             | "b"
-  erase          | "Erase"            | "e"
-  undo           | "Undo"             | "mod+z"
-  redo           | "Redo"             | "mod+shift+z"
-  clear          | "New sheet"        | "n"
-  abandon        | "Abandon a stroke" | "escape"
+pub table Action | label: Str               | keys: Str {
+  draw           | "Draw"                   | "b"
+  erase          | "Erase"                  | "e"
+  undo           | "Undo"                   | "mod+z"
+  redo           | "Redo"                   | "mod+shift+z"
+  clear          | "New sheet"              | "n"
+  roll           | "Roll or pause the ball" | "p"
+  abandon        | "Abandon a stroke"       | "escape"
 }
 
 pub const commands: List<Command<Action>> = Action.all.map(id => Command {
@@ -28,6 +30,7 @@ pub fn run(id: Action) {
     :undo => studio.undo()
     :redo => studio.redo()
     :clear => start_on(Figure())
+    :roll => rolling.toggle()
     :abandon => {}
   }
 }

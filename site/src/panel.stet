@@ -1,4 +1,5 @@
 // The report beside the sheet.
+import ./altimeter { Altimeter }
 import ./figure { Figure }
 import ./grid { Axis }
 import ./inspection
@@ -28,6 +29,7 @@ pub view Panel() {
 view Ledger(found: Loop) {
   <div class="ledger">
     <p class="explanation">{explanation(found)}</p>
+    <Altimeter course={found}/>
     <dl class="tally">
       for axis in Axis.all {
         (up, down) = (

@@ -5,6 +5,7 @@ import ./guides { Guides }
 import ./hand
 import ./inspection
 import ./labels { Halo, Tag }
+import ./marble { Marble }
 import ./picture { faces_of, ruled_lines }
 import ./studio
 import ./toolbar { Toolbar }
@@ -35,7 +36,10 @@ pub view Stage() {
           <Halo found={found}/>
         }
         <Beams/>
-        if inspection.followed is some(found) { <Tag found={found}/> }
+        if inspection.followed is some(found) {
+          <Marble course={found}/>
+          <Tag found={found}/>
+        }
         <Guides/>
       </g>
     </svg>

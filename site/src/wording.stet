@@ -1,4 +1,5 @@
 // The sentences that report on a figure.
+import ./ball { Ball, progress }
 import ./census { Census }
 import ./loops { Loop }
 
@@ -25,6 +26,15 @@ pub fn explanation(found: Loop) -> Text {
   }
 
   "A lap looks as if it ends where it began, but it's {found.drop()} steps further down."
+}
+
+pub fn ball_report(course: Loop, ball: Ball) -> Text {
+  fallen = ball.steps_fallen(course)
+  steps = fallen.abs().with_noun("step", "steps")
+  if ball.is_at_rest { return "At rest, {steps} down" }
+  lap = "Lap {progress(course, ball.distance).laps + 1}"
+  if fallen == 0 { return "{lap}: level with its start" }
+  "{lap}: {steps} {if fallen > 0 { "down" } else { "up" }}"
 }
 
 pub fn defiance(crossings: Int) -> Text {
