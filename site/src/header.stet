@@ -6,6 +6,7 @@ import ./examples { Example }
 import ./figure { Figure }
 import ./materials { Material }
 import ./picture { bounds_of, faces_of }
+import ./saving { SaveMenu }
 import ./sketch { figure_of, stroke }
 import ./studio
 
@@ -15,6 +16,7 @@ pub view Header() {
     <h1>"Impossible Beam Brush"</h1>
     <ExampleMenu/>
     <MaterialMenu/>
+    <SaveMenu/>
   </header>
 }
 

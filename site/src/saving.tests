@@ -1,0 +1,44 @@
+import test_tabs { css, open_tab }
+import ./driver { draw, open_example }
+import ./sketch { stroke }
+
+with test_tabs
+
+const rolling_picture = "Picture with the ball rolling (SVG)"
+
+test "a still picture has the same faces and shades as the page" {
+  tab = open_tab("/")
+  open_example(tab, "Escher's cube")
+  tab.click("Colors")
+  tab.click("Lagoon")
+  tab.click("Save")
+  tab.click("Still picture (SVG)")
+  [file] = tab.downloads() else panic("there should be one download")
+  expect file.name == "beams.svg" and not file.text().contains("<circle")
+  for (axis, shade) in [("x", "#1f6580"), ("y", "#4fc1b0"), ("z", "#d9f7e8")] {
+    path = tab.attribute(css(".beams .faces-{axis}"), "d") else panic("the faces aren't drawn")
+    expect file.text().contains("<path d='{path}' fill='{shade}'")
+  }
+}
+
+test "in a rolling picture, the ball hides at the three crossings that it goes under" {
+  tab = open_tab("/")
+  open_example(tab, "Woven star")
+  tab.click("Save")
+  tab.click(rolling_picture)
+  text = tab.downloads()[0].text()
+  expect text.contains("<animateTransform attributeName='transform' type='translate' dur='6.30s'")
+
+  // Each crossing hides it on the step before and the step after. The first is 2 steps into 18.
+  expect text.split_text("<animate ").list().size == 7
+  expect text.contains("keyTimes='0.00000;0.05556;0.11111' dur='6.30s'")
+}
+
+test "there's nothing to save on an empty sheet, and no ball to save without a loop" {
+  tab = open_tab("/")
+  tab.click("New sheet")
+  expect tab.is_disabled("Save")
+  draw(tab, stroke(0, 0, "+x2"))
+  tab.click("Save")
+  expect tab.is_disabled(rolling_picture) and tab.is_enabled("Still picture (SVG)")
+}
