@@ -1,5 +1,6 @@
 // Impossible Beam Brush. README.md says what's in each file.
 import widgets/shortcuts
+import widgets/toasts
 import widgets/tooltips
 import ./commands { commands, run }
 import ./header { Header }
@@ -12,6 +13,7 @@ view Page() {
   <div class="studio" on.keydown={if @listener.press(event, commands) is some(id) { run(id) }}>
     <Header/>
     <main><Stage/><Panel/></main>
+    <toasts.ToastList/>
     <tooltips.Tooltips/>
   </div>
 }

@@ -20,6 +20,12 @@ pub Figure is Json
 
 pub fn Figure.new() -> Figure { Figure { struts: Set(), stacks: Map() } }
 
+// Returns none if any of it is off the sheet.
+pub fn Figure.from_parts(struts: Set<Strut>, stacks: Map<Point, Stack>) -> Figure? {
+  if not struts.keys().all(strut => strut.is_on_sheet()) { return none }
+  Figure { struts, stacks }
+}
+
 pub fn Figure.is_empty(self) -> Bool { @struts.size == 0 }
 
 pub fn Figure.stack(self, point: Point) -> Stack { @stacks.get(point) else Stack {} }

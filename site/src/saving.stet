@@ -1,8 +1,13 @@
-// The ways to take a figure away from the page.
+// The ways to take a figure away from the page, and to bring one back.
+import browser
 import icons { Icon }
+import router
 import widgets/menus
+import widgets/toasts
 import ./inspection
+import ./link
 import ./loops { Loop }
+import ./materials { Material }
 import ./poster { poster }
 import ./studio
 
@@ -17,6 +22,9 @@ pub view SaveMenu() {
     <menus.MenuItem on.click={download(none)}>
       <Icon name={icons.image}/>"Still picture (SVG)"
     </menus.MenuItem>
+    <menus.MenuItem on.click={copy_link()}>
+      <Icon name={icons.link}/>"Copy a link to it"
+    </menus.MenuItem>
   </menus.Menu>
 }
 
@@ -25,4 +33,32 @@ fn download(course: Loop?) {
   Files.download(
     Files.from_bytes(name, "image/svg+xml", poster(studio.figure, studio.material, course))
   )
+}
+
+action copy_link() {
+  skip if running
+
+  query = "figure={link.encode(studio.figure)}&colors={studio.material.name}"
+  address = "{browser.window.location.origin}{browser.window.location.pathname}?{query}"
+  if await Clipboard.write(address) {
+    toasts.show("The link is copied.", kind: :success)
+  } else {
+    toasts.show("This browser wouldn't copy the link.", kind: :error)
+  }
+}
+
+// The code is taken out of the address, or a reload would undo whatever has been drawn since.
+task open_shared_figure {
+  code = router.query("figure") else return
+  colors = Material.from_name(router.query("colors") else "")
+  router.replace("?")
+  if link.decode(code) is some(shared) and not shared.is_empty() {
+    studio.open(shared)
+    if colors is some(material) { studio.choose_material(material) }
+    if studio.can_undo {
+      toasts.show("This figure came from a link. Undo brings back the one you had.")
+    }
+  } else {
+    toasts.show("That link is damaged, so its figure can't be shown.", kind: :error)
+  }
 }

@@ -1,5 +1,6 @@
 import test_tabs { css, open_tab }
-import ./driver { draw, open_example }
+import ./driver { draw, open_example, shows }
+import ./examples { Example }
 import ./sketch { stroke }
 
 with test_tabs
@@ -41,4 +42,30 @@ test "there's nothing to save on an empty sheet, and no ball to save without a l
   draw(tab, stroke(0, 0, "+x2"))
   tab.click("Save")
   expect tab.is_disabled(rolling_picture) and tab.is_enabled("Still picture (SVG)")
+}
+
+test "a link opens the same figure and colors in another browser, where it can be undone" {
+  tab = open_tab("/")
+  open_example(tab, "Woven star")
+  tab.click("Colors")
+  tab.click("Lagoon")
+  tab.click("Save")
+  tab.click("Copy a link to it")
+  expect tab.is_visible("The link is copied.")
+  (page, some(query)) = (tab.copied() else "").cut('?') else panic("the link has no query")
+  expect page.starts_with("http") and page.ends_with("/")
+
+  friend = open_tab("/?{query}", browser: "friend")
+  expect shows(friend, Example.star.figure()) and friend.address() == "/"
+  expect friend.attribute(css(".beams .faces-z"), "fill") == "#d9f7e8"
+  friend.click("Undo")
+  expect shows(friend, Example.triangle.figure())
+}
+
+test "a damaged link says so, and leaves the drawing alone" {
+  for code in ["FBQ", ""] {
+    tab = open_tab("/?figure={code}")
+    expect tab.is_visible("That link is damaged, so its figure can't be shown.")
+    expect shows(tab, Example.triangle.figure())
+  }
 }
