@@ -69,7 +69,8 @@
 
 .ruled {
   fill: none;
-  opacity: 0.22;
+  opacity: 0.25;
+  transition: opacity 0.4s;
   vector-effect: non-scaling-stroke;
 }
 
@@ -77,6 +78,13 @@
   stroke-width: 1.5;
   stroke-linejoin: round;
 }
+
+.sculpture { stroke-width: 1.5; stroke-linecap: round; stroke-linejoin: round }
+.cubes { stroke-width: 0.6 }
+.gap { stroke-width: 4; stroke-dasharray: 1 10 }
+
+#sheet:has(.sculpture) { cursor: grab }
+#sheet:has(.sculpture) .ruled { opacity: 0 }
 
 .trail {
   fill: none;

@@ -2,6 +2,7 @@
 import widgets/shortcuts { Command, Keys }
 import ./figure { Figure }
 import ./hand
+import ./peek
 import ./rolling
 import ./studio
 
@@ -11,6 +12,7 @@ pub table Action | label: Str               | keys: Str {
   undo           | "Undo"                   | "mod+z"
   redo           | "Redo"                   | "mod+shift+z"
   clear          | "New sheet"              | "n"
+  peek           | "Side view"              | "s"
   roll           | "Roll or pause the ball" | "p"
   abandon        | "Abandon a stroke"       | "escape"
 }
@@ -30,6 +32,7 @@ pub fn run(id: Action) {
     :undo => studio.undo()
     :redo => studio.redo()
     :clear => start_on(Figure())
+    :peek => peek.toggle()
     :roll => rolling.toggle()
     :abandon => {}
   }

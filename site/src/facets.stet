@@ -49,7 +49,7 @@ pub fn visible_facets(figure: Figure) -> Map<Point, Facet> {
   seen
 }
 
-fn arms_of(figure: Figure, node: Node) -> List<Heading> {
+pub fn arms_of(figure: Figure, node: Node) -> List<Heading> {
   stack = figure.stack(node.point)
   Heading.all.filter(arm => stack.level(arm.axis) == node.level and figure.has_arm(node.point, arm))
 }

@@ -4,6 +4,7 @@ import ./camera
 import ./figure { Figure, Stroke }
 import ./grid { Strut }
 import ./paper { Vector }
+import ./peek
 import ./picking { beam_at, beams_along, crossing_at }
 import ./snap { snap }
 import ./studio
@@ -16,6 +17,7 @@ type Gesture =
   | drawing(trail: List<Vector>)
   | erasing(last: Vector, struts: Set<Strut>)
   | panning
+  | turning
 
 pub var tool = Tool.brush
 var pointers = gestures.Pointers.new()
@@ -39,6 +41,7 @@ fn changed(take figure: Figure, drawn: Stroke?, struts: [Strut]) -> Figure {
 
 pub fn pick_up(chosen: Tool) {
   @tool = chosen
+  peek.stop()
   abandon()
 }
 
@@ -46,10 +49,12 @@ pub fn press(event: PointerEvent) {
   @pointers.press(event)
   @hover = none
   at = camera.under(event)
+  if not peek.is_on { peek.stop() }  // A press doesn't wait for the figure to finish turning back.
 
   // A second finger turns a stroke into a pinch.
   @gesture = match @tool {
     _ if @pointers.count() > 1 or event.button != 0 => :panning
+    _ if peek.is_on => :turning
     :brush => :drawing([at])
     :eraser => :erasing(at, Set.of(beam_at(studio.figure, at)))
   }
@@ -64,6 +69,7 @@ pub fn move(event: PointerEvent) {
     :erasing(last, struts) =>
       @gesture = :erasing(at, Set.of(struts.keys() + beams_along(studio.figure, last, at)))
     :panning => camera.follow(motion, event)
+    :turning => peek.drag(Vector { x: motion.dx, y: motion.dy })
     :idle => {}
   }
 }

@@ -6,7 +6,9 @@ import ./hand
 import ./inspection
 import ./labels { Halo, Tag }
 import ./marble { Marble }
+import ./peek
 import ./picture { faces_of, ruled_lines }
+import ./side_view { SideView }
 import ./studio
 import ./toolbar { Toolbar }
 
@@ -32,15 +34,7 @@ pub view Stage() {
         transform="translate({camera.placement.x} {camera.placement.y}) scale({camera.placement.scale})"
       >
         <path class="ruled" d={ruled} stroke={studio.material.side}/>
-        if inspection.followed is some(found) and inspection.census.loops.size > 1 {
-          <Halo found={found}/>
-        }
-        <Beams/>
-        if inspection.followed is some(found) {
-          <Marble course={found}/>
-          <Tag found={found}/>
-        }
-        <Guides/>
+        if peek.is_showing { <SideView/> } else { <FrontView/> }
       </g>
     </svg>
     <Toolbar/>
@@ -50,6 +44,18 @@ pub view Stage() {
       on.zoom={if value == 0.0 { camera.fit(studio.figure) } else { camera.zoom(value.sqrt()) }}
     />
   </section>
+}
+
+view FrontView() {
+  if inspection.followed is some(found) and inspection.census.loops.size > 1 {
+    <Halo found={found}/>
+  }
+  <Beams/>
+  if inspection.followed is some(found) {
+    <Marble course={found}/>
+    <Tag found={found}/>
+  }
+  <Guides/>
 }
 
 view Beams() {

@@ -2,15 +2,19 @@
 import icons { Icon }
 import ./commands { Action, run }
 import ./hand
+import ./peek
 import ./studio
 
 pub view Toolbar() {
   <div class="toolbar" role="group" aria-label="Tools">
-    <ActionButton id={:draw} aria-pressed={hand.tool == :brush}>
+    <ActionButton id={:draw} aria-pressed={hand.tool == :brush and not peek.is_on}>
       <Icon name={icons.brush}/><span>"Draw"</span>
     </ActionButton>
-    <ActionButton id={:erase} aria-pressed={hand.tool == :eraser}>
+    <ActionButton id={:erase} aria-pressed={hand.tool == :eraser and not peek.is_on}>
       <Icon name={icons.eraser}/><span>"Erase"</span>
+    </ActionButton>
+    <ActionButton id={:peek} aria-pressed={peek.is_on}>
+      <Icon name={icons.rotate_3d}/><span>"Side view"</span>
     </ActionButton>
     <hr/>
     <ActionButton id={:undo} disabled={not studio.can_undo}>

@@ -1,0 +1,42 @@
+import test_tabs { BrowserTab, css, open_tab, wait }
+import ./driver { draw, numbers_in, open_example, shows }
+import ./examples { Example }
+import ./sketch { stroke }
+
+with test_tabs
+
+fn gap_length(tab: BrowserTab) -> F64 {
+  [x1, y1, x2, y2] = numbers_in(tab, ".gap", "d") else panic("the gap isn't a line")
+  (x2 - x1).hypot(y2 - y1).round()
+}
+
+// The ends are 636.4 apart in depth, so the gap is that times the sine of the turn.
+test "the side view opens the triangle's gap, and closes it on the way back" {
+  tab = open_tab("/")
+  tab.click("Side view")
+  expect gap_length(tab) == 0.0 and tab.count(css(".beams")) == 0
+  wait(2s)
+  expect gap_length(tab) == 239.0
+  tab.click("Side view")
+  wait(2s)
+  expect tab.count(css(".sculpture")) == 0 and shows(tab, Example.triangle.figure())
+}
+
+test "a drag in the side view turns the figure as far as it can go, and draws nothing" {
+  tab = open_tab("/")
+  tab.click("Side view")
+  draw(tab, stroke(0, 2, "-y6"))
+  wait(2s)
+  expect gap_length(tab) == 349.0 and tab.is_disabled("Undo")
+}
+
+test "picking up a tool or an example leaves the side view at once" {
+  tab = open_tab("/")
+  tab.press("s")
+  wait(500ms)
+  tab.click("Erase")
+  expect shows(tab, Example.triangle.figure())
+  tab.press("s")
+  open_example(tab, "Waterfall")
+  expect shows(tab, Example.waterfall.figure())
+}
