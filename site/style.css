@@ -60,7 +60,10 @@
   cursor: crosshair;
   touch-action: none;
   user-select: none;
+  outline-offset: -3px;
 }
+
+#sheet:focus:not(:focus-visible) { outline: none }
 
 #sheet:has(.crossing, .doomed) { cursor: pointer }
 

@@ -43,6 +43,13 @@ pub fn zoom(scale: F64) {
   @placement.follow(Motion { x: 0.0, y: 0.0, scale }, min_scale, max_scale)
 }
 
+pub fn bring_into_view(at: Vector) {
+  reach = 0.4 * frame
+  seen = at * @placement.scale
+  @placement.x = @placement.x.clamp(-reach - seen.x, reach - seen.x)
+  @placement.y = @placement.y.clamp(-reach - seen.y, reach - seen.y)
+}
+
 // Centers a figure, and zooms out if it needs the room.
 pub fn fit(figure: Figure) {
   bounds = bounds_of(figure)?.padded(80.0) else {

@@ -25,7 +25,7 @@ pub fn move_along(tab: BrowserTab, positions: [Vector]) {
 }
 
 // Traces a stroke, a little to one side of the grid, and leaves the pointer down.
-pub fn begin(tab: BrowserTab, stroke: Stroke) {
+pub fn trace_out(tab: BrowserTab, stroke: Stroke) {
   trail = stroke.points().map(point => position(point) + Vector { x: 7.0, y: -5.0 })
   move_along(tab, trail[..1])
   tab.pointer_down()
@@ -33,7 +33,7 @@ pub fn begin(tab: BrowserTab, stroke: Stroke) {
 }
 
 pub fn draw(tab: BrowserTab, stroke: Stroke) {
-  begin(tab, stroke)
+  trace_out(tab, stroke)
   tab.pointer_up()
 }
 

@@ -23,9 +23,10 @@ pub var tool = Tool.brush
 var pointers = gestures.Pointers.new()
 var gesture = Gesture.idle
 
-// Where a mouse or a pen is, while it isn't pressed.
+// Where a press would land.
 pub var hover: Vector? = none
 
+pub live is_idle = @gesture == :idle
 pub live trail: List<Vector> = if @gesture is :drawing(so_far) { so_far } else { [] }
 live draft: Stroke? = if @trail.size > 1 { snap(@trail, studio.figure) } else { none }
 live erased: List<Strut> = if @gesture is :erasing(_, struts) { struts.keys() } else { [] }
@@ -47,40 +48,56 @@ pub fn pick_up(chosen: Tool) {
 
 pub fn press(event: PointerEvent) {
   @pointers.press(event)
-  @hover = none
-  at = camera.under(event)
-  if not peek.is_on { peek.stop() }  // A press doesn't wait for the figure to finish turning back.
+  leave()
 
   // A second finger turns a stroke into a pinch.
-  @gesture = match @tool {
-    _ if @pointers.count() > 1 or event.button != 0 => :panning
-    _ if peek.is_on => :turning
-    :brush => :drawing([at])
-    :eraser => :erasing(at, Set.of(beam_at(studio.figure, at)))
+  if @pointers.count() > 1 or event.button != 0 {
+    @gesture = :panning
+  } else {
+    begin(camera.under(event))
   }
 }
 
 pub fn move(event: PointerEvent) {
-  at = camera.under(event)
-  if @pointers.count() == 0 and not event.touch { @hover = at }
+  if @pointers.count() == 0 and not event.touch { point_at(camera.under(event)) }
   motion = @pointers.move(event) else return
   match @gesture {
-    :drawing(so_far) => @gesture = :drawing(so_far + [at])
-    :erasing(last, struts) =>
-      @gesture = :erasing(at, Set.of(struts.keys() + beams_along(studio.figure, last, at)))
     :panning => camera.follow(motion, event)
     :turning => peek.drag(Vector { x: motion.dx, y: motion.dy })
-    :idle => {}
+    else => drag_to(camera.under(event))
   }
 }
 
 pub fn lift(event: PointerEvent) {
   is_tap = @pointers.lift(event)
   if @pointers.count() > 0 { return }
-  at = camera.under(event)
+  finish(camera.under(event), is_tap)
+  if not event.touch { point_at(camera.under(event)) }
+}
+
+pub fn point_at(at: Vector) { @hover = at }
+
+pub fn begin(at: Vector) {
+  if not peek.is_on { peek.stop() }  // A press doesn't wait for the figure to finish turning back.
+  @gesture = match @tool {
+    _ if peek.is_on => :turning
+    :brush => :drawing([at])
+    :eraser => :erasing(at, Set.of(beam_at(studio.figure, at)))
+  }
+}
+
+pub fn drag_to(at: Vector) {
+  @gesture = match @gesture {
+    :drawing(so_far) => :drawing(so_far + [at])
+    :erasing(last, struts) =>
+      :erasing(at, Set.of(struts.keys() + beams_along(studio.figure, last, at)))
+    else => return
+  }
+}
+
+pub fn finish(at: Vector, is_tap: Bool) {
   if is_tap and @gesture is :drawing(_) { flip_at(at) } else { studio.change_to(@preview) }
   abandon()
-  if not event.touch { @hover = at }
 }
 
 fn flip_at(at: Vector) {
@@ -96,11 +113,17 @@ pub fn cancel(event: PointerEvent) {
 
 pub fn abandon() { @gesture = :idle }
 
+// The keyboard's pen can't be lifted once the sheet has lost the focus.
+pub fn lose_focus() {
+  if @pointers.count() == 0 { abandon() }
+  leave()
+}
+
 pub fn leave() { @hover = none }
 
 // The sheet stays still under a stroke.
 pub fn turn_wheel(event: PointerEvent) {
   event.prevent_default()
-  if @gesture == :idle { camera.follow(gestures.wheel(event), event) }
+  if @is_idle { camera.follow(gestures.wheel(event), event) }
   leave()
 }

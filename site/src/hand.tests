@@ -1,5 +1,5 @@
 import test_tabs { BrowserTab, css, open_blank_tab, open_tab }
-import ./driver { begin, click_at, draw, in_view, move_along, numbers_in, sheet, shows }
+import ./driver { click_at, draw, in_view, move_along, numbers_in, sheet, shows, trace_out }
 import ./examples { Example }
 import ./grid { Point }
 import ./paper { position }
@@ -25,7 +25,7 @@ fn touch_screen() -> BrowserTab {
 
 test "a stroke shows as a beam while it's drawn, and stays" {
   tab = open_tab("/")
-  begin(tab, bar)
+  trace_out(tab, bar)
   expect shows(tab, triangle_and([bar])) and tab.count(css(".trail")) == 1
   tab.pointer_up()
   expect shows(tab, triangle_and([bar])) and tab.count(css(".trail")) == 0
@@ -55,7 +55,7 @@ test "a click on a joint or on bare paper changes nothing" {
 
 test "Escape abandons a stroke" {
   tab = open_tab("/")
-  begin(tab, bar)
+  trace_out(tab, bar)
   tab.press("escape")
   move_along(tab, [position(Point { a: 0, b: 1 })])
   tab.pointer_up()
@@ -124,7 +124,7 @@ test "one sweep of the eraser takes every beam that it passes, and is one step t
 test "Undo in the middle of a stroke abandons it" {
   tab = open_tab("/")
   draw(tab, bar)
-  begin(tab, stroke(1, 0, "+z3"))
+  trace_out(tab, stroke(1, 0, "+z3"))
   tab.press("ctrl+z")
   tab.pointer_up()
   expect shows(tab, triangle_and([])) and tab.is_enabled("Redo")

@@ -4,6 +4,7 @@ import ./camera { frame }
 import ./guides { Guides }
 import ./hand
 import ./inspection
+import ./keyboard
 import ./labels { Halo, Tag }
 import ./marble { Marble }
 import ./peek
@@ -19,8 +20,11 @@ pub view Stage() {
     <svg
       id="sheet"
       viewBox="{-frame / 2.0} {-frame / 2.0} {frame} {frame}"
-      role="img"
-      aria-label="The drawing"
+      role="application"
+      aria-label="The sheet. The arrows, Page Up and Page Down move the pen. Space lowers or lifts it."
+      tabindex="0"
+      on.keydown={keyboard.press(event)}
+      on.blur={hand.lose_focus()}
       on.pointerdown={hand.press(event)}
       on.pointermove={hand.move(event)}
       on.pointerup={hand.lift(event)}

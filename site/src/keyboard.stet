@@ -1,0 +1,49 @@
+// Drawing without a pointer. The keys move a pen along the grid, and Space puts it down or lifts
+// it.
+import ./camera
+import ./grid { Heading, Point }
+import ./hand
+import ./paper { position, stride }
+import ./peek
+
+var pen = Point {}
+
+table heading_for(key: Str) -> Heading? {
+  "ArrowLeft"  => :plus_y
+  "ArrowRight" => :minus_y
+  "ArrowUp"    => :plus_z
+  "ArrowDown"  => :minus_z
+  "PageUp"     => :minus_x
+  "PageDown"   => :plus_x
+  else         => none
+}
+
+pub fn press(event: KeyEvent) {
+  if event.ctrl or event.meta or event.alt { return }
+  if heading_for(event.key) is some(heading) {
+    if peek.is_on { peek.drag(stride(heading) / 2.0) } else { move_pen(@pen.step(heading)) }
+  } else if event.key == " " {
+    if not event.repeat and not peek.is_on { toggle_pen() }
+  } else {
+    return
+  }
+
+  event.prevent_default()
+}
+
+fn move_pen(to: Point) {
+  if not to.is_on_sheet() { return }
+  @pen = to
+  camera.bring_into_view(position(to))
+  hand.point_at(position(to))
+  hand.drag_to(position(to))
+}
+
+fn toggle_pen() {
+  move_pen(@pen)
+  if hand.is_idle {
+    hand.begin(position(@pen))
+  } else {
+    hand.finish(position(@pen), is_tap: hand.trail.all(at => at == position(@pen)))
+  }
+}

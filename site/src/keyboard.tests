@@ -1,0 +1,49 @@
+import test_tabs { BrowserTab, css, open_tab }
+import ./driver { numbers_in, sheet, shows }
+import ./grid { Point }
+import ./sketch { figure_of, stroke }
+
+with test_tabs
+
+fn empty_sheet() -> BrowserTab {
+  tab = open_tab("/")
+  tab.click("New sheet")
+  tab.focus(sheet)
+  tab
+}
+
+fn press_all(tab: BrowserTab, keys: Str) {
+  for key in keys.words() { tab.press(key) }
+}
+
+test "an impossible triangle can be drawn with keys alone" {
+  tab = empty_sheet()
+  press_all(tab, "space pagedown pagedown left left up up space")
+  expect shows(tab, figure_of([stroke(0, 0, "+x2 +y2 +z2")]))
+  expect tab.is_visible("This loop can't exist")
+}
+
+test "Space twice flips the crossing under the pen, or erases the beam there" {
+  tab = empty_sheet()
+  press_all(tab, "left space right right space left up space down down space up space space")
+  var expected = figure_of([stroke(0, 1, "-y2"), stroke(-1, -1, "-z2")])
+  expected.flip(Point {})
+  expect shows(tab, expected)
+  press_all(tab, "e space space")
+  expect shows(tab, figure_of([stroke(-1, -1, "-z2")]))
+}
+
+test "a stroke is abandoned when the focus leaves the sheet" {
+  tab = empty_sheet()
+  press_all(tab, "space left left")
+  expect shows(tab, figure_of([stroke(0, 0, "+y2")]))
+  tab.press("tab")
+  expect shows(tab, figure_of([])) and tab.count(css(".anchor")) == 0
+}
+
+test "the view follows the pen, which stops at the border" {
+  tab = empty_sheet()
+  for _ in 0..25 { tab.press("right") }
+  expect numbers_in(tab, ".anchor", "transform") == [1159.1, -310.6]
+  expect numbers_in(tab, ".world", "transform")[0].is_near(240.0 - 1159.1, 0.1)
+}
