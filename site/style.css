@@ -50,8 +50,11 @@
 
 .stage {
   position: relative;
-  overflow: hidden;
+  display: grid;
+  grid-template-rows: minmax(0, 1fr) auto;
 }
+
+.paper { position: relative; overflow: hidden }
 
 #sheet {
   display: block;
@@ -123,7 +126,36 @@
 
 .tag rect { fill: var(--possible) }
 .tag.impossible rect { fill: var(--impossible) }
-.tag text { fill: white; font-size: 15px; font-weight: 600; text-anchor: middle }
+.tag text { fill: white; font-size: 13px; font-weight: 600; text-anchor: middle }
+
+.template {
+  fill: none;
+  stroke-width: 5;
+  stroke-linecap: round;
+  stroke-dasharray: 1 14;
+  animation: march 1s linear infinite;
+}
+
+@keyframes march { to { stroke-dashoffset: -15 } }
+
+@media (prefers-reduced-motion: reduce) {
+  .template { animation: none }
+}
+
+.hint {
+  position: absolute;
+  inset: auto auto 0.6rem 0.75rem;
+  max-width: calc(100% - 10.5rem);
+  margin: 0;
+  padding: 0.4rem 0.8rem;
+  border-radius: var(--radius);
+  background: var(--background);
+  box-shadow: 0 1px 6px #0002;
+  pointer-events: none;
+}
+
+.help { width: 34rem }
+.help header { display: flex; align-items: center; justify-content: space-between }
 
 /* The report */
 
@@ -151,7 +183,7 @@
   display: flex;
   align-items: center;
   justify-content: space-between;
-  padding-left: 0.5rem;
+  padding: 0.25rem 0 0 0.5rem;
   color: var(--foreground);
   font-weight: 600;
   font-variant-numeric: tabular-nums;
@@ -209,3 +241,36 @@
 }
 
 .verdict.impossible { background: var(--impossible) }
+
+/* On a narrow screen the report goes under the sheet, and the page scrolls. */
+
+@media (max-width: 52rem) and (orientation: portrait), (max-width: 40rem) {
+  .studio { height: auto }
+  .studio > main { grid-template: max(66svh, 20rem) auto / minmax(0, 1fr) }
+  .masthead { padding-inline: 0.6rem; gap: 0 }
+  .masthead h1 { font-size: 1.05rem }
+  .panel { border-top: 1px solid var(--border); border-left: 0 }
+  .loops { max-height: 20rem }
+  .tag > * { scale: 1.3 }
+}
+
+@media (max-width: 40rem), (max-height: 30rem) {
+  .hint {
+    position: static;
+    max-width: none;
+    border-radius: 0;
+    background: var(--muted);
+    box-shadow: none;
+    font-size: 0.8rem;
+    text-align: center;
+  }
+}
+
+@media (max-width: 58rem) {
+  .toolbar span { display: none }
+  .toolbar button { padding-inline: 0.6rem }
+}
+
+@media (max-width: 22rem) {
+  .masthead > .thumbnail { display: none }
+}

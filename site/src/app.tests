@@ -1,4 +1,6 @@
 import test_tabs { BrowserTab, css, open_tab }
+import ./driver { move_along, numbers_in, open_example }
+import ./paper { Vector }
 
 with test_tabs
 
@@ -13,4 +15,53 @@ test "the page opens on a figure in three shades, whose colors can be changed" {
   tab.click("Colors")
   tab.click("Woodcut")
   expect shades(tab) == ["#4a4742", "#b3ada0", "#fffdf7"]
+}
+
+test "the hint says what to try next" {
+  tab = open_tab("/")
+  expect tab.is_visible("Drag anywhere to draw more beams. Rough strokes are fine.")
+  tab.click("Side view")
+  expect tab.is_visible("Drag to turn it. Dots mark each gap that the front view hides.")
+  open_example(tab, "Escher's cube")
+  expect tab.is_visible("Tap a crossing to change which beam is in front.")
+  tab.click("Side view")
+  expect tab.is_visible("Drag to turn it. With no impossible loop, it has no gap to hide.")
+  tab.click("Erase")
+  expect tab.is_visible("Tap a beam to erase it, or sweep across several.")
+}
+
+test "tracing the triangle on a new sheet makes an impossible loop" {
+  tab = open_tab("/")
+  tab.click("New sheet")
+  outline = numbers_in(tab, ".template", "d").chunks(2).list()
+  trail = outline.map(pair => Vector { x: pair[0], y: pair[1] })
+  move_along(tab, trail[..1])
+  tab.pointer_down()
+  move_along(tab, trail)
+  tab.pointer_up()
+  expect tab.is_visible("This loop can't exist") and tab.count(css(".template")) == 0
+}
+
+test "the help opens and closes, and keys do nothing behind it" {
+  tab = open_tab("/")
+  tab.click("How it works")
+  expect tab.is_visible("Roll or pause the ball")
+  tab.press("n")
+  tab.click("Close")
+  expect tab.count(css("dialog")) == 0 and tab.is_disabled("Undo")
+}
+
+test "the page fits a small phone" {
+  tab = open_tab("/")
+  tab.resize(320, 640)
+  expect not tab.overflows_horizontally(css("html"))
+  toolbar = tab.bounding_box(css(".toolbar"))
+  expect toolbar.x >= 0.0 and toolbar.x + toolbar.width <= 320.0
+  expect not tab.bounding_box(css(".hint")).overlaps(tab.bounding_box("Zoom in"))
+}
+
+test "nothing that's pressed at random breaks the page" {
+  set_time_limit(120s)
+  tab = open_tab("/")
+  tab.run_random_steps(60)
 }

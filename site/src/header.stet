@@ -4,6 +4,7 @@ import widgets/menus
 import ./commands { start_on }
 import ./examples { Example }
 import ./figure { Figure }
+import ./help { HelpButton }
 import ./materials { Material }
 import ./picture { bounds_of, faces_of }
 import ./saving { SaveMenu }
@@ -16,6 +17,7 @@ pub view Header() {
     <h1>"Impossible Beam Brush"</h1>
     <ExampleMenu/>
     <MaterialMenu/>
+    <HelpButton/>
     <SaveMenu/>
   </header>
 }

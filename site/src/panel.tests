@@ -16,7 +16,7 @@ test "the opening triangle is reported as impossible, with its sums" {
   expect tab.texts(css(".total")) == ["−5", "−5", "−5"]
   expect tab.texts(css(".parts"))[0] == "0 up, 5 down"
   expect tab.is_visible("A lap looks as if it ends where it began, but it's 15 steps further down.")
-  expect tab.texts(css(".tag")) == ["Impossible"] and tab.count(css(".cheat")) == 0
+  expect tab.texts(css(".tag")) == ["Impossible loop"] and tab.count(css(".cheat")) == 0
 }
 
 test "a loop is reported once it's closed, and no longer once it's cut" {
@@ -27,7 +27,7 @@ test "a loop is reported once it's closed, and no longer once it's cut" {
   draw(tab, stroke(0, 2, "-y2"))
   expect headline_of(tab) == "This loop could exist"
   expect tab.texts(css(".parts")) == ["3 up, 3 down", "2 up, 2 down", "0 up, 0 down"]
-  expect tab.texts(css(".total")) == ["0", "0", "0"] and tab.texts(css(".tag")) == ["Possible"]
+  expect tab.texts(css(".total")) == ["0", "0", "0"] and tab.texts(css(".tag")) == ["Possible loop"]
   tab.click("Erase")
   click_at(tab, 1, 0)
   expect headline_of(tab) == "No loops yet" and tab.count(css(".ledger")) == 0
@@ -41,7 +41,7 @@ test "each loop has its own label, and any of them can be followed" {
   expect tab.texts(css(".verdict"))
     == List<Text>.filled(4, "Impossible") + List<Text>.filled(2, "Possible")
   tab.click(css(".loops .name", text: "Loop 5 12 steps"))
-  expect followed_name(tab) == ["Loop 5 12 steps"] and tab.texts(css(".tag")) == ["Possible"]
+  expect followed_name(tab) == ["Loop 5 12 steps"] and tab.texts(css(".tag")) == ["Possible loop"]
   expect numbers_in(tab, ".halo", "d").size == 2 * 13
 }
 

@@ -2,8 +2,9 @@
 import ./facets { cubes_per_step, visible_facets }
 import ./figure { Figure }
 import ./grid { Axis, Heading, Point, sheet_radius }
+import ./loops { Loop }
 import ./outline { outlines }
-import ./paper { Bounds, Vector, polygon, polyline, position }
+import ./paper { Bounds, Vector, points_near, polygon, polyline, position }
 
 // Every face that points along one axis. They're a single path, so they can only have one shade.
 pub data Faces { key facing: Axis, path: Text }
@@ -22,6 +23,18 @@ pub fn cube_position(point: Point) -> Vector { position(point) / F64(cubes_per_s
 pub fn bounds_of(figure: Figure) -> Bounds? {
   Bounds.around(figure.struts.keys()
     .flat_map(strut => [position(strut.foot), position(strut.head())]))
+}
+
+// A place for a label, just above or below a point of a loop. It's the lowest one that's clear of
+// every beam, if any is.
+pub fn clear_spot_beside(found: Loop, figure: Figure) -> Vector {
+  offset = Vector { y: 64.0 }
+  spots = found.points().flat_map(point => [position(point) + offset, position(point) - offset])
+  spots.min_by(spot => (not is_clear(spot, figure), -spot.y)) else panic("a loop has no points")
+}
+
+fn is_clear(spot: Vector, figure: Figure) -> Bool {
+  [-40.0, 0.0, 40.0].all(x => not figure.touches(points_near(spot + Vector { x })[0]))
 }
 
 // The lines that are ruled on the sheet. Each starts at the border, and crosses to the other side.

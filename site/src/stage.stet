@@ -3,6 +3,7 @@ import extra/zoomable/buttons
 import ./camera { frame }
 import ./guides { Guides }
 import ./hand
+import ./help { Hint, Template }
 import ./inspection
 import ./keyboard
 import ./labels { Halo, Tag }
@@ -16,7 +17,11 @@ import ./toolbar { Toolbar }
 const ruled = ruled_lines()
 
 pub view Stage() {
-  <section class="stage" style.background-color={studio.material.paper}>
+  <section class="stage"><Sheet/><Hint/></section>
+}
+
+view Sheet() {
+  <div class="paper" style.background-color={studio.material.paper}>
     <svg
       id="sheet"
       viewBox="{-frame / 2.0} {-frame / 2.0} {frame} {frame}"
@@ -47,13 +52,14 @@ pub view Stage() {
       can_zoom_out={camera.can_zoom_out}
       on.zoom={if value == 0.0 { camera.fit(studio.figure) } else { camera.zoom(value.sqrt()) }}
     />
-  </section>
+  </div>
 }
 
 view FrontView() {
   if inspection.followed is some(found) and inspection.census.loops.size > 1 {
     <Halo found={found}/>
   }
+  if studio.figure.is_empty() { <Template/> }
   <Beams/>
   if inspection.followed is some(found) {
     <Marble course={found}/>

@@ -1,0 +1,81 @@
+// What tells someone how to use the page.
+import icons { Icon }
+import widgets/dialog
+import widgets/shortcuts
+import ./commands { commands }
+import ./hand
+import ./inspection
+import ./paper { polyline, position }
+import ./peek
+import ./sketch { stroke }
+import ./studio
+
+pub view Hint() {
+  <p class="hint">{next_thing_to_try()}</p>
+}
+
+fn next_thing_to_try() -> Str {
+  if peek.is_on and inspection.census.loops.any(found => found.is_impossible()) {
+    "Drag to turn it. Dots mark each gap that the front view hides."
+  } else if peek.is_on {
+    "Drag to turn it. With no impossible loop, it has no gap to hide."
+  } else if hand.tool == :eraser {
+    "Tap a beam to erase it, or sweep across several."
+  } else if studio.figure.is_empty() {
+    "Drag to draw. Try tracing the triangle, as roughly as you like."
+  } else if studio.figure.crossings().is_empty() {
+    "Drag anywhere to draw more beams. Rough strokes are fine."
+  } else {
+    "Tap a crossing to change which beam is in front."
+  }
+}
+
+// A triangle to trace, on a sheet that's still empty.
+pub view Template() {
+  corners = stroke(3, 1, "-x4 -y4 -z4").points().map(position)
+
+  <path class="template" d={polyline(corners)} stroke={studio.material.side}/>
+}
+
+pub view HelpButton() {
+  var is_open = false
+
+  <button class="ghost icon" aria-label="How it works" on.click={@is_open = true}>
+    <Icon name={icons.circle_question_mark}/>
+  </button>
+  if @is_open {
+    <dialog.Dialog class="help" aria-label="How it works" on.close={@is_open = false}>
+      <header>
+        <h2>"How it works"</h2>
+        <button class="ghost icon" aria-label="Close" on.click={@is_open = false}>
+          <Icon name={icons.x}/>
+        </button>
+      </header>
+      <Explanation/>
+      <shortcuts.Sheet commands={commands}/>
+    </dialog.Dialog>
+  }
+}
+
+view Explanation() {
+  <p>
+    "You're looking straight down on the beams, and every one of them slopes. Each step along one "
+    "goes a step up or down along x, y or z."
+  </p>
+  <p>
+    "From just here, one step down each of the three looks like no move at all. So a loop can seem "
+    "to close while its steps don't add up to zero. Such a loop is impossible, and the ball never "
+    "reaches the bottom of it."
+  </p>
+  <h3>"Drawing"</h3>
+  <ul>
+    <li>"Beams join where one ends or turns, and cross where both go straight on."</li>
+    <li>"Tap a crossing to change which is in front. Later strokes leave your choice alone."</li>
+    <li>"Scroll, or use two fingers, to move the sheet. Pinch to zoom."</li>
+  </ul>
+  <h3>"Keys"</h3>
+  <p>
+    "Tab to the sheet, and move the pen with the arrows, Page Up and Page Down. Space lowers or "
+    "lifts it, and twice in one place is a tap."
+  </p>
+}
