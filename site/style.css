@@ -174,6 +174,7 @@
 .cheat { padding-left: 0.75rem; border-left: 3px solid var(--impossible) }
 
 .ledger { display: grid; gap: 0.9rem }
+.ledger h3 { margin: 0 0 -0.7rem }
 
 .altimeter { margin: 0; padding: 0.5rem; border: 1px solid var(--border); border-radius: var(--radius) }
 .altimeter > svg { display: block; width: 100%; max-height: 9rem }

@@ -65,3 +65,11 @@ test "nothing that's pressed at random breaks the page" {
   tab = open_tab("/")
   tab.run_random_steps(60)
 }
+
+test "typing in a menu finds an item, and runs no shortcut" {
+  tab = open_tab("/")
+  tab.click("Examples")
+  tab.press("e")
+  tab.press("n")
+  expect tab.is_disabled("Undo") and tab.attribute("Erase", "aria-pressed") == "false"
+}

@@ -28,6 +28,9 @@ pub view Panel() {
 
 view Ledger(found: Loop) {
   <div class="ledger">
+    if inspection.census.loops.size > 1 and inspection.followed_index is some(i) {
+      <h3>"The ball is on loop {i + 1}"</h3>
+    }
     <p class="explanation">{explanation(found)}</p>
     <Altimeter course={found}/>
     <dl class="tally">

@@ -42,6 +42,7 @@ test "each loop has its own label, and any of them can be followed" {
     == List<Text>.filled(4, "Impossible") + List<Text>.filled(2, "Possible")
   tab.click(css(".loops .name", text: "Loop 5 12 steps"))
   expect followed_name(tab) == ["Loop 5 12 steps"] and tab.texts(css(".tag")) == ["Possible loop"]
+  expect tab.is_visible("The ball is on loop 5")
   expect numbers_in(tab, ".halo", "d").size == 2 * 13
 }
 
