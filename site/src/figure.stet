@@ -70,6 +70,12 @@ pub fn Figure.is_crossing(self, point: Point) -> Bool {
 
 pub fn Figure.crossings(self) -> List<Point> { @stacks.keys().filter(point => @is_crossing(point)) }
 
+// The points where a beam stops without meeting anything.
+pub fn Figure.loose_ends(self) -> List<Point> {
+  ends = @struts.keys().flat_map(strut => [strut.foot, strut.head()])
+  ends.filter(point => Heading.all.count(heading => @has_arm(point, heading)) == 1)
+}
+
 // Every beam and joint is still there, and so is every choice that was made by hand.
 spec fn preserves(before: Figure, after: Figure) -> Bool {
   (every strut in before.struts { after.struts.has(strut) })

@@ -8,7 +8,7 @@ import ./runs { Run, runs_of }
 // The end of a stroke is drawn to a beam that's this near.
 const pull = 0.7 * step_length
 
-// Where a stroke that begins here will start.
+// Where a neat stroke that begins here will start.
 pub fn anchor(at: Vector, figure: Figure) -> Point {
   nearest_where(at, point => figure.touches(point)) else points_near(at)[0]
 }
@@ -19,17 +19,20 @@ fn nearest_where(at: Vector, is_taken: fn(Point) -> Bool) -> Point? {
 
 // The trail has at least one position.
 pub fn snap(trail: [Vector], figure: Figure) -> Stroke {
-  var stroke = Stroke { start: anchor(trail[0], figure) }
+  (start, end) = (trail[0], trail[trail.size - 1])
   runs = runs_of(trail)
-  last = runs.last() else return stroke
-  end = trail[trail.size - 1]
+  last = runs.last() else return Stroke { start: anchor(start, figure) }
+  reach = reach_of(runs)
+  var stroke = Stroke { start: target_near(start, reach, figure) else anchor(start, figure) }
 
   // The last run is left until it's known where it should end, since that decides its line.
   for i in 2..runs.size { turn_onto(edit stroke, runs[i - 2], runs[i - 1], none) }
-  goal = if is_closing(trail, runs) {
+  goal: Point? = if runs.size >= 3 and start.distance_to(end) <= reach {
     stroke.start
+  } else if nearest_where(end, point => stroke.points().has(point)) is some(own) {
+    own
   } else {
-    nearest_where(end, point => figure.touches(point) or stroke.points().has(point))
+    target_near(end, reach, figure, apart_from: stroke.start)
   }
 
   if runs.size >= 2 { turn_onto(edit stroke, runs[runs.size - 2], last, goal) }
@@ -42,10 +45,16 @@ pub fn snap(trail: [Vector], figure: Figure) -> Stroke {
   stroke
 }
 
-// The rougher a stroke is, the further it may miss its own start and still be taken for a loop.
-fn is_closing(trail: [Vector], runs: [Run]) -> Bool {
-  reach = (0.6 + 4.0 * roughness(runs)).clamp(0.7, 2.0) * step_length
-  runs.size >= 3 and trail[0].distance_to(trail[trail.size - 1]) <= reach
+// The rougher a stroke is, the further it may miss its own start, or a beam's loose end, and still
+// be joined to it.
+fn reach_of(runs: [Run]) -> F64 { (0.6 + 5.0 * roughness(runs)).clamp(0.7, 2.3) * step_length }
+
+// The point of the figure that an end of a stroke was probably meant for.
+fn target_near(at: Vector, reach: F64, figure: Figure, apart_from: Point? = none) -> Point? {
+  if nearest_where(at, point => figure.touches(point)) is some(point) { return point }
+  ends = figure.loose_ends()
+    .filter(point => apart_from != point and position(point).distance_to(at) <= reach)
+  ends.min_by(point => position(point).distance_to(at))
 }
 
 // How far the samples stray from straight lines along their headings, on average, in rows.

@@ -63,6 +63,28 @@ test "a rough triangle becomes Penrose's, at any likely size and tilt" {
   }
 }
 
+test "a rough triangle that's drawn a side at a time closes too" {
+  for phase in 0..6 {
+    corners = [Vector { x: -180.0, y: 130.0 }, Vector { y: -175.0 }, Vector { x: 190.0, y: 140.0 }]
+    var figure = Figure()
+    for i in 0..3 {
+      figure.draw(snap(by_hand([corners[i], corners[(i + 1) % 3]], 9.0, F64(phase)), figure))
+    }
+
+    expect take_census(figure).loops.map(found => found.is_impossible()) == [true]
+  }
+}
+
+test "a short, crooked stroke from a loose end isn't pulled back to it" {
+  trail = [Vector {}, Vector { x: 66.0, y: 22.0 }]
+  expect snap(trail, figure_of([stroke(0, 0, "+y3")])) == stroke(0, 0, "+x1")
+}
+
+test "a neat stroke can start and end a step away from loose ends" {
+  beside = stroke(0, 1, "+x4")
+  expect snap(traced(beside), figure_of([stroke(0, 0, "+x4")])) == beside
+}
+
 test "a neat stroke that stops a step short of its start stays open" {
   open = stroke(0, 0, "+x4 +y4 +z3")
   expect snap(traced(open), Figure()) == open
