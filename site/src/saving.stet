@@ -11,12 +11,19 @@ import ./materials { Material }
 import ./poster { poster }
 import ./studio
 
+// In a saved picture the ball never stops, so it's only put on a loop that's impossible.
+live endless_loop = if inspection.followed?.is_impossible() == true {
+  inspection.followed
+} else {
+  inspection.census.loops.first_where(found => found.is_impossible())
+}
+
 pub view SaveMenu() {
   <menus.Menu class="primary" aria-label="Save" disabled={studio.figure.is_empty()}>
     view label() {
       <Icon name={icons.download}/><span class="wide-only">"Save"</span>
     }
-    <menus.MenuItem disabled={inspection.followed is none} on.click={download(inspection.followed)}>
+    <menus.MenuItem disabled={@endless_loop is none} on.click={download(@endless_loop)}>
       <Icon name={icons.film}/>"Picture with the ball rolling (SVG)"
     </menus.MenuItem>
     <menus.MenuItem on.click={download(none)}>

@@ -35,11 +35,20 @@ test "in a rolling picture, the ball hides at the three crossings that it goes u
   expect text.contains("keyTimes='0.00000;0.05556;0.11111' dur='6.30s'")
 }
 
-test "there's nothing to save on an empty sheet, and no ball to save without a loop" {
+test "a saved ball rolls on an impossible loop, even if a possible one is being followed" {
+  tab = open_tab("/")
+  draw(tab, stroke(-2, 2, "+x1 +y1 -x1 -y1"))
+  expect tab.texts(css(".tag")) == ["Possible loop"]
+  tab.click("Save")
+  tab.click(rolling_picture)
+  expect tab.downloads()[0].text().contains("dur='5.25s'")  // That's the triangle's 15 steps.
+}
+
+test "there's nothing to save on an empty sheet, and no ball without an impossible loop" {
   tab = open_tab("/")
   tab.click("New sheet")
   expect tab.is_disabled("Save")
-  draw(tab, stroke(0, 0, "+x2"))
+  draw(tab, stroke(0, 0, "+x2 +y2 -x2 -y2"))
   tab.click("Save")
   expect tab.is_disabled(rolling_picture) and tab.is_enabled("Still picture (SVG)")
 }
