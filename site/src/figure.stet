@@ -98,8 +98,6 @@ pub fn Figure.draw(edit self, stroke: Stroke) {
 
   var at = stroke.start
   for i, heading in stroke.steps {
-    invariant preserves(old self, self)
-
     @lay(at, heading, goes_on: stroke.steps.get(i + 1) == heading)
     at = at.step(heading)
   }

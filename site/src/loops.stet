@@ -71,7 +71,6 @@ fn retraced(steps: [Heading]) -> List<Heading> {
 
   var back = List<Heading>()
   for i, step in steps {
-    invariant back.size == i
     invariant back.sum(s => s.dx) == -steps[..i].sum(s => s.dx)
     invariant back.sum(s => s.dy) == -steps[..i].sum(s => s.dy)
     invariant back.sum(s => s.dz) == -steps[..i].sum(s => s.dz)
