@@ -16,7 +16,7 @@ test "the opening triangle is reported as impossible, with its sums" {
   expect tab.texts(css(".total")) == ["−5", "−5", "−5"]
   expect tab.texts(css(".parts"))[0] == "0 up, 5 down"
   expect tab.is_visible("A lap looks as if it ends where it began, but it's 15 steps further down.")
-  expect tab.texts(css(".tag")) == ["Impossible loop"] and tab.count(css(".cheat")) == 0
+  expect tab.texts(css(".tag.impossible")) == ["Impossible loop"] and tab.count(css(".cheat")) == 0
 }
 
 test "a loop is reported once it's closed, and no longer once it's cut" {
@@ -50,6 +50,10 @@ test "a new loop is followed, and stays so through a stroke that closes none" {
   tab = open_tab("/")
   draw(tab, stroke(-2, 2, "+x1 +y1 -x1 -y1"))
   expect followed_name(tab) == ["Loop 2 4 steps"]
+  diamond = [-216.3, 4.2, -158.3, -11.4, -200.8, -53.8, -258.7, -38.3, -216.3, 4.2]
+  expect numbers_in(tab, ".halo", "d") == diamond
+  expect numbers_in(tab, "[aria-pressed=true] .loop-line", "d") == diamond
+  expect tab.texts(css(".impossible")) == ["Impossible"]
   draw(tab, stroke(0, -3, "+y3"))
   expect followed_name(tab) == ["Loop 2 4 steps"]
 }

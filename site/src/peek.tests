@@ -40,3 +40,15 @@ test "picking up a tool or an example leaves the side view at once" {
   open_example(tab, "Waterfall")
   expect shows(tab, Example.waterfall.figure())
 }
+
+test "the side view keeps a shade for each axis" {
+  tab = open_tab("/")
+  tab.click("New sheet")
+  draw(tab, stroke(0, 0, "+x1"))
+  tab.click("Side view")
+
+  // A beam of four cubes along x shows just one face toward x, and four toward each other axis.
+  for (shade, faces) in [("#7c3558", 1), ("#f0764f", 4), ("#ffd98e", 4)] {
+    expect tab.count(css(".cubes[fill='{shade}'][d^=M]")) == faces
+  }
+}

@@ -11,9 +11,11 @@ test "the ball goes round the triangle, and keeps getting lower" {
   tab = open_tab("/")
   tab.set_frame_rate(20)
   expect report(tab) == "Lap 1: level with its start"
-  start = ball_place(tab)
+
+  // It sets out from the right corner, and its third step runs from (58, -16) to (16, -58).
+  expect becomes_true(10s, () => report(tab) == "Lap 1: 2 steps down")
+  expect (ball_place(tab)[0] - 37.0).hypot(ball_place(tab)[1] + 37.0) < 45.0
   expect becomes_true(10s, () => report(tab) == "Lap 1: 7 steps down")
-  expect ball_place(tab) != start
   expect 37.0 <= numbers_in(tab, ".dot", "transform")[1] <= 43.0
   expect becomes_true(10s, () => report(tab) == "Lap 3: 31 steps down")
 }
