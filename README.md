@@ -29,9 +29,10 @@ It's written in Stet, whose pages are experimental. It has only been tried in Ch
 | A stroke never removes a beam or parts a joint. | **Proved.** That it adds its own beams is tested. |
 | A tap sends the front beam behind another, and changes no beam, joint or other crossing. | **Proved.** Finding the crossing under the pointer is tested. |
 | An impossible loop is turned so that each lap ends lower than it began. | **Proved.** That the ball laps it, and comes to rest on a possible loop, is tested. |
+| A link that's cut short is refused. | **Proved** for every figure's code, wherever it's cut. That a whole code gives its figure back, that a changed character is caught, and that the page says so and keeps your drawing, is tested. |
 
-Everything else is only tested: snapping, erasing, undo, the side view, links, saved files, and what
-the page shows.
+Everything else is only tested: snapping, erasing, undo, the side view, saved files, and what the page
+shows.
 
 ## Choices that the brief left open
 
@@ -48,6 +49,8 @@ the page shows.
 - Every loop is listed, unless there are more than 64 or the search gets too long. The page then says
   so, and lists a set of loops that all the others are combinations of.
 - A link replaces the drawing in the browser that opens it. Undo brings that back, until a reload.
+- A link's code starts with its size and a checksum. An older link has neither, and opens only if its
+  colors still follow the code, which shows that its end wasn't lost. Other damage to one can go unnoticed.
 
 ## The code
 

@@ -1,14 +1,63 @@
 // A figure as a short code, to go in an address.
 //
-// Each point that has something takes four bytes: its a and b, a bit for each strut that rises from
-// it, and its stack. A stack has two bits for each level, and one to say that it was chosen by
-// hand.
+// A code is SIZE.CHECKSUM.BODY. The start of a body is often a figure too, so it takes the size to
+// tell that the rest is missing.
+//
+// In the body, each point that has something takes four bytes: its a and b, a bit for each strut
+// that rises from it, and its stack. A stack has two bits for each level, and one to say that it
+// was chosen by hand.
 import codec
+import crc
 import ./figure { Figure }
 import ./grid { Axis, Point, Strut, sheet_radius }
 import ./stack { Level, Stack }
 
-pub fn encode(figure: Figure) -> Text {
+pub fn encode(figure: Figure) -> Text { sealed(encode_body(figure)) }
+
+// Returns none if the code is damaged.
+pub fn decode(code: Str) -> Figure? { decode_body(try unsealed(code)) }
+
+pub proof fn a_cut_code_is_refused(figure: Figure, part: Str) {
+  claim if encode(figure) returns code {
+    if code.starts_with(part) and part != code { decode(part) is none }
+  }
+
+  if encode_body(figure) returns body {
+    if sealed(body) returns code and code.starts_with(part) and part != code {
+      a_cut_breaks_the_seal(body, code, part)
+    }
+  }
+}
+
+proof fn a_cut_breaks_the_seal(body: Str, code: Str, part: Str) {
+  require code == sealed(body) and code.starts_with(part) and part != code
+  claim unsealed(part) is none
+
+  if part.cut('.') is (size, some(rest)) {
+    prove code.cut('.').0 == "{body.size}"
+    prove size == code.cut('.').0
+    prove size.to_int() == body.size
+    if rest.cut('.') is (sum, some(left)) and code.cut('.').1 is some(all_the_rest) {
+      prove all_the_rest == "{checksum(body)}.{body}"
+      prove all_the_rest.starts_with(rest)
+      prove all_the_rest.cut('.').0 == "{checksum(body)}"
+      prove sum == all_the_rest.cut('.').0
+      prove left.size < body.size
+    }
+  }
+}
+
+fn sealed(body: Str) -> Text { "{body.size}.{checksum(body)}.{body}" }
+
+fn unsealed(code: Str) -> Str? {
+  (size, some(rest)) = code.cut('.') else return none
+  (sum, some(body)) = rest.cut('.') else return none
+  if size.to_int() == body.size and sum.to_int() == checksum(body) { body } else { none }
+}
+
+fn checksum(body: Str) -> Int { crc.crc32(0, body) }
+
+fn encode_body(figure: Figure) -> Text {
   var bytes = List<u8>()
   for point in Set.of(figure.struts.keys().map(strut => strut.foot) + figure.crossings()) {
     struts =
@@ -20,10 +69,10 @@ pub fn encode(figure: Figure) -> Text {
   codec.base64_url(bytes)
 }
 
-// Returns none if the code is damaged.
-pub fn decode(code: Str) -> Figure? {
+// This can't tell whether the body has been cut short.
+pub fn decode_body(body: Str) -> Figure? {
   var struts = Set<Strut>(), stacks = Map<Point, Stack>()
-  bytes = try codec.from_base64_exact(code, codec.base64_url_safe)
+  bytes = try codec.from_base64_exact(body, codec.base64_url_safe)
   for entry in bytes.chunks(4) {
     [a, b, rising, stack] = entry else return none
     foot = Point { a: Int(a) - sheet_radius, b: Int(b) - sheet_radius }

@@ -1,3 +1,4 @@
+import ./examples { Example }
 import ./helpers { Scribble, scribbled }
 import ./picture { faces_of }
 import ./sketch { figure_of, stroke }
@@ -14,10 +15,31 @@ test "a figure at the border of the sheet has a code too" {
   expect decode(encode(border))?.struts.size == 120
 }
 
-test "a code that's cut short, off the sheet or not a code at all is refused" {
-  expect decode(codec.base64_url([20, 20, 1, 0])) == figure_of([stroke(0, 0, "+x1")])
-  expect decode(codec.base64_url([20, 20, 1])) is none
-  expect decode(codec.base64_url([40, 20, 1, 0])) is none
-  expect decode(codec.base64_url([20, 20, 1, 3])) is none
-  expect decode("<script>") is none
+fn code_of(bytes: [u8]) -> Text { sealed(codec.base64_url(bytes)) }
+
+test "a code that has part of a point, is off the sheet or isn't a code at all is refused" {
+  expect decode(code_of([20, 20, 1, 0])) == figure_of([stroke(0, 0, "+x1")])
+  expect decode(code_of([20, 20, 1])) is none
+  expect decode(code_of([40, 20, 1, 0])) is none
+  expect decode(code_of([20, 20, 1, 3])) is none
+  expect decode("<script>") is none and decode(sealed("<script>")) is none
+}
+
+// Links that have been shared have to go on working.
+expect decode("6.2733014480.FBQBAA") == figure_of([stroke(0, 0, "+x1")])
+
+test "a code is refused wherever it's cut" {
+  code = encode(each(Example.triangle, Example.star).figure())
+  expect List.filled_by(code.size, size => size).filter(size => decode(code[..size]) is not none)
+    == []
+}
+
+test "a code is refused if any character is lost or changed" {
+  code = encode(Example.triangle.figure())
+  for i in 0..code.size {
+    for other in ["", "A", "B", "1", "."] {
+      damaged = "{code[..i]}{other}{code[i + 1..]}"
+      expect damaged == code or decode(damaged) is none
+    }
+  }
 }

@@ -59,7 +59,11 @@ task open_shared_figure {
   code = router.query("figure") else return
   colors = Material.from_name(router.query("colors") else "")
   router.replace("?")
-  if link.decode(code) is some(shared) and not shared.is_empty() {
+
+  // Older links have just a body. Their colors come after it, and so show that it wasn't cut.
+  is_old_and_whole = not code.has('.') and colors is not none
+  decoded = if is_old_and_whole { link.decode_body(code) } else { link.decode(code) }
+  if decoded is some(shared) and not shared.is_empty() {
     studio.open(shared)
     if colors is some(material) { studio.choose_material(material) }
     if studio.can_undo {

@@ -6,6 +6,7 @@ import ./sketch { stroke }
 with test_tabs
 
 const rolling_picture = "Picture with the ball rolling (SVG)"
+const damaged = "That link is damaged, so its figure can't be shown."
 
 test "a still picture has the same faces and shades as the page" {
   tab = open_tab("/")
@@ -74,7 +75,26 @@ test "a link opens the same figure and colors in another browser, where it can b
 test "a damaged link says so, and leaves the drawing alone" {
   for code in ["FBQ", ""] {
     tab = open_tab("/?figure={code}")
-    expect tab.is_visible("That link is damaged, so its figure can't be shown.")
+    expect tab.is_visible(damaged)
     expect shows(tab, Example.triangle.figure())
   }
+}
+
+const triangle_body =
+  "ERMBABITAQATEwEAFBMBABUTAQAWEwIAFhQCABYVAgAWFgIAFhcCABYYBAAVFwQAFBYEABMVBAASFAQA"
+
+test "a link that's cut short between two points says so, and leaves the drawing alone" {
+  open_example(open_tab("/"), "Waterfall")
+  part = triangle_body[..32]
+  for query in [part, "80.3917080643.{part}", "80.3917080643.{part}&colors=lagoon"] {
+    tab = open_tab("/?figure={query}")
+    expect tab.is_visible(damaged) and shows(tab, Example.waterfall.figure())
+  }
+}
+
+test "a whole link opens, even an older one that has no size or checksum" {
+  seal = each("", "80.3917080643.")
+  open_example(open_tab("/"), "Waterfall")
+  tab = open_tab("/?figure={seal}{triangle_body}&colors=sunset")
+  expect shows(tab, Example.triangle.figure()) and not tab.is_visible(damaged)
 }
