@@ -12,6 +12,26 @@ pub fn Stroke.points(self) -> List<Point> { @start.walk(@steps) }
 
 pub fn Stroke.end(self) -> Point { @points()[@steps.size] }
 
+// Whether a step of the stroke goes from one end of a strut to the other.
+spec fn Stroke.runs_along(self, strut: Strut) -> Bool {
+  any i in 0..@steps.size { @steps_along(i, strut) }
+}
+
+spec fn Stroke.steps_along(self, i: Int, strut: Strut) -> Bool {
+  require 0 <= i < @steps.size
+
+  (@is_at(i, strut.foot) and @steps[i] == strut.axis.uphill())
+    or (@is_at(i + 1, strut.foot) and @steps[i] == strut.axis.downhill())
+}
+
+// Whether the stroke is at a point after some number of steps.
+spec fn Stroke.is_at(self, count: Int, point: Point) -> Bool {
+  require 0 <= count <= @steps.size
+
+  point.a == @start.a + @steps[..count].sum(step => step.dx - step.dz)
+    and point.b == @start.b + @steps[..count].sum(step => step.dy - step.dz)
+}
+
 // A point that has no stack is a plain joint, where everything that meets is joined.
 pub type Figure { pub readonly struts: Set<Strut>, pub readonly stacks: Map<Point, Stack> }
   claim every strut in @struts { strut.is_on_sheet() }
@@ -95,9 +115,23 @@ spec fn preserves_at(before: Figure, after: Figure, point: Point) -> Bool {
 // Adds a stroke's beams, apart from any part of them that's off the sheet.
 pub fn Figure.draw(edit self, stroke: Stroke) {
   claim preserves(old self, self)
+  claim every strut: Strut {
+    if stroke.runs_along(strut) {
+      @struts.has(strut) == strut.is_on_sheet()
+    } else {
+      @struts.has(strut) == old @struts.has(strut)
+    }
+  }
 
   var at = stroke.start
   for i, heading in stroke.steps {
+    invariant preserves(old self, self) and stroke.is_at(i, at)
+    invariant every strut: Strut {
+      @struts.has(strut)
+        == (old @struts.has(strut)
+          or (strut.is_on_sheet() and any done in 0..i { stroke.steps_along(done, strut) }))
+    }
+
     @lay(at, heading, goes_on: stroke.steps.get(i + 1) == heading)
     at = at.step(heading)
   }
@@ -121,6 +155,10 @@ fn Figure.settle(edit self) {
 
 fn Figure.lay(edit self, from: Point, heading: Heading, goes_on: Bool) {
   claim preserves(old self, self)
+  claim every other: Strut {
+    @struts.has(other)
+      == (old @struts.has(other) or (other == Strut.leaving(from, heading) and other.is_on_sheet()))
+  }
 
   strut = Strut.leaving(from, heading)
   if not strut.is_on_sheet() { return }

@@ -87,3 +87,28 @@ test "joints and chosen crossings survive any stroke" (first: List<Scribble>, la
     }
   }
 }
+
+test "a stroke adds just the beams that it runs along" (first: List<Scribble>, later: Scribble) {
+  before = scribbled(first)
+
+  // The second start is close enough to the border for a stroke to leave the sheet and come back.
+  drawn = Stroke { ..later.stroke(), start: Point { a: later.a + each(0, 19), b: later.b } }
+  points = drawn.points()
+  var expected = ends_of(before)
+  for i in 1..points.size {
+    if points[i - 1].is_on_sheet() and points[i].is_on_sheet() {
+      expected.add((points[i - 1], points[i]))
+      expected.add((points[i], points[i - 1]))
+    }
+  }
+
+  var after = copy before
+  after.draw(drawn)
+  expect ends_of(after) == expected
+}
+
+// The two ends of each strut, in both orders.
+fn ends_of(figure: Figure) -> Set<(Point, Point)> {
+  Set.of(figure.struts.keys()
+    .flat_map(strut => [(strut.foot, strut.head()), (strut.head(), strut.foot)]))
+}
