@@ -27,11 +27,12 @@ It's written in Stet, whose pages are experimental. It has only been tried in Ch
 | A crossing chosen by hand survives later strokes. | **Proved:** after any stroke, the crossing is still marked as chosen, and each beam that was in front of another there still is. That a new beam goes behind them, and that the choice survives a reload or a link, is tested. |
 | Faces that point the same way share a shade. | All such faces are one SVG path, whose color comes from its axis alone. That the three shades differ is **proved**. Which way each face points is tested against a ray caster, for all 63 joints and for random figures that could be built. |
 | A stroke adds just the beams that it runs along on the sheet, and never removes a beam or parts a joint. | **Proved** for a stroke that has been snapped. Snapping, and whether a new beam joins or crosses, are tested. |
+| Erasing removes just the beams asked for. Those that are left keep their joints, and a chosen crossing keeps its order for as long as it's a crossing. | **Proved.** Finding the beam under the eraser is tested. |
 | A tap sends the front beam behind another, and changes no beam, joint or other crossing. | **Proved.** Finding the crossing under the pointer is tested. |
 | An impossible loop is turned so that each lap ends lower than it began. | **Proved.** That the ball laps it, and comes to rest on a possible loop, is tested. |
 | A link that's cut short is refused. | **Proved** for every figure's code, wherever it's cut. That a whole code gives its figure back, that a changed character is caught, and that the page says so and keeps your drawing, is tested. |
 
-Everything else is only tested: snapping, erasing, undo, the side view, saved files, and what the page
+Everything else is only tested: snapping, undo, the side view, saved files, and what the page
 shows.
 
 ## Choices that the brief left open

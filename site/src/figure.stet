@@ -112,6 +112,17 @@ spec fn preserves_at(before: Figure, after: Figure, point: Point) -> Bool {
   }
 }
 
+// Whether two figures have the same beams and joints, and so can only differ at their crossings.
+spec fn has_same_frame(first: Figure, second: Figure) -> Bool {
+  first.struts == second.struts and every point: Point {
+    every one: Axis {
+      every other: Axis {
+        first.joins(point, one, other) == second.joins(point, one, other)
+      }
+    }
+  }
+}
+
 // Adds a stroke's beams, apart from any part of them that's off the sheet.
 pub fn Figure.draw(edit self, stroke: Stroke) {
   claim preserves(old self, self)
@@ -141,12 +152,12 @@ pub fn Figure.draw(edit self, stroke: Stroke) {
 
 // Puts the nearer beam in front, at each crossing that has one and that nobody has chosen.
 fn Figure.settle(edit self) {
-  claim preserves(old self, self) and @struts == old @struts
+  claim preserves(old self, self) and has_same_frame(old self, self)
 
   survey = Survey(self)
   orders = @crossings().filter_map(point => (point, try survey.true_heights(self, point)))
   for (point, heights) in orders {
-    invariant preserves(old self, self) and @struts == old @struts
+    invariant preserves(old self, self) and has_same_frame(old self, self)
 
     stack = @stack(point)
     if not stack.is_chosen { @stacks[point] = stack.by_height(heights) }
@@ -230,10 +241,45 @@ fn Figure.run_from(self, start: Point, heading: Heading) -> List<Strut> {
   struts
 }
 
-// A choice is forgotten along with its crossing.
 pub fn Figure.erase(edit self, struts: [Strut]) {
+  claim every strut: Strut {
+    @struts.has(strut) == (old @struts.has(strut) and not struts.has(strut))
+  }
+
+  // Two beams that still meet are joined just if they were, and keep an order that was chosen.
+  claim every point: Point { keeps_what_is_left(old self, self, point) }
+
+  // A choice is forgotten along with its crossing, and only then.
+  claim every point: Point {
+    @stack(point).is_chosen == (old @stack(point).is_chosen and @is_crossing(point))
+  }
+
   for strut in struts { @struts.swap_remove(strut) }
+  @forget_spare_stacks()
+  prove every point: Point { keeps_what_is_left(old self, self, point) }
+  @settle()
+}
+
+fn Figure.forget_spare_stacks(edit self) {
+  claim @struts == old @struts
+  claim every point: Point {
+    @stack(point) == if old @is_crossing(point) { old @stack(point) } else { Stack {} }
+  }
+
   crossings = Set.of(@crossings())
   @stacks.retain((point, _) => crossings.has(point))
-  @settle()
+}
+
+spec fn keeps_what_is_left(before: Figure, after: Figure, point: Point) -> Bool {
+  is_chosen = before.stack(point).is_chosen
+  every one: Axis {
+    every other: Axis {
+      if after.has_beam(point, one) and after.has_beam(point, other) {
+        after.joins(point, one, other) == before.joins(point, one, other)
+          and (if is_chosen {
+            after.covers(point, one, other) == before.covers(point, one, other)
+          })
+      }
+    }
+  }
 }
