@@ -29,7 +29,7 @@ It's written in Stet, whose pages are experimental. It has only been tried in Ch
 | A stroke adds just the beams that it runs along on the sheet, and never removes a beam or parts a joint. | **Proved** for a stroke that has been snapped. Snapping, and whether a new beam joins or crosses, are tested. |
 | Erasing removes just the beams asked for. Those that are left keep their joints, and a chosen crossing keeps its order for as long as it's a crossing. | **Proved.** Finding the beam under the eraser is tested. |
 | A tap sends the front beam behind another, and changes no beam, joint or other crossing. | **Proved.** Finding the crossing under the pointer is tested. |
-| An impossible loop is turned so that each lap ends lower than it began. | **Proved.** That the ball laps it, and comes to rest on a possible loop, is tested. |
+| An impossible loop is turned so that each lap ends lower than it began. | **Proved** for every loop in the page's list, after it has been moved to start from its top. That the page puts the ball on one of those, and that the ball laps it, or comes to rest on a possible loop, is tested. |
 | A link that's cut short is refused. | **Proved** for every figure's code, wherever it's cut. That a whole code gives its figure back, that a changed character is caught, and that the page says so and keeps your drawing, is tested. |
 
 Everything else is only tested: snapping, undo, the side view, saved files, and what the page

@@ -10,9 +10,16 @@ const max_search_steps = 20_000
 
 // If it isn't complete, it has just enough loops for every other one to be made by combining them.
 // So either way, the figure has an impossible loop just when one of these is.
-pub data Census { loops: List<Loop>, is_complete: Bool }
+pub type Census { pub readonly loops: List<Loop>, pub readonly is_complete: Bool }
+  claim every found in @loops { runs_downhill(found) }
 
-// The loops run downhill. The impossible ones are first, and then the shortest.
+// A lap of an impossible loop ends lower than it began, and a lap of a possible one ends level.
+spec fn runs_downhill(found: Loop) -> Bool {
+  rise = found.steps.sum(step => step.rise())
+  if found.is_impossible() { rise < 0 } else { rise == 0 }
+}
+
+// The impossible loops are first, and then the shortest.
 pub fn take_census(figure: Figure) -> Census {
   survey = Survey(figure)
   all = find_loops(figure, survey, wants_all: true)
@@ -32,6 +39,8 @@ pub fn Census.index_of(self, wanted: Loop?) -> Int? {
 
 // After a change, attention goes to a loop that's new. If there isn't one, it stays where it was.
 pub fn Census.next_to_follow(self, earlier: [Loop], followed: Loop?) -> Loop? {
+  claim if result is some(next) { @loops.has(next) or followed == next }
+
   known = Set.of(earlier.flat_map(found => found.struts()))
   if @loops.first_where(found => found.struts().any(strut => not known.has(strut))) is some(fresh) {
     return fresh
@@ -43,6 +52,10 @@ pub fn Census.next_to_follow(self, earlier: [Loop], followed: Loop?) -> Loop? {
 // Starts from the survey's tree, which has no loops, and puts the other struts back one at a time.
 // Each new loop is that strut, and a way home over the struts that were there before it.
 fn find_loops(figure: Figure, survey: Survey, wants_all: Bool) -> List<Loop>? {
+  claim if result is some(listed) {
+    every found in listed { runs_downhill(found) }
+  }
+
   var network = Network {}, loops = List<Loop>()
   for strut in survey.tree { network.connect(figure, strut) }
   for strut in figure.struts {

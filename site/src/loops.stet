@@ -31,6 +31,7 @@ pub fn Loop.travel(self) -> Travel { travel_of(@steps) }
 
 // How many steps deeper a lap ends than it began. It's negative for a lap that climbs.
 pub fn Loop.drop(self) -> Int {
+  claim result == -@steps.sum(step => step.rise())
   claim result == -3 * @steps.sum(step => step.dz)
 
   var depth = 0
@@ -102,6 +103,9 @@ pub fn Loop.struts(self) -> List<Strut> {
 
 // The same loop, starting from its highest corner.
 pub fn Loop.from_top(self) -> Loop {
+  claim any first in 0..@steps.size { result.steps == @steps[first..] + @steps[..first] }
+  claim result.drop() == @drop()
+
   heights = @heights()
   var top: Int? = none
   for i, step in @steps {

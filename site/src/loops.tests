@@ -34,3 +34,13 @@ test "a loop can be started from its highest corner" {
   frame = closed([:plus_x, :plus_x, :plus_y, :minus_x, :minus_x, :minus_y]).from_top()
   expect frame.start == Point { a: 2, b: 1 } and frame.heights() == [0, -1, -2, -3, -2, -1, 0]
 }
+
+test "a loop keeps its beams when it's turned and started from the top" (out: List<Heading>) {
+  if out.is_empty() { return }
+
+  // Two more steps bring each one back to the same point of the page.
+  round = closed(out + out.flat_map(step => [step.turned(2), step.turned(4)]))
+  course = round.downhill().from_top()
+  expect Set.of(course.struts()) == Set.of(round.struts())
+  expect course.heights().last() == -(3 * out.sum(step => step.rise())).abs()
+}
