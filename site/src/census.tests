@@ -1,6 +1,7 @@
 import ./figure { Stroke }
 import ./grid { Axis, Point }
-import ./helpers { Scribble, scribbled }
+import ./helpers { Scribble, scribbled, scribbled_over, trellis }
+import ./model { count_windows, pieces_of }
 import ./sketch { figure_of, stroke }
 
 // The length of each loop, and how far it drops in a lap.
@@ -84,6 +85,7 @@ test "the census agrees with trying every walk" (scribbles: List<Scribble>) {
   figure = scribbled(scribbles)
   census = take_census(figure)
   expect census.loops.any(found => found.is_impossible()) == (Survey(figure).misfits.size > 0)
+  expect_to_stand_for_all(figure, census.loops)
   if not census.is_complete { return }
 
   var expected = Set<List<(Int, Int, Int)>>()
@@ -94,4 +96,74 @@ test "the census agrees with trying every walk" (scribbles: List<Scribble>) {
 
   expect census.loops.size == expected.size
   expect Set.of(census.loops.map(found => sorted_struts(found.struts()))) == expected
+}
+
+// Whether a loop keeps to the figure's beams, uses none twice, and turns only at joints.
+fn lies_on(figure: Figure, found: Loop) -> Bool {
+  var at = found.start, axis = found.steps[found.steps.size - 1].axis
+  for step in found.steps {
+    if not figure.has_arm(at, step) { return false }
+    if step.axis != axis and not figure.joins(at, axis, step.axis) { return false }
+    (at, axis) = (at.step(step), step.axis)
+  }
+
+  at == found.start and Set.of(found.struts()).size == found.steps.size
+}
+
+// How many of the loops aren't combinations of the ones before them, by Gaussian elimination. Two
+// loops are combined by leaving out the struts that they share.
+fn count_independent(loops: [Loop]) -> Int {
+  var rows = List<(Strut, Set<Strut>)>()
+  for found in loops {
+    var rest = Set.of(found.struts())
+    for (pivot, row) in rows {
+      if not rest.has(pivot) { continue }
+      for strut in row {
+        if rest.has(strut) { rest.swap_remove(strut) } else { rest.add(strut) }
+      }
+    }
+
+    if rest.keys().first() is some(pivot) { rows.push((pivot, rest)) }
+  }
+
+  rows.size
+}
+
+// Loops on a figure combine to make all its others if as many are independent as it has windows.
+fn expect_to_stand_for_all(figure: Figure, loops: [Loop]) {
+  expect loops.all(found => lies_on(figure, found))
+  expect count_independent(loops) == count_windows(figure)
+  expect loops.any(found => found.is_impossible())
+    == pieces_of(figure).any(piece => not piece.is_buildable)
+}
+
+test "a tangle's short list stands for all of its loops" (scribbles: List<Scribble>) {
+  figure = scribbled_over(trellis(), scribbles)
+  census = take_census(figure)
+  expect not census.is_complete and census.loops.size == count_windows(figure)
+  expect_to_stand_for_all(figure, census.loops)
+}
+
+test "the short list would do for any figure" (scribbles: List<Scribble>) {
+  figure = scribbled(scribbles)
+  loops = find_loops(figure, Survey(figure), wants_all: false) else panic("it gave up")
+  expect loops.size == count_windows(figure)
+  expect_to_stand_for_all(figure, loops)
+}
+
+test "64 loops are a complete list, and 65 aren't" {
+  count = each(64, 65)
+  figure =
+    figure_of(List.filled_by(count, i => stroke(i % 9 * 2 - 9, i / 9 * 2 - 9, "+x1 +y1 +z1")))
+  census = take_census(figure)
+  expect census.loops.size == count and census.is_complete == (count == 64)
+}
+
+test "a search that gets too long falls back on the short list" {
+  // There are 2^16 ways along this chain of diamonds, to the triangle at its end.
+  chain = List.filled_by(17, i => stroke(i - 9, i - 9, "+x1 +y1 -x1 -y1"))
+  figure = figure_of(chain + [stroke(8, 8, "+x1 +y1 +z1")])
+  census = take_census(figure)
+  expect not census.is_complete and census.loops.size == 18
+  expect_to_stand_for_all(figure, census.loops)
 }

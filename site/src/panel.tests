@@ -1,5 +1,7 @@
 import test_tabs { BrowserTab, css, open_tab }
 import ./driver { click_at, draw, numbers_in, open_example }
+import ./helpers { trellis }
+import ./link
 import ./sketch { stroke }
 
 with test_tabs
@@ -67,4 +69,14 @@ test "Escher's cube cheats at a crossing, though its loops add up" {
   )
   click_at(tab, 1, -1)
   expect headline_of(tab) == "Every loop adds up" and tab.count(css(".cheat")) == 0
+}
+
+test "a tangle says that its list is short, and adds up until one beam spoils it" {
+  too_many = "There are too many ways round to list. Any other loop is a combination of these."
+  tab = open_tab("/?figure={link.encode(trellis())}")
+  expect headline_of(tab) == "Every loop adds up" and tab.is_visible(too_many)
+  draw(tab, stroke(3, 3, "+x2 +y2 +z2"))
+  expect headline_of(tab) == "At least 1 loop can't exist" and tab.is_visible(too_many)
+  open_example(tab, "Waterfall")
+  expect not tab.is_visible(too_many)
 }

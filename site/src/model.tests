@@ -1,0 +1,47 @@
+// A slow, plain way to build a figure in space, for the survey and the census to be compared with.
+import ./figure { Figure }
+import ./grid { Axis, Heading, Point }
+
+// Where each beam at each point is in space. If a piece isn't buildable, some beam would have to be
+// in two places.
+pub data Piece { spots: Map<(Point, Axis), (Int, Int, Int)> = Map(), is_buildable: Bool = true }
+
+pub fn pieces_of(figure: Figure) -> List<Piece> {
+  var pieces = List<Piece>()
+  for strut in figure.struts {
+    if pieces.any(known => known.spots.has((strut.foot, strut.axis))) { continue }
+    var piece = Piece {}
+    piece.put(figure, strut.foot, strut.axis, (0, 0, 0))
+    pieces.push(piece)
+  }
+
+  pieces
+}
+
+fn Piece.put(edit self, figure: Figure, point: Point, axis: Axis, spot: (Int, Int, Int)) {
+  if @spots.get((point, axis)) is some(known) {
+    if known != spot { @is_buildable = false }
+    return
+  }
+
+  @spots[(point, axis)] = spot
+  for other in Axis.all {
+    if figure.joins(point, axis, other) { @put(figure, point, other, spot) }
+  }
+
+  for arm in Heading.all {
+    if arm.axis == axis and figure.has_arm(point, arm) {
+      @put(figure, point.step(arm), axis, (spot.0 + arm.dx, spot.1 + arm.dy, spot.2 + arm.dz))
+    }
+  }
+}
+
+// How many struts have to be cut to leave no loop, by Euler's formula. Joined beams count once.
+pub fn count_windows(figure: Figure) -> Int {
+  pieces = pieces_of(figure)
+  places = pieces.flat_map(piece => piece.spots.keys()).count(((point, axis)) => {
+    not Axis.all.any(other => Int(other) < Int(axis) and figure.joins(point, axis, other))
+  })
+
+  figure.struts.size - places + pieces.size
+}
