@@ -43,7 +43,8 @@ shows.
   drop, and the ball is helped over those.
 - Beams join where one ends or turns, and cross where all go straight on. A loop never turns at a crossing.
 - At a crossing that nobody has chosen, the nearer beam is in front if both are part of one piece that
-  could be built. Otherwise the order stays as it was, and a new beam starts in front.
+  could be built, even if a third beam crosses there too. It comes forward just as far as it has to.
+  Otherwise, or if they're equally near, the order stays as it was, and a new beam starts in front.
 - A crossing never changes a loop's label. If it shows the further beam in front, as in Escher's cube,
   the page says that it cheats. The side view shows true depth, whatever was chosen.
 - Erasing one of a crossing's two beams forgets the choice that was made there.

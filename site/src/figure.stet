@@ -155,12 +155,11 @@ fn Figure.settle(edit self) {
   claim preserves(old self, self) and has_same_frame(old self, self)
 
   survey = Survey(self)
-  orders = @crossings().filter_map(point => (point, try survey.true_heights(self, point)))
-  for (point, heights) in orders {
+  orders = survey.defiant_crossings(self).map(point => (point, survey.true_order(self, point)))
+  for (point, order) in orders {
     invariant preserves(old self, self) and has_same_frame(old self, self)
 
-    stack = @stack(point)
-    if not stack.is_chosen { @stacks[point] = stack.by_height(heights) }
+    if not @stack(point).is_chosen { @stacks[point] = order }
   }
 }
 

@@ -45,3 +45,12 @@ pub fn count_windows(figure: Figure) -> Int {
 
   figure.struts.size - places + pieces.size
 }
+
+// Whether two beams at a point are in one piece that could be built, with the first nearer the eye.
+pub fn is_nearer_in(pieces: [Piece], point: Point, one: Axis, other: Axis) -> Bool {
+  pieces.any(piece => {
+    (x, y, z) = piece.spots.get((point, one)) else return false
+    (other_x, other_y, other_z) = piece.spots.get((point, other)) else return false
+    piece.is_buildable and x + y + z > other_x + other_y + other_z
+  })
+}

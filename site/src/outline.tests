@@ -102,8 +102,10 @@ test "any figure that could be built is a true picture" (scribbles: List<Scribbl
   survey = Survey(figure)
   if survey.misfits.size > 0 { return }
   for point in figure.crossings() {
-    heights = survey.true_heights(figure, point) else return
-    if Set.of(heights.values()).size < heights.size { return }
+    nodes = Set.of(figure.beams_at(point).map(axis => node_at(figure, point, axis)))
+    places = nodes.keys().map(node => survey.place(node))
+    if places.any(place => place.piece != places[0].piece) { return }
+    if Set.of(places).size < places.size { return }
   }
 
   expect_true_picture(figure)

@@ -48,8 +48,17 @@ pub fn Stack.lifted(self, axis: Axis) -> Stack {
   Stack { ..raised, is_chosen: true }
 }
 
-// Reorders the levels by the height of the beams on each. Those of the same height keep their
-// order.
-pub fn Stack.by_height(self, heights: Map<Level, Int>) -> Stack {
-  @ordered_by(axis => (heights.get(@level(axis)) else 0) * 3 + @level(axis))
+// Brings each level just far enough forward to be in front of those that it's nearer than. Some
+// levels may have no depth to compare, so this can't be a plain sort.
+pub fn Stack.by_depth(self, is_nearer: fn(Level, Level) -> Bool) -> Stack {
+  @ordered_by(axis => {
+    level = @level(axis)
+    var goal = level, beaten = 0
+    for other in 0..3 {
+      if is_nearer(level, other) { (goal, beaten) = (max(goal, other), beaten + 1) }
+    }
+
+    // Of those with the same goal the nearer is in front, and a tie keeps its order.
+    (goal * 4 + beaten) * 3 + level
+  })
 }

@@ -1,7 +1,7 @@
 // Tries to build a figure in space, by giving a height to each of its nodes.
 import ./figure { Figure }
 import ./grid { Axis, Heading, Point, Strut }
-import ./stack { Level }
+import ./stack { Level, Stack }
 
 // A point of one beam, or of several that are joined there. A crossing has a node for each level.
 pub data Node { point: Point, level: Level }
@@ -66,13 +66,16 @@ fn next_node(figure: Figure, from: Node, heading: Heading) -> Node? {
   node_at(figure, from.point.step(heading), heading.axis)
 }
 
-// The true height of each level at a point. There's no such thing unless the beams there are all
-// part of one piece, and that piece could be built.
-pub fn Survey.true_heights(self, figure: Figure, point: Point) -> Map<Level, Int>? {
-  nodes = figure.beams_at(point).map(axis => node_at(figure, point, axis))
-  piece = @place(try nodes.first()).piece
-  if @impossible_pieces.has(piece) or nodes.any(node => @place(node).piece != piece) { return none }
-  Map.of(nodes, node => (node.level, @place(node).height))
+// Heights can only be compared within one piece, and only if that piece could be built.
+fn Survey.is_nearer(self, one: Node, other: Node) -> Bool {
+  (some(near), some(far)) = (@places.get(one), @places.get(other)) else return false
+  near.piece == far.piece and not @impossible_pieces.has(near.piece) and near.height > far.height
+}
+
+// The stack at a point, with each beam in front of those that it's really nearer than.
+pub fn Survey.true_order(self, figure: Figure, point: Point) -> Stack {
+  figure.stack(point)
+    .by_depth((near, far) => @is_nearer(Node { point, level: near }, Node { point, level: far }))
 }
 
 pub fn Survey.defiant_crossings(self, figure: Figure) -> List<Point> {
@@ -81,6 +84,8 @@ pub fn Survey.defiant_crossings(self, figure: Figure) -> List<Point> {
 
 // Whether a crossing shows a beam in front of one that's really nearer, as Escher's cube does.
 fn Survey.is_defied_at(self, figure: Figure, point: Point) -> Bool {
-  heights = @true_heights(figure, point) else return false
-  heights.any((front, low) => heights.any((back, high) => front > back and low < high))
+  Axis.all.any(front => Axis.all.any(back => {
+    figure.covers(point, front, back)
+      and @is_nearer(node_at(figure, point, back), node_at(figure, point, front))
+  }))
 }
