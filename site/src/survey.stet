@@ -1,7 +1,13 @@
 // Tries to build a figure in space, by giving a height to each of its nodes.
+part proofs/survey
+
 import ./figure { Figure }
 import ./grid { Axis, Heading, Point, Strut }
 import ./stack { Level, Stack }
+import ./walks {
+  a_step_is_along_a_strut, a_strut_goes_both_ways, a_walk_climbs, can_leave, climbs, climbs_add_up,
+  neighbor,
+}
 
 // A point of one beam, or of several that are joined there. A crossing has a node for each level.
 pub data Node { point: Point, level: Level }
@@ -9,6 +15,10 @@ pub data Node { point: Point, level: Level }
 pub fn node_at(figure: Figure, point: Point, axis: Axis) -> Node {
   Node { point, level: figure.stack(point).level(axis) }
 }
+
+pub fn foot_of(figure: Figure, strut: Strut) -> Node { node_at(figure, strut.foot, strut.axis) }
+
+pub fn head_of(figure: Figure, strut: Strut) -> Node { node_at(figure, strut.head(), strut.axis) }
 
 // Nodes that are connected by beams are in the same piece.
 pub data Place { piece: Int, height: Int }
@@ -22,12 +32,36 @@ pub type Survey {
   impossible_pieces: Set<Int> = Set(),
 }
 
+// Whether the head of a strut is one step above its foot.
+pub spec fn fits(places: Map<Node, Place>, figure: Figure, strut: Strut) -> Bool {
+  figure.struts.has(strut)
+    and places.get(foot_of(figure, strut)) is some(low)
+    and places.get(head_of(figure, strut)) is some(high)
+    and high.height == low.height + 1
+}
+
+// Whether this is a finished survey of the figure.
+pub spec fn Survey.describes(self, figure: Figure) -> Bool {
+  is_walkable(@places, figure)
+    and has_whole_pieces(@places, figure)
+    and (every strut in @tree { fits(@places, figure, strut) })
+    and (every strut in figure.struts { @has_judged(figure, strut) })
+    and every piece in @impossible_pieces { has_misfit(@places, figure, piece) }
+}
+
 pub fn Survey.new(figure: Figure) -> Survey {
+  claim result.describes(figure)
+
   var survey = Survey {}
   for strut in figure.struts {
-    foot = node_at(figure, strut.foot, strut.axis)
+    invariant is_walkable(survey.places, figure) and has_whole_pieces(survey.places, figure)
+    invariant every branch in survey.tree { fits(survey.places, figure, branch) }
+    invariant every done in figure.struts { _rest.has(done) or survey.has_judged(figure, done) }
+    invariant every piece in survey.impossible_pieces { has_misfit(survey.places, figure, piece) }
+
+    foot = foot_of(figure, strut)
     if not survey.places.has(foot) { survey.measure_piece(figure, foot) }
-    (low, high) = (survey.place(foot), survey.place(node_at(figure, strut.head(), strut.axis)))
+    (low, high) = (survey.place(foot), survey.place(head_of(figure, strut)))
     if high.height != low.height + 1 {
       survey.misfits.add(strut)
       survey.impossible_pieces.add(low.piece)
@@ -41,26 +75,97 @@ pub fn Survey.place(self, node: Node) -> Place {
   @places.get(node) else panic("the node isn't part of the figure")
 }
 
-// Each straight run is followed to its end at once, so that a misfit always ends at a joint.
 fn Survey.measure_piece(edit self, figure: Figure, first: Node) {
+  proved require is_walkable(@places, figure)
+    and has_whole_pieces(@places, figure)
+    and not @places.has(first)
+  claim @carries_on(old self, figure, old @places.size) and has_whole_pieces(@places, figure)
+
   piece = @places.size
+  proof a_walk_climbs(figure, first, [], first)
   @places[first] = Place { piece, height: 0 }
   var waiting = Deque<Node>()
   waiting.push_back(first)
   while waiting.pop_front() is some(start) {
-    for heading in Heading.all {
-      var at = start
-      while next_node(figure, at, heading) is some(next) and not @places.has(next) {
-        @places[next] = Place { piece, height: @place(at).height + heading.rise() }
-        @tree.add(Strut.leaving(at.point, heading))
-        waiting.push_back(next)
-        at = next
-      }
+    invariant @carries_on(old self, figure, piece)
+    invariant every node in waiting { @places.get(node)?.piece == piece }
+    invariant every node, _ in @places {
+      old @places.has(node) or waiting.items().has(node) or has_looked_round(@places, figure, node)
     }
+
+    prove every node, _ in @places {
+      node == start
+        or old @places.has(node)
+        or waiting.items().has(node)
+        or has_looked_round(@places, figure, node)
+    }
+
+    spec earlier = @places
+    @look_round(figure, start, edit waiting)
+    proof what_was_seen_stays(earlier, @places, figure)
+  }
+
+  prove every strut in figure.struts {
+    @places.has(foot_of(figure, strut)) == @places.has(head_of(figure, strut))
+  } by {
+    a_strut_goes_both_ways(figure, strut)
+  }
+}
+
+fn Survey.look_round(edit self, figure: Figure, start: Node, edit waiting: Deque<Node>) {
+  proved require is_walkable(@places, figure) and @places.has(start)
+  claim @carries_on(old self, figure, old @places[start].piece)
+  claim queued_the_new(old @places, @places, old waiting.items(), waiting.items())
+  claim has_looked_round(@places, figure, start)
+
+  for i, heading in Heading.all {
+    invariant @carries_on(old self, figure, old @places[start].piece)
+    invariant queued_the_new(old @places, @places, old waiting.items(), waiting.items())
+    invariant every done: Heading {
+      if Int(done) < i { has_looked(@places, figure, start, done) }
+    }
+
+    @measure_run(figure, start, heading, edit waiting)
+  }
+}
+
+// Each straight run is followed to its end at once, so that a misfit always ends at a joint.
+fn Survey.measure_run(
+  edit self,
+  figure: Figure,
+  start: Node,
+  heading: Heading,
+  edit waiting: Deque<Node>,
+) {
+  proved require is_walkable(@places, figure) and @places.has(start)
+  claim @carries_on(old self, figure, old @places[start].piece)
+  claim queued_the_new(old @places, @places, old waiting.items(), waiting.items())
+  claim has_looked(@places, figure, start, heading)
+
+  var at = start
+  while next_node(figure, at, heading) is some(next) and not @places.has(next) {
+    invariant @carries_on(old self, figure, old @places[start].piece)
+    invariant queued_the_new(old @places, @places, old waiting.items(), waiting.items())
+    invariant @places.get(at)?.piece == old @places[start].piece
+    invariant at == start or has_looked(@places, figure, start, heading)
+
+    proof a_neighbor_is_walkable(@places, figure, at, heading)
+    proof a_step_is_along_a_strut(figure, at, heading)
+    last = @place(at)
+    @places[next] = Place { ..last, height: last.height + heading.rise() }
+    @tree.add(Strut.leaving(at.point, heading))
+    waiting.push_back(next)
+    at = next
   }
 }
 
 fn next_node(figure: Figure, from: Node, heading: Heading) -> Node? {
+  claim if can_leave(figure, from, heading) {
+    result == neighbor(figure, from, heading)
+  } else {
+    result is none
+  }
+
   if not figure.has_arm(from.point, heading) { return none }
   if node_at(figure, from.point, heading.axis) != from { return none }
   node_at(figure, from.point.step(heading), heading.axis)
