@@ -2,10 +2,10 @@
 import ./census { take_census }
 import ./loops { Loop }
 import ./studio
-import ./survey { Survey }
+import ./survey { find_cheats }
 
 pub live census = take_census(studio.figure)
-pub live defiant_crossings = Survey(studio.figure).defiant_crossings(studio.figure).size
+pub live defiant_crossings = find_cheats(studio.figure).size
 
 pub var followed: Loop? = none
 var known_loops = List<Loop>()

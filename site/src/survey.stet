@@ -5,8 +5,7 @@ import ./figure { Figure }
 import ./grid { Axis, Heading, Point, Strut }
 import ./stack { Level, Stack }
 import ./walks {
-  a_step_is_along_a_strut, a_strut_goes_both_ways, a_walk_climbs, can_leave, climbs, climbs_add_up,
-  neighbor,
+  Walk, can_leave, cheats_at, climbs, could_be_built, is_really_nearer, leads, neighbor, rise_of,
 }
 
 // A point of one beam, or of several that are joined there. A crossing has a node for each level.
@@ -82,7 +81,7 @@ fn Survey.measure_piece(edit self, figure: Figure, first: Node) {
   claim @carries_on(old self, figure, old @places.size) and has_whole_pieces(@places, figure)
 
   piece = @places.size
-  proof a_walk_climbs(figure, first, [], first)
+  proof walks.a_walk_climbs(figure, first, [], first)
   @places[first] = Place { piece, height: 0 }
   var waiting = Deque<Node>()
   waiting.push_back(first)
@@ -108,7 +107,7 @@ fn Survey.measure_piece(edit self, figure: Figure, first: Node) {
   prove every strut in figure.struts {
     @places.has(foot_of(figure, strut)) == @places.has(head_of(figure, strut))
   } by {
-    a_strut_goes_both_ways(figure, strut)
+    walks.a_strut_goes_both_ways(figure, strut)
   }
 }
 
@@ -150,7 +149,7 @@ fn Survey.measure_run(
     invariant at == start or has_looked(@places, figure, start, heading)
 
     proof a_neighbor_is_walkable(@places, figure, at, heading)
-    proof a_step_is_along_a_strut(figure, at, heading)
+    proof walks.a_step_is_along_a_strut(figure, at, heading)
     last = @place(at)
     @places[next] = Place { ..last, height: last.height + heading.rise() }
     @tree.add(Strut.leaving(at.point, heading))
@@ -183,11 +182,22 @@ pub fn Survey.true_order(self, figure: Figure, point: Point) -> Stack {
     .by_depth((near, far) => @is_nearer(Node { point, level: near }, Node { point, level: far }))
 }
 
+// The crossings that the page says are cheating.
+pub fn find_cheats(figure: Figure) -> Set<Point> {
+  claim every point: Point { result.has(point) == cheats_at(figure, point) }
+
+  Set.of(Survey(figure).defiant_crossings(figure))
+}
+
 pub fn Survey.defiant_crossings(self, figure: Figure) -> List<Point> {
+  proved require @describes(figure)
+  claim every point: Point { result.has(point) == cheats_at(figure, point) }
+
+  proof the_survey_knows_what_is_nearer(self, figure)
+  prove every point: Point { @is_defied_at(figure, point) == cheats_at(figure, point) }
   figure.crossings().filter(point => @is_defied_at(figure, point))
 }
 
-// Whether a crossing shows a beam in front of one that's really nearer, as Escher's cube does.
 fn Survey.is_defied_at(self, figure: Figure, point: Point) -> Bool {
   Axis.all.any(front => Axis.all.any(back => {
     figure.covers(point, front, back)

@@ -3,7 +3,7 @@
 part proofs/walks
 
 import ./figure { Figure }
-import ./grid { Heading, Strut }
+import ./grid { Axis, Heading, Point, Strut }
 import ./survey { Node, foot_of, head_of, node_at }
 
 // A proof's lists can be any length, so this stands for every walk.
@@ -33,5 +33,33 @@ pub spec fn climbs(figure: Figure, from: Node, to: Node, rise: Int) -> Bool {
 
   any walk: Walk {
     leads(figure, from, walk.steps, to) and rise_of(walk.steps) == rise
+  }
+}
+
+// A node's piece could be built if every walk that comes back to it comes back to the same height.
+pub spec fn could_be_built(figure: Figure, node: Node) -> Bool {
+  opaque
+
+  every walk: Walk {
+    if leads(figure, node, walk.steps, node) { rise_of(walk.steps) == 0 }
+  }
+}
+
+// Whether two nodes are part of one piece that could be built, with the first nearer to the eye.
+pub spec fn is_really_nearer(figure: Figure, near: Node, far: Node) -> Bool {
+  opaque
+
+  could_be_built(figure, far) and any walk: Walk {
+    leads(figure, far, walk.steps, near) and rise_of(walk.steps) > 0
+  }
+}
+
+// Whether a crossing shows a beam in front of one that's really nearer, as Escher's cube does.
+pub spec fn cheats_at(figure: Figure, point: Point) -> Bool {
+  any front: Axis {
+    any back: Axis {
+      figure.covers(point, front, back)
+        and is_really_nearer(figure, node_at(figure, point, back), node_at(figure, point, front))
+    }
   }
 }

@@ -77,18 +77,105 @@ proof fn a_neighbor_is_walkable(
         and climbs(figure, next, node, place.height - height)
     }
   } by {
-    a_step_is_along_a_strut(figure, at, heading)
-    a_strut_goes_both_ways(figure, Strut.leaving(at.point, heading))
-    climbs_add_up(figure, node, at, next, places[at].height - place.height, heading.rise())
-    climbs_add_up(figure, next, at, node, -heading.rise(), place.height - places[at].height)
+    walks.a_step_is_along_a_strut(figure, at, heading)
+    walks.a_strut_goes_both_ways(figure, Strut.leaving(at.point, heading))
+    walks.climbs_add_up(figure, node, at, next, places[at].height - place.height, heading.rise())
+    walks.climbs_add_up(figure, next, at, node, -heading.rise(), place.height - places[at].height)
   }
 
-  a_walk_climbs(figure, next, [], next)
+  walks.a_walk_climbs(figure, next, [], next)
 }
 
 proof fn what_was_seen_stays(before: Map<Node, Place>, after: Map<Node, Place>, figure: Figure) {
   require every node, _ in before { after.has(node) }
   claim every node: Node {
     if has_looked_round(before, figure, node) { has_looked_round(after, figure, node) }
+  }
+}
+
+// A walk stays in its piece, and unless that has a misfit, it rises by just what the survey says.
+pub proof fn a_walk_agrees(survey: Survey, figure: Figure, from: Node, steps: [Heading], to: Node) {
+  require survey.describes(figure) and survey.places.has(from) and leads(figure, from, steps, to)
+
+  spec start = survey.places[from]
+  claim survey.places.get(to) is some(end)
+    and end.piece == start.piece
+    and (survey.impossible_pieces.has(start.piece) or rise_of(steps) == end.height - start.height)
+
+  if steps.size > 0 {
+    walks.a_step_is_along_a_strut(figure, from, steps[0])
+    a_walk_agrees(survey, figure, neighbor(figure, from, steps[0]), steps[1..], to)
+  }
+}
+
+// Going to a misfit's foot, up it, and back from its head makes a round trip that doesn't add up.
+proof fn a_misfit_spoils_its_piece(survey: Survey, figure: Figure, node: Node, strut: Strut) {
+  require survey.describes(figure) and survey.places.has(node) and figure.struts.has(strut)
+  require survey.places.get(foot_of(figure, strut))?.piece == survey.places[node].piece
+  require not fits(survey.places, figure, strut)
+  claim not could_be_built(figure, node)
+
+  (foot, head) = (foot_of(figure, strut), head_of(figure, strut))
+  out = survey.places[foot].height - survey.places[node].height
+  back = survey.places[node].height - survey.places[head].height
+  walks.a_strut_goes_both_ways(figure, strut)
+  walks.climbs_add_up(figure, node, foot, head, out, 1)
+  walks.climbs_add_up(figure, node, head, node, out + 1, back)
+}
+
+proof fn the_survey_knows_what_could_be_built(survey: Survey, figure: Figure, node: Node) {
+  require survey.describes(figure) and survey.places.has(node)
+
+  spec piece = survey.places[node].piece
+  claim could_be_built(figure, node) == not survey.impossible_pieces.has(piece)
+
+  if survey.impossible_pieces.has(piece) {
+    prove every strut in figure.struts {
+      if survey.places.get(foot_of(figure, strut))?.piece == piece
+          and not fits(survey.places, figure, strut) {
+        not could_be_built(figure, node)
+      }
+    } by {
+      a_misfit_spoils_its_piece(survey, figure, node, strut)
+    }
+  } else {
+    prove every walk: Walk {
+      if leads(figure, node, walk.steps, node) { rise_of(walk.steps) == 0 }
+    } by {
+      a_walk_agrees(survey, figure, node, walk.steps, node)
+    }
+  }
+}
+
+proof fn the_survey_compares_truly(survey: Survey, figure: Figure, near: Node, far: Node) {
+  require survey.describes(figure)
+  claim survey.is_nearer(near, far) == is_really_nearer(figure, near, far)
+
+  if survey.places.has(far) { the_survey_knows_what_could_be_built(survey, figure, far) }
+  if survey.is_nearer(near, far) {
+    prove climbs(figure, far, near, survey.places[near].height - survey.places[far].height)
+    prove any walk: Walk {
+      leads(figure, far, walk.steps, near) and rise_of(walk.steps) > 0
+    }
+  } else if could_be_built(figure, far) {
+    prove every walk: Walk {
+      if leads(figure, far, walk.steps, near) { rise_of(walk.steps) <= 0 }
+    } by {
+      if walk.steps.size > 0 {
+        walks.a_step_is_along_a_strut(figure, far, walk.steps[0])
+        a_walk_agrees(survey, figure, far, walk.steps, near)
+      }
+    }
+  }
+}
+
+proof fn the_survey_knows_what_is_nearer(survey: Survey, figure: Figure) {
+  require survey.describes(figure)
+  claim every near: Node {
+    every far: Node {
+      survey.is_nearer(near, far) == is_really_nearer(figure, near, far)
+    }
+  } by {
+    the_survey_compares_truly(survey, figure, near, far)
   }
 }
