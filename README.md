@@ -25,6 +25,7 @@ It's written in Stet, whose pages are experimental. It has only been tried in Ch
 |-|-|
 | A loop is labeled impossible exactly when its whole-number steps along x, y and z don't all add up to zero. | **Proved** for the function that decides, which adds up only the depth. Finding the loops is tested against trying every walk, and the labels are read back from the page. |
 | A crossing chosen by hand survives later strokes. | **Proved:** after any stroke, the crossing is still marked as chosen, and each beam that was in front of another there still is. That a new beam goes behind them, and that the choice survives a reload or a link, is tested. |
+| A crossing that nobody has chosen shows the nearer beam in front, in a piece that could be built. | **Proved** after any stroke or erasing, and a tap keeps it so. A figure from a link or the browser's storage is shown as it was saved. That the picture follows this order is tested against a ray caster. |
 | A crossing is said to cheat exactly when it shows the further of two beams in front, in a piece that could be built. | **Proved** for the function that finds them, in terms of every walk along the beams. The count is read back from the page. |
 | Faces that point the same way share a shade. | All such faces are one SVG path, whose color comes from its axis alone. That the three shades differ is **proved**. Which way each face points is tested against a ray caster, for all 63 joints and for random figures that could be built. |
 | A stroke adds just the beams that it runs along on the sheet, and never removes a beam or parts a joint. | **Proved** for a stroke that has been snapped. Snapping, and whether a new beam joins or crosses, are tested. |

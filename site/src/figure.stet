@@ -3,6 +3,7 @@ import json { Json }
 import ./grid { Axis, Heading, Point, Strut }
 import ./stack { Arrival, Stack }
 import ./survey { Survey }
+import ./walks { cheats_at, would_cheat }
 
 // A stroke that has been snapped to the grid.
 pub data Stroke { start: Point, steps: List<Heading> = [] }
@@ -113,7 +114,7 @@ spec fn preserves_at(before: Figure, after: Figure, point: Point) -> Bool {
 }
 
 // Whether two figures have the same beams and joints, and so can only differ at their crossings.
-spec fn has_same_frame(first: Figure, second: Figure) -> Bool {
+pub spec fn has_same_frame(first: Figure, second: Figure) -> Bool {
   first.struts == second.struts and every point: Point {
     every one: Axis {
       every other: Axis {
@@ -123,9 +124,15 @@ spec fn has_same_frame(first: Figure, second: Figure) -> Bool {
   }
 }
 
+// At each crossing that nobody has chosen, the nearer beam is in front.
+spec fn Figure.shows_true_depths(self) -> Bool {
+  every point: Point { @stack(point).is_chosen or not cheats_at(self, point) }
+}
+
 // Adds a stroke's beams, apart from any part of them that's off the sheet.
 pub fn Figure.draw(edit self, stroke: Stroke) {
   claim preserves(old self, self)
+  claim @shows_true_depths()
   claim every strut: Strut {
     if stroke.runs_along(strut) {
       @struts.has(strut) == strut.is_on_sheet()
@@ -153,14 +160,28 @@ pub fn Figure.draw(edit self, stroke: Stroke) {
 // Puts the nearer beam in front, at each crossing that has one and that nobody has chosen.
 fn Figure.settle(edit self) {
   claim preserves(old self, self) and has_same_frame(old self, self)
+  claim @shows_true_depths()
+  claim every point: Point {
+    cheats_at(old self, point) or @stack(point) == old @stack(point)
+  }
 
   survey = Survey(self)
   orders = survey.defiant_crossings(self).map(point => (point, survey.true_order(self, point)))
-  for (point, order) in orders {
+  for i, (point, order) in orders {
     invariant preserves(old self, self) and has_same_frame(old self, self)
+    invariant every at: Point {
+      @stack(at) == old @stack(at)
+        or (cheats_at(old self, at) and not would_cheat(old self, at, @stack(at)))
+    }
+
+    invariant every done in orders[..i] {
+      @stack(done.0).is_chosen or not would_cheat(old self, done.0, @stack(done.0))
+    }
 
     if not @stack(point).is_chosen { @stacks[point] = order }
   }
+
+  proof walks.crossings_leave_depth_alone(old self, self)
 }
 
 fn Figure.lay(edit self, from: Point, heading: Heading, goes_on: Bool) {
@@ -218,8 +239,11 @@ pub fn Figure.flip(edit self, point: Point) {
     if old @is_crossing(point) and old @is_in_front(point, front) { not @is_in_front(point, front) }
   }
 
+  claim if old @shows_true_depths() { @shows_true_depths() }
+
   if not @is_crossing(point) { return }
   @stacks[point] = @stack(point).lifted(@beams_at(point)[0])
+  proof walks.crossings_leave_depth_alone(old self, self)
 }
 
 // The straight piece that a strut is part of, as far as the next joint or end in each direction.
@@ -241,6 +265,7 @@ fn Figure.run_from(self, start: Point, heading: Heading) -> List<Strut> {
 }
 
 pub fn Figure.erase(edit self, struts: [Strut]) {
+  claim @shows_true_depths()
   claim every strut: Strut {
     @struts.has(strut) == (old @struts.has(strut) and not struts.has(strut))
   }

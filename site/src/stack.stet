@@ -18,6 +18,14 @@ pub fn Stack.level(self, axis: Axis) -> Level {
   }
 }
 
+// Whether only the order differs: the same beams are joined, and a choice is still a choice.
+pub spec fn Stack.is_a_reordering_of(self, earlier: Stack) -> Bool {
+  @is_chosen == earlier.is_chosen
+    and (@x == @y) == (earlier.x == earlier.y)
+    and (@y == @z) == (earlier.y == earlier.z)
+    and (@z == @x) == (earlier.z == earlier.x)
+}
+
 // Gives the axes new levels, in the order of their keys.
 pub fn Stack.ordered_by(self, key: fn(Axis) -> Int) -> Stack {
   (x, y, z) = (key(:x), key(:y), key(:z))

@@ -6,6 +6,7 @@ import ./grid { Axis, Heading, Point, Strut }
 import ./stack { Level, Stack }
 import ./walks {
   Walk, can_leave, cheats_at, climbs, could_be_built, is_really_nearer, leads, neighbor, rise_of,
+  would_cheat,
 }
 
 // A point of one beam, or of several that are joined there. A crossing has a node for each level.
@@ -178,6 +179,11 @@ fn Survey.is_nearer(self, one: Node, other: Node) -> Bool {
 
 // The stack at a point, with each beam in front of those that it's really nearer than.
 pub fn Survey.true_order(self, figure: Figure, point: Point) -> Stack {
+  proved require @describes(figure)
+  claim not would_cheat(figure, point, result)
+  claim result.is_a_reordering_of(figure.stack(point))
+
+  proof the_survey_knows_what_is_nearer(self, figure)
   figure.stack(point)
     .by_depth((near, far) => @is_nearer(Node { point, level: near }, Node { point, level: far }))
 }

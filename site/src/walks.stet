@@ -2,8 +2,9 @@
 // these terms, so that they don't depend on how the survey or the census works. None of it runs.
 part proofs/walks
 
-import ./figure { Figure }
+import ./figure { Figure, has_same_frame }
 import ./grid { Axis, Heading, Point, Strut }
+import ./stack { Stack }
 import ./survey { Node, foot_of, head_of, node_at }
 
 // A proof's lists can be any length, so this stands for every walk.
@@ -56,9 +57,16 @@ pub spec fn is_really_nearer(figure: Figure, near: Node, far: Node) -> Bool {
 
 // Whether a crossing shows a beam in front of one that's really nearer, as Escher's cube does.
 pub spec fn cheats_at(figure: Figure, point: Point) -> Bool {
+  would_cheat(figure, point, figure.stack(point))
+}
+
+// Whether a crossing would cheat, if its beams were put in this order.
+pub spec fn would_cheat(figure: Figure, point: Point, order: Stack) -> Bool {
   any front: Axis {
     any back: Axis {
-      figure.covers(point, front, back)
+      figure.has_beam(point, front)
+        and figure.has_beam(point, back)
+        and order.level(front) > order.level(back)
         and is_really_nearer(figure, node_at(figure, point, back), node_at(figure, point, front))
     }
   }

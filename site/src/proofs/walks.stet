@@ -76,3 +76,76 @@ pub proof fn a_step_is_along_a_strut(figure: Figure, from: Node, heading: Headin
   claim (heading.rise() == 1 and from == foot_of(figure, strut) and to == head_of(figure, strut))
     or (heading.rise() == -1 and from == head_of(figure, strut) and to == foot_of(figure, strut))
 }
+
+// Walks depend only on beams and joints, so reordering a crossing can't change what's nearer.
+pub proof fn crossings_leave_depth_alone(before: Figure, after: Figure) {
+  require has_same_frame(before, after)
+  claim every point: Point {
+    cheats_at(after, point) == would_cheat(before, point, after.stack(point))
+  } by {
+    prove every near: Axis {
+      every far: Axis {
+        if before.has_beam(point, near) and before.has_beam(point, far) {
+          is_really_nearer(before, node_at(before, point, near), node_at(before, point, far))
+            == is_really_nearer(after, node_at(after, point, near), node_at(after, point, far))
+        }
+      }
+    } by {
+      the_same_beam_is_nearer(before, after, point, near, far)
+    }
+  }
+}
+
+proof fn the_same_beam_is_nearer(
+  before: Figure,
+  after: Figure,
+  point: Point,
+  near: Axis,
+  far: Axis,
+) {
+  require has_same_frame(before, after)
+    and before.has_beam(point, near)
+    and before.has_beam(point, far)
+  claim is_really_nearer(before, node_at(before, point, near), node_at(before, point, far))
+    == is_really_nearer(after, node_at(after, point, near), node_at(after, point, far))
+
+  (was, now) = (node_at(before, point, far), node_at(after, point, far))
+  prove every walk: Walk {
+    leads(before, was, walk.steps, was) == leads(after, now, walk.steps, now)
+  } by {
+    the_same_walk_leads(before, after, (point, far), walk.steps, (point, far))
+  }
+
+  prove could_be_built(before, was) == could_be_built(after, now)
+  prove every walk: Walk {
+    leads(before, was, walk.steps, node_at(before, point, near))
+      == leads(after, now, walk.steps, node_at(after, point, near))
+  } by {
+    the_same_walk_leads(before, after, (point, far), walk.steps, (point, near))
+  }
+}
+
+proof fn the_same_walk_leads(
+  before: Figure,
+  after: Figure,
+  from: (Point, Axis),
+  steps: [Heading],
+  to: (Point, Axis),
+) {
+  require has_same_frame(before, after)
+    and before.has_beam(from.0, from.1)
+    and before.has_beam(to.0, to.1)
+  claim leads(before, node_at(before, from.0, from.1), steps, node_at(before, to.0, to.1))
+    == leads(after, node_at(after, from.0, from.1), steps, node_at(after, to.0, to.1))
+
+  if steps.first() is some(first) {
+    prove before.joins(from.0, from.1, first.axis) == after.joins(from.0, from.1, first.axis)
+    prove can_leave(before, node_at(before, from.0, from.1), first)
+      == can_leave(after, node_at(after, from.0, from.1), first)
+    if before.has_arm(from.0, first) {
+      the_same_walk_leads(before, after, (from.0.step(first), first.axis), steps[1..], to)
+    }
+  } else {
+    prove before.joins(from.0, from.1, to.1) == after.joins(from.0, from.1, to.1)
+  }
+}
