@@ -24,6 +24,8 @@ It's written in Stet, whose pages are experimental. It has only been tried in Ch
 | Rule | How it's checked |
 |-|-|
 | A loop is labeled impossible exactly when its whole-number steps along x, y and z don't all add up to zero. | **Proved** for the function that decides, which adds up only the depth. Finding the loops is tested against trying every walk, and the labels are read back from the page. |
+| If every listed loop adds up, so does every loop of the figure, even when the list is short. | **Proved** for the list, if it's made at all: that each search finds some way home is checked on every call. The headline's words are read back from the page. |
+| Any other loop is a combination of those in a short list. | Only tested, on random figures and tangles, by counting independent loops against Euler's formula. |
 | A crossing chosen by hand survives later strokes. | **Proved:** after any stroke, the crossing is still marked as chosen, and each beam that was in front of another there still is. That a new beam goes behind them, and that the choice survives a reload or a link, is tested. |
 | A crossing that nobody has chosen shows the nearer beam in front, in a piece that could be built. | **Proved** after any stroke or erasing, and a tap keeps it so. A figure from a link or the browser's storage is shown as it was saved. That the picture follows this order is tested against a ray caster. |
 | A crossing is said to cheat exactly when it shows the further of two beams in front, in a piece that could be built. | **Proved** for the function that finds them, in terms of every walk along the beams. The count is read back from the page. |

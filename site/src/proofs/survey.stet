@@ -94,7 +94,7 @@ proof fn what_was_seen_stays(before: Map<Node, Place>, after: Map<Node, Place>, 
 }
 
 // A walk stays in its piece, and unless that has a misfit, it rises by just what the survey says.
-pub proof fn a_walk_agrees(survey: Survey, figure: Figure, from: Node, steps: [Heading], to: Node) {
+proof fn a_walk_agrees(survey: Survey, figure: Figure, from: Node, steps: [Heading], to: Node) {
   require survey.describes(figure) and survey.places.has(from) and leads(figure, from, steps, to)
 
   spec start = survey.places[from]
@@ -177,5 +177,22 @@ proof fn the_survey_knows_what_is_nearer(survey: Survey, figure: Figure) {
     }
   } by {
     the_survey_compares_truly(survey, figure, near, far)
+  }
+}
+
+pub proof fn all_can_be_built_if_all_fit(survey: Survey, figure: Figure) {
+  require survey.describes(figure)
+
+  spec all_fit = every strut in figure.struts { fits(survey.places, figure, strut) }
+  claim every node: Node {
+    if all_fit { could_be_built(figure, node) }
+  } by {
+    if survey.places.has(node) {
+      the_survey_knows_what_could_be_built(survey, figure, node)
+    } else {
+      prove every heading: Heading { not can_leave(figure, node, heading) } by {
+        if can_leave(figure, node, heading) { walks.a_step_is_along_a_strut(figure, node, heading) }
+      }
+    }
   }
 }

@@ -1,0 +1,58 @@
+part of census
+
+spec fn Network.has_link(self, from: Node, heading: Heading, to: Node) -> Bool {
+  @links.get(from) is some(links) and links.has(Link { heading, to })
+}
+
+spec fn Network.has_way(self, from: Node, way: [Heading], to: Node) -> Bool {
+  last = way.last() else return from == to
+  any via: Node {
+    @has_link(via, last, to) and @has_way(from, way[..way.size - 1], via)
+  }
+}
+
+proof fn a_way_goes_on(network: Network, way: [Heading], via: Node, link: Link) {
+  require network.has_link(via, link.heading, link.to)
+  claim every from: Node {
+    if network.has_way(from, way, via) { network.has_way(from, way + [link.heading], link.to) }
+  }
+
+  prove (way + [link.heading])[..way.size] == way
+}
+
+// Whether a search is back where it was, and each way that it has added since leads to the goal.
+spec fn Search.only_added_ways(self, earlier: Search, network: Network, at: Node) -> Bool {
+  @goal == earlier.goal and @trail == earlier.trail and every from: Node {
+    if network.has_way(from, @trail, at) {
+      every way in @ways { earlier.ways.has(way) or network.has_way(from, way, @goal) }
+    }
+  }
+}
+
+spec fn height_of(survey: Survey, node: Node) -> Int { survey.places.get(node)?.height else 0 }
+
+// Whether the network has none of the survey's misfits.
+spec fn Network.agrees_with(self, survey: Survey) -> Bool {
+  every from, links in @links {
+    every link in links {
+      height_of(survey, link.to) == height_of(survey, from) + link.heading.rise()
+    }
+  }
+}
+
+proof fn a_way_agrees(network: Network, survey: Survey, from: Node, way: [Heading], to: Node) {
+  require network.has_way(from, way, to)
+  claim if network.agrees_with(survey) {
+    rise_of(way) == height_of(survey, to) - height_of(survey, from)
+  }
+
+  if way.last() is some(last) and network.agrees_with(survey) {
+    prove every via: Node {
+      if network.has_link(via, last, to) and network.has_way(from, way[..way.size - 1], via) {
+        rise_of(way) == height_of(survey, to) - height_of(survey, from)
+      }
+    } by {
+      a_way_agrees(network, survey, from, way[..way.size - 1], via)
+    }
+  }
+}
