@@ -23,7 +23,7 @@ It's written in Stet, whose pages are experimental. It has only been tried in Ch
 
 | Rule | How it's checked |
 |-|-|
-| A loop is labeled impossible exactly when its whole-number steps along x, y and z don't all add up to zero. | **Proved** for the function that decides, which adds up only the depth. Finding the loops is tested against trying every walk, and the labels are read back from the page. |
+| A loop is labeled impossible exactly when its whole-number steps along x, y and z don't all add up to zero. | **Proved** for the function that decides, which adds up only the depth. It's also **proved** that each listed loop keeps to the beams and turns only at joints. That a full list has every loop just once is tested against trying every walk, and the labels are read back from the page. |
 | If every listed loop adds up, so does every loop of the figure, even when the list is short. | **Proved** for the list, if it's made at all: that each search finds some way home is checked on every call. The headline's words are read back from the page. |
 | Any other loop is a combination of those in a short list. | Only tested, on random figures and tangles, by counting independent loops against Euler's formula. |
 | A crossing chosen by hand survives later strokes. | **Proved:** after any stroke, the crossing is still marked as chosen, and each beam that was in front of another there still is. That a new beam goes behind them, and that the choice survives a reload or a link, is tested. |

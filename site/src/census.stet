@@ -5,7 +5,7 @@ import ./figure { Figure }
 import ./grid { Heading, Strut }
 import ./loops { Loop }
 import ./survey { Node, Survey, all_can_be_built_if_all_fit, fits, foot_of, head_of }
-import ./walks { could_be_built, rise_of }
+import ./walks { can_leave, could_be_built, is_round_trip, leads, neighbor, rise_of }
 
 // A tangle can have millions of loops, so the search for all of them gives up past these.
 const max_loops = 64
@@ -28,6 +28,8 @@ spec fn has_impossible(loops: [Loop]) -> Bool {
 
 // The impossible loops are first, and then the shortest.
 pub fn take_census(figure: Figure) -> Census {
+  claim every found in result.loops { found.lies_on(figure) }
+
   // If the listed loops add up, so does every round trip on the figure, even if the list is short.
   claim has_impossible(result.loops) or every node: Node { could_be_built(figure, node) }
 
@@ -64,19 +66,21 @@ pub fn Census.next_to_follow(self, earlier: [Loop], followed: Loop?) -> Loop? {
 fn find_loops(figure: Figure, survey: Survey, wants_all: Bool) -> List<Loop>? {
   proved require survey.describes(figure)
   claim if result is some(listed) {
-    (every found in listed { runs_downhill(found) })
+    (every found in listed { runs_downhill(found) and found.lies_on(figure) })
       and (has_impossible(listed) or every node: Node { could_be_built(figure, node) })
   }
 
   var network = Network {}, loops = List<Loop>()
   for strut in survey.tree {
-    invariant network.agrees_with(survey)
+    invariant network.is_part_of(figure) and network.agrees_with(survey)
 
+    proof walks.a_strut_goes_both_ways(figure, strut)
     network.connect(figure, strut)
   }
 
   for strut in figure.struts {
-    invariant every found in loops { runs_downhill(found) }
+    invariant network.is_part_of(figure)
+    invariant every found in loops { runs_downhill(found) and found.lies_on(figure) }
 
     // The first misfit goes home by struts that all fit, so its loops are impossible.
     invariant has_impossible(loops) or network.agrees_with(survey)
@@ -86,6 +90,7 @@ fn find_loops(figure: Figure, survey: Survey, wants_all: Bool) -> List<Loop>? {
     if survey.tree.has(strut) { continue }
     loops.append(try network.loops_closed_by(figure, strut, wants_all))
     if wants_all and loops.size > max_loops { return none }
+    proof walks.a_strut_goes_both_ways(figure, strut)
     network.connect(figure, strut)
   }
 
@@ -95,9 +100,9 @@ fn find_loops(figure: Figure, survey: Survey, wants_all: Bool) -> List<Loop>? {
 
 // Returns none if the search gave up.
 fn Network.loops_closed_by(self, figure: Figure, strut: Strut, wants_all: Bool) -> List<Loop>? {
-  proved require figure.struts.has(strut)
+  proved require @is_part_of(figure) and figure.struts.has(strut)
   claim if result is some(listed) {
-    every found in listed { runs_downhill(found) }
+    every found in listed { runs_downhill(found) and found.lies_on(figure) }
   }
 
   claim if result is some(listed) and not has_impossible(listed) {
@@ -121,11 +126,12 @@ fn Network.loops_closed_by(self, figure: Figure, strut: Strut, wants_all: Bool) 
 
   var loops = List<Loop>()
   for i, way in ways {
-    invariant every found in loops { runs_downhill(found) }
+    invariant every found in loops { runs_downhill(found) and found.lies_on(figure) }
     invariant i == 0 or has_impossible(loops) or rise_of(ways[0]) == -1
 
     found =
       Loop.closed(strut.foot, [strut.axis.uphill()] + way) else panic("a way didn't lead home")
+    proof a_way_home_is_a_round_trip(self, figure, strut, way)
     prove found.drop() == -1 - rise_of(way)
     loops.push(found.downhill().from_top())
   }

@@ -55,13 +55,24 @@ pub fn Point.step(self, heading: Heading, count: Int = 1) -> Point {
 
 // This point, and then the point after each step.
 pub fn Point.walk(self, steps: [Heading]) -> List<Point> {
+  claim is_track(result, self, steps)
+
   var points: List<Point> = [self], at = self
-  for heading in steps {
+  for i, heading in steps {
+    invariant is_track(points, self, steps[..i]) and at == points[i]
+
     at = at.step(heading)
     points.push(at)
   }
 
   points
+}
+
+pub spec fn is_track(points: [Point], start: Point, steps: [Heading]) -> Bool {
+  points.size == steps.size + 1 and points[0] == start and every i, step in steps {
+    points[i + 1].a == points[i].a + step.dx - step.dz
+      and points[i + 1].b == points[i].b + step.dy - step.dz
+  }
 }
 
 pub fn Point.steps_to(self, other: Point) -> Int {

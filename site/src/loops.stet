@@ -1,5 +1,7 @@
 // A loop, and the sum that says whether it could exist.
+import ./figure { Figure }
 import ./grid { Heading, Point, Strut }
+import ./walks { backward, is_round_trip }
 
 // A walk along the grid that ends at the point of the page where it began.
 pub type Loop { pub readonly start: Point, pub readonly steps: List<Heading> }
@@ -55,16 +57,24 @@ pub fn Loop.is_impossible(self) -> Bool {
   @drop() != 0
 }
 
+pub spec fn Loop.lies_on(self, figure: Figure) -> Bool { is_round_trip(figure, @start, @steps) }
+
 // The same loop, taken in the direction that a ball would roll.
 pub fn Loop.downhill(self) -> Loop {
   claim result.is_impossible() == @is_impossible()
   claim if @is_impossible() { result.drop() > 0 } else { result.drop() == 0 }
+  claim every figure: Figure {
+    if @lies_on(figure) { result.lies_on(figure) }
+  } by {
+    walks.a_round_trip_reverses(figure, @start, @steps)
+  }
 
   if @drop() >= 0 { return self }
   Loop { start: @start, steps: retraced(@steps) }
 }
 
 fn retraced(steps: [Heading]) -> List<Heading> {
+  claim result == backward(steps)
   claim result.size == steps.size
   claim result.sum(step => step.dx) == -steps.sum(step => step.dx)
   claim result.sum(step => step.dy) == -steps.sum(step => step.dy)
@@ -72,6 +82,7 @@ fn retraced(steps: [Heading]) -> List<Heading> {
 
   var back = List<Heading>()
   for i, step in steps {
+    invariant back == steps[..i].map(s => s.opposite())
     invariant back.sum(s => s.dx) == -steps[..i].sum(s => s.dx)
     invariant back.sum(s => s.dy) == -steps[..i].sum(s => s.dy)
     invariant back.sum(s => s.dz) == -steps[..i].sum(s => s.dz)
@@ -105,6 +116,9 @@ pub fn Loop.struts(self) -> List<Strut> {
 pub fn Loop.from_top(self) -> Loop {
   claim any first in 0..@steps.size { result.steps == @steps[first..] + @steps[..first] }
   claim result.drop() == @drop()
+  claim every figure: Figure {
+    if @lies_on(figure) { result.lies_on(figure) }
+  }
 
   heights = @heights()
   var top: Int? = none
@@ -114,5 +128,7 @@ pub fn Loop.from_top(self) -> Loop {
   }
 
   first = top else panic("a loop has no corner")
-  Loop.closed(@points()[first], @steps[first..] + @steps[..first]) else panic("a loop came open")
+  points = @points()
+  proof walks.a_round_trip_starts_anywhere(@start, @steps, points, first)
+  Loop.closed(points[first], @steps[first..] + @steps[..first]) else panic("a loop came open")
 }

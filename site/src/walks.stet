@@ -3,7 +3,7 @@
 part proofs/walks
 
 import ./figure { Figure, has_same_frame }
-import ./grid { Axis, Heading, Point, Strut }
+import ./grid { Axis, Heading, Point, Strut, is_track }
 import ./stack { Stack }
 import ./survey { Node, foot_of, head_of, node_at }
 
@@ -26,6 +26,15 @@ pub spec fn neighbor(figure: Figure, node: Node, heading: Heading) -> Node {
 pub spec fn leads(figure: Figure, from: Node, steps: [Heading], to: Node) -> Bool {
   first = steps.first() else return from == to
   can_leave(figure, from, first) and leads(figure, neighbor(figure, from, first), steps[1..], to)
+}
+
+// Whether some steps from a point keep to the figure, and come back to the beam that they began on.
+pub spec fn is_round_trip(figure: Figure, start: Point, steps: [Heading]) -> Bool {
+  any node: Node { node.point == start and leads(figure, node, steps, node) }
+}
+
+pub spec fn backward(steps: [Heading]) -> [Heading] {
+  steps.map(step => step.opposite()).reversed()
 }
 
 // Whether some walk from one node to another rises by just this much.

@@ -56,3 +56,45 @@ proof fn a_way_agrees(network: Network, survey: Survey, from: Node, way: [Headin
     }
   }
 }
+
+spec fn Network.is_part_of(self, figure: Figure) -> Bool {
+  every from, links in @links {
+    every link in links {
+      can_leave(figure, from, link.heading) and neighbor(figure, from, link.heading) == link.to
+    }
+  }
+}
+
+proof fn a_way_is_a_walk(network: Network, figure: Figure, from: Node, way: [Heading], to: Node) {
+  require network.is_part_of(figure) and network.has_way(from, way, to)
+  claim leads(figure, from, way, to)
+
+  if way.last() is some(last) {
+    start = way[..way.size - 1]
+    prove start + [last] == way
+    prove every via: Node {
+      if network.has_link(via, last, to) and network.has_way(from, start, via) {
+        leads(figure, from, way, to)
+      }
+    } by {
+      a_way_is_a_walk(network, figure, from, start, via)
+      walks.walks_join(figure, from, start, via, [last], to)
+    }
+  }
+}
+
+proof fn a_way_home_is_a_round_trip(
+  network: Network,
+  figure: Figure,
+  strut: Strut,
+  way: [Heading],
+) {
+  require network.is_part_of(figure) and figure.struts.has(strut)
+  require network.has_way(head_of(figure, strut), way, foot_of(figure, strut))
+  claim is_round_trip(figure, strut.foot, [strut.axis.uphill()] + way)
+
+  (foot, head) = (foot_of(figure, strut), head_of(figure, strut))
+  walks.a_strut_goes_both_ways(figure, strut)
+  a_way_is_a_walk(network, figure, head, way, foot)
+  walks.walks_join(figure, foot, [strut.axis.uphill()], head, way, foot)
+}

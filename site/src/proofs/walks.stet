@@ -149,3 +149,73 @@ proof fn the_same_walk_leads(
     prove before.joins(from.0, from.1, to.1) == after.joins(from.0, from.1, to.1)
   }
 }
+
+proof fn a_walk_reverses(figure: Figure, from: Node, steps: [Heading], to: Node) {
+  require leads(figure, from, steps, to)
+  claim leads(figure, to, backward(steps), from)
+
+  if steps.first() is some(first) {
+    next = neighbor(figure, from, first)
+    a_walk_reverses(figure, next, steps[1..], to)
+    a_step_is_along_a_strut(figure, from, first)
+    a_strut_goes_both_ways(figure, Strut.leaving(from.point, first))
+    walks_join(figure, to, backward(steps[1..]), next, [first.opposite()], from)
+    prove backward(steps) == backward(steps[1..]) + [first.opposite()]
+  }
+}
+
+pub proof fn a_round_trip_reverses(figure: Figure, start: Point, steps: [Heading]) {
+  require is_round_trip(figure, start, steps)
+  claim is_round_trip(figure, start, backward(steps))
+
+  prove every node: Node {
+    if leads(figure, node, steps, node) { leads(figure, node, backward(steps), node) }
+  } by {
+    a_walk_reverses(figure, node, steps, node)
+  }
+}
+
+proof fn a_walk_rotates(
+  figure: Figure,
+  node: Node,
+  steps: [Heading],
+  done: [Heading],
+  points: [Point],
+  count: Int,
+) {
+  require leads(figure, node, steps + done, node)
+  require is_track(points, node.point, steps) and 0 <= count <= steps.size
+  claim is_round_trip(figure, points[count], steps[count..] + done + steps[..count])
+  decreases count
+
+  if count > 0 {
+    next = neighbor(figure, node, steps[0])
+    prove (steps + done)[1..] == steps[1..] + done
+    walks_join(figure, next, steps[1..] + done, node, [steps[0]], next)
+    a_walk_rotates(figure, next, steps[1..], done + [steps[0]], points[1..], count - 1)
+    prove steps[1..][count - 1..] + (done + [steps[0]]) + steps[1..][..count - 1]
+      == steps[count..] + done + steps[..count]
+  }
+}
+
+pub proof fn a_round_trip_starts_anywhere(
+  start: Point,
+  steps: [Heading],
+  points: [Point],
+  first: Int,
+) {
+  require is_track(points, start, steps) and 0 <= first <= steps.size
+
+  spec rotated = steps[first..] + steps[..first]
+  claim every figure: Figure {
+    if is_round_trip(figure, start, steps) { is_round_trip(figure, points[first], rotated) }
+  } by {
+    prove every node: Node {
+      if node.point == start and leads(figure, node, steps, node) {
+        is_round_trip(figure, points[first], rotated)
+      }
+    } by {
+      a_walk_rotates(figure, node, steps, [], points, first)
+    }
+  }
+}
