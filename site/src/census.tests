@@ -167,3 +167,27 @@ test "a search that gets too long falls back on the short list" {
   expect not census.is_complete and census.loops.size == 18
   expect_to_stand_for_all(figure, census.loops)
 }
+
+test "flipping crossings changes no loop or label" (scribbles: List<Scribble>) {
+  var figure = scribbled(scribbles)
+  before = take_census(figure)
+  for point in figure.crossings() { figure.flip(point) }
+  expect take_census(figure) == before
+}
+
+test "a sheet that's full of joints has a loop for each of its 2,400 windows" {
+  var struts = Set<Strut>()
+  for a in -20..=20 {
+    for b in -20..=20 {
+      for axis in Axis.all {
+        strut = Strut { foot: Point { a, b }, axis }
+        if strut.is_on_sheet() { struts.add(strut) }
+      }
+    }
+  }
+
+  figure = Figure.from_parts(struts, Map()) else panic("it's off the sheet")
+  loops = take_census(figure).loops
+  expect loops.size == 2400 and count_independent(loops) == 2400
+  expect loops.all(found => lies_on(figure, found))
+}

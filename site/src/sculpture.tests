@@ -35,3 +35,11 @@ test "a beam of four cubes has two long faces and an end, and its faces are squa
 test "an empty figure makes an empty sculpture" {
   expect Sculpture(Figure()).turned(Vector { x: 0.5 }) == Projection { layers: [], gaps: [] }
 }
+
+test "the side view shows true depth, whatever was chosen at a crossing" {
+  var cube = Example.cube.figure()
+  turn = Vector { x: 0.3, y: 0.1 }
+  cheating = Sculpture(cube).turned(turn)
+  cube.flip(Point { a: 1, b: -1 })
+  expect Sculpture(cube).turned(turn) == cheating
+}

@@ -16,6 +16,19 @@ pub fn node_at(figure: Figure, point: Point, axis: Axis) -> Node {
   Node { point, level: figure.stack(point).level(axis) }
 }
 
+// The claims about walks share node_at with the code, so this ties it to what a joint is.
+pub proof fn beams_share_a_node_just_at_a_joint(
+  figure: Figure,
+  point: Point,
+  one: Axis,
+  other: Axis,
+) {
+  require figure.has_beam(point, one) and figure.has_beam(point, other) and one != other
+  claim node_at(figure, point, one).point == point
+  claim (node_at(figure, point, one) == node_at(figure, point, other))
+    == figure.joins(point, one, other)
+}
+
 pub fn foot_of(figure: Figure, strut: Strut) -> Node { node_at(figure, strut.foot, strut.axis) }
 
 pub fn head_of(figure: Figure, strut: Strut) -> Node { node_at(figure, strut.head(), strut.axis) }
