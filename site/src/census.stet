@@ -170,8 +170,6 @@ fn Network.shortest_way(self, from: Node, goal: Node) -> List<Heading> {
     invariant every known, next in onward { @has_link(known, next.heading, next.to) }
 
     for link in @links_from(node) {
-      invariant every known, next in onward { @has_link(known, next.heading, next.to) }
-
       if link.to == goal or onward.has(link.to) { continue }
       onward[link.to] = Link { heading: link.heading.opposite(), to: node }
       waiting.push_back(link.to)
@@ -183,7 +181,6 @@ fn Network.shortest_way(self, from: Node, goal: Node) -> List<Heading> {
     invariant @has_way(from, way, at)
 
     link = onward.get(at) else panic("there's no way home")
-    proof a_way_goes_on(self, way, at, link)
     way.push(link.heading)
     at = link.to
   }
@@ -221,7 +218,6 @@ fn Network.explore(self, node: Node, edit search: Search) {
   for link in @links_from(node) {
     invariant search.only_added_ways(old search, self, node)
 
-    proof a_way_goes_on(self, search.trail, node, link)
     search.trail.push(link.heading)
     @explore(link.to, edit search)
     search.trail.pop()

@@ -36,12 +36,10 @@ proof fn a_cut_breaks_the_seal(body: Str, code: Str, part: Str) {
   if part.cut('.') is (size, some(rest)) {
     prove code.cut('.').0 == "{body.size}"
     prove size == code.cut('.').0
-    prove size.to_int() == body.size
-    if rest.cut('.') is (sum, some(left)) and code.cut('.').1 is some(all_the_rest) {
-      prove all_the_rest == "{checksum(body)}.{body}"
+    if rest.cut('.') is (_, some(left)) and code.cut('.').1 is some(all_the_rest) {
       prove all_the_rest.starts_with(rest)
-      prove all_the_rest.cut('.').0 == "{checksum(body)}"
-      prove sum == all_the_rest.cut('.').0
+
+      // The part has both dots, so it gives the whole body's size, and has less than that.
       prove left.size < body.size
     }
   }

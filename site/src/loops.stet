@@ -37,12 +37,7 @@ pub fn Loop.drop(self) -> Int {
   claim result == -3 * @steps.sum(step => step.dz)
 
   var depth = 0
-  for i, step in @steps {
-    invariant depth
-      == -(@steps[..i].sum(s => s.dx) + @steps[..i].sum(s => s.dy) + @steps[..i].sum(s => s.dz))
-
-    depth -= step.rise()
-  }
+  for step in @steps { depth -= step.rise() }
 
   depth
 }

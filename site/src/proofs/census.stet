@@ -11,15 +11,6 @@ spec fn Network.has_way(self, from: Node, way: [Heading], to: Node) -> Bool {
   }
 }
 
-proof fn a_way_goes_on(network: Network, way: [Heading], via: Node, link: Link) {
-  require network.has_link(via, link.heading, link.to)
-  claim every from: Node {
-    if network.has_way(from, way, via) { network.has_way(from, way + [link.heading], link.to) }
-  }
-
-  prove (way + [link.heading])[..way.size] == way
-}
-
 // Whether a search is back where it was, and each way that it has added since leads to the goal.
 spec fn Search.only_added_ways(self, earlier: Search, network: Network, at: Node) -> Bool {
   @goal == earlier.goal and @trail == earlier.trail and every from: Node {
@@ -71,7 +62,6 @@ proof fn a_way_is_a_walk(network: Network, figure: Figure, from: Node, way: [Hea
 
   if way.last() is some(last) {
     start = way[..way.size - 1]
-    prove start + [last] == way
     prove every via: Node {
       if network.has_link(via, last, to) and network.has_way(from, start, via) {
         leads(figure, from, way, to)
@@ -94,7 +84,5 @@ proof fn a_way_home_is_a_round_trip(
   claim is_round_trip(figure, strut.foot, [strut.axis.uphill()] + way)
 
   (foot, head) = (foot_of(figure, strut), head_of(figure, strut))
-  walks.a_strut_goes_both_ways(figure, strut)
   a_way_is_a_walk(network, figure, head, way, foot)
-  walks.walks_join(figure, foot, [strut.axis.uphill()], head, way, foot)
 }

@@ -82,8 +82,6 @@ proof fn a_neighbor_is_walkable(
     walks.climbs_add_up(figure, node, at, next, places[at].height - place.height, heading.rise())
     walks.climbs_add_up(figure, next, at, node, -heading.rise(), place.height - places[at].height)
   }
-
-  walks.a_walk_climbs(figure, next, [], next)
 }
 
 proof fn what_was_seen_stays(before: Map<Node, Place>, after: Map<Node, Place>, figure: Figure) {
@@ -153,11 +151,10 @@ proof fn the_survey_compares_truly(survey: Survey, figure: Figure, near: Node, f
 
   if survey.places.has(far) { the_survey_knows_what_could_be_built(survey, figure, far) }
   if survey.is_nearer(near, far) {
+    // The survey's difference in height is that of a real walk.
     prove climbs(figure, far, near, survey.places[near].height - survey.places[far].height)
-    prove any walk: Walk {
-      leads(figure, far, walk.steps, near) and rise_of(walk.steps) > 0
-    }
   } else if could_be_built(figure, far) {
+    // Every walk agrees with the survey, so none of them rises.
     prove every walk: Walk {
       if leads(figure, far, walk.steps, near) { rise_of(walk.steps) <= 0 }
     } by {
@@ -190,9 +187,7 @@ pub proof fn all_can_be_built_if_all_fit(survey: Survey, figure: Figure) {
     if survey.places.has(node) {
       the_survey_knows_what_could_be_built(survey, figure, node)
     } else {
-      prove every heading: Heading { not can_leave(figure, node, heading) } by {
-        if can_leave(figure, node, heading) { walks.a_step_is_along_a_strut(figure, node, heading) }
-      }
+      prove every heading: Heading { not can_leave(figure, node, heading) }
     }
   }
 }

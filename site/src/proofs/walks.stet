@@ -13,16 +13,12 @@ pub proof fn walks_join(
 
   if first.size > 0 {
     walks_join(figure, neighbor(figure, from, first[0]), first[1..], via, second, to)
-    prove (first + second)[1..] == first[1..] + second
   }
 }
 
 pub proof fn a_walk_climbs(figure: Figure, from: Node, steps: [Heading], to: Node) {
   require leads(figure, from, steps, to)
   claim climbs(figure, from, to, rise_of(steps))
-
-  walk = Walk { steps }
-  prove leads(figure, from, walk.steps, to) and rise_of(walk.steps) == rise_of(steps)
 }
 
 pub proof fn climbs_add_up(
@@ -47,7 +43,6 @@ pub proof fn climbs_add_up(
       }
     } by {
       walks_join(figure, from, one.steps, via, other.steps, to)
-      a_walk_climbs(figure, from, one.steps + other.steps, to)
     }
   }
 }
@@ -116,7 +111,6 @@ proof fn the_same_beam_is_nearer(
     the_same_walk_leads(before, after, (point, far), walk.steps, (point, far))
   }
 
-  prove could_be_built(before, was) == could_be_built(after, now)
   prove every walk: Walk {
     leads(before, was, walk.steps, node_at(before, point, near))
       == leads(after, now, walk.steps, node_at(after, point, near))
@@ -157,7 +151,6 @@ proof fn a_walk_reverses(figure: Figure, from: Node, steps: [Heading], to: Node)
   if steps.first() is some(first) {
     next = neighbor(figure, from, first)
     a_walk_reverses(figure, next, steps[1..], to)
-    a_step_is_along_a_strut(figure, from, first)
     a_strut_goes_both_ways(figure, Strut.leaving(from.point, first))
     walks_join(figure, to, backward(steps[1..]), next, [first.opposite()], from)
     prove backward(steps) == backward(steps[1..]) + [first.opposite()]
@@ -190,11 +183,8 @@ proof fn a_walk_rotates(
 
   if count > 0 {
     next = neighbor(figure, node, steps[0])
-    prove (steps + done)[1..] == steps[1..] + done
     walks_join(figure, next, steps[1..] + done, node, [steps[0]], next)
     a_walk_rotates(figure, next, steps[1..], done + [steps[0]], points[1..], count - 1)
-    prove steps[1..][count - 1..] + (done + [steps[0]]) + steps[1..][..count - 1]
-      == steps[count..] + done + steps[..count]
   }
 }
 
