@@ -65,6 +65,11 @@ test "beams that are equally near stay in the order that they were drawn" {
   (bar, post, level) = (stroke(-2, 0, "+x4"), stroke(0, 2, "-y4"), stroke(2, 0, "+y2 -x2"))
   expect figure_of([bar, post, level]).beams_at(middle) == [:x, :y]
   expect figure_of([post, bar, level]).beams_at(middle) == [:y, :x]
+
+  // That holds when both come forward past a third, too.
+  below = stroke(1, 1, "+z3 +y2")
+  expect figure_of([bar, post, level, below]).beams_at(middle) == [:z, :x, :y]
+  expect figure_of([post, bar, level, below]).beams_at(middle) == [:z, :y, :x]
 }
 
 // The crossings that are said to cheat are those that the model says do, and each was chosen by
