@@ -34,10 +34,13 @@ It's written in Stet, whose pages are experimental. It has only been tried in Ch
 | Erasing removes just the beams asked for. Those that are left keep their joints, and a chosen crossing keeps its order for as long as it's a crossing. | **Proved.** Finding the beam under the eraser is tested. |
 | A tap sends the front beam behind another, and changes no beam, joint or other crossing. | **Proved.** Finding the crossing under the pointer is tested. |
 | An impossible loop is turned so that each lap ends lower than it began. | **Proved** for every loop in the page's list, after it has been moved to start from its top. That the page puts the ball on one of those, and that the ball laps it, or comes to rest on a possible loop, is tested. |
-| A link that's cut short is refused. | **Proved** for every figure's code, wherever it's cut. That a whole code gives its figure back, that a changed character is caught, and that the page says so and keeps your drawing, is tested. |
+| A link whose code is cut short is refused. | **Proved** for every figure's code, wherever it's cut. That a whole code gives its figure back, that a changed character is caught, and that the page says so and keeps your drawing, is tested. So are older links. |
 
 Everything else is only tested: snapping, undo, the side view, saved files, and what the page
 shows.
+
+The proofs are about calls that return, so none of them rules out a panic or an endless search. They
+assume that a step along the grid doesn't overflow, which it can't anywhere near the sheet.
 
 ## Choices that the brief left open
 
@@ -65,14 +68,16 @@ It's all in site/src, and x.tests has the tests of x.stet.
 | Part | Files |
 |-|-|
 | The figure | grid, stack, figure, sketch, examples |
-| Its loops | loops, survey, census, wording |
+| Its loops | loops, survey, census, walks, wording |
 | From a pointer to beams | paper, runs, snap, picking |
 | From beams to a picture | facets, outline, picture, materials, sculpture, poster, link |
 | The ball | ball, track |
 | The page's state | studio, hand, keyboard, commands, camera, inspection, rolling, peek |
 | Its views | app, header, saving, help, stage, toolbar, guides, labels, marble, side_view, panel, altimeter |
 
-The first five rows have no vars or views.
+The first five rows have no vars or views. walks.stet never runs: it says what the claims mean by a
+walk, "could be built", "nearer" and "cheats". The longer proofs are in site/src/proofs, and model.tests
+builds a figure in space the slow way, for the tests to compare with.
 
 The page uses Stet's look, icons, menus, dialog, toasts, tooltips, shortcuts, undo, gestures and zoom
 buttons. It leaves extra/zoomable's frame, since a drag there pans and here it has to draw. It leaves
