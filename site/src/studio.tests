@@ -1,6 +1,7 @@
 import json
 import test_tabs { css, open_tab }
 import ./driver { click_at, draw, open_example, shows }
+import ./link
 import ./sketch { figure_of, stroke }
 
 with test_tabs
@@ -65,4 +66,14 @@ test "drawing goes on when the browser's storage is full" {
   draw(tab, bar)
   draw(tab, post)
   expect shows(tab, figure_of([bar, post]))
+}
+
+test "a drawing can be had back after a link has replaced it, and that tab has been closed" {
+  tab = open_tab("/")
+  tab.click("New sheet")
+  draw(tab, bar)
+  open_tab("/?figure={link.encode(Example.star.figure())}").close()
+  expect shows(tab, Example.star.figure())
+  open_example(tab, "Earlier drawing 1")
+  expect shows(tab, figure_of([bar]))
 }
