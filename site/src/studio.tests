@@ -1,5 +1,5 @@
 import json
-import test_tabs { css, open_tab }
+import test_tabs { BrowserTab, css, open_tab }
 import ./driver { click_at, draw, open_example, shows }
 import ./link
 import ./sketch { figure_of, stroke }
@@ -76,4 +76,44 @@ test "a drawing can be had back after a link has replaced it, and that tab has b
   expect shows(tab, Example.star.figure())
   open_example(tab, "Earlier drawing 1")
   expect shows(tab, figure_of([bar]))
+}
+
+// Every way for another figure to take the place of the one on the sheet.
+type Replacement = new_sheet | example | link | link_in_another_tab | earlier_drawing
+
+fn replace_by(tab: BrowserTab, way: Replacement) {
+  address = "/?figure={link.encode(figure_of([stroke(0, 0, "+z2")]))}"
+  match way {
+    :new_sheet => tab.click("New sheet")
+    :example => open_example(tab, "Waterfall")
+    :link => tab.visit(address)
+    :link_in_another_tab => open_tab(address).close()
+    :earlier_drawing => open_example(tab, "Earlier drawing 1")
+  }
+}
+
+fn can_get_back(tab: BrowserTab, wanted: Figure) -> Bool {
+  tab.click("Examples")
+  count = tab.count(css("[role=menuitem]"), showing: "Earlier drawing")
+  tab.press("escape")
+  for number in 1..=count {
+    open_example(tab, "Earlier drawing {number}")
+    if shows(tab, wanted) { return true }
+  }
+
+  false
+}
+
+test "no drawing is lost, whatever replaces it and whatever comes next" {
+  set_time_limit(120s)
+  way = each(Replacement.all)
+  tab = open_tab("/")
+  tab.click("New sheet")
+  draw(tab, post)
+  tab.click("New sheet")
+  draw(tab, bar)
+  replace_by(tab, way)
+  for next in [Replacement.link, :example, :new_sheet] { replace_by(tab, next) }
+  tab.reload()
+  expect can_get_back(tab, figure_of([bar])) and can_get_back(tab, figure_of([post]))
 }
