@@ -57,7 +57,8 @@ assume that a step along the grid doesn't overflow, which it can't anywhere near
 - Erasing one of a crossing's two beams forgets the choice that was made there.
 - Every loop is listed, unless there are more than 64 or the search gets too long. The page then says
   so, and lists a set of loops that all the others are combinations of.
-- A link replaces the drawing in the browser that opens it. Undo brings that back, until a reload.
+- A link, an example or a new sheet replaces the drawing in every tab of that browser. The drawing is
+  then kept under **Examples**, as an earlier drawing. Undo lasts only until a reload.
 - A link's code starts with its size and a checksum. An older link has neither, and opens only if its
   colors still follow the code, which shows that its end wasn't lost. Other damage to one can go unnoticed.
 

@@ -33,6 +33,13 @@ view ExampleMenu() {
         {example.label}
       </menus.MenuItem>
     }
+    if not studio.earlier_drawings.is_empty() { <hr/> }
+    for i, drawing in studio.earlier_drawings key i {
+      <menus.MenuItem on.click={start_on(drawing)}>
+        <Thumbnail figure={drawing} material={studio.material}/>
+        "Earlier drawing {i + 1}"
+      </menus.MenuItem>
+    }
   </menus.Menu>
 }
 

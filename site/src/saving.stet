@@ -64,10 +64,11 @@ task open_shared_figure {
   is_old_and_whole = not code.has('.') and colors is not none
   decoded = if is_old_and_whole { link.decode_body(code) } else { link.decode(code) }
   if decoded is some(shared) and not shared.is_empty() {
+    replaces_one = not studio.figure.is_empty() and studio.figure != shared
     studio.open(shared)
     if colors is some(material) { studio.choose_material(material) }
-    if studio.can_undo {
-      toasts.show("This figure came from a link. Undo brings back the one you had.")
+    if replaces_one {
+      toasts.show("This figure came from a link. The one you had is under Examples.")
     }
   } else {
     toasts.show("That link is damaged, so its figure can't be shown.", kind: :error)

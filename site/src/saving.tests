@@ -68,6 +68,7 @@ test "a link opens the same figure and colors in another browser, where it can b
   friend = open_tab("/?{query}", browser: "friend")
   expect shows(friend, Example.star.figure()) and friend.address() == "/"
   expect friend.attribute(css(".beams .faces-z"), "fill") == "#d9f7e8"
+  expect friend.is_visible("This figure came from a link. The one you had is under Examples.")
   friend.click("Undo")
   expect shows(friend, Example.triangle.figure())
 }

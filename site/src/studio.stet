@@ -1,9 +1,11 @@
 // What's being drawn. It's kept in the browser, and each change to it can be undone.
+import json { Json }
 import storage
 import extra/undo { History }
 import ./camera
 import ./examples { Example }
 import ./figure { Figure }
+import ./link
 import ./materials { Material }
 
 var history = History<Figure>.new(max_steps: 200)
@@ -14,8 +16,16 @@ live saved_figure =
 
 live saved_material = storage.slot("material", Material.sunset)
 
+// The drawings that other figures have replaced, from the oldest. Each is kept as a link's code,
+// which is far shorter than its JSON. Undo doesn't outlast its tab, and these do.
+data Shelf { codes: List<Text> = [] }
+Shelf is Json
+
+live shelf = storage.slot("earlier", Shelf {})
+
 pub live figure = @saved_figure.value
 pub live material = @saved_material.value
+pub live earlier_drawings = @shelf.value.codes.filter_map(code => link.decode(code))
 pub live can_undo = @history.can_undo()
 pub live can_redo = @history.can_redo()
 
@@ -28,8 +38,15 @@ pub fn change_to(next: Figure) {
 }
 
 pub fn open(other: Figure) {
+  if other != @figure { set_aside(@figure) }
   change_to(other)
   camera.fit(other)
+}
+
+fn set_aside(drawing: Figure) {
+  if drawing.is_empty() or Example.all.any(example => example.figure() == drawing) { return }
+  code = link.encode(drawing)
+  @shelf.change(it => if not it.codes.has(code) { it.codes.push(code) })
 }
 
 pub fn undo() {

@@ -117,3 +117,13 @@ test "no drawing is lost, whatever replaces it and whatever comes next" {
   tab.reload()
   expect can_get_back(tab, figure_of([bar])) and can_get_back(tab, figure_of([post]))
 }
+
+test "each earlier drawing is listed once, and an example or an empty sheet isn't one" {
+  tab = open_tab("/")
+  tab.click("New sheet")
+  open_example(tab, "Woven star")
+  draw(tab, bar)
+  for label in ["Waterfall", "Earlier drawing 1", "Waterfall"] { open_example(tab, label) }
+  tab.click("Examples")
+  expect tab.count(css("[role=menuitem]"), showing: "Earlier drawing") == 1
+}
