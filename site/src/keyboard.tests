@@ -47,3 +47,11 @@ test "the view follows the pen, which stops at the border" {
   expect numbers_in(tab, ".anchor", "transform") == [1159.1, -310.6]
   expect numbers_in(tab, ".world", "transform")[0].is_near(240.0 - 1159.1, 0.1)
 }
+
+test "a diamond with one corner cut off stays that way, and so is impossible" {
+  tab = empty_sheet()
+  press_all(tab, "space pagedown pagedown pagedown down left left left")
+  press_all(tab, "pageup pageup pageup pageup right right right right space")
+  expect tab.texts(css("h2")) == ["This loop can't exist"]
+  expect shows(tab, figure_of([stroke(0, 0, "+x3 -z1 +y3 -x4 -y4")]))
+}
