@@ -1,6 +1,7 @@
 import test_tabs { BrowserTab, css, open_tab }
 import ./driver { numbers_in, sheet, shows }
-import ./grid { Point }
+import ./figure { Stroke }
+import ./grid { Heading, Point }
 import ./sketch { figure_of, stroke }
 
 with test_tabs
@@ -54,4 +55,35 @@ test "a diamond with one corner cut off stays that way, and so is impossible" {
   press_all(tab, "pageup pageup pageup pageup right right right right space")
   expect tab.texts(css("h2")) == ["This loop can't exist"]
   expect shows(tab, figure_of([stroke(0, 0, "+x3 -z1 +y3 -x4 -y4")]))
+}
+
+table key_for(heading: Heading) -> Str {
+  :plus_x  => "pagedown"
+  :minus_x => "pageup"
+  :plus_y  => "left"
+  :minus_y => "right"
+  :plus_z  => "up"
+  :minus_z => "down"
+}
+
+fn key_in(tab: BrowserTab, steps: [Heading]) {
+  tab.press("space")
+  for step in steps { tab.press(key_for(step)) }
+  tab.press("space")
+}
+
+// A page is too slow to open for each of many generated paths, so this tries all the small ones.
+test "the beams are just where the pen went, however it turns before and after a short step" {
+  set_time_limit(120s)
+  length = each(1, 3)
+  tab = empty_sheet()
+  for first in [-2, -1, 1, 2].map(turn => Heading.minus_z.turned(turn)) {
+    for last in [-2, -1, 1, 2].map(turn => Heading.minus_z.turned(turn)) {
+      steps = List.filled(length, first) + [Heading.minus_z] + List.filled(length, last)
+      key_in(tab, steps)
+      expect shows(tab, figure_of([Stroke { start: Point {}, steps }]))
+      tab.press("ctrl+z")
+      for step in reverse steps { tab.press(key_for(step.opposite())) }
+    }
+  }
 }
