@@ -2,20 +2,22 @@
 import extra/gestures
 import ./camera
 import ./figure { Figure, Stroke }
-import ./grid { Strut }
-import ./paper { Vector }
+import ./grid { Heading, Point, Strut }
+import ./paper { Vector, position }
 import ./peek
 import ./picking { beam_at, beams_along, crossing_at }
-import ./snap { snap }
+import ./snap { snap, without_backtracking }
 import ./studio
 
 pub type Tool = brush | eraser
 
-// An abandoned gesture is idle, even though its pointer may still be down.
+// An abandoned gesture is idle, even though its pointer may still be down. The keys' pen is on the
+// grid already, so its path is never snapped.
 type Gesture =
   | idle
   | drawing(trail: List<Vector>)
   | erasing(last: Vector, struts: Set<Strut>)
+  | stepping(path: Stroke)
   | panning
   | turning
 
@@ -27,8 +29,19 @@ var gesture = Gesture.idle
 pub var hover: Vector? = none
 
 pub live is_idle = @gesture == :idle
-pub live trail: List<Vector> = if @gesture is :drawing(so_far) { so_far } else { [] }
-live draft: Stroke? = if @trail.size > 1 { snap(@trail, studio.figure) } else { none }
+
+pub live trail: List<Vector> = match @gesture {
+  :drawing(so_far) => so_far
+  :stepping(path) => path.points().map(position)
+  else => []
+}
+
+live draft: Stroke? = match @gesture {
+  :drawing(so_far) if so_far.size > 1 => snap(so_far, studio.figure)
+  :stepping(path) if not path.steps.is_empty() => without_backtracking(path)
+  else => none
+}
+
 live erased: List<Strut> = if @gesture is :erasing(_, struts) { struts.keys() } else { [] }
 
 // The figure as it would be if the pointer were lifted now.
@@ -95,8 +108,19 @@ pub fn drag_to(at: Vector) {
   }
 }
 
+pub fn lower_pen(at: Point) {
+  begin(position(at))
+  if @tool == :brush { @gesture = :stepping(Stroke { start: at }) }
+}
+
+pub fn step_pen(heading: Heading) {
+  if @gesture is :stepping(path) {
+    @gesture = :stepping(Stroke { ..path, steps: path.steps + [heading] })
+  }
+}
+
 pub fn finish(at: Vector, is_tap: Bool) {
-  if is_tap and @gesture is :drawing(_) { flip_at(at) } else { studio.change_to(@preview) }
+  if is_tap and @gesture is :drawing(_) | :stepping(_) { flip_at(at) } else { studio.change_to(@preview) }
   abandon()
 }
 

@@ -21,7 +21,7 @@ table heading_for(key: Str) -> Heading? {
 pub fn press(event: KeyEvent) {
   if event.ctrl or event.meta or event.alt { return }
   if heading_for(event.key) is some(heading) {
-    if peek.is_on { peek.drag(stride(heading) / 2.0) } else { move_pen(@pen.step(heading)) }
+    if peek.is_on { peek.drag(stride(heading) / 2.0) } else { move_pen(heading) }
   } else if event.key == " " {
     if not event.repeat and not peek.is_on { toggle_pen() }
   } else {
@@ -31,18 +31,23 @@ pub fn press(event: KeyEvent) {
   event.prevent_default()
 }
 
-fn move_pen(to: Point) {
-  if not to.is_on_sheet() { return }
-  @pen = to
-  camera.bring_into_view(position(to))
-  hand.point_at(position(to))
-  hand.drag_to(position(to))
+fn move_pen(heading: Heading) {
+  if not @pen.step(heading).is_on_sheet() { return }
+  @pen = @pen.step(heading)
+  show_pen()
+  hand.step_pen(heading)
+  hand.drag_to(position(@pen))
+}
+
+fn show_pen() {
+  camera.bring_into_view(position(@pen))
+  hand.point_at(position(@pen))
 }
 
 fn toggle_pen() {
-  move_pen(@pen)
+  show_pen()
   if hand.is_idle {
-    hand.begin(position(@pen))
+    hand.lower_pen(@pen)
   } else {
     hand.finish(position(@pen), is_tap: hand.trail.all(at => at == position(@pen)))
   }

@@ -87,3 +87,12 @@ test "the beams are just where the pen went, however it turns before and after a
     }
   }
 }
+
+test "going back takes a step away, and going all the way back isn't a tap" {
+  tab = empty_sheet()
+  press_all(tab, "left space right right right left space left up space down down space up")
+  crossed = figure_of([stroke(0, 1, "-y2"), stroke(-1, -1, "-z2")])
+  expect shows(tab, crossed)
+  press_all(tab, "space pagedown pageup space")
+  expect shows(tab, crossed)
+}

@@ -101,6 +101,12 @@ fn go_to(edit stroke: Stroke, goal: Point, heading: Heading) {
   }
 }
 
+pub fn without_backtracking(path: Stroke) -> Stroke {
+  var stroke = Stroke { start: path.start }
+  for heading in path.steps { go(edit stroke, heading, 1) }
+  stroke
+}
+
 // Going back over the last step takes it away, so an overshoot can be put right.
 fn go(edit stroke: Stroke, heading: Heading, count: Int) {
   step = if count < 0 { heading.opposite() } else { heading }
