@@ -1,7 +1,8 @@
 import test_tabs { BrowserTab, css, open_tab }
 import ./driver { numbers_in, sheet, shows }
-import ./figure { Stroke }
+import ./figure { Figure, Stroke }
 import ./grid { Heading, Point }
+import ./link
 import ./sketch { figure_of, stroke }
 
 with test_tabs
@@ -9,6 +10,12 @@ with test_tabs
 fn empty_sheet() -> BrowserTab {
   tab = open_tab("/")
   tab.click("New sheet")
+  tab.focus(sheet)
+  tab
+}
+
+fn sheet_with(figure: Figure) -> BrowserTab {
+  tab = open_tab("/?figure={link.encode(figure)}")
   tab.focus(sheet)
   tab
 }
@@ -95,4 +102,11 @@ test "going back takes a step away, and going all the way back isn't a tap" {
   expect shows(tab, crossed)
   press_all(tab, "space pagedown pageup space")
   expect shows(tab, crossed)
+}
+
+test "a rung of one step can be erased without its rails" {
+  rails = [stroke(-2, 0, "+x4"), stroke(-2, 1, "+x4")]
+  tab = sheet_with(figure_of(rails + [stroke(0, 0, "+y1")]))
+  press_all(tab, "e space left space")
+  expect shows(tab, figure_of(rails))
 }
