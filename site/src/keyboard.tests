@@ -1,7 +1,7 @@
 import test_tabs { BrowserTab, css, open_tab }
 import ./driver { numbers_in, sheet, shows }
 import ./figure { Figure, Stroke }
-import ./grid { Heading, Point }
+import ./grid { Heading, Point, Strut }
 import ./link
 import ./sketch { figure_of, stroke }
 
@@ -109,4 +109,29 @@ test "a rung of one step can be erased without its rails" {
   tab = sheet_with(figure_of(rails + [stroke(0, 0, "+y1")]))
   press_all(tab, "e space left space")
   expect shows(tab, figure_of(rails))
+}
+
+test "going along any one beam of a wheel erases just that beam" {
+  set_time_limit(120s)
+  spokes = Heading.all.map(heading => Stroke { start: Point {}, steps: [heading] })
+  wheel = figure_of(spokes + [stroke(-1, -1, "+x1 -z1 +y1 -x1 +z1 -y1")])
+  tab = sheet_with(wheel)
+  tab.press("e")
+  var at = Point {}
+
+  // Each trip goes out along a spoke, along the rim, and back along the next spoke.
+  for step in Heading.all.flat_map(out => [out, out.turned(2), out.turned(4)]) {
+    var rest = copy wheel
+    rest.erase([Strut.leaving(at, step)])
+    key_in(tab, [step])
+    expect shows(tab, rest)
+    tab.press("ctrl+z")
+    at = at.step(step)
+  }
+}
+
+test "a sweep across beams by keys erases each one" {
+  tab = sheet_with(figure_of([stroke(-2, 0, "+x4"), stroke(-2, 1, "+x4"), stroke(-2, 3, "+x4")]))
+  press_all(tab, "e space left left space")
+  expect shows(tab, figure_of([stroke(-2, 3, "+x4")]))
 }
