@@ -5,7 +5,7 @@ import ./figure { Figure, Stroke }
 import ./grid { Heading, Point, Strut }
 import ./paper { Vector, position }
 import ./peek
-import ./picking { beam_at, beams_along, crossing_at }
+import ./picking { beam_at, beams_along, beams_under, crossing_at }
 import ./snap { snap, without_backtracking }
 import ./studio
 
@@ -38,11 +38,15 @@ pub live trail: List<Vector> = match @gesture {
 
 live draft: Stroke? = match @gesture {
   :drawing(so_far) if so_far.size > 1 => snap(so_far, studio.figure)
-  :stepping(path) if not path.steps.is_empty() => without_backtracking(path)
+  :stepping(path) if @tool == :brush and not path.steps.is_empty() => without_backtracking(path)
   else => none
 }
 
-live erased: List<Strut> = if @gesture is :erasing(_, struts) { struts.keys() } else { [] }
+live erased: List<Strut> = match @gesture {
+  :erasing(_, struts) => struts.keys()
+  :stepping(path) if @tool == :eraser => beams_under(studio.figure, path)
+  else => []
+}
 
 // The figure as it would be if the pointer were lifted now.
 pub live preview = changed(studio.figure, @draft, @erased)
@@ -90,7 +94,7 @@ pub fn lift(event: PointerEvent) {
 
 pub fn point_at(at: Vector) { @hover = at }
 
-pub fn begin(at: Vector) {
+fn begin(at: Vector) {
   if not peek.is_on { peek.stop() }  // A press doesn't wait for the figure to finish turning back.
   @gesture = match @tool {
     _ if peek.is_on => :turning
@@ -99,7 +103,7 @@ pub fn begin(at: Vector) {
   }
 }
 
-pub fn drag_to(at: Vector) {
+fn drag_to(at: Vector) {
   @gesture = match @gesture {
     :drawing(so_far) => :drawing(so_far + [at])
     :erasing(last, struts) =>
@@ -109,8 +113,8 @@ pub fn drag_to(at: Vector) {
 }
 
 pub fn lower_pen(at: Point) {
-  begin(position(at))
-  if @tool == :brush { @gesture = :stepping(Stroke { start: at }) }
+  peek.stop()
+  @gesture = :stepping(Stroke { start: at })
 }
 
 pub fn step_pen(heading: Heading) {
@@ -120,7 +124,8 @@ pub fn step_pen(heading: Heading) {
 }
 
 pub fn finish(at: Vector, is_tap: Bool) {
-  if is_tap and @gesture is :drawing(_) | :stepping(_) { flip_at(at) } else { studio.change_to(@preview) }
+  is_brushing = @tool == :brush and @gesture is :drawing(_) | :stepping(_)
+  if is_tap and is_brushing { flip_at(at) } else { studio.change_to(@preview) }
   abandon()
 }
 

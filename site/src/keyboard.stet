@@ -36,7 +36,6 @@ fn move_pen(heading: Heading) {
   @pen = @pen.step(heading)
   show_pen()
   hand.step_pen(heading)
-  hand.drag_to(position(@pen))
 }
 
 fn show_pen() {

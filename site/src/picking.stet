@@ -1,5 +1,5 @@
 // What's under the pointer.
-import ./figure { Figure }
+import ./figure { Figure, Stroke }
 import ./grid { Heading, Point, Strut }
 import ./paper { Vector, points_near, position, step_length, stride }
 
@@ -36,4 +36,18 @@ fn gap(offset: Vector, arm: Heading) -> F64 {
 pub fn beams_along(figure: Figure, from: Vector, to: Vector) -> List<Strut> {
   looks = (from.distance_to(to) / beam_reach).ceil().to_int_clamped(1, 1000)
   List.filled_by(looks + 1, i => beam_at(figure, from.toward(to, F64(i) / F64(looks)))).flatten()
+}
+
+// The struts that the keys' eraser takes. It can't stop between two points to tell the beams at a
+// joint apart, so a step along a beam takes that beam alone.
+pub fn beams_under(figure: Figure, path: Stroke) -> List<Strut> {
+  if path.steps.is_empty() { return beam_at(figure, position(path.start)) }
+  points = path.points()
+  List
+    .filled_by(path.steps.size, i => if figure.has_arm(points[i], path.steps[i]) {
+      figure.beam_through(Strut.leaving(points[i], path.steps[i]))
+    } else {
+      beams_along(figure, position(points[i]), position(points[i + 1]))
+    })
+    .flatten()
 }
