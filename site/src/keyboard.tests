@@ -135,3 +135,9 @@ test "a sweep across beams by keys erases each one" {
   press_all(tab, "e space left left space")
   expect shows(tab, figure_of([stroke(-2, 3, "+x4")]))
 }
+
+test "the pen can be seen on bare paper while it holds the eraser" {
+  tab = empty_sheet()
+  press_all(tab, "e right")
+  expect tab.count(css(".anchor")) == 1
+}
