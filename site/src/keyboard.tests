@@ -3,6 +3,7 @@ import ./driver { numbers_in, sheet, shows }
 import ./figure { Figure, Stroke }
 import ./grid { Heading, Point, Strut }
 import ./link
+import ./paper { position }
 import ./sketch { figure_of, stroke }
 
 with test_tabs
@@ -140,4 +141,18 @@ test "the pen can be seen on bare paper while it holds the eraser" {
   tab = empty_sheet()
   press_all(tab, "e right")
   expect tab.count(css(".anchor")) == 1
+}
+
+test "the pen is marked where it is, with either tool, up or down, and whatever is under it" {
+  keys = "{each("b", "e")} {each("", "space")}"
+  tab = sheet_with(figure_of([stroke(0, 1, "+y4"), stroke(-1, 3, "+x2")]))
+  press_all(tab, keys)
+
+  // It comes to the end of a beam, goes along it and over a crossing, and leaves it for bare paper.
+  for b in 1..=6 {
+    tab.press("left")
+    at = position(Point { b })
+    expect numbers_in(tab, ".anchor, .crossing", "transform")
+      == [at.x.round_to(1), at.y.round_to(1)]
+  }
 }
