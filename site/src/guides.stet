@@ -34,6 +34,9 @@ view EraserGuide(at: Vector) {
   if struts.first() is some(first) and struts.last() is some(last) {
     <path class="doomed" d={polyline([position(first.foot), position(last.head())])}/>
   }
+
+  // The keys' pen has no cursor to show where it is.
+  <circle class="anchor" r="5" transform="translate({at.svg()})"/>
 }
 
 fn moved_to(point: Point) -> Text { "translate({position(point).svg()})" }
