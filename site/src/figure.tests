@@ -1,3 +1,4 @@
+import ./census { take_census }
 import ./helpers { Scribble, scribbled }
 import ./sketch { figure_of, stroke }
 
@@ -20,6 +21,12 @@ test "beams join at a corner and at a T, whichever is drawn first" {
 test "a joint stays joined when its beams are drawn on past it" {
   figure = figure_of([stroke(-2, 0, "+x2 +y2"), stroke(-2, 0, "+x4"), stroke(0, -2, "+y4")])
   expect figure.joins(middle, :x, :y) and figure.crossings() == []
+}
+
+test "a triangle closes on a crossing, when one of its sides runs along the back beam" {
+  var figure = cross()
+  figure.draw(stroke(0, 0, "+x2 +y2 +z2"))
+  expect take_census(figure).loops.map(found => found.is_impossible()) == [true]
 }
 
 test "drawing a beam again, from either end, changes nothing" {
