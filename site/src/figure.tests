@@ -29,6 +29,28 @@ test "a triangle closes on a crossing, when one of its sides runs along the back
   expect take_census(figure).loops.map(found => found.is_impossible()) == [true]
 }
 
+test "a stroke is joined at its own corner, unless both of those beams crossed there already" {
+  (arriving, turn, first) = (each(Heading.all), each(-2, -1, 1, 2), each(0..4))
+  leaving = arriving.turned(turn)
+  sides = [leaving, arriving.opposite(), leaving.opposite(), arriving]
+
+  // It's a diamond with a corner in the middle, and it begins at any of its four corners.
+  diamond = Stroke { start: middle.walk(sides)[first], steps: sides[first..] + sides[..first] }
+  for (one, other) in [(Axis.x, Axis.y), (:y, :z), (:z, :x)] {
+    for flips in 0..3 {
+      var figure = figure_of([through_middle(one), through_middle(other)])
+      for _ in 0..flips { figure.flip(middle) }
+      had_both = figure.has_beam(middle, arriving.axis) and figure.has_beam(middle, leaving.axis)
+      figure.draw(diamond)
+      expect figure.joins(middle, arriving.axis, leaving.axis) == not had_both
+    }
+  }
+}
+
+fn through_middle(axis: Axis) -> Stroke {
+  Stroke { start: middle.step(axis.downhill()), steps: List.filled(2, axis.uphill()) }
+}
+
 test "drawing a beam again, from either end, changes nothing" {
   var figure = cross()
   figure.draw(stroke(2, 0, "-x4"))
