@@ -49,6 +49,7 @@ assume that a step along the grid doesn't overflow, which it can't anywhere near
 - Down is into the page, so every beam slopes. An impossible loop may have climbs as well as its net
   drop, and the ball is helped over those.
 - Beams join where one ends or turns, and cross where all go straight on. A loop never turns at a crossing.
+  A new beam that ends on a crossing joins the one that its stroke turns onto, or else the front one.
 - At a crossing that nobody has chosen, the nearer beam is in front if both are part of one piece that
   could be built, even if a third beam crosses there too. It comes forward just as far as it has to.
   Otherwise, or if they're equally near, the order stays as it was, and a new beam starts in front.

@@ -13,6 +13,13 @@ pub fn Stroke.points(self) -> List<Point> { @start.walk(@steps) }
 
 pub fn Stroke.end(self) -> Point { @points()[@steps.size] }
 
+// A stroke that comes back to its start has a step before its first, and one after its last.
+fn Stroke.step_at(self, i: Int) -> Heading? {
+  if 0 <= i < @steps.size { return @steps[i] }
+  if @end() != @start { return none }
+  if i < 0 { @steps.last() } else { @steps.first() }
+}
+
 // Whether a step of the stroke goes from one end of a strut to the other.
 spec fn Stroke.runs_along(self, strut: Strut) -> Bool {
   any i in 0..@steps.size { @steps_along(i, strut) }
@@ -150,7 +157,7 @@ pub fn Figure.draw(edit self, stroke: Stroke) {
           or (strut.is_on_sheet() and any done in 0..i { stroke.steps_along(done, strut) }))
     }
 
-    @lay(at, heading, goes_on: stroke.steps.get(i + 1) == heading)
+    @lay(at, heading, previous: stroke.step_at(i - 1), next: stroke.step_at(i + 1))
     at = at.step(heading)
   }
 
@@ -184,7 +191,7 @@ fn Figure.settle(edit self) {
   proof walks.crossings_leave_depth_alone(old self, self)
 }
 
-fn Figure.lay(edit self, from: Point, heading: Heading, goes_on: Bool) {
+fn Figure.lay(edit self, from: Point, heading: Heading, previous: Heading?, next: Heading?) {
   claim preserves(old self, self)
   claim every other: Strut {
     @struts.has(other)
@@ -194,24 +201,26 @@ fn Figure.lay(edit self, from: Point, heading: Heading, goes_on: Bool) {
   strut = Strut.leaving(from, heading)
   if not strut.is_on_sheet() { return }
   to = from.step(heading)
-  @make_room(from, heading.axis, passes: false)
-  @make_room(to, heading.axis, passes: goes_on and to.step(heading).is_on_sheet())
+  passes = next == heading and to.step(heading).is_on_sheet()
+  @make_room(from, heading.axis, partner: previous?.axis, passes: false)
+  @make_room(to, heading.axis, partner: next?.axis, passes)
   @struts.add(strut)
 }
 
 // Gives a level to a beam that's new at this point. The beams that are there keep their order.
-fn Figure.make_room(edit self, point: Point, axis: Axis, passes: Bool) {
+fn Figure.make_room(edit self, point: Point, axis: Axis, partner: Axis?, passes: Bool) {
   claim preserves(old self, self) and @struts == old @struts
 
   if @has_beam(point, axis) { return }
-  arrival = @arrival(point, passes) else return
+  arrival = @arrival(point, partner, passes) else return
   stack = @stack(point).with_beam(axis, arrival)
   if stack != @stack(point) { @stacks[point] = stack }
 }
 
-// Beams join where one of them ends or turns, and cross where all of them go straight on. Returns
-// none if there's nothing at the point yet.
-fn Figure.arrival(self, point: Point, passes: Bool) -> Arrival? {
+// Beams join where one of them ends or turns, and cross where all of them go straight on. `partner`
+// is the axis of the stroke's other step at the point. Returns none if there's nothing there yet.
+fn Figure.arrival(self, point: Point, partner: Axis?, passes: Bool) -> Arrival? {
+  if partner is some(axis) and @has_beam(point, axis) { return Arrival.joined_to(axis) }
   beams = @beams_at(point)
   front = try beams.last()
   ending =
