@@ -26,11 +26,11 @@ It's written in Stet, whose pages are experimental. It has only been tried in Ch
 | A loop is labeled impossible exactly when its whole-number steps along x, y and z don't all add up to zero. | **Proved** for the function that decides, which adds up only the depth. It's also **proved** that each listed loop keeps to the beams and turns only at joints. That a full list has every loop just once is tested against trying every walk, and the labels are read back from the page. |
 | If every listed loop adds up, so does every loop of the figure, even when the list is short. | **Proved** for the list, if it's made at all: that each search finds some way home is checked on every call. The headline's words are read back from the page. |
 | Any other loop is a combination of those in a short list. | Only tested, on random figures and tangles, by counting independent loops against Euler's formula. |
-| A crossing chosen by hand survives later strokes. | **Proved:** after any stroke, the crossing is still marked as chosen, and each beam that was in front of another there still is. That a new beam goes behind them, and that the choice survives a reload or a link, is tested. |
+| A crossing chosen by hand survives later strokes. | **Proved:** after any stroke, the crossing is still marked as chosen, each beam that was in front of another there still is, and no beam, old or new, covers the front one. That a new beam which passes through goes behind them all, and that the choice survives a reload or a link, is tested. |
 | A crossing that nobody has chosen shows the nearer beam in front, in a piece that could be built. | **Proved** after any stroke or erasing, and a tap keeps it so. A figure from a link or the browser's storage is shown as it was saved. That the picture follows this order is tested against a ray caster. |
 | A crossing is said to cheat exactly when it shows the further of two beams in front, in a piece that could be built. | **Proved** for the function that finds them, in terms of every walk along the beams. The count is read back from the page. |
 | Faces that point the same way share a shade. | All such faces are one SVG path, whose color comes from its axis alone. That the three shades differ is **proved**. Which way each face points is tested against a ray caster, for all 63 joints and for random figures that could be built. |
-| A stroke adds just the beams that it runs along on the sheet, and never removes a beam or parts a joint. | **Proved** for a stroke that has been snapped. Snapping, and whether a new beam joins or crosses, are tested. |
+| A stroke adds just the beams that it runs along on the sheet, and never removes a beam, parts a joint or joins two beams that crossed. | **Proved** for a stroke that has been snapped. Snapping, whether a new beam joins or crosses, and that a stroke is joined at its own corners, are tested. |
 | Erasing removes just the beams asked for. Those that are left keep their joints, and a chosen crossing keeps its order for as long as it's a crossing. | **Proved.** Finding the beam under the eraser is tested. |
 | A tap sends the front beam behind another, and changes no beam, joint or other crossing. | **Proved.** Finding the crossing under the pointer is tested. |
 | An impossible loop is turned so that each lap ends lower than it began. | **Proved** for every loop in the page's list, after it has been moved to start from its top. That the page puts the ball on one of those, and that the ball laps it, or comes to rest on a possible loop, is tested. |

@@ -104,7 +104,8 @@ pub fn Figure.loose_ends(self) -> List<Point> {
   ends.filter(point => Heading.all.count(heading => @has_arm(point, heading)) == 1)
 }
 
-// Every beam and joint is still there, and so is every choice that was made by hand.
+// Every beam, joint and crossing is still there, and so is every choice that was made by hand.
+// Nothing has come in front of a beam that was chosen to be there, not even a new one.
 spec fn preserves(before: Figure, after: Figure) -> Bool {
   (every strut in before.struts { after.struts.has(strut) })
     and every point: Point { preserves_at(before, after, point) }
@@ -115,7 +116,11 @@ spec fn preserves_at(before: Figure, after: Figure, point: Point) -> Bool {
   after.stack(point).is_chosen == is_chosen and every one: Axis {
     every other: Axis {
       (if before.joins(point, one, other) { after.joins(point, one, other) })
+        and (if before.covers(point, one, other) { not after.joins(point, one, other) })
         and (if is_chosen and before.covers(point, one, other) { after.covers(point, one, other) })
+        and (if is_chosen and before.is_in_front(point, one) {
+          not after.covers(point, other, one)
+        })
     }
   }
 }
@@ -210,6 +215,12 @@ fn Figure.lay(edit self, from: Point, heading: Heading, previous: Heading?, next
 // Gives a level to a beam that's new at this point. The beams that are there keep their order.
 fn Figure.make_room(edit self, point: Point, axis: Axis, partner: Axis?, passes: Bool) {
   claim preserves(old self, self) and @struts == old @struts
+  claim every other: Point { other == point or @stack(other) == old @stack(other) }
+  claim every front: Axis {
+    if @stack(point).is_chosen and old @is_in_front(point, front) {
+      @stack(point).level(axis) <= @stack(point).level(front)
+    }
+  }
 
   if @has_beam(point, axis) { return }
   arrival = @arrival(point, partner, passes) else return
