@@ -50,6 +50,7 @@ view Profile(course: Loop) {
 // The chart is scaled so that the lap just fills it.
 fn plot(course: Loop, steps: F64, level: F64) -> Vector {
   heights = course.heights()
-  (low, high) = (F64(heights.min() else 0), F64(heights.max() else 0))
+  low = F64(heights.min() else panic("a loop has no points"))
+  high = F64(heights.max() else panic("a loop has no points"))
   Vector { x: steps / F64(course.steps.size) * width, y: (high - level) / (high - low) * height }
 }
