@@ -10,6 +10,22 @@ It's written in Stet, whose pages are experimental. It has only been tried in Ch
     stet prove          # proves the claims
     stet release        # writes the site to site/dist
 
+## Open questions for the owner
+
+- **Must the ball go downhill at every step?** On an impossible loop with climbs it's helped up them,
+  and only each whole lap is downhill. It could instead roll only on loops that never climb.
+- **Should older links still open?** They have no checksum, so one wrong character often shows another
+  figure with no warning. Refusing them all would break the ones that have been shared.
+- **Should a stroke that turns on an old crossing join it?** If it comes along one beam and leaves along
+  the other, they stay crossed, and its loop stays open. Joining them would remove the crossing, even a
+  chosen one.
+- **How should the side view place separate pieces?** They have no true depth between them, so each is
+  measured from its own first point. Two that cross can then look fused, or change places. They could
+  be set apart in depth instead.
+- **Should earlier drawings be removable?** None is ever dropped, so that list only grows.
+- **Should the drawing outlast a browser's crash?** It's in ordinary storage, where a killed browser can
+  lose the last minute. Stet's `:unsent` area keeps that, but saved drawings would have to be moved there.
+
 ## Using it
 
 - **Drag** to draw. Bring a stroke back to its start to close a loop.
@@ -17,13 +33,14 @@ It's written in Stet, whose pages are experimental. It has only been tried in Ch
 - **Pick a loop** in the list to see its sums and put the ball on it.
 - **Side view** turns the figure in space, and shows the gap that an impossible loop hides.
 - **Save** gives an SVG, still or with the ball rolling, or a link. The browser keeps your drawing too.
+- **Examples** has figures to start from, and then your own earlier drawings.
 - Scroll or pinch to move and zoom. The **?** button lists the keys, which can draw as well.
 
 ## The rules
 
 | Rule | How it's checked |
 |-|-|
-| A loop is labeled impossible exactly when its whole-number steps along x, y and z don't all add up to zero. | **Proved** for the function that decides, which adds up only the depth. It's also **proved** that each listed loop keeps to the beams and turns only at joints. That a full list has every loop just once is tested against trying every walk, and the labels are read back from the page. |
+| A loop is labeled impossible exactly when its whole-number steps along x, y and z don't all add up to zero. | **Proved** for the function that decides, which adds up only the depth. It's also **proved** that each listed loop keeps to the beams and turns only at joints. The proofs would let a figure whose loops all add up list none of them. That a full list has every loop just once is tested against trying every walk, and the labels are read back from the page. |
 | If every listed loop adds up, so does every loop of the figure, even when the list is short. | **Proved** for the list, if it's made at all: that each search finds some way home is checked on every call. The headline's words are read back from the page. |
 | Any other loop is a combination of those in a short list. | Only tested, on random figures and tangles, by counting independent loops against Euler's formula. |
 | A crossing chosen by hand survives later strokes. | **Proved:** after any stroke, the crossing is still marked as chosen, each beam that was in front of another there still is, and no beam, old or new, covers the front one. That a new beam which passes through goes behind them all, and that the choice survives a reload or a link, is tested. |
@@ -36,8 +53,8 @@ It's written in Stet, whose pages are experimental. It has only been tried in Ch
 | An impossible loop is turned so that each lap ends lower than it began. | **Proved** for every loop in the page's list, after it has been moved to start from its top. That the page puts the ball on one of those, and that the ball laps it, or comes to rest on a possible loop, is tested. |
 | A link whose code is cut short is refused. | **Proved** for every figure's code, wherever it's cut. That a whole code gives its figure back, that a changed character is caught, and that the page says so and keeps your drawing, is tested. So are older links. |
 
-Everything else is only tested: snapping, undo, the side view, saved files, and what the page
-shows.
+Everything else is only tested: snapping, the keys, undo, keeping earlier drawings, the side view, saved
+files, and what the page shows.
 
 The proofs are about calls that return, so none of them rules out a panic or an endless search. They
 assume that a step along the grid doesn't overflow, which it can't anywhere near the sheet.
@@ -54,12 +71,15 @@ assume that a step along the grid doesn't overflow, which it can't anywhere near
   could be built, even if a third beam crosses there too. It comes forward just as far as it has to.
   Otherwise, or if they're equally near, the order stays as it was, and a new beam starts in front.
 - A crossing never changes a loop's label. If it shows the further beam in front, as in Escher's cube,
-  the page says that it cheats. The side view shows true depth, whatever was chosen.
+  the page says that it cheats. The side view shows true depth within a piece, whatever was chosen.
+- A path that's keyed in isn't snapped. The keys' eraser takes just the beam that it steps along, or
+  whatever it passes on a step over bare paper.
 - Erasing one of a crossing's two beams forgets the choice that was made there.
 - Every loop is listed, unless there are more than 64 or the search gets too long. The page then says
   so, and lists a set of loops that all the others are combinations of.
 - A link, an example or a new sheet replaces the drawing in every tab of that browser. The drawing is
-  then kept under **Examples**, as an earlier drawing. Undo lasts only until a reload.
+  then kept under **Examples**, as an earlier drawing. Undo lasts only until a reload. A link's colors
+  replace yours too, and Undo doesn't bring those back.
 - A link's code starts with its size and a checksum. An older link has neither, and opens only if its
   colors still follow the code, which shows that its end wasn't lost. Other damage to one can go unnoticed.
 
