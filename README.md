@@ -10,22 +10,6 @@ It's written in Stet, whose pages are experimental. It has only been tried in Ch
     stet prove          # proves the claims
     stet release        # writes the site to site/dist
 
-## Open questions for the owner
-
-- **Must the ball go downhill at every step?** On an impossible loop with climbs it's helped up them,
-  and only each whole lap is downhill. It could instead roll only on loops that never climb.
-- **Should older links still open?** They have no checksum, so one wrong character often shows another
-  figure with no warning. Refusing them all would break the ones that have been shared.
-- **Should a stroke that turns on an old crossing join it?** If it comes along one beam and leaves along
-  the other, they stay crossed, and its loop stays open. Joining them would remove the crossing, even a
-  chosen one.
-- **How should the side view place separate pieces?** They have no true depth between them, so each is
-  measured from its own first point. Two that cross can then look fused, or change places. They could
-  be set apart in depth instead.
-- **Should earlier drawings be removable?** None is ever dropped, so that list only grows.
-- **Should the drawing outlast a browser's crash?** It's in ordinary storage, where a killed browser can
-  lose the last minute. Stet's `:unsent` area keeps that, but saved drawings would have to be moved there.
-
 ## Using it
 
 - **Drag** to draw. Bring a stroke back to its start to close a loop.
@@ -64,9 +48,10 @@ assume that a step along the grid doesn't overflow, which it can't anywhere near
 - The grid is isometric paper turned by 15°, so that all three directions slant. It reaches 20 steps
   from its middle, and any part of a stroke beyond that is left out.
 - Down is into the page, so every beam slopes. An impossible loop may have climbs as well as its net
-  drop, and the ball is helped over those.
+  drop, and the ball is helped over those. "Forever downhill" means that every lap ends lower.
 - Beams join where one ends or turns, and cross where all go straight on. A loop never turns at a crossing.
   A new beam that ends on a crossing joins the one that its stroke turns onto, or else the front one.
+  A stroke that turns from one beam of a crossing onto the other doesn't join them, so its loop stays open.
 - At a crossing that nobody has chosen, the nearer beam is in front if both are part of one piece that
   could be built, even if a third beam crosses there too. It comes forward just as far as it has to.
   Otherwise, or if they're equally near, the order stays as it was, and a new beam starts in front.
@@ -80,8 +65,12 @@ assume that a step along the grid doesn't overflow, which it can't anywhere near
 - A link, an example or a new sheet replaces the drawing in every tab of that browser. The drawing is
   then kept under **Examples**, as an earlier drawing. Undo lasts only until a reload. A link's colors
   replace yours too, and Undo doesn't bring those back.
-- A link's code starts with its size and a checksum. An older link has neither, and opens only if its
-  colors still follow the code, which shows that its end wasn't lost. Other damage to one can go unnoticed.
+- Each earlier drawing can be removed, for every tab, and the examples can't. That leaves the sheet and
+  its Undo alone, and the rest in their order. A notice offers to put it back.
+- The drawings are in the browser's ordinary storage. A killed browser can lose the last minute of
+  drawing, and full storage can lose a replaced drawing.
+- A link's code starts with its size and a checksum. An older link has neither, and still opens if its
+  colors follow the code, which shows that its end wasn't lost. Other damage to one can go unnoticed.
 
 ## The code
 
