@@ -1,4 +1,5 @@
 import ./examples { Example }
+import ./paper { points_near }
 import ./sketch { figure_of, stroke }
 
 fn gap_lengths(example: Example, turn: Vector) -> List<F64> {
@@ -42,4 +43,35 @@ test "the side view shows true depth, whatever was chosen at a crossing" {
   cheating = Sculpture(cube).turned(turn)
   cube.flip(Point { a: 1, b: -1 })
   expect Sculpture(cube).turned(turn) == cheating
+}
+
+// The cubes that a figure's sculpture shows, worked back from their faces.
+fn cubes_shown(figure: Figure) -> Set<Cube> {
+  faces = Sculpture(figure).layers.flat_map(layer => layer.faces)
+  Set.of(faces.map(((facing, corners)) => {
+    middle = (corners[0] + corners[2]) / 2.0 - half_cube(facing.uphill())
+    height = middle.z / Cube { point: Point {}, height: 1 }.spot().z
+    Cube {
+      point: points_near(Vector { x: middle.x, y: middle.y } * F64(cubes_per_step))[0],
+      height: height.round().to_int() else panic("a height isn't finite"),
+    }
+  }))
+}
+
+// How many steps nearer one beam is shown than another, where both go straight through a point.
+fn steps_nearer(figure: Figure, a: Int, b: Int, front: Axis, back: Axis) -> Int {
+  cubes = cubes_shown(figure)
+  here = cubes.keys().filter(cube => cube.point == in_cubes(Point { a, b }))
+  [near, far] = [front, back].map(axis => {
+    here.first_where(cube => cubes.has(cube.step(axis.uphill()))) else panic("a beam isn't shown")
+  }) else panic("there are two beams")
+
+  (near.height - far.height) / cubes_per_step
+}
+
+test "two beams that only cross are shown apart, in the order that the front view has" {
+  var cross = figure_of([stroke(-2, 0, "+x4"), stroke(0, -2, "+y4")])
+  expect steps_nearer(cross, 0, 0, :y, :x) == 2 and cubes_shown(cross).size == 2 * 13
+  cross.flip(Point {})
+  expect steps_nearer(cross, 0, 0, :x, :y) == 2 and cubes_shown(cross).size == 2 * 13
 }
