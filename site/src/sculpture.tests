@@ -1,6 +1,9 @@
 import ./examples { Example }
+import ./helpers { Scribble, Strand, scribbled, woven }
+import ./model { pieces_of }
 import ./paper { points_near }
 import ./sketch { figure_of, stroke }
+import ./space { Space }
 
 fn gap_lengths(example: Example, turn: Vector) -> List<F64> {
   sculpture = Sculpture(example.figure())
@@ -58,15 +61,22 @@ fn cubes_shown(figure: Figure) -> Set<Cube> {
   }))
 }
 
-// How many steps nearer one beam is shown than another, where both go straight through a point.
-fn steps_nearer(figure: Figure, a: Int, b: Int, front: Axis, back: Axis) -> Int {
-  cubes = cubes_shown(figure)
-  here = cubes.keys().filter(cube => cube.point == in_cubes(Point { a, b }))
-  [near, far] = [front, back].map(axis => {
-    here.first_where(cube => cubes.has(cube.step(axis.uphill()))) else panic("a beam isn't shown")
-  }) else panic("there are two beams")
+// How high each beam is shown at each of its points. Nothing else is in line with an arm's cube.
+fn heights_shown(figure: Figure) -> Map<(Point, Axis), Int> {
+  cubes = Map.of(cubes_shown(figure).keys(), cube => (cube.point, cube.height))
+  var heights = Map<(Point, Axis), Int>()
+  for strut in figure.struts {
+    for (point, arm) in [(strut.foot, strut.axis.uphill()), (strut.head(), strut.axis.downhill())] {
+      heights[(point, arm.axis)] = (cubes[in_cubes(point).step(arm)] - arm.rise()) / cubes_per_step
+    }
+  }
 
-  (near.height - far.height) / cubes_per_step
+  heights
+}
+
+fn steps_nearer(figure: Figure, a: Int, b: Int, front: Axis, back: Axis) -> Int {
+  heights = heights_shown(figure)
+  heights[(Point { a, b }, front)] - heights[(Point { a, b }, back)]
 }
 
 test "two beams that only cross are shown apart, in the order that the front view has" {
@@ -74,4 +84,68 @@ test "two beams that only cross are shown apart, in the order that the front vie
   expect steps_nearer(cross, 0, 0, :y, :x) == 2 and cubes_shown(cross).size == 2 * 13
   cross.flip(Point {})
   expect steps_nearer(cross, 0, 0, :x, :y) == 2 and cubes_shown(cross).size == 2 * 13
+}
+
+fn check_pieces(figure: Figure) {
+  (heights, survey) = (heights_shown(figure), Survey(figure))
+  pieces = pieces_of(figure)
+  for piece in pieces {
+    slides = piece.spots.keys()
+      .map(beam => heights[beam] - survey.place(node_at(figure, beam.0, beam.1)).height)
+    expect slides.all(slide => slide == if pieces.size == 1 { 0 } else { slides[0] })
+  }
+
+  space = Space(figure, heights)
+  expect space.is_apart()
+  expect space.is_in_order() == space.can_be_in_order()
+}
+
+test "pieces keep their shapes, never touch, and keep their order if they can" (
+  strands: List<Strand>,
+  taps: List<Bool>,
+  scribbles: List<Scribble>,
+) {
+  check_pieces(woven(strands, taps))
+  check_pieces(scribbled(scribbles))
+}
+
+test "so do a beam and a triangle, wherever the beam passes its gap, over or under" {
+  (heading, is_large) = (each(Heading.all), each(false, true))
+  for axis in Axis.all {
+    for row in -2..=2 {
+      for lead_in in 1..=4 {
+        strands = [Strand.triangle(0, 0, heading, is_large), :beam(axis, row, lead_in)]
+        for taps in [[false, false], [false, true], [true, false], [true, true]] {
+          check_pieces(woven(strands, taps))
+        }
+      }
+    }
+  }
+}
+
+fn three_beams(taps: [(Int, Int)]) -> Figure {
+  var figure = figure_of([stroke(-1, 0, "+x5"), stroke(3, -1, "+y5"), stroke(4, 4, "+z5")])
+  for (a, b) in taps { figure.flip(Point { a, b }) }
+  figure
+}
+
+// How far x is over y, y over z, and z over x.
+fn leads_round(figure: Figure) -> List<Int> {
+  [
+    steps_nearer(figure, 3, 0, :x, :y),
+    steps_nearer(figure, 3, 3, :y, :z),
+    steps_nearer(figure, 0, 0, :z, :x),
+  ]
+}
+
+test "three beams are each shown over the next, when straight beams can do that" {
+  figure = three_beams([(3, 0), (3, 3)])
+  expect leads_round(figure).all(lead => lead >= 2)
+  check_pieces(figure)
+}
+
+test "three beams are still whole and apart, when no sliding can keep their order" {
+  figure = three_beams([(0, 0)])
+  expect leads_round(figure).all(lead => lead.abs() >= 2) and cubes_shown(figure).size == 3 * 16
+  check_pieces(figure)
 }
