@@ -35,6 +35,7 @@ It's written in Stet, whose pages are experimental. It has only been tried in Ch
 | Erasing removes just the beams asked for. Those that are left keep their joints, and a chosen crossing keeps its order for as long as it's a crossing. | **Proved.** Finding the beam under the eraser is tested. |
 | A tap sends the front beam behind another, and changes no beam, joint or other crossing. | **Proved.** Finding the crossing under the pointer is tested. |
 | An impossible loop is turned so that each lap ends lower than it began. | **Proved** for every loop in the page's list, after it has been moved to start from its top. That the page puts the ball on one of those, and that the ball laps it, or comes to rest on a possible loop, is tested. |
+| In the side view, separate pieces never touch, and are two steps or more apart wherever they cross. They keep the front view's order whenever sliding them can. | Tested, by reading the depths back from the sculpture's faces, against trying every slide on whole cubes. |
 | A link whose code is cut short is refused. | **Proved** for every figure's code, wherever it's cut. That a whole code gives its figure back, that a changed character is caught, and that the page says so and keeps your drawing, is tested. So are older links. |
 
 Everything else is only tested: snapping, the keys, undo, keeping earlier drawings, the side view, saved
@@ -57,6 +58,11 @@ assume that a step along the grid doesn't overflow, which it can't anywhere near
   Otherwise, or if they're equally near, the order stays as it was, and a new beam starts in front.
 - A crossing never changes a loop's label. If it shows the further beam in front, as in Escher's cube,
   the page says that it cheats. The side view shows true depth within a piece, whatever was chosen.
+- In the side view, each separate piece slides toward the eye by whole steps, as far as it has to. It
+  also keeps clear of the broken ends at another piece's gaps.
+- Some pieces are woven over and under each other so that no sliding can keep their order. In such a
+  tangle, **the piece that reaches higher on the page goes behind**, at every crossing. All other
+  crossings between pieces keep their order. A tangle of dozens of long beams spreads out of view.
 - A path that's keyed in isn't snapped. The keys' eraser takes just the beam that it steps along, or
   whatever it passes on a step over bare paper.
 - Erasing one of a crossing's two beams forgets the choice that was made there.
@@ -81,14 +87,14 @@ It's all in site/src, and x.tests has the tests of x.stet.
 | The figure | grid, stack, figure, sketch, examples |
 | Its loops | loops, survey, census, walks, wording |
 | From a pointer to beams | paper, runs, snap, picking |
-| From beams to a picture | facets, outline, picture, materials, sculpture, poster, link |
+| From beams to a picture | facets, outline, picture, materials, slides, spacing, sculpture, poster, link |
 | The ball | ball, track |
 | The page's state | studio, hand, keyboard, commands, camera, inspection, rolling, peek |
 | Its views | app, header, saving, help, stage, toolbar, guides, labels, marble, side_view, panel, altimeter |
 
 The first five rows have no vars or views. walks.stet never runs: it says what the claims mean by a
 walk, "could be built", "nearer" and "cheats". The longer proofs are in site/src/proofs, and model.tests
-builds a figure in space the slow way, for the tests to compare with.
+and space.tests build a figure in space the slow way, for the tests to compare with.
 
 The page uses Stet's look, icons, menus, dialog, toasts, tooltips, shortcuts, undo, gestures and zoom
 buttons. It leaves extra/zoomable's frame, since a drag there pans and here it has to draw. It leaves

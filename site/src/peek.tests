@@ -1,7 +1,10 @@
 import test_tabs { BrowserTab, css, open_tab, wait }
-import ./driver { draw, numbers_in, open_example, shows }
+import ./driver { click_at, draw, numbers_in, open_example, shows }
 import ./examples { Example }
-import ./sketch { stroke }
+import ./figure { Figure }
+import ./grid { Point }
+import ./sculpture { Sculpture }
+import ./sketch { figure_of, stroke }
 
 with test_tabs
 
@@ -51,4 +54,43 @@ test "the side view keeps a shade for each axis" {
   for (shade, faces) in [("#7c3558", 1), ("#f0764f", 4), ("#ffd98e", 4)] {
     expect tab.count(css(".cubes[fill='{shade}'][d^=M]")) == faces
   }
+}
+
+// Whether the side view draws this figure's sculpture, whose depths sculpture.tests reads back. It
+// then goes back to the front.
+fn side_view_shows(tab: BrowserTab, figure: Figure) -> Bool {
+  tab.click("Side view")
+  wait(2s)
+  layers = Sculpture(figure).turned(first_turn).layers
+  drawn = List.filled_by(
+    tab.count(css(".sculpture > path")),
+    i => tab.attribute(css(".sculpture > :nth-child({i + 1})"), "d") else "",
+  )
+
+  tab.click("Draw")
+  drawn == layers.flat_map(layer => layer.faces + [layer.edges])
+}
+
+test "the side view follows a tap on the crossing of two separate beams" {
+  (bar, post) = (stroke(-2, 0, "+x4"), stroke(0, -2, "+y4"))
+  var cross = figure_of([bar, post])
+  tab = open_tab("/")
+  tab.click("New sheet")
+  for beam in [bar, post] { draw(tab, beam) }
+  expect side_view_shows(tab, cross)
+  click_at(tab, 0, 0)
+  expect not side_view_shows(tab, cross)
+  cross.flip(Point {})
+  expect side_view_shows(tab, cross)
+}
+
+test "a weave that the side view can't keep is just as it was from the front" {
+  beams = [stroke(-1, 0, "+x5"), stroke(3, -1, "+y5"), stroke(4, 4, "+z5")]
+  var weave = figure_of(beams)
+  weave.flip(Point {})
+  tab = open_tab("/")
+  tab.click("New sheet")
+  for beam in beams { draw(tab, beam) }
+  click_at(tab, 0, 0)
+  expect side_view_shows(tab, weave) and shows(tab, weave)
 }

@@ -1,10 +1,12 @@
 // The figure as it would really have to be built, seen from a little to one side. An impossible
-// loop can't be closed in space, so it shows a gap.
+// loop can't be closed in space, so it shows a gap. Separate pieces are set apart in depth.
 import ./facets { arms_of, cubes_per_step, in_cubes }
 import ./figure { Figure }
 import ./grid { Axis, Heading, Point }
 import ./paper { Bounds, Vector, polygon, polyline, step_length }
 import ./picture { cube_position }
+import ./slides { Slides }
+import ./spacing { part_pieces }
 import ./survey { Node, Survey, node_at }
 
 // A cube in space: where it's seen from the front, and x + y + z. Both are counted in cubes.
@@ -34,16 +36,17 @@ pub type Sculpture { layers: List<Layer>, gaps: List<List<Spot>>, middle: Spot }
 
 pub fn Sculpture.new(figure: Figure) -> Sculpture {
   survey = Survey(figure)
+  slides = part_pieces(figure, survey)
   var cubes = Set<Cube>()
   for node, _ in survey.places {
-    middle = cube_at(survey, node)
+    middle = cube_at(survey, slides, node)
     cubes.add(middle)
     for arm in arms_of(figure, node) { cubes.add(middle.step(arm)) }
   }
 
   gaps = survey.misfits.keys().map(strut => {
-    foot = cube_at(survey, node_at(figure, strut.foot, strut.axis)).spot()
-    head = cube_at(survey, node_at(figure, strut.head(), strut.axis)).spot()
+    foot = cube_at(survey, slides, node_at(figure, strut.foot, strut.axis)).spot()
+    head = cube_at(survey, slides, node_at(figure, strut.head(), strut.axis)).spot()
     to_end = half_cube(strut.axis.uphill()) * F64(cubes_per_step)
     [foot + to_end, head - to_end].list()
   })
@@ -53,8 +56,12 @@ pub fn Sculpture.new(figure: Figure) -> Sculpture {
   Sculpture { layers, gaps, middle: middle_of(lowest_first.map(cube => cube.spot())) }
 }
 
-fn cube_at(survey: Survey, node: Node) -> Cube {
-  Cube { point: in_cubes(node.point), height: survey.place(node).height * cubes_per_step }
+fn cube_at(survey: Survey, slides: Slides, node: Node) -> Cube {
+  place = survey.place(node)
+  Cube {
+    point: in_cubes(node.point),
+    height: (place.height + slides.of(place.piece)) * cubes_per_step,
+  }
 }
 
 // The spots are in order of z.

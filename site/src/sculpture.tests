@@ -149,3 +149,26 @@ test "three beams are still whole and apart, when no sliding can keep their orde
   expect leads_round(figure).all(lead => lead.abs() >= 2) and cubes_shown(figure).size == 3 * 16
   check_pieces(figure)
 }
+
+// The z beam reaches highest on the page, and the y beam least high.
+test "in a tangle, the piece that reaches higher on the page goes behind" {
+  expect leads_round(three_beams([(0, 0)])).map(lead => lead > 0) == [false, true, false]
+}
+
+test "a tangle leaves the order alone everywhere else" {
+  var figure = three_beams([(0, 0)])
+
+  // One beam crosses the tangle, and three more make a weave that can be kept.
+  for beam in [
+    stroke(2, -1, "+y2"), stroke(-11, 0, "+x5"), stroke(-7, -1, "+y5"), stroke(-6, 4, "+z5"),
+  ] {
+    figure.draw(beam)
+  }
+
+  for (a, b) in [(-7, 0), (-7, 3)] { figure.flip(Point { a, b }) }
+  for _ in 0..each(0, 1) { figure.flip(Point { a: 2 }) }
+  for (a, b) in [(2, 0), (-7, 0), (-7, 3), (-10, 0)] {
+    [back, front] = figure.beams_at(Point { a, b }) else panic("two beams should cross there")
+    expect figure.is_crossing(Point { a, b }) and steps_nearer(figure, a, b, front, back) >= 2
+  }
+}

@@ -64,7 +64,8 @@ fn Pair.is_in_order(self, slide: Int) -> Bool {
   @crossings.all(at => (at.lead + slide > 0) == at.is_over)
 }
 
-pub fn Space.is_apart(self) -> Bool { @pairs.all(pair => pair.is_apart(0)) }
+// Whether the pieces are apart, if each is slid `slide` steps further than those before it.
+pub fn Space.is_apart(self, slide: Int = 0) -> Bool { @pairs.all(pair => pair.is_apart(slide)) }
 
 pub fn Space.is_in_order(self) -> Bool { @pairs.all(pair => pair.is_in_order(0)) }
 
