@@ -49,3 +49,5 @@ pub fn shows(tab: BrowserTab, figure: Figure) -> Bool {
   faces_of(figure)
     .all(side => tab.attribute(css(".beams .faces-{side.facing.name}"), "d") == side.path)
 }
+
+pub fn notices(tab: BrowserTab) -> List<Text> { tab.texts(css(".toast > span")) }
