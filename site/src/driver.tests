@@ -1,7 +1,7 @@
 // Steps for page tests, which work the sheet as a person would and read the picture back.
 import test_tabs { BrowserTab, css }
 import ./figure { Figure, Stroke }
-import ./grid { Point }
+import ./grid { Heading, Point }
 import ./paper { Vector, position }
 import ./picture { faces_of }
 
@@ -38,6 +38,21 @@ pub fn draw(tab: BrowserTab, stroke: Stroke) {
 }
 
 pub fn click_at(tab: BrowserTab, a: Int, b: Int) { draw(tab, Stroke { start: Point { a, b } }) }
+
+pub table key_for(heading: Heading) -> Str {
+  :plus_x  => "pagedown"
+  :minus_x => "pageup"
+  :plus_y  => "left"
+  :minus_y => "right"
+  :plus_z  => "up"
+  :minus_z => "down"
+}
+
+pub fn key_in(tab: BrowserTab, steps: [Heading]) {
+  tab.press("space")
+  for step in steps { tab.press(key_for(step)) }
+  tab.press("space")
+}
 
 pub fn open_example(tab: BrowserTab, label: Str) {
   tab.click("Examples")

@@ -1,5 +1,5 @@
 import test_tabs { BrowserTab, css, open_tab }
-import ./driver { numbers_in, sheet, shows }
+import ./driver { key_for, key_in, numbers_in, sheet, shows }
 import ./figure { Figure, Stroke }
 import ./grid { Heading, Point, Strut }
 import ./link
@@ -63,21 +63,6 @@ test "a diamond with one corner cut off stays that way, and so is impossible" {
   press_all(tab, "pageup pageup pageup pageup right right right right space")
   expect tab.texts(css("h2")) == ["This loop can't exist"]
   expect shows(tab, figure_of([stroke(0, 0, "+x3 -z1 +y3 -x4 -y4")]))
-}
-
-table key_for(heading: Heading) -> Str {
-  :plus_x  => "pagedown"
-  :minus_x => "pageup"
-  :plus_y  => "left"
-  :minus_y => "right"
-  :plus_z  => "up"
-  :minus_z => "down"
-}
-
-fn key_in(tab: BrowserTab, steps: [Heading]) {
-  tab.press("space")
-  for step in steps { tab.press(key_for(step)) }
-  tab.press("space")
 }
 
 // A page is too slow to open for each of many generated paths, so this tries all the small ones.
