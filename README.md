@@ -32,6 +32,7 @@ It's written in Stet, whose pages are experimental. It has only been tried in Ch
 | A crossing is said to cheat exactly when it shows the further of two beams in front, in a piece that could be built. | **Proved** for the function that finds them, in terms of every walk along the beams. The count is read back from the page. |
 | Faces that point the same way share a shade. | All such faces are one SVG path, whose color comes from its axis alone. That the three shades differ is **proved**. Which way each face points is tested against a ray caster, for all 63 joints and for random figures that could be built. |
 | A stroke adds just the beams that it runs along on the sheet, and never removes a beam, parts a joint or joins two beams that crossed. | **Proved** for a stroke that has been snapped. Snapping, whether a new beam joins or crosses, and that a stroke is joined at its own corners, are tested. |
+| A stroke that isn't joined at one of its own corners, or isn't all drawn, says so, and no other stroke does. | Tested on the page, by pointer and by keys. |
 | Erasing removes just the beams asked for. Those that are left keep their joints, and a chosen crossing keeps its order for as long as it's a crossing. | **Proved.** Finding the beam under the eraser is tested. |
 | A tap sends the front beam behind another, and changes no beam, joint or other crossing. | **Proved.** Finding the crossing under the pointer is tested. |
 | An impossible loop is turned so that each lap ends lower than it began. | **Proved** for every loop in the page's list, after it has been moved to start from its top. That the page puts the ball on one of those, and that the ball laps it, or comes to rest on a possible loop, is tested. |
@@ -53,6 +54,9 @@ assume that a step along the grid doesn't overflow, which it can't anywhere near
 - Beams join where one ends or turns, and cross where all go straight on. A loop never turns at a crossing.
   A new beam that ends on a crossing joins the one that its stroke turns onto, or else the front one.
   A stroke that turns from one beam of a crossing onto the other doesn't join them, so its loop stays open.
+- When a stroke ends, one notice says if it turned at a crossing like that, and one if some of it was off
+  the sheet, even if it added nothing. A closed stroke has a corner where it meets its start. The keys'
+  pen stops at the border, so a keyed stroke is always all drawn.
 - At a crossing that nobody has chosen, the nearer beam is in front if both are part of one piece that
   could be built, even if a third beam crosses there too. It comes forward just as far as it has to.
   Otherwise, or if they're equally near, the order stays as it was, and a new beam starts in front.

@@ -20,6 +20,11 @@ fn Stroke.step_at(self, i: Int) -> Heading? {
   if i < 0 { @steps.last() } else { @steps.first() }
 }
 
+// Whether some of the stroke is beyond the border, where it can't be drawn.
+pub fn Stroke.leaves_the_sheet(self) -> Bool {
+  not @steps.is_empty() and @points().any(point => not point.is_on_sheet())
+}
+
 // Whether a step of the stroke goes from one end of a strut to the other.
 spec fn Stroke.runs_along(self, strut: Strut) -> Bool {
   any i in 0..@steps.size { @steps_along(i, strut) }
@@ -167,6 +172,19 @@ pub fn Figure.draw(edit self, stroke: Stroke) {
   }
 
   @settle()
+}
+
+// Whether a stroke that has been drawn goes from one beam onto another that it isn't joined to.
+pub fn Figure.parts_a_corner_of(self, stroke: Stroke) -> Bool {
+  points = stroke.points()
+  for i, heading in stroke.steps {
+    next = stroke.step_at(i + 1) else continue
+    corner = points[i + 1]
+    is_drawn = @has_arm(corner, heading.opposite()) and @has_arm(corner, next)
+    if is_drawn and heading.axis != next.axis and not @joins(corner, heading.axis, next.axis) { return true }
+  }
+
+  false
 }
 
 // Puts the nearer beam in front, at each crossing that has one and that nobody has chosen.

@@ -1,5 +1,6 @@
 // What the pointer is doing on the sheet.
 import extra/gestures
+import widgets/toasts
 import ./camera
 import ./figure { Figure, Stroke }
 import ./grid { Heading, Point, Strut }
@@ -8,6 +9,7 @@ import ./peek
 import ./picking { beam_at, beams_along, beams_under, crossing_at }
 import ./snap { snap, without_backtracking }
 import ./studio
+import ./wording { shortfalls }
 
 pub type Tool = brush | eraser
 
@@ -125,8 +127,17 @@ pub fn step_pen(heading: Heading) {
 
 pub fn finish(at: Vector, is_tap: Bool) {
   is_brushing = @tool == :brush and @gesture is :drawing(_) | :stepping(_)
-  if is_tap and is_brushing { flip_at(at) } else { studio.change_to(@preview) }
+  if is_tap and is_brushing { flip_at(at) } else { keep_preview() }
   abandon()
+}
+
+// The notices come first, since a draft is snapped again once the figure has changed.
+fn keep_preview() {
+  if @draft is some(stroke) {
+    for notice in shortfalls(@preview, stroke) { toasts.show(notice, duration: 8s) }
+  }
+
+  studio.change_to(@preview)
 }
 
 fn flip_at(at: Vector) {

@@ -1,6 +1,7 @@
 // The sentences that report on a figure.
 import ./ball { Ball, progress }
 import ./census { Census }
+import ./figure { Figure, Stroke }
 import ./loops { Loop }
 
 pub fn verdict(found: Loop) -> Str {
@@ -40,6 +41,17 @@ pub fn ball_report(course: Loop, ball: Ball) -> Text {
 pub fn defiance(crossings: Int) -> Text {
   cheats = crossings.with_noun("crossing cheats", "crossings cheat")
   "{cheats}: the beam that's shown in front is really the further one."
+}
+
+// What didn't come out as it was drawn, in a figure that has just been given this stroke.
+pub fn shortfalls(figure: Figure, stroke: Stroke) -> List<Text> {
+  var notices = List<Text>()
+  if figure.parts_a_corner_of(stroke) {
+    notices.push("Your stroke turned at a crossing. Those beams only pass each other, so they weren't joined.")
+  }
+
+  if stroke.leaves_the_sheet() { notices.push("Part of your stroke was off the sheet, and was left out.") }
+  notices
 }
 
 pub fn signed(number: Int) -> Text {
