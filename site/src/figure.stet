@@ -181,7 +181,9 @@ pub fn Figure.parts_a_corner_of(self, stroke: Stroke) -> Bool {
     next = stroke.step_at(i + 1) else continue
     corner = points[i + 1]
     is_drawn = @has_arm(corner, heading.opposite()) and @has_arm(corner, next)
-    if is_drawn and heading.axis != next.axis and not @joins(corner, heading.axis, next.axis) { return true }
+    if is_drawn and heading.axis != next.axis and not @joins(corner, heading.axis, next.axis) {
+      return true
+    }
   }
 
   false

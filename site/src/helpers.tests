@@ -45,7 +45,9 @@ fn Strand.stroke(self) -> Stroke {
     }
     :triangle(a, b, heading, is_large) => Stroke {
       start: Point { a, b },
-      steps: [0, 2, 4].flat_map(turn => List.filled(if is_large { 3 } else { 2 }, heading.turned(turn))),
+      steps: [0, 2, 4].flat_map(
+        turn => List.filled(if is_large { 3 } else { 2 }, heading.turned(turn))
+      ),
     }
   }
 }

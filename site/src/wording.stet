@@ -47,10 +47,15 @@ pub fn defiance(crossings: Int) -> Text {
 pub fn shortfalls(figure: Figure, stroke: Stroke) -> List<Text> {
   var notices = List<Text>()
   if figure.parts_a_corner_of(stroke) {
-    notices.push("Your stroke turned at a crossing. Those beams only pass each other, so they weren't joined.")
+    notices.push(
+      "Your stroke turned at a crossing. Those beams only pass each other, so they weren't joined."
+    )
   }
 
-  if stroke.leaves_the_sheet() { notices.push("Part of your stroke was off the sheet, and was left out.") }
+  if stroke.leaves_the_sheet() {
+    notices.push("Part of your stroke was off the sheet, and was left out.")
+  }
+
   notices
 }
 
