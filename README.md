@@ -17,7 +17,8 @@ It's written in Stet, whose pages are experimental. It has only been tried in Ch
 - **Pick a loop** in the list to see its sums and put the ball on it.
 - **Side view** turns the figure in space, and shows the gap that an impossible loop hides.
 - **Save** gives an SVG, still or with the ball rolling, or a link. The browser keeps your drawing too.
-- **Examples** has figures to start from, and then your own earlier drawings.
+- **Examples** has figures to start from, and then your own earlier drawings. The bin beside one
+  removes it. By keys, the arrows reach the bin, and F8 reaches the notice's **Put it back**.
 - Scroll or pinch to move and zoom. The **?** button lists the keys, which can draw as well.
 
 ## The rules
@@ -76,9 +77,11 @@ assume that a step along the grid doesn't overflow, which it can't anywhere near
   then kept under **Examples**, as an earlier drawing. Undo lasts only until a reload. A link's colors
   replace yours too, and Undo doesn't bring those back.
 - Each earlier drawing can be removed, for every tab, and the examples can't. That leaves the sheet and
-  its Undo alone, and the rest in their order. A notice offers to put it back.
+  its Undo alone, and the rest in their order. For ten seconds, a notice offers to put it back at the
+  number that it had. A removed drawing that's still on the sheet is kept again when it's replaced.
 - The drawings are in the browser's ordinary storage. A killed browser can lose the last minute of
-  drawing, and full storage can lose a replaced drawing.
+  drawing, and full storage can lose a replaced drawing, or one that was put back. The page says when a
+  save fails.
 - A link's code starts with its size and a checksum. An older link has neither, and still opens if its
   colors follow the code, which shows that its end wasn't lost. Other damage to one can go unnoticed.
 
@@ -88,7 +91,7 @@ It's all in site/src, and x.tests has the tests of x.stet.
 
 | Part | Files |
 |-|-|
-| The figure | grid, stack, figure, sketch, examples |
+| The figure | grid, stack, figure, sketch, examples, shelf |
 | Its loops | loops, survey, census, walks, wording |
 | From a pointer to beams | paper, runs, snap, picking |
 | From beams to a picture | facets, outline, picture, materials, slides, spacing, sculpture, poster, link |

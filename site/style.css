@@ -46,6 +46,9 @@
   stroke-linejoin: round;
 }
 
+.earlier { display: grid; grid-template-columns: 1fr 2.75rem }
+.earlier > :last-child { justify-content: center; padding-inline: 0 }
+
 /* The sheet */
 
 .stage {

@@ -9,7 +9,7 @@ import ./materials { Material }
 import ./picture { bounds_of, faces_of }
 import ./saving { SaveMenu }
 import ./sketch { figure_of, stroke }
-import ./studio
+import ./studio { EarlierDrawing }
 
 pub view Header() {
   <header class="masthead">
@@ -34,13 +34,27 @@ view ExampleMenu() {
       </menus.MenuItem>
     }
     if not studio.earlier_drawings.is_empty() { <hr/> }
-    for i, drawing in studio.earlier_drawings key i {
-      <menus.MenuItem on.click={start_on(drawing)}>
-        <Thumbnail figure={drawing} material={studio.material}/>
-        "Earlier drawing {i + 1}"
-      </menus.MenuItem>
+    for i, drawing in studio.earlier_drawings {
+      <EarlierRow drawing={drawing} number={i + 1}/>
     }
   </menus.Menu>
+}
+
+view EarlierRow(drawing: EarlierDrawing, number: Int) {
+  name = "Earlier drawing {number}"
+
+  <div class="earlier" role="none">
+    <menus.MenuItem on.click={start_on(drawing.figure)}>
+      <Thumbnail figure={drawing.figure} material={studio.material}/>
+      {name}
+    </menus.MenuItem>
+    <menus.MenuItem
+      aria-label="Remove earlier drawing {number}"
+      on.click={studio.remove_earlier(drawing.code, name)}
+    >
+      <Icon name={icons.trash_2}/>
+    </menus.MenuItem>
+  </div>
 }
 
 view MaterialMenu() {

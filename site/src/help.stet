@@ -73,12 +73,14 @@ view Explanation() {
     <li>"Tap a crossing to change which is in front. Later strokes leave your choice alone."</li>
     <li>"Scroll, or use two fingers, to move the sheet. Pinch to zoom."</li>
     <li>
-      "When a new sheet, an example or a link replaces your drawing, it's kept under Examples."
+      "When a new sheet, an example or a link replaces your drawing, it's kept under Examples. "
+      "The bin beside it there removes it."
     </li>
   </ul>
   <h3>"Keys"</h3>
   <p>
     "Tab to the sheet, and move the pen with the arrows, Page Up and Page Down. Space lowers or "
-    "lifts it, and twice in one place is a tap. To erase one beam at a joint, step along it."
+    "lifts it, and twice in one place is a tap. To erase one beam at a joint, step along it. "
+    "F8 goes to a notice's button, such as “Put it back”."
   </p>
 }

@@ -1,12 +1,13 @@
 // What's being drawn. It's kept in the browser, and each change to it can be undone.
-import json { Json }
 import storage
 import extra/undo { History }
+import widgets/toasts
 import ./camera
 import ./examples { Example }
 import ./figure { Figure }
 import ./link
 import ./materials { Material }
+import ./shelf { Shelf }
 
 var history = History<Figure>.new(max_steps: 200)
 
@@ -16,16 +17,16 @@ live saved_figure =
 
 live saved_material = storage.slot("material", Material.sunset)
 
-// The drawings that other figures have replaced, from the oldest. Each is kept as a link's code,
-// which is far shorter than its JSON. Undo doesn't outlast its tab, and these do.
-data Shelf { codes: List<Text> = [] }
-Shelf is Json
+live saved_shelf = storage.slot("earlier", Shelf {})
 
-live shelf = storage.slot("earlier", Shelf {})
+pub data EarlierDrawing { key code: Text, figure: Figure }
 
 pub live figure = @saved_figure.value
 pub live material = @saved_material.value
-pub live earlier_drawings = @shelf.value.codes.filter_map(code => link.decode(code))
+
+pub live earlier_drawings = Set.of(@saved_shelf.value.codes)
+  .filter_map(code => EarlierDrawing { code, figure: try link.decode(code) })
+
 pub live can_undo = @history.can_undo()
 pub live can_redo = @history.can_redo()
 
@@ -46,7 +47,16 @@ pub fn open(other: Figure) {
 fn set_aside(drawing: Figure) {
   if drawing.is_empty() or Example.all.any(example => example.figure() == drawing) { return }
   code = link.encode(drawing)
-  @shelf.change(it => if not it.codes.has(code) { it.codes.push(code) })
+  @saved_shelf.change(it => it.put(code, it.codes.size))
+}
+
+pub action remove_earlier(code: Text, name: Text) {
+  overlap if running
+
+  place = @saved_shelf.change(it => it.remove(code)) else return
+  if await toasts.show_with_button("{name} was removed.", "Put it back") {
+    @saved_shelf.change(it => it.put(code, place))
+  }
 }
 
 pub fn undo() {
