@@ -1,5 +1,6 @@
 // Finds how far to slide some numbered pieces toward the eye, so that each leads those that it has
 // to. It knows nothing of beams.
+part proofs/slides
 
 // The `front` piece has to slide at least `least` steps further than the `back` one, and not by
 // just one of the numbers that are `barred`.
@@ -12,30 +13,77 @@ pub fn Slides.of(self, piece: Int) -> Int { @steps.get(piece) else 0 }
 
 fn Slides.gives(self, lead: Lead) -> Int { @of(lead.front) - @of(lead.back) }
 
-fn Slides.reaches(self, lead: Lead) -> Bool { @gives(lead) >= lead.least }
+pub spec fn Slides.reaches(self, lead: Lead) -> Bool {
+  @of(lead.front) - @of(lead.back) >= lead.least
+}
 
-// Returns none if it can't be done.
+pub spec fn Slides.avoids(self, lead: Lead) -> Bool {
+  every steps in lead.barred { @of(lead.front) - @of(lead.back) != steps }
+}
+
+spec fn Slides.reaches_all(self, leads: [Lead]) -> Bool {
+  every lead in leads { @reaches(lead) }
+}
+
+pub spec fn Slides.keeps_all(self, leads: [Lead]) -> Bool {
+  every lead in leads { @reaches(lead) and @avoids(lead) }
+}
+
 pub fn find_slides(leads: [Lead]) -> Slides? {
+  claim if result is some(found) { found.keeps_all(leads) }
+  claim if result is none {
+    every other: Slides { not other.keeps_all(leads) }
+  }
+
   slides = try shortest_slides(leads)
   lead = leads.first_where(it => it.barred.has(slides.gives(it))) else return slides
 
   // Any answer gives this lead either more than that or less.
   more = Lead { front: lead.front, back: lead.back, least: slides.gives(lead) + 1 }
   less = Lead { front: lead.back, back: lead.front, least: 1 - slides.gives(lead) }
+  prove every other: Slides {
+    if other.keeps_all(leads) {
+      other.keeps_all(leads + [more]) or other.keeps_all(leads + [less])
+    }
+  }
+
   if find_slides(leads + [more]) is some(found) { return found }
   find_slides(leads + [less])
 }
 
 // This is Bellman and Ford's method, and pays no heed to what's barred. If there's an answer, each
-// round brings at least one more piece to its place in it.
+// round settles at least one more piece.
 fn shortest_slides(leads: [Lead]) -> Slides? {
+  claim if result is some(found) { found.reaches_all(leads) }
+  claim if result is none {
+    every other: Slides { not other.reaches_all(leads) }
+  }
+
+  pieces = Set.of(leads.map(lead => lead.back)).keys()
   var slides = Slides {}
-  for _ in 0..=Set.of(leads.map(lead => lead.back)).size {
-    if leads.all(lead => slides.reaches(lead)) { return slides }
-    for lead in leads {
-      if not slides.reaches(lead) { slides.steps[lead.front] = slides.of(lead.back) + lead.least }
+  for round in 0..=pieces.size {
+    invariant every goal: Slides {
+      if goal.reaches_all(leads) {
+        round <= settled_count(slides, goal, leads, pieces) <= pieces.size
+      }
     }
+
+    spec before = slides
+    slides.catch_up(leads)
+    proof a_round_settles_a_piece(before, slides, leads, pieces)
+    if leads.all(lead => slides.gives(lead) >= lead.least) { return slides }
   }
 
   none
+}
+
+fn Slides.catch_up(edit self, leads: [Lead]) {
+  claim is_a_round(old self, self, leads)
+
+  for i, lead in leads {
+    invariant leaves_the_settled(old self, self, leads)
+    invariant every done in leads[..i] { @reaches(done) or @of(done.back) > old @of(done.back) }
+
+    if @gives(lead) < lead.least { @steps[lead.front] = @of(lead.back) + lead.least }
+  }
 }
