@@ -33,18 +33,21 @@ It's written in Stet, whose pages are experimental. It has only been tried in Ch
 | A crossing is said to cheat exactly when it shows the further of two beams in front, in a piece that could be built. | **Proved** for the function that finds them, in terms of every walk along the beams. The count is read back from the page. |
 | Faces that point the same way share a shade. | All such faces are one SVG path, whose color comes from its axis alone. That the three shades differ is **proved**. Which way each face points is tested against a ray caster, for all 63 joints and for random figures that could be built. |
 | A stroke adds just the beams that it runs along on the sheet, and never removes a beam, parts a joint or joins two beams that crossed. | **Proved** for a stroke that has been snapped. Snapping, whether a new beam joins or crosses, and that a stroke is joined at its own corners, are tested. |
-| A stroke that isn't joined at one of its own corners, or isn't all drawn, says so, and no other stroke does. | Tested on the page, by pointer and by keys. |
+| A stroke that isn't joined at one of its own corners, or isn't all drawn, says so, and no other stroke does. | **Proved** for the two functions that decide, given a stroke that has been snapped. It's also **proved** that a closed stroke which neither finds fault with is a way round the figure. That the page shows their notices, once each and only when a stroke ends, is tested by pointer and by keys. |
 | Erasing removes just the beams asked for. Those that are left keep their joints, and a chosen crossing keeps its order for as long as it's a crossing. | **Proved.** Finding the beam under the eraser is tested. |
 | A tap sends the front beam behind another, and changes no beam, joint or other crossing. | **Proved.** Finding the crossing under the pointer is tested. |
 | An impossible loop is turned so that each lap ends lower than it began. | **Proved** for every loop in the page's list, after it has been moved to start from its top. That the page puts the ball on one of those, and that the ball laps it, or comes to rest on a possible loop, is tested. |
 | In the side view, separate pieces never touch, and are two steps or more apart wherever they cross. They keep the front view's order whenever sliding them can. | **Proved** for the slides that are chosen: the two steps at every crossing, and that the order is kept if any slides keep it without grazing a broken end. That some slides are always found is checked on every call. Which slides graze, the rule for a tangle, and that the picture has those depths are tested, by reading its faces back and trying every slide on whole cubes. |
+| Removing an earlier drawing takes just that one, and the rest keep their order. Putting it back lists it once. | **Proved** for the saved list of codes. That each bin has its own drawing's code, and what other tabs and a reload then show, is tested. |
 | A link whose code is cut short is refused. | **Proved** for every figure's code, wherever it's cut. That a whole code gives its figure back, that a changed character is caught, and that the page says so and keeps your drawing, is tested. So are older links. |
 
-Everything else is only tested: snapping, the keys, undo, keeping earlier drawings, the side view, saved
-files, and what the page shows.
+Everything else is only tested: snapping, the keys, undo, keeping a replaced drawing, the side view's
+picture, saved files, and what the page shows.
 
 The proofs are about calls that return, so none of them rules out a panic or an endless search. They
-assume that a step along the grid doesn't overflow, which it can't anywhere near the sheet.
+assume that a step along the grid doesn't overflow, which it can't anywhere near the sheet. The side
+view's search tries both sides of each broken end that it grazes, so a figure that was built to graze
+dozens could make it slow. Weaves that fill the sheet open in under a second.
 
 ## Choices that the brief left open
 

@@ -1,9 +1,11 @@
 // The drawing, and the three things that can be done to it: draw, flip a crossing, and erase.
+part proofs/figure
+
 import json { Json }
-import ./grid { Axis, Heading, Point, Strut }
+import ./grid { Axis, Heading, Point, Strut, is_track }
 import ./stack { Arrival, Stack }
-import ./survey { Survey }
-import ./walks { cheats_at, would_cheat }
+import ./survey { Survey, node_at }
+import ./walks { cheats_at, is_round_trip, leads, would_cheat }
 
 // A stroke that has been snapped to the grid.
 pub data Stroke { start: Point, steps: List<Heading> = [] }
@@ -22,7 +24,11 @@ fn Stroke.step_at(self, i: Int) -> Heading? {
 
 // Whether some of the stroke is beyond the border, where it can't be drawn.
 pub fn Stroke.leaves_the_sheet(self) -> Bool {
-  not @steps.is_empty() and @points().any(point => not point.is_on_sheet())
+  claim result == any strut: Strut { @runs_along(strut) and not strut.is_on_sheet() }
+
+  points = @points()
+  proof a_track_has_the_struts(self, points)
+  not @steps.is_empty() and points.any(point => not point.is_on_sheet())
 }
 
 // Whether a step of the stroke goes from one end of a strut to the other.
@@ -176,8 +182,14 @@ pub fn Figure.draw(edit self, stroke: Stroke) {
 
 // Whether a stroke that has been drawn goes from one beam onto another that it isn't joined to.
 pub fn Figure.parts_a_corner_of(self, stroke: Stroke) -> Bool {
+  claim if stroke.points() returns track {
+    result == any i in 0..stroke.steps.size { @crosses_after(stroke.steps, track, i) }
+  }
+
   points = stroke.points()
   for i, heading in stroke.steps {
+    invariant every done in 0..i { not @crosses_after(stroke.steps, points, done) }
+
     next = stroke.step_at(i + 1) else continue
     corner = points[i + 1]
     is_drawn = @has_arm(corner, heading.opposite()) and @has_arm(corner, next)
@@ -187,6 +199,48 @@ pub fn Figure.parts_a_corner_of(self, stroke: Stroke) -> Bool {
   }
 
   false
+}
+
+// Whether a step and the next are both drawn, and one of their beams covers the other where they
+// meet. The first step comes next after the last, if that ends where the first began.
+spec fn Figure.crosses_after(self, steps: [Heading], track: [Point], i: Int) -> Bool {
+  require 0 <= i < steps.size < track.size
+
+  (corner, arriving, leaving) =
+    (track[i + 1], steps[i], steps[if i + 1 < steps.size { i + 1 } else { 0 }])
+  (i + 1 < steps.size or corner == track[0])
+    and @has_arm(corner, arriving.opposite())
+    and @has_arm(corner, leaving)
+    and (@covers(corner, arriving.axis, leaving.axis)
+      or @covers(corner, leaving.axis, arriving.axis))
+}
+
+// Nobody closes a stroke and is left with no loop and no notice.
+pub proof fn a_closed_stroke_is_a_loop_or_says_why(figure: Figure, stroke: Stroke) {
+  require stroke.steps.size > 0 and stroke.is_at(stroke.steps.size, stroke.start)
+
+  // This is how `draw` leaves a figure.
+  require every strut: Strut {
+    if stroke.runs_along(strut) { figure.struts.has(strut) == strut.is_on_sheet() }
+  }
+
+  claim if stroke.leaves_the_sheet() returns false
+      and figure.parts_a_corner_of(stroke) returns false {
+    is_round_trip(figure, stroke.start, stroke.steps)
+  }
+
+  if stroke.leaves_the_sheet() returns false
+      and figure.parts_a_corner_of(stroke) returns false
+      and stroke.points() returns points {
+    a_track_has_the_struts(stroke, points)
+    prove points[stroke.steps.size] == stroke.start
+    prove every i, step in stroke.steps {
+      figure.has_arm(points[i], step) and figure.has_arm(points[i + 1], step.opposite())
+    }
+
+    prove every i in 0..stroke.steps.size { not figure.crosses_after(stroke.steps, points, i) }
+    a_closed_track_is_a_round_trip(figure, stroke.steps, points)
+  }
 }
 
 // Puts the nearer beam in front, at each crossing that has one and that nobody has chosen.

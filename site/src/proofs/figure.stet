@@ -1,0 +1,72 @@
+part of figure
+
+proof fn a_track_is_where_the_stroke_is(stroke: Stroke, track: [Point], count: Int) {
+  require is_track(track, stroke.start, stroke.steps) and 0 <= count <= stroke.steps.size
+  claim stroke.is_at(count, track[count])
+  decreases count
+
+  if count > 0 { a_track_is_where_the_stroke_is(stroke, track, count - 1) }
+}
+
+spec fn strut_of(track: [Point], steps: [Heading], i: Int) -> Strut {
+  require 0 <= i < steps.size < track.size
+
+  Strut { foot: track[if steps[i].rise() > 0 { i } else { i + 1 }], axis: steps[i].axis }
+}
+
+proof fn a_track_has_the_struts(stroke: Stroke, track: [Point]) {
+  require is_track(track, stroke.start, stroke.steps)
+  claim every i in 0..track.size { stroke.is_at(i, track[i]) } by {
+    a_track_is_where_the_stroke_is(stroke, track, i)
+  }
+
+  claim every i in 0..stroke.steps.size {
+    stroke.steps_along(i, strut_of(track, stroke.steps, i))
+      and stroke.runs_along(strut_of(track, stroke.steps, i))
+      and strut_of(track, stroke.steps, i).is_on_sheet()
+        == (track[i].is_on_sheet() and track[i + 1].is_on_sheet())
+  } by {
+    a_track_is_where_the_stroke_is(stroke, track, i)
+    a_track_is_where_the_stroke_is(stroke, track, i + 1)
+  }
+}
+
+proof fn a_joined_track_leads(figure: Figure, steps: [Heading], track: [Point], from: Int) {
+  require track.size > 0 and is_track(track, track[0], steps) and 0 <= from < steps.size
+  require every i, step in steps {
+    figure.has_arm(track[i], step)
+      and figure.has_arm(track[i + 1], step.opposite())
+      and not figure.crosses_after(steps, track, i)
+  }
+
+  claim leads(
+    figure,
+    node_at(figure, track[from], steps[from].axis),
+    steps[from..],
+    node_at(figure, track[steps.size], steps[steps.size - 1].axis),
+  )
+  decreases steps.size - from
+
+  if from + 1 < steps.size {
+    a_joined_track_leads(figure, steps, track, from + 1)
+    prove not figure.crosses_after(steps, track, from)
+    prove node_at(figure, track[from + 1], steps[from].axis)
+      == node_at(figure, track[from + 1], steps[from + 1].axis)
+  }
+}
+
+proof fn a_closed_track_is_a_round_trip(figure: Figure, steps: [Heading], track: [Point]) {
+  require track.size > 1 and is_track(track, track[0], steps) and track[steps.size] == track[0]
+  require every i, step in steps {
+    figure.has_arm(track[i], step)
+      and figure.has_arm(track[i + 1], step.opposite())
+      and not figure.crosses_after(steps, track, i)
+  }
+
+  claim is_round_trip(figure, track[0], steps)
+
+  a_joined_track_leads(figure, steps, track, 0)
+  prove not figure.crosses_after(steps, track, steps.size - 1)
+  prove node_at(figure, track[0], steps[0].axis)
+    == node_at(figure, track[0], steps[steps.size - 1].axis)
+}
