@@ -41,12 +41,6 @@ pub fn find_slides(leads: [Lead]) -> Slides? {
   // Any answer gives this lead either more than that or less.
   more = Lead { front: lead.front, back: lead.back, least: slides.gives(lead) + 1 }
   less = Lead { front: lead.back, back: lead.front, least: 1 - slides.gives(lead) }
-  prove every other: Slides {
-    if other.keeps_all(leads) {
-      other.keeps_all(leads + [more]) or other.keeps_all(leads + [less])
-    }
-  }
-
   if find_slides(leads + [more]) is some(found) { return found }
   find_slides(leads + [less])
 }
@@ -77,12 +71,12 @@ fn shortest_slides(leads: [Lead]) -> Slides? {
   none
 }
 
+// One round, in which each lead that falls short pushes its front piece forward.
 fn Slides.catch_up(edit self, leads: [Lead]) {
   claim is_a_round(old self, self, leads)
 
-  for i, lead in leads {
+  for lead in leads {
     invariant leaves_the_settled(old self, self, leads)
-    invariant every done in leads[..i] { @reaches(done) or @of(done.back) > old @of(done.back) }
 
     if @gives(lead) < lead.least { @steps[lead.front] = @of(lead.back) + lead.least }
   }

@@ -1,13 +1,5 @@
 part of figure
 
-proof fn a_track_is_where_the_stroke_is(stroke: Stroke, track: [Point], count: Int) {
-  require is_track(track, stroke.start, stroke.steps) and 0 <= count <= stroke.steps.size
-  claim stroke.is_at(count, track[count])
-  decreases count
-
-  if count > 0 { a_track_is_where_the_stroke_is(stroke, track, count - 1) }
-}
-
 spec fn strut_of(track: [Point], steps: [Heading], i: Int) -> Strut {
   require 0 <= i < steps.size < track.size
 
@@ -16,18 +8,13 @@ spec fn strut_of(track: [Point], steps: [Heading], i: Int) -> Strut {
 
 proof fn a_track_has_the_struts(stroke: Stroke, track: [Point]) {
   require is_track(track, stroke.start, stroke.steps)
-  claim every i in 0..track.size { stroke.is_at(i, track[i]) } by {
-    a_track_is_where_the_stroke_is(stroke, track, i)
-  }
+  claim every i in 0..track.size { stroke.is_at(i, track[i]) }
 
   claim every i in 0..stroke.steps.size {
     stroke.steps_along(i, strut_of(track, stroke.steps, i))
       and stroke.runs_along(strut_of(track, stroke.steps, i))
       and strut_of(track, stroke.steps, i).is_on_sheet()
         == (track[i].is_on_sheet() and track[i + 1].is_on_sheet())
-  } by {
-    a_track_is_where_the_stroke_is(stroke, track, i)
-    a_track_is_where_the_stroke_is(stroke, track, i + 1)
   }
 }
 
@@ -66,7 +53,6 @@ proof fn a_closed_track_is_a_round_trip(figure: Figure, steps: [Heading], track:
   claim is_round_trip(figure, track[0], steps)
 
   a_joined_track_leads(figure, steps, track, 0)
-  prove not figure.crosses_after(steps, track, steps.size - 1)
   prove node_at(figure, track[0], steps[0].axis)
     == node_at(figure, track[0], steps[steps.size - 1].axis)
 }

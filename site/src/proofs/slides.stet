@@ -41,29 +41,6 @@ proof fn some_pusher_is_settled(slides: Slides, goal: Slides, leads: [Lead]) {
   if leads.size > 0 { some_pusher_is_settled(slides, goal, leads[1..]) }
 }
 
-proof fn the_count_grows(
-  before: Slides,
-  after: Slides,
-  goal: Slides,
-  leads: [Lead],
-  pieces: [Int],
-) {
-  require every piece in pieces {
-    if is_settled(before, goal, leads, piece) { is_settled(after, goal, leads, piece) }
-  }
-
-  spec was = settled_count(before, goal, leads, pieces)
-  spec now = settled_count(after, goal, leads, pieces)
-  claim was <= now <= pieces.size
-  claim every piece in pieces {
-    if is_settled(after, goal, leads, piece) and not is_settled(before, goal, leads, piece) {
-      was < now
-    }
-  }
-
-  if pieces.size > 0 { the_count_grows(before, after, goal, leads, pieces[1..]) }
-}
-
 proof fn a_round_settles_a_piece(before: Slides, after: Slides, leads: [Lead], pieces: [Int]) {
   require is_a_round(before, after, leads) and every lead in leads { pieces.has(lead.back) }
   claim every goal: Slides {
@@ -74,6 +51,5 @@ proof fn a_round_settles_a_piece(before: Slides, after: Slides, leads: [Lead], p
     }
   } by {
     some_pusher_is_settled(after, goal, leads)
-    the_count_grows(before, after, goal, leads, pieces)
   }
 }
