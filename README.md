@@ -49,6 +49,30 @@ assume that a step along the grid doesn't overflow, which it can't anywhere near
 view's search tries both sides of each broken end that it grazes, so a figure that was built to graze
 dozens could make it slow. Weaves that fill the sheet open in under a second.
 
+## Arranging and joining
+
+A piece is beams that are joined together. Held pieces act as one, and nothing is joined or stored until
+they land. Each landing, removal, join or parting is one step of Undo.
+
+- Pieces that are put down just as they were picked up change nothing. That goes by how they look, so it
+  includes a triangle that has turned onto itself, and a copy that's left on its original.
+- Where held and resting beams meet, those along one line become one, with the joints of both. Others join
+  where one ends or turns, and cross where all go straight on or either side has a crossing already.
+- Held beams start in front, even one that has become one with a resting beam. They go behind a resting
+  crossing that was chosen, as far as their own chosen order lets them. The nearer-beam rule comes last.
+- A landing is refused if it doesn't fit on the sheet, would join beams that only cross, or would change
+  the order or the front beam of a chosen crossing. The notice is the first of those that applies.
+- A choice between a held beam and a resting one is forgotten when they part.
+- Turn and Mirror keep one point still: the grid's nearest to the middle of what was picked up.
+- Once the pieces have been moved, turned or mirrored, a tap on a beam does nothing, even if they're
+  back where they began. **Pick all** lands what's held, and then takes everything.
+- Any drag moves the held pieces, wherever it starts. With nothing held, it picks up the piece that it
+  starts on. A drag that's canceled, or becomes a pinch, puts them back where it found them.
+- Escape, Undo, Redo or another tab's change to the figure lets go. Changing tool, the side view, saving,
+  a new sheet or another figure lands them first, or lets go with the notice if they can't land.
+- Join makes a crossing a joint, and forgets its choice. It parts a joint only if every beam there goes
+  straight on, into an unchosen crossing: z over y over x, and then the nearer-beam rule.
+
 ## Choices that the brief left open
 
 - The grid is isometric paper turned by 15°, so that all three directions slant. It reaches 20 steps
