@@ -1,4 +1,4 @@
-// The drawing, and the three things that can be done to it: draw, flip a crossing, and erase.
+// The drawing, and what can be done to it in place: draw, flip a crossing, join or part, and erase.
 part proofs/figure
 
 import json { Json }
@@ -77,6 +77,11 @@ pub fn Figure.has_beam(self, point: Point, axis: Axis) -> Bool {
   @has_arm(point, axis.uphill()) or @has_arm(point, axis.downhill())
 }
 
+// Whether a beam stops at a point, and so doesn't go straight on.
+pub fn Figure.has_end(self, point: Point, axis: Axis) -> Bool {
+  @has_arm(point, axis.uphill()) != @has_arm(point, axis.downhill())
+}
+
 pub fn Figure.touches(self, point: Point) -> Bool { Axis.all.any(axis => @has_beam(point, axis)) }
 
 // The axes of the beams at a point, from the back to the front.
@@ -108,6 +113,23 @@ pub fn Figure.is_crossing(self, point: Point) -> Bool {
 }
 
 pub fn Figure.crossings(self) -> List<Point> { @stacks.keys().filter(point => @is_crossing(point)) }
+
+// Whether beams along two axes or more come to a point, as a joint or as a crossing.
+pub fn Figure.is_junction(self, point: Point) -> Bool {
+  Axis.all.count(axis => @has_beam(point, axis)) > 1
+}
+
+// Whether a point is a joint where every beam goes straight on.
+pub fn Figure.can_part(self, point: Point) -> Bool {
+  @is_junction(point)
+    and not @is_crossing(point)
+    and not Axis.all.any(axis => @has_end(point, axis))
+}
+
+// Every point that a beam comes to.
+pub fn Figure.points(self) -> Set<Point> {
+  Set.of(@struts.keys().flat_map(strut => [strut.foot, strut.head()]))
+}
 
 // The points where a beam stops without meeting anything.
 pub fn Figure.loose_ends(self) -> List<Point> {
@@ -308,8 +330,7 @@ fn Figure.arrival(self, point: Point, partner: Axis?, passes: Bool) -> Arrival? 
   if partner is some(axis) and @has_beam(point, axis) { return Arrival.joined_to(axis) }
   beams = @beams_at(point)
   front = try beams.last()
-  ending =
-    beams.last_where(axis => @has_arm(point, axis.uphill()) != @has_arm(point, axis.downhill()))
+  ending = beams.last_where(axis => @has_end(point, axis))
   if ending is some(axis) { return Arrival.joined_to(axis) }
   if not passes { return Arrival.joined_to(front) }
 
@@ -338,6 +359,20 @@ pub fn Figure.flip(edit self, point: Point) {
   if not @is_crossing(point) { return }
   @stacks[point] = @stack(point).lifted(@beams_at(point)[0])
   proof walks.crossings_leave_depth_alone(old self, self)
+}
+
+// Joins all the beams of a crossing, or parts those of a joint. Returns false if it can do neither.
+pub fn Figure.join_or_part(edit self, point: Point) -> Bool {
+  if @is_crossing(point) {
+    @stacks.swap_remove(point)
+  } else if @can_part(point) {
+    @stacks[point] = Stack { x: 0, y: 1, z: 2 }
+  } else {
+    return false
+  }
+
+  @settle()
+  true
 }
 
 // The straight piece that a strut is part of, as far as the next joint or end in each direction.
