@@ -107,6 +107,10 @@
 
 .doomed { stroke-width: 42; stroke-linecap: round; opacity: 0.55 }
 
+.marks { stroke-width: 18; stroke-linecap: round }
+.marks .rim { stroke-width: 23 }
+.marks .hole { stroke-width: 9 }
+
 .toolbar {
   position: absolute;
   inset: 0.75rem auto auto 50%;

@@ -9,6 +9,7 @@ import ./studio
 pub table Action | label: Str               | keys: Str {
   draw           | "Draw"                   | "b"
   erase          | "Erase"                  | "e"
+  join           | "Join"                   | "j"
   undo           | "Undo"                   | "mod+z"
   redo           | "Redo"                   | "mod+shift+z"
   clear          | "New sheet"              | "n"
@@ -29,6 +30,7 @@ pub fn run(id: Action) {
   match id {
     :draw => hand.pick_up(:brush)
     :erase => hand.pick_up(:eraser)
+    :join => hand.pick_up(:joiner)
     :undo => studio.undo()
     :redo => studio.redo()
     :clear => start_on(Figure())

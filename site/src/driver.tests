@@ -1,5 +1,6 @@
 // Steps for page tests, which work the sheet as a person would and read the picture back.
-import test_tabs { BrowserTab, css }
+import json
+import test_tabs { BrowserTab, css, open_tab }
 import ./figure { Figure, Stroke }
 import ./grid { Heading, Point }
 import ./paper { Vector, position }
@@ -63,6 +64,23 @@ pub fn open_example(tab: BrowserTab, label: Str) {
 pub fn shows(tab: BrowserTab, figure: Figure) -> Bool {
   faces_of(figure)
     .all(side => tab.attribute(css(".beams .faces-{side.facing.name}"), "d") == side.path)
+}
+
+// Starts a new sheet, and draws on it.
+pub fn sheet_of(strokes: [Stroke]) -> BrowserTab {
+  tab = open_tab("/")
+  tab.click("New sheet")
+  for next in strokes { draw(tab, next) }
+  tab
+}
+
+pub fn press_all(tab: BrowserTab, keys: Str) {
+  for key in keys.words() { tab.press(key) }
+}
+
+// The figure that a reload would show.
+pub fn stored(tab: BrowserTab) -> Figure {
+  json.try_decode<Figure>(tab.stored(:local, "figure") else "") else panic("no figure is stored")
 }
 
 pub fn notices(tab: BrowserTab) -> List<Text> { tab.texts(css(".toast > span")) }

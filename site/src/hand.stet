@@ -6,12 +6,12 @@ import ./figure { Figure, Stroke }
 import ./grid { Heading, Point, Strut }
 import ./paper { Vector, position }
 import ./peek
-import ./picking { beam_at, beams_along, beams_under, crossing_at }
+import ./picking { beam_at, beams_along, beams_under, crossing_at, junction_at }
 import ./snap { snap, without_backtracking }
 import ./studio
 import ./wording { shortfalls }
 
-pub type Tool = brush | eraser
+pub type Tool = brush | eraser | joiner
 
 // An abandoned gesture is idle, even though its pointer may still be down. The keys' pen is on the
 // grid already, so its path is never snapped.
@@ -20,6 +20,7 @@ type Gesture =
   | drawing(trail: List<Vector>)
   | erasing(last: Vector, struts: Set<Strut>)
   | stepping(path: Stroke)
+  | pressing(start: Vector)
   | panning
   | turning
 
@@ -102,6 +103,7 @@ fn begin(at: Vector) {
     _ if peek.is_on => :turning
     :brush => :drawing([at])
     :eraser => :erasing(at, Set.of(beam_at(studio.figure, at)))
+    :joiner => :pressing(at)
   }
 }
 
@@ -116,18 +118,28 @@ fn drag_to(at: Vector) {
 
 pub fn lower_pen(at: Point) {
   peek.stop()
-  @gesture = :stepping(Stroke { start: at })
+  @gesture = match @tool {
+    :brush | :eraser => :stepping(Stroke { start: at })
+    :joiner => :pressing(position(at))
+  }
 }
 
 pub fn step_pen(heading: Heading) {
-  if @gesture is :stepping(path) {
-    @gesture = :stepping(Stroke { ..path, steps: path.steps + [heading] })
+  match @gesture {
+    :stepping(path) => @gesture = :stepping(Stroke { ..path, steps: path.steps + [heading] })
+    :pressing(_) => abandon()
+    else => {}
   }
 }
 
 pub fn finish(at: Vector, is_tap: Bool) {
-  is_brushing = @tool == :brush and @gesture is :drawing(_) | :stepping(_)
-  if is_tap and is_brushing { flip_at(at) } else { keep_preview() }
+  match (@tool, @gesture) {
+    (:brush, :drawing(_) | :stepping(_)) if is_tap => flip_at(at)
+    (:brush | :eraser, _) => keep_preview()
+    (:joiner, :pressing(_)) if is_tap => join_or_part_at(at)
+    else => {}
+  }
+
   abandon()
 }
 
@@ -144,6 +156,15 @@ fn flip_at(at: Vector) {
   var flipped = copy studio.figure
   flipped.flip(crossing_at(flipped, at) else return)
   studio.change_to(flipped)
+}
+
+fn join_or_part_at(at: Vector) {
+  var figure = copy studio.figure
+  if figure.join_or_part(junction_at(figure, at) else return) {
+    studio.change_to(figure)
+  } else {
+    toasts.show("Only beams that go straight on can be parted.")
+  }
 }
 
 pub fn cancel(event: PointerEvent) {

@@ -21,6 +21,8 @@ fn next_thing_to_try() -> Str {
     "Drag to turn it. With no impossible loop, it has no gap to hide."
   } else if hand.tool == :eraser {
     "Tap a beam to erase it, or sweep across several."
+  } else if hand.tool == :joiner {
+    "Tap a ring to join the beams that cross there, or a dot to part them."
   } else if studio.figure.is_empty() {
     "Drag to draw. Try tracing the triangle, as roughly as you like."
   } else if studio.figure.crossings().is_empty() {
@@ -77,6 +79,11 @@ view Explanation() {
       "The bin beside it there removes it."
     </li>
   </ul>
+  <h3>"Join"</h3>
+  <p>
+    "Tap a crossing, marked by a ring, to join all of its beams. Tap a joint where every beam goes "
+    "straight on, marked by a dot, to part them into a crossing."
+  </p>
   <h3>"Keys"</h3>
   <p>
     "Tab to the sheet, and move the pen with the arrows, Page Up and Page Down. Space lowers or "

@@ -1,5 +1,5 @@
 import test_tabs { BrowserTab, css, open_tab }
-import ./driver { key_for, key_in, numbers_in, sheet, shows }
+import ./driver { key_for, key_in, numbers_in, press_all, sheet, shows }
 import ./figure { Figure, Stroke }
 import ./grid { Heading, Point, Strut }
 import ./link
@@ -19,10 +19,6 @@ fn sheet_with(figure: Figure) -> BrowserTab {
   tab = open_tab("/?figure={link.encode(figure)}")
   tab.focus(sheet)
   tab
-}
-
-fn press_all(tab: BrowserTab, keys: Str) {
-  for key in keys.words() { tab.press(key) }
 }
 
 test "an impossible triangle can be drawn with keys alone" {

@@ -7,9 +7,15 @@ import ./paper { Vector, points_near, position, step_length, stride }
 const beam_reach = 0.33 * step_length
 
 pub fn crossing_at(figure: Figure, at: Vector) -> Point? {
-  points_near(at).first_where(
-    point => position(point).distance_to(at) <= 0.6 * step_length and figure.is_crossing(point)
-  )
+  points_in_reach(at).first_where(point => figure.is_crossing(point))
+}
+
+pub fn junction_at(figure: Figure, at: Vector) -> Point? {
+  points_in_reach(at).first_where(point => figure.is_junction(point))
+}
+
+fn points_in_reach(at: Vector) -> List<Point> {
+  points_near(at).filter(point => position(point).distance_to(at) <= 0.6 * step_length)
 }
 
 // The struts of the beam that's seen at a position.

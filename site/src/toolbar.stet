@@ -13,6 +13,9 @@ pub view Toolbar() {
     <ActionButton id={:erase} aria-pressed={hand.tool == :eraser and not peek.is_on}>
       <Icon name={icons.eraser}/><span>"Erase"</span>
     </ActionButton>
+    <ActionButton id={:join} aria-pressed={hand.tool == :joiner and not peek.is_on}>
+      <Icon name={icons.link_2}/><span>"Join"</span>
+    </ActionButton>
     <ActionButton id={:peek} aria-pressed={peek.is_on}>
       <Icon name={icons.rotate_3d}/><span>"Side view"</span>
     </ActionButton>
