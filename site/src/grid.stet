@@ -53,6 +53,9 @@ pub fn Point.step(self, heading: Heading, count: Int = 1) -> Point {
   Point { a: @a + (heading.dx - heading.dz) * count, b: @b + (heading.dy - heading.dz) * count }
 }
 
+pub fn Point.plus(self, offset: Point) -> Point { Point { a: @a + offset.a, b: @b + offset.b } }
+pub fn Point.minus(self, other: Point) -> Point { Point { a: @a - other.a, b: @b - other.b } }
+
 // This point, and then the point after each step.
 pub fn Point.walk(self, steps: [Heading]) -> List<Point> {
   claim is_track(result, self, steps)
