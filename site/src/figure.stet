@@ -266,7 +266,7 @@ pub proof fn a_closed_stroke_is_a_loop_or_says_why(figure: Figure, stroke: Strok
 }
 
 // Puts the nearer beam in front, at each crossing that has one and that nobody has chosen.
-fn Figure.settle(edit self) {
+pub fn Figure.settle(edit self) {
   claim preserves(old self, self) and has_same_frame(old self, self)
   claim @shows_true_depths()
   claim every point: Point {
@@ -413,7 +413,7 @@ pub fn Figure.erase(edit self, struts: [Strut]) {
   @settle()
 }
 
-fn Figure.forget_spare_stacks(edit self) {
+pub fn Figure.forget_spare_stacks(edit self) {
   claim @struts == old @struts
   claim every point: Point {
     @stack(point) == if old @is_crossing(point) { old @stack(point) } else { Stack {} }
