@@ -137,6 +137,16 @@ pub fn Figure.loose_ends(self) -> List<Point> {
   ends.filter(point => Heading.all.count(heading => @has_arm(point, heading)) == 1)
 }
 
+// Whether two figures have the same beams, joints, crossings and choices. Unlike `==`, it ignores
+// the levels of beams that aren't there.
+pub fn Figure.looks_like(self, other: Figure) -> Bool {
+  @struts == other.struts and (@crossings() + other.crossings()).all(point => {
+    @stack(point).is_chosen == other.stack(point).is_chosen and Axis.all.all(front => {
+      Axis.all.all(back => @covers(point, front, back) == other.covers(point, front, back))
+    })
+  })
+}
+
 // Every beam, joint and crossing is still there, and so is every choice that was made by hand.
 // Nothing has come in front of a beam that was chosen to be there, not even a new one.
 spec fn preserves(before: Figure, after: Figure) -> Bool {
@@ -407,10 +417,15 @@ pub fn Figure.erase(edit self, struts: [Strut]) {
     @stack(point).is_chosen == (old @stack(point).is_chosen and @is_crossing(point))
   }
 
-  for strut in struts { @struts.swap_remove(strut) }
-  @forget_spare_stacks()
+  @cut_out(struts)
   prove every point: Point { keeps_what_is_left(old self, self, point) }
   @settle()
+}
+
+// Takes some struts away, and leaves the rest in their order.
+pub fn Figure.cut_out(edit self, struts: [Strut]) {
+  for strut in struts { @struts.swap_remove(strut) }
+  @forget_spare_stacks()
 }
 
 pub fn Figure.forget_spare_stacks(edit self) {

@@ -88,6 +88,13 @@ pub fn Survey.place(self, node: Node) -> Place {
   @places.get(node) else panic("the node isn't part of the figure")
 }
 
+// The struts that are joined to one of the figure's, however far round.
+pub fn piece_of(figure: Figure, strut: Strut) -> Set<Strut> {
+  survey = Survey(figure)
+  piece = survey.place(foot_of(figure, strut)).piece
+  figure.struts.filter(other => survey.place(foot_of(figure, other)).piece == piece)
+}
+
 fn Survey.measure_piece(edit self, figure: Figure, first: Node) {
   proved require is_walkable(@places, figure)
     and has_whole_pieces(@places, figure)
