@@ -7,6 +7,7 @@
   --radius: 10px;
   --impossible: #b3264f;
   --possible: #256b55;
+  --refused: #e0193f;
 }
 
 /* The frame */
@@ -106,6 +107,13 @@
 .crossing { fill-opacity: 0.15; stroke-width: 2.5 }
 
 .doomed { stroke-width: 42; stroke-linecap: round; opacity: 0.55 }
+
+.held-halo { stroke-width: 62; stroke-linecap: round; opacity: 0.5 }
+.held-halo.refused { stroke: var(--refused); opacity: 0.3 }
+.held-spine { stroke-width: 4; stroke-linecap: round; stroke-dasharray: 0 10 }
+.ghost-beams { fill-opacity: 0.45; stroke: var(--refused); stroke-width: 2.5; stroke-dasharray: 7 5 }
+
+#sheet:has(.held-halo) { cursor: move }
 
 .marks { stroke-width: 18; stroke-linecap: round }
 .marks .rim { stroke-width: 23 }

@@ -1,5 +1,6 @@
 // The things that both a button and a key can do.
 import widgets/shortcuts { Command, Keys }
+import ./arranging
 import ./figure { Figure }
 import ./hand
 import ./peek
@@ -9,13 +10,14 @@ import ./studio
 pub table Action | label: Str               | keys: Str {
   draw           | "Draw"                   | "b"
   erase          | "Erase"                  | "e"
+  arrange        | "Arrange"                | "a"
   join           | "Join"                   | "j"
   undo           | "Undo"                   | "mod+z"
   redo           | "Redo"                   | "mod+shift+z"
   clear          | "New sheet"              | "n"
   peek           | "Side view"              | "s"
   roll           | "Roll or pause the ball" | "p"
-  abandon        | "Abandon a stroke"       | "escape"
+  abandon        | "Abandon a stroke, or let go" | "escape"
 }
 
 pub const commands: List<Command<Action>> = Action.all.map(id => Command {
@@ -30,13 +32,18 @@ pub fn run(id: Action) {
   match id {
     :draw => hand.pick_up(:brush)
     :erase => hand.pick_up(:eraser)
+    :arrange => hand.pick_up(:arranger)
     :join => hand.pick_up(:joiner)
+    :undo if arranging.is_holding => arranging.let_go()
     :undo => studio.undo()
-    :redo => studio.redo()
+    :redo => {
+      arranging.let_go()
+      studio.redo()
+    }
     :clear => start_on(Figure())
     :peek => peek.toggle()
     :roll => rolling.toggle()
-    :abandon => {}
+    :abandon => arranging.let_go()
   }
 }
 

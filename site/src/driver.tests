@@ -66,6 +66,17 @@ pub fn shows(tab: BrowserTab, figure: Figure) -> Bool {
     .all(side => tab.attribute(css(".beams .faces-{side.facing.name}"), "d") == side.path)
 }
 
+// Drags from a point of the grid by some steps along x and y.
+pub fn drag(tab: BrowserTab, from: (Int, Int), x: Int, y: Int = 0) {
+  start = Point { a: from.0, b: from.1 }
+  move_along(tab, [position(start)])
+  tab.pointer_down()
+  move_along(tab, [position(start.plus(Point { a: x, b: y }))])
+  tab.pointer_up()
+}
+
+pub fn is_holding(tab: BrowserTab) -> Bool { tab.count(css(".held-halo")) == 1 }
+
 // Starts a new sheet, and draws on it.
 pub fn sheet_of(strokes: [Stroke]) -> BrowserTab {
   tab = open_tab("/")

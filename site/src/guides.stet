@@ -14,6 +14,7 @@ pub view Guides() {
       match hand.tool {
         :brush => <BrushGuide at={at}/>
         :eraser => <EraserGuide at={at}/>
+        :arranger => <Pen at={at}/>
         :joiner => <JoinGuide at={at}/>
       }
     }

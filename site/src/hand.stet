@@ -1,17 +1,18 @@
 // What the pointer is doing on the sheet.
 import extra/gestures
 import widgets/toasts
+import ./arranging
 import ./camera
 import ./figure { Figure, Stroke }
 import ./grid { Heading, Point, Strut }
-import ./paper { Vector, position }
+import ./paper { Vector, points_near, position }
 import ./peek
 import ./picking { beam_at, beams_along, beams_under, crossing_at, junction_at }
 import ./snap { snap, without_backtracking }
 import ./studio
 import ./wording { shortfalls }
 
-pub type Tool = brush | eraser | joiner
+pub type Tool = brush | eraser | arranger | joiner
 
 // An abandoned gesture is idle, even though its pointer may still be down. The keys' pen is on the
 // grid already, so its path is never snapped.
@@ -21,6 +22,7 @@ type Gesture =
   | erasing(last: Vector, struts: Set<Strut>)
   | stepping(path: Stroke)
   | pressing(start: Vector)
+  | carrying(start: Vector, so_far: Point)
   | panning
   | turning
 
@@ -52,7 +54,7 @@ live erased: List<Strut> = match @gesture {
 }
 
 // The figure as it would be if the pointer were lifted now.
-pub live preview = changed(studio.figure, @draft, @erased)
+pub live preview = changed(arranging.preview, @draft, @erased)
 
 fn changed(take figure: Figure, drawn: Stroke?, struts: [Strut]) -> Figure {
   if drawn is some(stroke) { figure.draw(stroke) }
@@ -61,6 +63,7 @@ fn changed(take figure: Figure, drawn: Stroke?, struts: [Strut]) -> Figure {
 }
 
 pub fn pick_up(chosen: Tool) {
+  if chosen != @tool { arranging.let_go() }
   @tool = chosen
   peek.stop()
   abandon()
@@ -72,6 +75,7 @@ pub fn press(event: PointerEvent) {
 
   // A second finger turns a stroke into a pinch.
   if @pointers.count() > 1 or event.button != 0 {
+    carry_to(Point {})
     @gesture = :panning
   } else {
     begin(camera.under(event))
@@ -103,16 +107,30 @@ fn begin(at: Vector) {
     _ if peek.is_on => :turning
     :brush => :drawing([at])
     :eraser => :erasing(at, Set.of(beam_at(studio.figure, at)))
-    :joiner => :pressing(at)
+    :arranger | :joiner => :pressing(at)
   }
 }
 
 fn drag_to(at: Vector) {
+  if @tool == :arranger and @gesture is :pressing(start) {
+    arranging.grab(start)
+    @gesture = :carrying(start, Point {})
+  }
+
   @gesture = match @gesture {
     :drawing(so_far) => :drawing(so_far + [at])
     :erasing(last, struts) =>
       :erasing(at, Set.of(struts.keys() + beams_along(studio.figure, last, at)))
+    :carrying(start, _) => return carry_to(points_near(at - start)[0])
     else => return
+  }
+}
+
+// Puts the held pieces this far from where the drag found them.
+fn carry_to(offset: Point) {
+  if @gesture is :carrying(start, so_far) and offset != so_far {
+    arranging.move(:shift(offset.minus(so_far)))
+    @gesture = :carrying(start, offset)
   }
 }
 
@@ -120,7 +138,7 @@ pub fn lower_pen(at: Point) {
   peek.stop()
   @gesture = match @tool {
     :brush | :eraser => :stepping(Stroke { start: at })
-    :joiner => :pressing(position(at))
+    :arranger | :joiner => :pressing(position(at))
   }
 }
 
@@ -136,6 +154,7 @@ pub fn finish(at: Vector, is_tap: Bool) {
   match (@tool, @gesture) {
     (:brush, :drawing(_) | :stepping(_)) if is_tap => flip_at(at)
     (:brush | :eraser, _) => keep_preview()
+    (:arranger, :pressing(_)) if is_tap => arranging.tap(at)
     (:joiner, :pressing(_)) if is_tap => join_or_part_at(at)
     else => {}
   }
@@ -169,6 +188,7 @@ fn join_or_part_at(at: Vector) {
 
 pub fn cancel(event: PointerEvent) {
   @pointers.cancel(event)
+  carry_to(Point {})
   abandon()
 }
 

@@ -1,11 +1,10 @@
 // The report beside the sheet.
 import ./altimeter { Altimeter }
-import ./figure { Figure }
 import ./grid { Axis }
 import ./inspection
 import ./loops { Loop }
-import ./paper { polygon, polyline, position }
-import ./picture { bounds_of }
+import ./paper { polygon, position }
+import ./picture { bounds_of, skeleton_of }
 import ./studio
 import ./wording { defiance, explanation, headline, signed, verdict }
 
@@ -76,10 +75,4 @@ view LoopList() {
       "There are too many ways round to list. Any other loop is a combination of these."
     </p>
   }
-}
-
-fn skeleton_of(figure: Figure) -> Text {
-  figure.struts.keys()
-    .map(strut => polyline([position(strut.foot), position(strut.head())]))
-    .join("")
 }

@@ -19,6 +19,13 @@ pub fn faces_of(figure: Figure) -> List<Faces> {
 
 pub fn cube_position(point: Point) -> Vector { position(point) / F64(cubes_per_step) }
 
+// A line along the middle of each beam.
+pub fn skeleton_of(figure: Figure) -> Text {
+  figure.struts.keys()
+    .map(strut => polyline([position(strut.foot), position(strut.head())]))
+    .join("")
+}
+
 // The box round the middles of a figure's beams, or none if it has no beams.
 pub fn bounds_of(figure: Figure) -> Bounds? {
   Bounds.around(figure.struts.keys()

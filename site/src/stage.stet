@@ -1,8 +1,10 @@
 // The sheet, and everything that's drawn on it.
 import extra/zoomable/buttons
+import ./arranging
 import ./camera { frame }
 import ./guides { Guides }
 import ./hand
+import ./held { HeldBeams, HeldHalo }
 import ./help { Hint, Template }
 import ./inspection
 import ./keyboard
@@ -56,12 +58,18 @@ view Sheet() {
 }
 
 view FrontView() {
-  if inspection.followed is some(found) and inspection.census.loops.size > 1 {
+  // The loops are those of the stored figure, so their marks would be left behind by a move.
+  live followed = if arranging.has_moved { none } else { inspection.followed }
+
+  if arranging.shape is some(shape) {
+    <HeldHalo shape={shape}/>
+  } else if @followed is some(found) and inspection.census.loops.size > 1 {
     <Halo found={found}/>
   }
   if studio.figure.is_empty() { <Template/> }
   <Beams/>
-  if inspection.followed is some(found) {
+  if arranging.shape is some(shape) { <HeldBeams shape={shape}/> }
+  if @followed is some(found) {
     <Marble course={found}/>
     <Tag found={found}/>
   }

@@ -2,6 +2,7 @@
 import storage
 import extra/undo { History }
 import widgets/toasts
+import ./arranging
 import ./camera
 import ./examples { Example }
 import ./figure { Figure }
@@ -11,9 +12,8 @@ import ./shelf { Shelf }
 
 var history = History<Figure>.new(max_steps: 200)
 
-// Undo mustn't erase what was drawn in another tab.
 live saved_figure =
-  storage.slot("figure", Example.triangle.figure(), on.outside_change: @history.clear())
+  storage.slot("figure", Example.triangle.figure(), on.outside_change: give_way_to_another_tab())
 
 live saved_material = storage.slot("material", Material.sunset)
 
@@ -31,6 +31,12 @@ pub live can_undo = @history.can_undo()
 pub live can_redo = @history.can_redo()
 
 task fit_at_start { camera.fit(@figure) }
+
+// Neither Undo nor a landing may erase what was drawn there.
+fn give_way_to_another_tab() {
+  @history.clear()
+  arranging.let_go()
+}
 
 pub fn change_to(next: Figure) {
   if next == @figure { return }

@@ -1,5 +1,6 @@
 // The buttons that float over the sheet.
 import icons { Icon }
+import ./arranging
 import ./commands { Action, run }
 import ./hand
 import ./peek
@@ -13,6 +14,9 @@ pub view Toolbar() {
     <ActionButton id={:erase} aria-pressed={hand.tool == :eraser and not peek.is_on}>
       <Icon name={icons.eraser}/><span>"Erase"</span>
     </ActionButton>
+    <ActionButton id={:arrange} aria-pressed={hand.tool == :arranger and not peek.is_on}>
+      <Icon name={icons.move}/><span>"Arrange"</span>
+    </ActionButton>
     <ActionButton id={:join} aria-pressed={hand.tool == :joiner and not peek.is_on}>
       <Icon name={icons.link_2}/><span>"Join"</span>
     </ActionButton>
@@ -20,7 +24,7 @@ pub view Toolbar() {
       <Icon name={icons.rotate_3d}/><span>"Side view"</span>
     </ActionButton>
     <hr/>
-    <ActionButton id={:undo} disabled={not studio.can_undo}>
+    <ActionButton id={:undo} disabled={not studio.can_undo and not arranging.is_holding}>
       <Icon name={icons.undo_2}/>
     </ActionButton>
     <ActionButton id={:redo} disabled={not studio.can_redo}>

@@ -2,6 +2,7 @@
 import ./ball { Ball, progress }
 import ./census { Census }
 import ./figure { Figure, Stroke }
+import ./landing { Refusal }
 import ./loops { Loop }
 
 pub fn verdict(found: Loop) -> Str {
@@ -57,6 +58,12 @@ pub fn shortfalls(figure: Figure, stroke: Stroke) -> List<Text> {
   }
 
   notices
+}
+
+pub table excuse(refusal: Refusal) -> Str {
+  :off_the_sheet    => "That doesn't fit on the sheet."
+  :joins_a_crossing => "That would join beams that only cross."
+  :changes_a_choice => "That would change a crossing that you chose."
 }
 
 pub fn signed(number: Int) -> Text {
