@@ -137,6 +137,9 @@
 
 .toolbar [aria-pressed="true"] { background: var(--foreground); color: var(--background) }
 
+.arrange-bar { top: 4rem }
+.arrange-bar button { padding-inline: 0.6rem }
+
 .halo { fill: none; stroke-width: 58; stroke-linejoin: round; opacity: 0.25 }
 
 .tag rect { fill: var(--possible) }
@@ -282,9 +285,26 @@
   }
 }
 
-@media (max-width: 58rem) {
+@media (max-width: 72rem) {
   .toolbar span { display: none }
   .toolbar button { padding-inline: 0.6rem }
+}
+
+@media (max-width: 60rem) {
+  .arrange-bar button {
+    flex-direction: column;
+    gap: 1px;
+    min-width: 3rem;
+    height: 2.75rem;
+    padding: 0 0.2rem;
+    font-size: 0.7rem;
+  }
+}
+
+@media (max-width: 23rem), (max-width: 45rem) and (orientation: landscape) {
+  .toolbar { gap: 0 }
+  .toolbar hr { margin-inline: 1px }
+  .toolbar:not(.arrange-bar) button { padding-inline: 0.45rem }
 }
 
 @media (max-width: 22rem) {

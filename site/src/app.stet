@@ -2,7 +2,7 @@
 import widgets/shortcuts
 import widgets/toasts
 import widgets/tooltips
-import ./commands { commands, run }
+import ./commands { run }
 import ./header { Header }
 import ./panel { Panel }
 import ./stage { Stage }
@@ -10,7 +10,10 @@ import ./stage { Stage }
 view Page() {
   var listener = shortcuts.Listener()
 
-  <div class="studio" on.keydown={if @listener.press(event, commands) is some(id) { run(id) }}>
+  <div
+    class="studio"
+    on.keydown={if @listener.press(event, commands.listened_for) is some(id) { run(id) }}
+  >
     <Header/>
     <main><Stage/><Panel/></main>
     <toasts.ToastList/>

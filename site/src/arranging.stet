@@ -69,6 +69,24 @@ pub fn put_down() {
   let_go()
 }
 
+pub fn put_down_a_copy() {
+  held = @hold else return
+  duplicate = held.copied() catch refusal { return explain(refusal) }
+  keep(duplicate.figure)
+  @hold = duplicate
+}
+
+pub fn pick_all() {
+  put_down()
+  if not @is_holding { @hold = Hold.of(studio.figure, studio.figure.struts) }
+}
+
+pub fn remove() {
+  held = @hold else return
+  keep(held.resting)
+  let_go()
+}
+
 pub fn let_go() { @hold = none }
 
 fn keep(figure: Figure) {

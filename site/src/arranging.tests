@@ -6,10 +6,11 @@ import ./driver {
 }
 import ./examples { Example }
 import ./figure { Stroke }
-import ./grid { Point }
+import ./grid { Axis, Point }
 import ./model { pieces_of }
 import ./picture { skeleton_of }
 import ./sketch { figure_of, stroke }
+import ./survey { find_cheats }
 
 with test_tabs
 
@@ -126,4 +127,121 @@ test "a drag that's canceled, or becomes a pinch, puts the pieces back" {
   expect shows(tab, figure_of([stroke(-1, -1, "+x5 +y5 +z5")]))
   if each(true, false) { tab.cancel_touch() } else { tab.finger_down(sheet, 0.0, 99.0, finger: 2) }
   expect shows(tab, Example.triangle.figure()) and is_holding(tab)
+}
+
+fn holding_all_of(example: Str) -> BrowserTab {
+  tab = open_tab("/")
+  open_example(tab, example)
+  tab.reload()
+  tab.click("Arrange")
+  tab.click("Pick all")
+  tab
+}
+
+test "a turned or mirrored cube adds up, cheats at its chosen crossing, and is shaded afresh" {
+  (button, back) = each(("Turn", Axis.z), ("Mirror", Axis.x))
+  tab = holding_all_of("Escher's cube")
+  tab.click(button)
+  tab.click("Put down")
+  cube = stored(tab)
+  expect tab.texts(css("h2")) == ["Every loop adds up"] and shows(tab, cube)
+  expect tab.has_text(css(".cheat"), "1 crossing cheats")
+  [cheat] = find_cheats(cube).keys() else panic("one crossing should cheat")
+  expect cube.covers(cheat, :y, back) and cube.stack(cheat).is_chosen
+  expect tab.attribute(css(".beams .faces-z"), "fill") == "#ffd98e"
+}
+
+test "three turns, or two mirrors, leave the cube as it was, with no step to undo" {
+  (button, times) = each(("Turn", 3), ("Mirror", 2))
+  tab = holding_all_of("Escher's cube")
+  for _ in 0..times { tab.click(button) }
+  tab.click("Put down")
+  expect stored(tab) == Example.cube.figure() and tab.is_disabled("Undo") and not is_holding(tab)
+}
+
+test "the star is woven as before when it's moved whole, also after a reload and by a link" {
+  tab = holding_all_of("Woven star")
+  drag(tab, (0, 0), 2)
+  tab.click("Put down")
+  var star = figure_of([stroke(-2, -2, "+x6 +y6 +z6"), stroke(6, 2, "-x6 -y6 -z6")])
+  for (a, b) in [(0, -2), (4, 0), (2, 2)] { star.flip(Point { a, b }) }
+  tab.reload()
+  expect shows(tab, star) and stored(tab).looks_like(star)
+  tab.click("Save")
+  tab.click("Copy a link to it")
+  query = (tab.copied() else "").cut('?').1 else panic("the link has no query")
+  expect stored(open_tab("/?{query}", browser: "friend")).looks_like(star)
+}
+
+test "a mirrored copy can't be put down or copied on its original's chosen crossing" {
+  tab = sheet_of([bar, post])
+  click_at(tab, 0, 0)
+  before = stored(tab)
+  for button in ["Arrange", "Pick all", "Copy", "Mirror"] { tab.click(button) }
+  tab.click(each("Put down", "Copy", "Pick all"))
+  expect notices(tab) == ["That would change a crossing that you chose."]
+  expect stored(tab) == before and is_holding(tab) and tab.count(css(".ghost-beams")) == 1
+  tab.click("Remove")
+  expect stored(tab) == before and shows(tab, before) and not is_holding(tab)
+}
+
+test "removing one of two beams that were parted leaves the other whole, and is one step" {
+  tab = sheet_of([post, stroke(-2, 0, "+x2"), stroke(0, 0, "+x2")])
+  tab.click("Join")
+  click_at(tab, 0, 0)
+  tab.click("Arrange")
+  expect tab.is_disabled("Remove")
+  click_at(tab, 0, 1)
+  tab.click("Remove")
+  expect stored(tab) == figure_of([bar]) and shows(tab, figure_of([bar]))
+  tab.click("Undo")
+  expect shows(tab, figure_of([bar, post]))
+}
+
+test "a copy that lands on just the same beams is no step to undo" {
+  tab = arranging([bar, stroke(-2, 1, "+x4")])
+  click_at(tab, 0, 0)
+  tab.click("Copy")
+  drag(tab, (0, 0), 0, y: 1)
+  tab.click("Put down")
+  tab.click("Undo")
+  expect stored(tab) == figure_of([bar])
+}
+
+test "a triangle is copied twice by touch, on a phone" {
+  tab = open_blank_tab()
+  tab.add_touch_screen()
+  tab.resize(390, 800)
+  tab.visit("/")
+  tab.tap("New sheet")
+  touch(tab, [(0, 0), (3, 0), (3, 3), (0, 0)])
+  tab.tap("Arrange")
+  touch(tab, [(1, 0)])
+  tab.tap("Copy")
+  touch(tab, [(0, 0), (3, 0)])
+  tab.tap("Copy")
+  expect tab.texts(css("h2")) == ["2 of 2 loops can't exist"]
+  touch(tab, [(3, 0), (3, 3)])
+  tab.tap("Put down")
+  expect tab.texts(css("h2")) == ["8 of 11 loops can't exist"]
+  for _ in 0..2 { tab.tap("Undo") }
+  expect shows(tab, figure_of([stroke(0, 0, "+x3 +y3 +z3")]))
+}
+
+fn touch(tab: BrowserTab, points: [(Int, Int)]) {
+  trail = in_view(tab, points.map(((a, b)) => position(Point { a, b })))
+  tab.finger_down(sheet, trail[0].x, trail[0].y)
+  for at in trail[1..] { tab.finger_move(sheet, at.x, at.y) }
+  tab.finger_up()
+}
+
+test "both bars fit over the sheet, on phones and on wider screens" {
+  tab = holding_all_of("Woven star")
+  for (width, height) in [(320, 640), (390, 800), (667, 375), (844, 390), (970, 700), (1160, 700)] {
+    tab.resize(width, height)
+    paper = tab.bounding_box(sheet)
+    [tools, held] = tab.bounding_boxes(css(".toolbar")) else panic("there should be two bars")
+    expect [tools, held].all(box => box.x >= 0.0 and box.x + box.width <= paper.width)
+    expect not tools.overlaps(held) and not held.overlaps(tab.bounding_box("Zoom in"))
+  }
 }

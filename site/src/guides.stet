@@ -48,7 +48,8 @@ view Pen(at: Vector) {
 // A ring on each crossing, which can be joined, and a dot on each joint that can be parted.
 view JoinMarks() {
   live joinable = spots(studio.figure.crossings())
-  live partable = spots(studio.figure.points().keys().filter(point => studio.figure.can_part(point)))
+  live partable =
+    spots(studio.figure.points().keys().filter(point => studio.figure.can_part(point)))
 
   <g class="marks">
     <path class="rim" d="{@joinable}{@partable}" stroke={studio.material.paper}/>

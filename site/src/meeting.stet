@@ -45,11 +45,15 @@ pub fn Meeting.new(resting: Figure, held: Figure, point: Point) -> Meeting {
   Meeting { resting: Side.of(resting, point), held: Side.of(held, point) }
 }
 
-fn Meeting.has_beam(self, axis: Axis) -> Bool { @resting.level(axis) >= 0 or @held.level(axis) >= 0 }
+fn Meeting.has_beam(self, axis: Axis) -> Bool {
+  @resting.level(axis) >= 0 or @held.level(axis) >= 0
+}
 
 // Beams along one line become one, so a joint on each side can link two others through it.
 fn Meeting.will_join(self, one: Axis, other: Axis) -> Bool {
-  if (@resting.has_end or @held.has_end) and not @resting.is_crossing() and not @held.is_crossing() {
+  if (@resting.has_end or @held.has_end)
+      and not @resting.is_crossing()
+      and not @held.is_crossing() {
     return @has_beam(one) and @has_beam(other)
   }
 
@@ -77,14 +81,16 @@ pub fn Meeting.stack(self) -> Stack? {
 
 // One side's beams in their own order, in front of whatever the other side adds.
 fn Meeting.stacked(self, front: Side, back: Side) -> Stack {
-  Stack { is_chosen: @resting.is_chosen() or @held.is_chosen() }
-    .ordered_by(axis => @level_in(front, axis) * 4 + @level_in(back, axis))
+  Stack { is_chosen: @resting.is_chosen() or @held.is_chosen() }.ordered_by(
+    axis => @level_in(front, axis) * 4 + @level_in(back, axis)
+  )
 }
 
 // The level that a side has for a beam, or for one that it will be joined to.
 fn Meeting.level_in(self, side: Side, axis: Axis) -> Int {
-  Axis.all.first_where(other => side.level(other) >= 0 and @will_join(axis, other))
-    .map(other => side.level(other))
+  Axis.all
+      .first_where(other => side.level(other) >= 0 and @will_join(axis, other))
+      .map(other => side.level(other))
     else -1
 }
 

@@ -14,7 +14,7 @@ import ./peek
 import ./picture { faces_of, ruled_lines }
 import ./side_view { SideView }
 import ./studio
-import ./toolbar { Toolbar }
+import ./toolbar { ArrangeBar, Toolbar }
 
 const ruled = ruled_lines()
 
@@ -49,6 +49,7 @@ view Sheet() {
       </g>
     </svg>
     <Toolbar/>
+    if hand.tool == :arranger and not peek.is_on { <ArrangeBar/> }
     <buttons.Buttons
       can_zoom_in={camera.can_zoom_in}
       can_zoom_out={camera.can_zoom_out}

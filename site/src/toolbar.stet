@@ -1,7 +1,7 @@
 // The buttons that float over the sheet.
 import icons { Icon }
 import ./arranging
-import ./commands { Action, run }
+import ./commands { Action, is_available, run }
 import ./hand
 import ./peek
 import ./studio
@@ -40,5 +40,32 @@ pub view Toolbar() {
 view ActionButton(id: Action, children: view(), ...button) {
   <button class="ghost" aria-label={id.label} data-tip={id.label} on.click={run(id)} ...>
     children()
+  </button>
+}
+
+pub view ArrangeBar() {
+  <div class="toolbar arrange-bar" role="group" aria-label="Held pieces">
+    <ArrangeButton id={:pick_all}><Icon name={icons.square_dashed}/></ArrangeButton>
+    <ArrangeButton id={:turn}><Icon name={icons.rotate_cw}/></ArrangeButton>
+    <ArrangeButton id={:mirror}><Icon name={icons.flip_horizontal_2}/></ArrangeButton>
+    <ArrangeButton id={:duplicate}><Icon name={icons.copy_icon}/></ArrangeButton>
+    <ArrangeButton id={:remove}><Icon name={icons.trash_2}/></ArrangeButton>
+    <ArrangeButton id={:put_down}><Icon name={icons.check}/></ArrangeButton>
+  </div>
+}
+
+// After a click, Enter should land the pieces, and not press the button again. Someone who came by
+// the keys stays on the button, for as long as it works.
+view ArrangeButton(id: Action, children: view()) {
+  <button
+    class="ghost"
+    disabled={not is_available(id)}
+    on.click={
+      run(id)
+      if event.click_count > 0 or not arranging.is_holding { Window.focus("sheet") }
+    }
+  >
+    children()
+    {id.label}
   </button>
 }
