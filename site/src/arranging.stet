@@ -20,6 +20,8 @@ pub live has_moved = @hold?.has_moved == true
 pub live shape = @picked.map(beams => @facing.figure(beams) else panic("the sheet is symmetric"))
 pub live offset = position(@pose.shift)
 
+pub live middle = @hold.map(held => position(held.pose.point(held.pivot)))
+
 live picked = @hold?.picked
 live pose = @hold?.pose else Pose {}
 live facing = Pose { is_mirrored: @pose.is_mirrored, turns: @pose.turns }
@@ -66,6 +68,12 @@ pub fn move(next: Move) {
 pub fn put_down() {
   held = @hold else return
   keep(held.landed() catch refusal { return explain(refusal) })
+  let_go()
+}
+
+// For something else that can't wait. Pieces that can't land are let go.
+pub fn finish() {
+  put_down()
   let_go()
 }
 

@@ -7,6 +7,7 @@ import ./driver {
 import ./examples { Example }
 import ./figure { Stroke }
 import ./grid { Axis, Point }
+import ./link
 import ./model { pieces_of }
 import ./picture { skeleton_of }
 import ./sketch { figure_of, stroke }
@@ -14,7 +15,6 @@ import ./survey { find_cheats }
 
 with test_tabs
 
-const middle = Point {}
 const bar = stroke(-2, 0, "+x4")
 const post = stroke(0, -2, "+y4")
 const far_post = stroke(-4, -2, "+y4")
@@ -244,4 +244,59 @@ test "both bars fit over the sheet, on phones and on wider screens" {
     expect [tools, held].all(box => box.x >= 0.0 and box.x + box.width <= paper.width)
     expect not tools.overlaps(held) and not held.overlaps(tab.bounding_box("Zoom in"))
   }
+}
+
+// Everything that lands the held pieces on its way, as the buttons to click.
+const interruptions: List<List<Text>> = [
+  ["Draw"],
+  ["Erase"],
+  ["Join"],
+  ["Side view"],
+  ["New sheet", "Undo"],
+  ["Examples", "Waterfall", "Examples", "Earlier drawing 1"],
+  ["Save", "Still picture (SVG)"],
+  ["Save", "Copy a link to it"],
+]
+
+test "changing tool, saving or opening a figure lands the pieces, or lets go and says why" {
+  set_time_limit(120s)
+  (buttons, fits) = (each(interruptions), each(true, false))
+  tab = arranging([bar])
+  tab.click("Pick all")
+  for _ in 0..(if fits { 1 } else { 19 }) { tab.press("pagedown") }
+  for button in buttons { tab.click(button) }
+  expect stored(tab) == figure_of([if fits { stroke(-1, 0, "+x4") } else { bar }])
+  expect notices(tab).has("That doesn't fit on the sheet.") == not fits and not is_holding(tab)
+}
+
+test "choosing Arrange again, or other colors, keeps the pieces held" {
+  tab = arranging([bar])
+  drag(tab, (0, 0), 1)
+  for button in ["Arrange", "Colors", "Midnight"] { tab.click(button) }
+  expect is_holding(tab) and stored(tab) == figure_of([bar])
+}
+
+fn rolling_picture(tab: BrowserTab) -> Text {
+  tab.click("Save")
+  tab.click("Picture with the ball rolling (SVG)")
+  tab.downloads().last()?.text() else panic("nothing was saved")
+}
+
+test "a picture that's saved with pieces held has the ball on the loop as it landed" {
+  tab = arranging(
+    each([stroke(-1, 0, "+x2 +y2 +z2")], [stroke(0, 0, "+x2 +y2"), stroke(1, 2, "+z2")])
+  )
+
+  drag(tab, (0, 1), 1)
+  first = rolling_picture(tab)
+  expect shows(tab, figure_of([stroke(0, 0, "+x2 +y2 +z2")]))
+  expect first.contains("<animateTransform") and first == rolling_picture(tab)
+}
+
+test "a link that's copied with pieces held has them as they landed" {
+  tab = arranging([bar])
+  drag(tab, (0, 0), 1)
+  tab.click("Save")
+  tab.click("Copy a link to it")
+  expect (tab.copied() else "").contains(link.encode(figure_of([stroke(-1, 0, "+x4")])))
 }

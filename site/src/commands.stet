@@ -60,7 +60,10 @@ pub fn run(id: Action) {
       studio.redo()
     }
     :clear => start_on(Figure())
-    :peek => peek.toggle()
+    :peek => {
+      arranging.finish()
+      peek.toggle()
+    }
     :roll => rolling.toggle()
     :abandon => arranging.let_go()
     :pick_all => {
@@ -76,6 +79,7 @@ pub fn run(id: Action) {
 }
 
 pub fn start_on(figure: Figure) {
+  arranging.finish()
   studio.open(figure)
   hand.pick_up(:brush)
 }

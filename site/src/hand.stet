@@ -63,7 +63,7 @@ fn changed(take figure: Figure, drawn: Stroke?, struts: [Strut]) -> Figure {
 }
 
 pub fn pick_up(chosen: Tool) {
-  if chosen != @tool { arranging.let_go() }
+  if chosen != @tool { arranging.finish() }
   @tool = chosen
   peek.stop()
   abandon()
@@ -111,12 +111,16 @@ fn begin(at: Vector) {
   }
 }
 
-fn drag_to(at: Vector) {
+// With Arrange, a press that goes anywhere becomes a drag.
+pub fn start_carrying() {
   if @tool == :arranger and @gesture is :pressing(start) {
     arranging.grab(start)
     @gesture = :carrying(start, Point {})
   }
+}
 
+fn drag_to(at: Vector) {
+  start_carrying()
   @gesture = match @gesture {
     :drawing(so_far) => :drawing(so_far + [at])
     :erasing(last, struts) =>

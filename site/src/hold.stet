@@ -13,7 +13,7 @@ pub type Hold {
   pub readonly figure: Figure,
   pub readonly resting: Figure,
   pub readonly picked: Figure,
-  pivot: Point,
+  pub readonly pivot: Point,
   pub readonly pose: Pose = Pose {},
   pub readonly has_moved: Bool = false,
 }

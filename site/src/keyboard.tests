@@ -1,5 +1,7 @@
-import test_tabs { BrowserTab, css, open_tab }
-import ./driver { key_for, key_in, numbers_in, press_all, sheet, shows }
+import test_tabs { BrowserTab, css, open_tab, wait }
+import ./driver {
+  is_holding, key_for, key_in, notices, numbers_in, press_all, sheet, shows, stored,
+}
 import ./figure { Figure, Stroke }
 import ./grid { Heading, Point, Strut }
 import ./link
@@ -136,4 +138,74 @@ test "the pen is marked where it is, with either tool, up or down, and whatever 
     expect numbers_in(tab, ".anchor, .crossing", "transform")
       == [at.x.round_to(1), at.y.round_to(1)]
   }
+}
+
+fn press_times(tab: BrowserTab, key: Str, times: Int) {
+  for _ in 0..times { tab.press(key) }
+}
+
+test "a triangle is copied twice by keys alone, and two Undos leave the first" {
+  tab = open_tab("/")
+  tab.focus(sheet)
+  tab.press("n")
+  key_in(tab, stroke(0, 0, "+x3 +y3 +z3").steps)
+  press_all(tab, "a space space c pagedown pagedown pagedown c")
+  expect tab.texts(css("h2")) == ["2 of 2 loops can't exist"]
+  press_all(tab, "left left left enter")
+  expect tab.texts(css("h2")) == ["8 of 11 loops can't exist"] and not is_holding(tab)
+  press_all(tab, "ctrl+z ctrl+z")
+  expect shows(tab, figure_of([stroke(0, 0, "+x3 +y3 +z3")]))
+}
+
+test "a beam that's carried over another, a key at a time, lands whole and alone" {
+  bar = stroke(-2, 0, "+x4")
+  tab = sheet_with(figure_of([bar, stroke(-4, -2, "+y4")]))
+  press_all(tab, "a pageup pageup pageup pageup space")
+  press_times(tab, "pagedown", 8)
+  press_all(tab, each("enter", "space pagedown pageup enter"))
+  expect stored(tab) == figure_of([bar, stroke(4, -2, "+y4")])
+}
+
+test "the keys carry pieces past the border, where they can't land, and the view follows" {
+  var cross = figure_of([stroke(-2, 0, "+x4"), stroke(0, -2, "+y4")])
+  cross.flip(Point {})
+  tab = sheet_with(cross)
+  wait(6s)  // The link's own notice has to go.
+  press_all(tab, "a pagedown pagedown ctrl+a")
+  press_times(tab, "pagedown", 19)
+  tab.press("enter")
+  expect notices(tab) == ["That doesn't fit on the sheet."] and stored(tab) == cross
+  expect numbers_in(tab, ".ghost-beams", "transform") == [806.1, 806.1]
+  expect numbers_in(tab, ".world", "transform")[0].is_near(240.0 - 806.1, 0.1)
+  press_all(tab, "pageup enter")
+  expect stored(tab).covers(Point { a: 18 }, :x, :y) and not is_holding(tab)
+}
+
+test "with Shift the pen goes alone, to add another piece" {
+  tab = sheet_with(figure_of([0, 1, 2].map(b => stroke(0, b, "+x2"))))
+  press_all(tab, "a space space shift+left shift+left space space")
+  tab.press(each("delete", "backspace"))
+  expect stored(tab) == figure_of([stroke(0, 1, "+x2")])
+}
+
+test "the shortcuts pick all, turn and mirror, wherever the focus was, and only in Arrange" {
+  tab = open_tab("/?figure={link.encode(figure_of([stroke(-1, 0, "+x2")]))}")
+  press_all(tab, "ctrl+a t")
+  expect not is_holding(tab)
+  press_all(tab, "a ctrl+a t t m enter")
+  expect stored(tab) == figure_of([stroke(1, 1, "+z2")])
+  press_all(tab, "ctrl+a t m enter")
+  expect stored(tab) == figure_of([stroke(0, -1, "+y2")])
+}
+
+test "Enter lands the pieces after a click on Turn, but presses it again if the keys went there" {
+  tab = sheet_with(figure_of([stroke(-1, 0, "+x2")]))
+  for button in ["Arrange", "Pick all", "Turn"] { tab.click(button) }
+  tab.press("enter")
+  expect stored(tab) == figure_of([stroke(0, -1, "+y2")])
+  tab.press("ctrl+a")
+  tab.focus("Turn")
+  press_all(tab, "enter enter left")
+  tab.press_in("Put down", "enter")
+  expect stored(tab) == figure_of([stroke(-1, 1, "+x2")]) and tab.is_focused(sheet)
 }

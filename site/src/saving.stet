@@ -4,18 +4,27 @@ import icons { Icon }
 import router
 import widgets/menus
 import widgets/toasts
+import ./arranging
 import ./inspection
 import ./link
-import ./loops { Loop }
 import ./materials { Material }
 import ./poster { poster }
 import ./studio
+import ./survey { Survey }
 
-// In a saved picture the ball never stops, so it's only put on a loop that's impossible.
-live endless_loop = if inspection.followed?.is_impossible() == true {
+// In a saved picture the ball never stops, so it's only put on a loop that's impossible. Just after
+// a landing, the loop that's being followed may not be the figure's any more.
+live endless_loop = if inspection.followed?.is_impossible() == true
+    and inspection.followed_index is not none {
   inspection.followed
 } else {
   inspection.census.loops.first_where(found => found.is_impossible())
+}
+
+// Saving lands the held pieces, which may close the first impossible loop.
+fn can_roll() -> Bool {
+  @endless_loop is not none
+    or (arranging.has_moved and not Survey(arranging.preview).misfits.is_empty())
 }
 
 pub view SaveMenu() {
@@ -23,10 +32,10 @@ pub view SaveMenu() {
     view label() {
       <Icon name={icons.download}/><span class="wide-only">"Save"</span>
     }
-    <menus.MenuItem disabled={@endless_loop is none} on.click={download(@endless_loop)}>
+    <menus.MenuItem disabled={not can_roll()} on.click={download(is_rolling: true)}>
       <Icon name={icons.film}/>"Picture with the ball rolling (SVG)"
     </menus.MenuItem>
-    <menus.MenuItem on.click={download(none)}>
+    <menus.MenuItem on.click={download(is_rolling: false)}>
       <Icon name={icons.image}/>"Still picture (SVG)"
     </menus.MenuItem>
     <menus.MenuItem on.click={copy_link()}>
@@ -35,7 +44,9 @@ pub view SaveMenu() {
   </menus.Menu>
 }
 
-fn download(course: Loop?) {
+fn download(is_rolling: Bool) {
+  arranging.finish()
+  course = if is_rolling { @endless_loop } else { none }
   name = if course is none { "beams.svg" } else { "beams-rolling.svg" }
   Files.download(
     Files.from_bytes(name, "image/svg+xml", poster(studio.figure, studio.material, course))
@@ -45,6 +56,7 @@ fn download(course: Loop?) {
 action copy_link() {
   skip if running
 
+  arranging.finish()
   query = "figure={link.encode(studio.figure)}&colors={studio.material.name}"
   address = "{browser.window.location.origin}{browser.window.location.pathname}?{query}"
   if await Clipboard.write(address) {

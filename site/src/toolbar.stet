@@ -3,6 +3,7 @@ import icons { Icon }
 import ./arranging
 import ./commands { Action, is_available, run }
 import ./hand
+import ./keyboard
 import ./peek
 import ./studio
 
@@ -44,7 +45,12 @@ view ActionButton(id: Action, children: view(), ...button) {
 }
 
 pub view ArrangeBar() {
-  <div class="toolbar arrange-bar" role="group" aria-label="Held pieces">
+  <div
+    class="toolbar arrange-bar"
+    role="group"
+    aria-label="Held pieces"
+    on.keydown={if arranging.is_holding { keyboard.steer(event) }}
+  >
     <ArrangeButton id={:pick_all}><Icon name={icons.square_dashed}/></ArrangeButton>
     <ArrangeButton id={:turn}><Icon name={icons.rotate_cw}/></ArrangeButton>
     <ArrangeButton id={:mirror}><Icon name={icons.flip_horizontal_2}/></ArrangeButton>
