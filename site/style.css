@@ -137,8 +137,17 @@
 
 .toolbar [aria-pressed="true"] { background: var(--foreground); color: var(--background) }
 
-.arrange-bar { top: 4rem }
-.arrange-bar button { padding-inline: 0.6rem }
+.toolbar.arrange-bar { inset: 3.75rem auto auto 0.75rem; translate: none; flex-direction: column }
+
+.arrange-bar svg { width: 1rem; height: 1rem }
+
+.toolbar.arrange-bar button {
+  flex-direction: column;
+  gap: 1px;
+  height: 2.75rem;
+  padding: 0 0.3rem;
+  font-size: 0.75rem;
+}
 
 .halo { fill: none; stroke-width: 58; stroke-linejoin: round; opacity: 0.25 }
 
@@ -283,6 +292,20 @@
     font-size: 0.8rem;
     text-align: center;
   }
+
+  .toolbar.arrange-bar {
+    position: static;
+    flex-direction: row;
+    padding-block: 2px;
+    border-width: 1px 0 0;
+    border-radius: 0;
+    box-shadow: none;
+  }
+
+  .toolbar.arrange-bar button { flex: 1; padding: 0 }
+
+  /* These hints change during a drag, which mustn't resize the sheet. */
+  .stage:has(.arrange-bar) .hint { box-sizing: content-box; min-height: 2lh; align-content: center }
 }
 
 @media (max-width: 72rem) {
@@ -290,21 +313,10 @@
   .toolbar button { padding-inline: 0.6rem }
 }
 
-@media (max-width: 60rem) {
-  .arrange-bar button {
-    flex-direction: column;
-    gap: 1px;
-    min-width: 3rem;
-    height: 2.75rem;
-    padding: 0 0.2rem;
-    font-size: 0.7rem;
-  }
-}
-
 @media (max-width: 23rem), (max-width: 45rem) and (orientation: landscape) {
   .toolbar { gap: 0 }
   .toolbar hr { margin-inline: 1px }
-  .toolbar:not(.arrange-bar) button { padding-inline: 0.45rem }
+  .toolbar button { padding-inline: 0.45rem }
 }
 
 @media (max-width: 22rem) {

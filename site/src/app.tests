@@ -1,5 +1,5 @@
 import test_tabs { BrowserTab, css, open_tab }
-import ./driver { move_along, numbers_in, open_example }
+import ./driver { move_along, numbers_in, open_example, press_all, sheet }
 import ./paper { Vector }
 
 with test_tabs
@@ -30,6 +30,22 @@ test "the hint says what to try next" {
   expect tab.is_visible("Tap a beam to erase it, or sweep across several.")
 }
 
+test "the hint follows the held pieces, and on a phone that doesn't resize the sheet" {
+  tab = open_tab("/")
+  tab.resize(each(320, 390, 430), 700)
+  tab.click("Arrange")
+  paper = tab.bounding_box(sheet)
+  for (keys, hint) in [
+    ("", "Tap a beam to pick up its piece, with every beam that's joined to it."),
+    ("ctrl+a", "Drag to move it, or use the arrows. Tap pieces to add or drop them."),
+    ("left", "To land it, press Put down or Enter, or tap bare paper."),
+    ("left ".repeat(16), "It can't land here. Move it on, or let go with Undo or Escape."),
+  ] {
+    press_all(tab, keys)
+    expect tab.is_visible(hint) and tab.bounding_box(sheet).height == paper.height
+  }
+}
+
 test "tracing the triangle on a new sheet makes an impossible loop" {
   tab = open_tab("/")
   tab.click("New sheet")
@@ -46,6 +62,7 @@ test "the help opens and closes, and keys do nothing behind it" {
   tab = open_tab("/")
   tab.click("How it works")
   expect tab.is_visible("Roll or pause the ball")
+  expect tab.texts(css("dialog h3")) == ["Drawing", "Arrange", "Join", "Keys"]
   tab.press("n")
   tab.click("Close")
   expect tab.count(css("dialog")) == 0 and tab.is_disabled("Undo")

@@ -235,14 +235,17 @@ fn touch(tab: BrowserTab, points: [(Int, Int)]) {
   tab.finger_up()
 }
 
-test "both bars fit over the sheet, on phones and on wider screens" {
+test "both bars fit, on phones and on wider screens" {
   tab = holding_all_of("Woven star")
-  for (width, height) in [(320, 640), (390, 800), (667, 375), (844, 390), (970, 700), (1160, 700)] {
+  for (width, height) in [(320, 640), (390, 800), (667, 375), (844, 390), (700, 490), (1160, 700)] {
     tab.resize(width, height)
     paper = tab.bounding_box(sheet)
     [tools, held] = tab.bounding_boxes(css(".toolbar")) else panic("there should be two bars")
     expect [tools, held].all(box => box.x >= 0.0 and box.x + box.width <= paper.width)
-    expect not tools.overlaps(held) and not held.overlaps(tab.bounding_box("Zoom in"))
+    expect not tab.overflows_horizontally(css(".arrange-bar"))
+    for other in [tools, tab.bounding_box("Zoom in"), tab.bounding_box(css(".hint"))] {
+      expect not held.overlaps(other)
+    }
   }
 }
 

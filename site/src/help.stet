@@ -2,6 +2,7 @@
 import icons { Icon }
 import widgets/dialog
 import widgets/shortcuts
+import ./arranging
 import ./commands { commands }
 import ./hand
 import ./inspection
@@ -21,6 +22,8 @@ fn next_thing_to_try() -> Str {
     "Drag to turn it. With no impossible loop, it has no gap to hide."
   } else if hand.tool == :eraser {
     "Tap a beam to erase it, or sweep across several."
+  } else if hand.tool == :arranger {
+    next_thing_to_arrange()
   } else if hand.tool == :joiner {
     "Tap a ring to join the beams that cross there, or a dot to part them."
   } else if studio.figure.is_empty() {
@@ -29,6 +32,18 @@ fn next_thing_to_try() -> Str {
     "Drag anywhere to draw more beams. Rough strokes are fine."
   } else {
     "Tap a crossing to change which beam is in front."
+  }
+}
+
+fn next_thing_to_arrange() -> Str {
+  if not arranging.is_holding {
+    "Tap a beam to pick up its piece, with every beam that's joined to it."
+  } else if arranging.is_refused {
+    "It can't land here. Move it on, or let go with Undo or Escape."
+  } else if arranging.has_moved {
+    "To land it, press Put down or Enter, or tap bare paper."
+  } else {
+    "Drag to move it, or use the arrows. Tap pieces to add or drop them."
   }
 }
 
@@ -79,6 +94,23 @@ view Explanation() {
       "The bin beside it there removes it."
     </li>
   </ul>
+  <h3>"Arrange"</h3>
+  <ul>
+    <li>
+      "Tap a beam to pick up its piece: all the beams that are joined to it. Until something has "
+      "moved, more taps add or drop pieces."
+    </li>
+    <li>
+      "Drag to move them. Turn goes a third of a circle, and Mirror swaps x and y. Copy puts them "
+      "down and holds a copy, to be moved on."
+    </li>
+    <li>"Put down, Enter or a tap on bare paper lands them. Escape or Undo lets go."</li>
+    <li>
+      "They join other beams where one ends or turns, and otherwise cross in front, unless you chose "
+      "that crossing. They fade, with a broken edge, where they'd be off the sheet, join beams that only "
+      "cross, or change a choice of yours."
+    </li>
+  </ul>
   <h3>"Join"</h3>
   <p>
     "Tap a crossing, marked by a ring, to join all of its beams. Tap a joint where every beam goes "
@@ -88,6 +120,7 @@ view Explanation() {
   <p>
     "Tab to the sheet, and move the pen with the arrows, Page Up and Page Down. Space lowers or "
     "lifts it, and twice in one place is a tap. To erase one beam at a joint, step along it. "
+    "While pieces are held, those keys move them, and with Shift they move just the pen. "
     "F8 goes to a notice's button, such as “Put it back”."
   </p>
 }

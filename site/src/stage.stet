@@ -19,7 +19,11 @@ import ./toolbar { ArrangeBar, Toolbar }
 const ruled = ruled_lines()
 
 pub view Stage() {
-  <section class="stage"><Sheet/><Hint/></section>
+  <section class="stage">
+    <Sheet/>
+    if hand.tool == :arranger and not peek.is_on { <ArrangeBar/> }
+    <Hint/>
+  </section>
 }
 
 view Sheet() {
@@ -49,7 +53,6 @@ view Sheet() {
       </g>
     </svg>
     <Toolbar/>
-    if hand.tool == :arranger and not peek.is_on { <ArrangeBar/> }
     <buttons.Buttons
       can_zoom_in={camera.can_zoom_in}
       can_zoom_out={camera.can_zoom_out}
@@ -62,8 +65,9 @@ view FrontView() {
   // The loops are those of the stored figure, so their marks would be left behind by a move.
   live followed = if arranging.has_moved { none } else { inspection.followed }
 
-  if arranging.shape is some(shape) {
-    <HeldHalo shape={shape}/>
+  // With Arrange, a halo means that a piece is held.
+  if hand.tool == :arranger {
+    if arranging.shape is some(shape) { <HeldHalo shape={shape}/> }
   } else if @followed is some(found) and inspection.census.loops.size > 1 {
     <Halo found={found}/>
   }

@@ -53,7 +53,7 @@ pub view ArrangeBar() {
   >
     <ArrangeButton id={:pick_all}><Icon name={icons.square_dashed}/></ArrangeButton>
     <ArrangeButton id={:turn}><Icon name={icons.rotate_cw}/></ArrangeButton>
-    <ArrangeButton id={:mirror}><Icon name={icons.flip_horizontal_2}/></ArrangeButton>
+    <ArrangeButton id={:mirror}><Icon name={icons.flip_vertical_2}/></ArrangeButton>
     <ArrangeButton id={:duplicate}><Icon name={icons.copy_icon}/></ArrangeButton>
     <ArrangeButton id={:remove}><Icon name={icons.trash_2}/></ArrangeButton>
     <ArrangeButton id={:put_down}><Icon name={icons.check}/></ArrangeButton>
