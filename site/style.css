@@ -110,8 +110,10 @@
 
 .held-halo { stroke-width: 62; stroke-linecap: round; opacity: 0.5 }
 .held-halo.refused { stroke: var(--refused); opacity: 0.3 }
-.held-spine { stroke-width: 4; stroke-linecap: round; stroke-dasharray: 0 10 }
 .ghost-beams { fill-opacity: 0.45; stroke: var(--refused); stroke-width: 2.5; stroke-dasharray: 7 5 }
+
+/* Dots along every beam of a full sheet would be too slow to paint during a drag. */
+.held-spine { stroke-width: 3.5 }
 
 #sheet:has(.held-halo) { cursor: move }
 
