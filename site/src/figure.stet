@@ -104,7 +104,7 @@ pub fn Figure.joins(self, point: Point, one: Axis, other: Axis) -> Bool {
     and @stack(point).level(one) == @stack(point).level(other)
 }
 
-spec fn Figure.is_in_front(self, point: Point, axis: Axis) -> Bool {
+pub spec fn Figure.is_in_front(self, point: Point, axis: Axis) -> Bool {
   @has_beam(point, axis) and every other: Axis { not @covers(point, other, axis) }
 }
 
@@ -128,7 +128,20 @@ pub fn Figure.can_part(self, point: Point) -> Bool {
 
 // Every point that a beam comes to.
 pub fn Figure.points(self) -> Set<Point> {
-  Set.of(@struts.keys().flat_map(strut => [strut.foot, strut.head()]))
+  claim every point: Point { result.has(point) == @touches(point) }
+
+  var points = Set<Point>()
+  for strut in @struts {
+    invariant every point in points { @touches(point) }
+    invariant every done in @struts {
+      _rest.has(done) or (points.has(done.foot) and points.has(done.head()))
+    }
+
+    points.add(strut.foot)
+    points.add(strut.head())
+  }
+
+  points
 }
 
 // The points where a beam stops without meeting anything.
@@ -154,7 +167,7 @@ spec fn preserves(before: Figure, after: Figure) -> Bool {
     and every point: Point { preserves_at(before, after, point) }
 }
 
-spec fn preserves_at(before: Figure, after: Figure, point: Point) -> Bool {
+pub spec fn preserves_at(before: Figure, after: Figure, point: Point) -> Bool {
   is_chosen = before.stack(point).is_chosen
   after.stack(point).is_chosen == is_chosen and every one: Axis {
     every other: Axis {
@@ -180,7 +193,7 @@ pub spec fn has_same_frame(first: Figure, second: Figure) -> Bool {
 }
 
 // At each crossing that nobody has chosen, the nearer beam is in front.
-spec fn Figure.shows_true_depths(self) -> Bool {
+pub spec fn Figure.shows_true_depths(self) -> Bool {
   every point: Point { @stack(point).is_chosen or not cheats_at(self, point) }
 }
 
@@ -373,6 +386,35 @@ pub fn Figure.flip(edit self, point: Point) {
 
 // Joins all the beams of a crossing, or parts those of a joint. Returns false if it can do neither.
 pub fn Figure.join_or_part(edit self, point: Point) -> Bool {
+  spec was_crossing = old @is_crossing(point)
+  spec goes_straight_on = every arm: Heading {
+    old @has_arm(point, arm) == old @has_arm(point, arm.opposite())
+  }
+
+  spec was_joint = any one: Axis {
+    any other: Axis { old @joins(point, one, other) }
+  }
+
+  claim result == (was_crossing or (was_joint and goes_straight_on))
+  claim @struts == old @struts
+  claim if result {
+    @shows_true_depths() and not @stack(point).is_chosen
+  } else {
+    identical(self, old self)
+  }
+
+  // A crossing's beams are all joined, and a joint's are all parted.
+  claim every one: Axis {
+    every other: Axis {
+      if result and one != other and @has_beam(point, one) and @has_beam(point, other) {
+        @joins(point, one, other) == was_crossing
+      }
+    }
+  }
+
+  // Every other joint, crossing and choice is still there.
+  claim every other: Point { other == point or preserves_at(old self, self, other) }
+
   if @is_crossing(point) {
     @stacks.swap_remove(point)
   } else if @can_part(point) {

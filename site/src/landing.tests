@@ -124,7 +124,7 @@ fn joints_by_the_rule(sides: [Figure], point: Point) -> Set<(Axis, Axis)> {
 }
 
 // Whether an order for the beams at a point leaves a side's chosen crossing as it was.
-fn respects(order: Stack, side: Figure, beams: [Axis], point: Point) -> Bool {
+fn honors(order: Stack, side: Figure, beams: [Axis], point: Point) -> Bool {
   if not side.stack(point).is_chosen { return true }
   front = side.beams_at(point).last() else panic("a choice has no beams")
   beams.all(axis => order.level(axis) <= order.level(front)) and pairs.all(((one, other)) => {
@@ -136,7 +136,7 @@ fn respects(order: Stack, side: Figure, beams: [Axis], point: Point) -> Bool {
 fn orders_by_the_rule(sides: [Figure], point: Point) -> List<Stack> {
   (beams, joints) = (sides.flat_map(side => side.beams_at(point)), joints_by_the_rule(sides, point))
   List.filled_by(27, n => Stack { x: n % 3, y: n / 3 % 3, z: n / 9 }).filter(order => {
-    sides.all(side => respects(order, side, beams, point)) and pairs.all(((one, other)) => {
+    sides.all(side => honors(order, side, beams, point)) and pairs.all(((one, other)) => {
       one == other
         or not (beams.has(one) and beams.has(other))
         or joints.has((one, other)) == (order.level(one) == order.level(other))
