@@ -8,7 +8,6 @@ import ./paper { Vector, position }
 import ./picking { beam_at }
 import ./pose { Pose }
 import ./studio
-import ./survey { piece_of }
 import ./wording { excuse }
 
 var hold: Hold? = none
@@ -40,16 +39,14 @@ pub live preview = @landing else (@hold?.resting else studio.figure)
 pub fn tap(at: Vector) {
   if @has_moved {
     if is_bare(at) { put_down() }
-  } else if piece_at(at) is some(piece) {
-    @hold = if @hold is some(held) { held.toggled(piece) } else { Hold.of(studio.figure, piece) }
+  } else if strut_at(at) is some(strut) {
+    @hold = if @hold is some(held) { held.toggled(strut) } else { Hold.of(studio.figure, strut) }
   } else {
     put_down()
   }
 }
 
-fn piece_at(at: Vector) -> Set<Strut>? {
-  piece_of(studio.figure, try beam_at(studio.figure, at).first())
-}
+fn strut_at(at: Vector) -> Strut? { beam_at(studio.figure, at).first() }
 
 fn is_bare(at: Vector) -> Bool {
   beam_at(@preview, at).is_empty() and @shape.map(held => beam_at(held, at - @offset)) == []
@@ -57,7 +54,7 @@ fn is_bare(at: Vector) -> Bool {
 
 // A drag that starts on a beam needs no tap before it.
 pub fn grab(at: Vector) {
-  if not @is_holding { @hold = Hold.of(studio.figure, piece_at(at) else return) }
+  if not @is_holding { @hold = Hold.of(studio.figure, strut_at(at) else return) }
 }
 
 pub fn move(next: Move) {
@@ -86,7 +83,7 @@ pub fn put_down_a_copy() {
 
 pub fn pick_all() {
   put_down()
-  if not @is_holding { @hold = Hold.of(studio.figure, studio.figure.struts) }
+  if not @is_holding { @hold = Hold.of_all(studio.figure) }
 }
 
 pub fn remove() {

@@ -153,6 +153,16 @@ pub fn Figure.loose_ends(self) -> List<Point> {
 // Whether two figures have the same beams, joints, crossings and choices. Unlike `==`, it ignores
 // the levels of beams that aren't there.
 pub fn Figure.looks_like(self, other: Figure) -> Bool {
+  claim result
+    == (has_same_frame(self, other) and every point: Point {
+      (if @is_crossing(point) { @stack(point).is_chosen == other.stack(point).is_chosen })
+        and every front: Axis {
+          every back: Axis {
+            @covers(point, front, back) == other.covers(point, front, back)
+          }
+        }
+    })
+
   @struts == other.struts and (@crossings() + other.crossings()).all(point => {
     @stack(point).is_chosen == other.stack(point).is_chosen and Axis.all.all(front => {
       Axis.all.all(back => @covers(point, front, back) == other.covers(point, front, back))
@@ -460,12 +470,20 @@ pub fn Figure.erase(edit self, struts: [Strut]) {
   }
 
   @cut_out(struts)
-  prove every point: Point { keeps_what_is_left(old self, self, point) }
   @settle()
 }
 
 // Takes some struts away, and leaves the rest in their order.
 pub fn Figure.cut_out(edit self, struts: [Strut]) {
+  claim every strut: Strut {
+    @struts.has(strut) == (old @struts.has(strut) and not struts.has(strut))
+  }
+
+  claim every point: Point { keeps_what_is_left(old self, self, point) }
+  claim every point: Point {
+    @stack(point) == if @is_crossing(point) { old @stack(point) } else { Stack {} }
+  }
+
   for strut in struts { @struts.swap_remove(strut) }
   @forget_spare_stacks()
 }
@@ -480,7 +498,7 @@ pub fn Figure.forget_spare_stacks(edit self) {
   @stacks.retain((point, _) => crossings.has(point))
 }
 
-spec fn keeps_what_is_left(before: Figure, after: Figure, point: Point) -> Bool {
+pub spec fn keeps_what_is_left(before: Figure, after: Figure, point: Point) -> Bool {
   is_chosen = before.stack(point).is_chosen
   every one: Axis {
     every other: Axis {

@@ -1,9 +1,12 @@
 // Pieces that have been picked up, and what would come of putting them down.
-import ./figure { Figure }
-import ./grid { Point, Strut }
-import ./landing { Refusal, land }
+part proofs/hold
+
+import ./figure { Figure, keeps_what_is_left }
+import ./grid { Axis, Heading, Point, Strut }
+import ./landing { Refusal, adds_nothing, are_clear, has_same_order, keeps, land }
 import ./paper { points_near, position }
 import ./pose { Pose }
+import ./survey { are_whole_pieces, piece_of }
 
 pub type Move = shift(Point) | turn | mirror
 
@@ -17,15 +20,45 @@ pub type Hold {
   pub readonly pose: Pose = Pose {},
   pub readonly has_moved: Bool = false,
 }
+  // Picking up loses no beam, and cuts no piece in two.
+  claim every strut in @figure.struts { @resting.struts.has(strut) or @picked.struts.has(strut) }
+  claim Pose {}.finds(@resting, @figure)
+  claim @has_moved or Pose {}.finds(@picked, @figure)
 
-// Picks up whole pieces. Returns none if there aren't any.
-pub fn Hold.of(figure: Figure, pieces: Set<Strut>) -> Hold? { holding(figure, pieces, pieces) }
+// Picks up the piece that a strut is part of.
+pub fn Hold.of(figure: Figure, strut: Strut) -> Hold? {
+  piece = piece_of(figure, strut)
+  holding(figure, piece, piece)
+}
 
+pub fn Hold.of_all(figure: Figure) -> Hold? { holding(figure, figure.struts, figure.struts) }
+
+// Returns none if nothing is held. What's held but not lifted is a copy.
 fn holding(figure: Figure, held: Set<Strut>, lifted: Set<Strut>) -> Hold? {
-  var resting = copy figure, picked = copy figure
-  resting.cut_out(lifted.keys())
-  picked.cut_out(figure.struts.difference(held).keys())
-  Hold { figure, resting, picked, pivot: try middle_of(picked) }
+  proved require are_whole_pieces(figure, held) and are_whole_pieces(figure, lifted)
+  proved require every strut in lifted { held.has(strut) }
+
+  picked = without(figure, figure.struts.difference(held))
+  Hold { figure, resting: without(figure, lifted), picked, pivot: try middle_of(picked) }
+}
+
+fn without(figure: Figure, pieces: Set<Strut>) -> Figure {
+  proved require are_whole_pieces(figure, pieces)
+  claim every strut: Strut {
+    result.struts.has(strut) == (figure.struts.has(strut) and not pieces.has(strut))
+  }
+
+  claim Pose {}.finds(result, figure)
+
+  var rest = copy figure
+  rest.cut_out(pieces.keys())
+  prove every point: Point {
+    if rest.touches(point) { Pose {}.finds_at(rest, figure, point) }
+  } by {
+    what_is_left_is_whole(figure, pieces, rest, point)
+  }
+
+  rest
 }
 
 // The point that's nearest to the middle of the smallest hexagon round a figure.
@@ -39,12 +72,19 @@ fn middle_of(figure: Figure) -> Point? {
 
 fn ends_added(numbers: [Int]) -> Int? { (try numbers.min()) + (try numbers.max()) }
 
-// Adds a piece of the figure, or drops it if it's held. Returns none if that leaves nothing.
-pub fn Hold.toggled(self, piece: Set<Strut>) -> Hold? {
+// Adds the piece that a strut is part of, or drops it if it's held. Returns none if that leaves
+// nothing.
+pub fn Hold.toggled(self, strut: Strut) -> Hold? {
   require not @has_moved
 
+  piece = piece_of(@figure, strut)
   lifted = @figure.struts.difference(@resting.struts)
-  if @picked.struts.has_any(piece) {
+  proof found_pieces_are_whole(@picked, @figure)
+  proof found_pieces_are_whole(@resting, @figure)
+  proof whole_pieces_combine(@figure, @figure.struts, @resting.struts)
+  proof whole_pieces_combine(@figure, @picked.struts, piece)
+  proof whole_pieces_combine(@figure, lifted, piece)
+  if @picked.struts.has(strut) {
     holding(@figure, @picked.struts.difference(piece), lifted.difference(piece))
   } else {
     holding(@figure, @picked.struts.union(piece), lifted.union(piece))
@@ -65,13 +105,42 @@ fn Hold.placed(self) -> Figure { @pose.figure(@picked) else fail Refusal.off_the
 // The figure, once the pieces have been put down. If they're just as they were picked up, they slip
 // back into any weave that they were part of.
 pub fn Hold.landed(self) -> Figure {
+  claim (fails Refusal.off_the_sheet)
+    == any strut in @picked.struts { not @pose.strut(strut).is_on_sheet() }
+  claim if succeeds and @pose.figure(@picked) returns some(placed) {
+    if placed.looks_like(@picked) {
+      result == @figure
+    } else {
+      keeps(@resting, result)
+        and keeps(placed, result)
+        and adds_nothing(@resting, placed, result)
+        and (if are_clear(@resting, placed) {
+          @pose.finds(@picked, result) and Pose {}.finds(@resting, result)
+        })
+    }
+  }
+
   placed = @placed()
-  if placed.looks_like(@picked) { @figure } else { land(@resting, placed) }
+  if placed.looks_like(@picked) { return @figure }
+  landed = land(@resting, placed)
+  prove if are_clear(@resting, placed) {
+    @pose.finds(@picked, landed) and Pose {}.finds(@resting, landed)
+  } by {
+    clear_pieces_stay_whole(@pose, @picked, @resting, placed, landed)
+  }
+
+  landed
 }
 
 // Puts the pieces down, and holds a copy of them in the same place.
 pub fn Hold.copied(self) -> Hold {
+  claim if succeeds { result.resting == result.figure }
+  claim if succeeds and @has_moved { result.figure == @landed() and result.picked == @placed() }
+  claim if not @has_moved {
+    succeeds and result.figure == @figure and result.picked == @picked
+  }
+
+  if not @has_moved { return Hold { ..self, resting: @figure } }
   figure = @landed()
-  pivot = @pose.point(@pivot)
-  Hold { figure, resting: figure, picked: @placed(), pivot, has_moved: @has_moved }
+  Hold { figure, resting: figure, picked: @placed(), pivot: @pose.point(@pivot), has_moved: true }
 }

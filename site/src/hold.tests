@@ -1,12 +1,11 @@
 import ./census { take_census }
 import ./examples { Example }
-import ./grid { Axis, Heading }
 import ./helpers { Scribble, Strand, scribbled, woven }
 import ./link
 import ./model { pieces_of }
 import ./sketch { figure_of, stroke }
 import ./stack { Stack }
-import ./survey { find_cheats, piece_of }
+import ./survey { find_cheats }
 import ./wording { headline }
 
 const middle = Point {}
@@ -22,13 +21,15 @@ fn with_beam(take figure: Figure, a: Int, b: Int, runs: Str) -> Figure {
   figure
 }
 
-fn piece_at(figure: Figure, a: Int, b: Int, axis: Axis) -> Set<Strut> {
-  piece_of(figure, Strut { foot: Point { a, b }, axis })
+fn strut_at(a: Int, b: Int, axis: Axis) -> Strut { Strut { foot: Point { a, b }, axis } }
+
+fn pick(figure: Figure, strut: Strut) -> Hold {
+  Hold.of(figure, strut) else panic("nothing was picked")
 }
 
-fn pick(figure: Figure, pieces: Set<Strut>) -> Hold {
-  Hold.of(figure, pieces) else panic("nothing was picked")
-}
+fn pick_all(figure: Figure) -> Hold { Hold.of_all(figure) else panic("nothing was picked") }
+
+fn Hold.plus(self, strut: Strut) -> Hold { @toggled(strut) else panic("nothing is left") }
 
 fn Hold.after(take self, moves: [Move]) -> Hold {
   for move in moves { @move(move) }
@@ -43,7 +44,7 @@ fn choices(figure: Figure) -> List<(Int, Int)> {
 
 test "two copies of a triangle make one piece with eleven loops" {
   triangle = figure_of([stroke(0, 0, "+x3 +y3 +z3")])
-  second = pick(triangle, triangle.struts).copied().along_x(3).copied()
+  second = pick_all(triangle).copied().along_x(3).copied()
   expect headline(take_census(second.figure)) == "2 of 2 loops can't exist"
   three = second.after([:shift(Point { b: 3 })]).landed()
   expect pieces_of(three).size == 1 and three.crossings() == []
@@ -53,7 +54,7 @@ test "two copies of a triangle make one piece with eleven loops" {
 test "a turned or mirrored cube stays where it was, and its chosen crossing still cheats" {
   (move, back) = each((Move.turn, Axis.z), (Move.mirror, Axis.x))
   cube = Example.cube.figure()
-  landed = pick(cube, cube.struts).after([move]).landed()
+  landed = pick_all(cube).after([move]).landed()
   loops = take_census(landed).loops
   expect loops.size == 28 and not loops.any(found => found.is_impossible())
   [cheat] = find_cheats(landed).keys() else panic("one crossing should cheat")
@@ -63,63 +64,65 @@ test "a turned or mirrored cube stays where it was, and its chosen crossing stil
 
 test "a figure that reaches every side of the sheet can be turned and mirrored" {
   figure = figure_of([stroke(-20, -20, "+x20 -z20 +y20 -x20 +z20 -y20 +x9 +y9 -x5 -y5")])
-  expect pick(figure, figure.struts).after([each(Move.turn, Move.mirror)]).landed() != figure
+  expect pick_all(figure).after([each(Move.turn, Move.mirror)]).landed() != figure
 }
 
 test "the star's triangles keep their weave together, and forget it apart" {
   star = Example.star.figure()
-  one = pick(star, piece_at(star, -4, -2, :x))
+  one = pick(star, strut_at(-4, -2, :x))
   expect one.along_x(1).along_x(-1).landed() == star and one.after([:turn]).landed() == star
-  both = one.toggled(star.struts.difference(one.picked.struts)) else panic("both are held")
+  both = one.plus(strut_at(3, 2, :x))
   expect choices(both.along_x(2).landed()) == [(0, -2), (2, 2), (4, 0)]
 
   apart = one.along_x(10).landed()
   expect apart.crossings() == []
-  back = pick(apart, piece_at(apart, 6, -2, :x)).along_x(-10).landed()
+  back = pick(apart, strut_at(6, -2, :x)).along_x(-10).landed()
   expect back.crossings().size == 6 and choices(back) == []
   expect back.crossings().all(at => back.beams_at(at)[1] == one.picked.beams_at(at)[0])
 }
 
 test "a beam goes behind a chosen cross, whichever of them is moved" {
   figure = with_beam(chosen(cross), 7, 2, "+z4")
-  beam_moved = pick(figure, piece_at(figure, 7, 2, :z)).along_x(-5).landed()
+  beam_moved = pick(figure, strut_at(7, 2, :z)).along_x(-5).landed()
   expect beam_moved.beams_at(middle) == [:z, :y, :x] and choices(beam_moved) == [(0, 0)]
-  cross_moved = pick(figure, cross.struts).along_x(5).landed()
+  cross_moved = pick(figure, strut_at(0, 0, :x)).plus(strut_at(0, 0, :y)).along_x(5).landed()
   expect cross_moved.beams_at(Point { a: 5 }) == [:z, :y, :x] and choices(cross_moved) == [(5, 0)]
 
   plain = with_beam(cross, 7, 2, "+z4")
-  landed = pick(plain, piece_at(plain, 7, 2, :z)).along_x(-5).landed()
+  landed = pick(plain, strut_at(7, 2, :z)).along_x(-5).landed()
   expect landed.beams_at(middle) == [:x, :y, :z] and choices(landed) == []
 }
 
 test "taking one of three beams away keeps the choice between the other two" {
   figure = with_beam(chosen(cross), 2, 2, "+z4")
-  landed = pick(figure, piece_at(figure, 0, 0, :x)).along_x(9).landed()
+  landed = pick(figure, strut_at(0, 0, :x)).along_x(9).landed()
   expect landed.beams_at(middle) == [:z, :y] and choices(landed) == [(0, 0)]
 }
 
 test "each refusal is given for landing and for copying, and the sheet's comes first" {
   figure = with_beam(chosen(cross), 5, 0, "+x2 +y2")
-  corner = pick(figure, piece_at(figure, 5, 0, :x)).along_x(-7)
+  corner = pick(figure, strut_at(5, 0, :x)).along_x(-7)
   expect corner.landed() fails Refusal.joins_a_crossing
   expect corner.copied() fails Refusal.joins_a_crossing
-  both = pick(chosen(cross), cross.struts)
+  both = pick_all(chosen(cross))
   expect both.copied().after([:mirror]).landed() fails Refusal.changes_a_choice
   expect both.along_x(19).landed() fails Refusal.off_the_sheet
   expect choices(both.along_x(18).landed()) == [(18, 0)]
 
   long = with_beam(chosen(cross), -20, 0, "+x1")
   wide = with_beam(long, 5, 0, "+x2 +y2")
-  expect pick(wide, wide.struts.difference(cross.struts))
+  expect pick(wide, strut_at(5, 0, :x))
+    .plus(strut_at(-20, 0, :x))
     .along_x(-7)
     .landed() fails Refusal.off_the_sheet
 }
 
 test "a piece can be added to a copy that hasn't moved, and the copy can be dropped" {
-  (bar, post) = (piece_at(cross, 0, 0, :x), piece_at(cross, 0, 0, :y))
-  both = pick(cross, bar).copied().toggled(post) else panic("both are held")
-  expect both.picked.struts == cross.struts and both.resting.struts == bar
-  expect both.toggled(bar)?.picked.struts == post and both.toggled(bar)?.resting.struts == bar
+  (bar, post) = (strut_at(0, 0, :x), strut_at(0, 0, :y))
+  (bar_alone, post_alone) = (piece_of(cross, bar), piece_of(cross, post))
+  both = pick(cross, bar).copied().plus(post)
+  expect both.picked.struts == cross.struts and both.resting.struts == bar_alone
+  expect both.plus(bar).picked.struts == post_alone and both.plus(bar).resting.struts == bar_alone
   expect pick(cross, bar).toggled(bar) is none
 }
 
@@ -127,8 +130,7 @@ test "an old drawing's crossing still cheats when it lands clear, though nobody 
   cube = Example.cube.figure()
   stacks = Map.of(cube.crossings(), at => (at, Stack { ..cube.stack(at), is_chosen: false }))
   old_cube = Figure.from_parts(cube.struts, stacks) else panic("the cube fits")
-  expect find_cheats(pick(old_cube, cube.struts).along_x(1).landed()).keys()
-    == [Point { a: 2, b: -1 }]
+  expect find_cheats(pick_all(old_cube).along_x(1).landed()).keys() == [Point { a: 2, b: -1 }]
 }
 
 test "a piece is just the beams that are joined together" (scribbles: List<Scribble>) {
@@ -145,7 +147,7 @@ test "a piece that comes back as it was changes nothing, nor does its copy" (
   away: Heading,
 ) {
   figure = woven(strands, taps)
-  hold = pick(figure, piece_of(figure, figure.struts.keys().first() else return))
+  hold = pick(figure, figure.struts.keys().first() else return)
   (out, home) = (Move.shift(middle.step(away, 50)), Move.shift(middle.step(away, -50)))
   expect hold.after([out, :turn, :turn, home, :turn]).landed() == figure
   expect hold.after([:turn, :mirror, :mirror, :turn, :turn]).landed() == figure
@@ -157,7 +159,7 @@ test "a figure that has been rearranged survives a link" (
   step: Heading,
 ) {
   figure = scribbled(scribbles)
-  hold = Hold.of(figure, figure.struts) else return
+  hold = Hold.of_all(figure) else return
   landed = hold.copied().after([:turn, :shift(middle.step(step))]).landed() catch _ { return }
   expect link.decode(link.encode(landed))?.looks_like(landed) == true
 }

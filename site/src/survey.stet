@@ -88,8 +88,25 @@ pub fn Survey.place(self, node: Node) -> Place {
   @places.get(node) else panic("the node isn't part of the figure")
 }
 
+// Whether some struts have all or none of each of a figure's pieces.
+pub spec fn are_whole_pieces(figure: Figure, struts: Set<Strut>) -> Bool {
+  every point: Point {
+    every one: Heading {
+      every other: Heading {
+        if figure.has_arm(point, one)
+            and figure.has_arm(point, other)
+            and (one.axis == other.axis or figure.joins(point, one.axis, other.axis)) {
+          struts.has(Strut.leaving(point, one)) == struts.has(Strut.leaving(point, other))
+        }
+      }
+    }
+  }
+}
+
 // The struts that are joined to one of the figure's, however far round.
 pub fn piece_of(figure: Figure, strut: Strut) -> Set<Strut> {
+  claim are_whole_pieces(figure, result) and result.has(strut) == figure.struts.has(strut)
+
   survey = Survey(figure)
   piece = survey.place(foot_of(figure, strut)).piece
   figure.struts.filter(other => survey.place(foot_of(figure, other)).piece == piece)
