@@ -1,5 +1,6 @@
 import ./examples { Example }
 import ./helpers { Scribble, Strand, scribbled, woven }
+import ./landing { land }
 import ./model { pieces_of }
 import ./paper { points_near }
 import ./sketch { figure_of, stroke }
@@ -107,6 +108,20 @@ test "pieces keep their shapes, never touch, and keep their order if they can" (
 ) {
   check_pieces(woven(strands, taps))
   check_pieces(scribbled(scribbles))
+}
+
+test "so do pieces that have landed on each other, and then been joined or parted" (
+  strands: List<Strand>,
+  taps: List<Bool>,
+  scribbles: List<Scribble>,
+) {
+  var figure = land(woven(strands, taps), scribbled(scribbles)) catch _ { return }
+  check_pieces(figure)
+  for point in figure.points().keys().filter(point => (point.a + point.b) % 3 == 0) {
+    _ = figure.join_or_part(point)
+  }
+
+  check_pieces(figure)
 }
 
 test "so do a beam and a triangle, wherever the beam passes its gap, over or under" {
