@@ -14,6 +14,7 @@ var hold: Hold? = none
 
 pub live is_holding = @hold is not none
 pub live has_moved = @hold?.has_moved == true
+pub live is_out_of_place = @pose != Pose {}
 
 // The held beams are drawn from these two, so that a step of a drag changes only the offset.
 pub live shape = @picked.map(beams => @facing.figure(beams) else panic("the sheet is symmetric"))

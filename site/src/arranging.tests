@@ -220,7 +220,7 @@ test "a triangle is copied twice by touch, on a phone" {
   tab.tap("Copy")
   touch(tab, [(0, 0), (3, 0)])
   tab.tap("Copy")
-  expect tab.texts(css("h2")) == ["2 of 2 loops can't exist"]
+  expect tab.texts(css("h2")) == ["2 of 2 loops can't exist"] and tab.count(css(".ball")) == 1
   touch(tab, [(3, 0), (3, 3)])
   tab.tap("Put down")
   expect tab.texts(css("h2")) == ["8 of 11 loops can't exist"]
@@ -302,4 +302,11 @@ test "a link that's copied with pieces held has them as they landed" {
   tab.click("Save")
   tab.click("Copy a link to it")
   expect (tab.copied() else "").contains(link.encode(figure_of([stroke(-1, 0, "+x4")])))
+}
+
+test "Show all finds pieces that have been carried away" {
+  tab = arranging([bar])
+  drag(tab, (0, 0), 3)
+  tab.click("Show all")
+  expect in_view(tab, [position(Point { a: 3 })])[0].length() < 0.1
 }

@@ -56,14 +56,14 @@ view Sheet() {
     <buttons.Buttons
       can_zoom_in={camera.can_zoom_in}
       can_zoom_out={camera.can_zoom_out}
-      on.zoom={if value == 0.0 { camera.fit(studio.figure) } else { camera.zoom(value.sqrt()) }}
+      on.zoom={if value == 0.0 { camera.fit(arranging.preview) } else { camera.zoom(value.sqrt()) }}
     />
   </div>
 }
 
 view FrontView() {
   // The loops are those of the stored figure, so their marks would be left behind by a move.
-  live followed = if arranging.has_moved { none } else { inspection.followed }
+  live followed = if arranging.is_out_of_place { none } else { inspection.followed }
 
   // With Arrange, a halo means that a piece is held.
   if hand.tool == :arranger {
