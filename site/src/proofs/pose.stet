@@ -107,8 +107,6 @@ proof fn the_same_beam_is_nearer(
     a_posed_walk_rises(pose, walk.steps, posed)
     a_posed_walk_leads(pose, part, whole, (point, far), walk.steps, posed, (point, far))
     a_posed_walk_leads(pose, part, whole, (point, far), walk.steps, posed, (point, near))
-    if leads(whole, now, posed, now) { walks.a_walk_climbs(whole, now, posed, now) }
-    if leads(whole, now, posed, now_near) { walks.a_walk_climbs(whole, now, posed, now_near) }
   }
 
   prove every walk: Walk {
@@ -118,10 +116,10 @@ proof fn the_same_beam_is_nearer(
       })
   } by {
     steps = walk.steps.map(step => pose.source_of(step))
+
+    // Each walk in the whole is one of the part's, posed, and rises just as far.
     a_posed_walk_rises(pose, steps, walk.steps)
     a_posed_walk_leads(pose, part, whole, (point, far), steps, walk.steps, (point, far))
     a_posed_walk_leads(pose, part, whole, (point, far), steps, walk.steps, (point, near))
-    if leads(part, was, steps, was) { walks.a_walk_climbs(part, was, steps, was) }
-    if leads(part, was, steps, was_near) { walks.a_walk_climbs(part, was, steps, was_near) }
   }
 }
