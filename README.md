@@ -14,12 +14,14 @@ It's written in Stet, whose pages are experimental. It has only been tried in Ch
 
 - **Drag** to draw. Bring a stroke back to its start to close a loop.
 - **Tap a crossing** to change which beam is in front.
+- **Arrange** picks up the pieces that you tap, to be dragged, turned, mirrored, copied or removed.
+- **Join** joins the beams of a crossing, which has a ring, or parts those of a joint, which has a dot.
 - **Pick a loop** in the list to see its sums and put the ball on it.
 - **Side view** turns the figure in space, and shows the gap that an impossible loop hides.
 - **Save** gives an SVG, still or with the ball rolling, or a link. The browser keeps your drawing too.
 - **Examples** has figures to start from, and then your own earlier drawings. The bin beside one
   removes it. By keys, the arrows reach the bin, and F8 reaches the notice's **Put it back**.
-- Scroll or pinch to move and zoom. The **?** button lists the keys, which can draw as well.
+- Scroll or pinch to move and zoom. The **?** button lists the keys, which can draw, arrange and join as well.
 
 ## The rules
 
@@ -29,23 +31,28 @@ It's written in Stet, whose pages are experimental. It has only been tried in Ch
 | If every listed loop adds up, so does every loop of the figure, even when the list is short. | **Proved** for the list, if it's made at all: that each search finds some way home is checked on every call. The headline's words are read back from the page. |
 | Any other loop is a combination of those in a short list. | Only tested, on random figures and tangles, by counting independent loops against Euler's formula. |
 | A crossing chosen by hand survives later strokes. | **Proved:** after any stroke, the crossing is still marked as chosen, each beam that was in front of another there still is, and no beam, old or new, covers the front one. That a new beam which passes through goes behind them all, and that the choice survives a reload or a link, is tested. |
-| A crossing that nobody has chosen shows the nearer beam in front, in a piece that could be built. | **Proved** after any stroke or erasing, and a tap keeps it so. A figure from a link or the browser's storage is shown as it was saved. That the picture follows this order is tested against a ray caster. |
+| A crossing that nobody has chosen shows the nearer beam in front, in a piece that could be built. | **Proved** after any stroke, erasing, join or parting, or a landing that meets other beams, and a tap keeps it so. A landing clear of the rest, or a removal, reorders nothing. A figure from a link or the browser's storage is shown as it was saved. That the picture follows this order is tested against a ray caster. |
 | A crossing is said to cheat exactly when it shows the further of two beams in front, in a piece that could be built. | **Proved** for the function that finds them, in terms of every walk along the beams. The count is read back from the page. |
 | Faces that point the same way share a shade. | All such faces are one SVG path, whose color comes from its axis alone. That the three shades differ is **proved**. Which way each face points is tested against a ray caster, for all 63 joints and for random figures that could be built. |
 | A stroke adds just the beams that it runs along on the sheet, and never removes a beam, parts a joint or joins two beams that crossed. | **Proved** for a stroke that has been snapped. Snapping, whether a new beam joins or crosses, and that a stroke is joined at its own corners, are tested. |
 | A stroke that isn't joined at one of its own corners, or isn't all drawn, says so, and no other stroke does. | **Proved** for the two functions that decide, given a stroke that has been snapped. It's also **proved** that a closed stroke which neither finds fault with is a way round the figure. That the page shows their notices, once each and only when a stroke ends, is tested by pointer and by keys. |
 | Erasing removes just the beams asked for. Those that are left keep their joints, and a chosen crossing keeps its order for as long as it's a crossing. | **Proved.** Finding the beam under the eraser is tested. |
 | A tap sends the front beam behind another, and changes no beam, joint or other crossing. | **Proved.** Finding the crossing under the pointer is tested. |
+| Moving, turning, mirroring or copying never loses a held or resting beam, parts a joint, joins beams that crossed, or changes a choice within either side. | **Proved** for each stage: picking up takes whole pieces and loses none, the moved beams are the same figure in a new pose, and a landing keeps both sides and adds no beam or choice. That a tap or a drag picks the right piece and moves it as far as was asked, and that the page stores what landed, is tested. |
+| A landing has just the joints that the rules below give, and is refused only when it has to be. | **Proved,** with which refusal is given. A chosen crossing is the reason only if no order at all would keep both sides' choices. Where held beams go in a crossing's order is tested by examples, and the notices are read back from the page. |
+| A piece that lands clear of others keeps every loop's label, and the same crossings cheat. | **Proved** when all that's held lands clear: each of its loops is still one, with the same sum, and any two of its beams that cross cheat just if they did. That the page's list and count agree is tested. So is a piece that lands clear while another that's held meets something. |
+| Pieces that are put down just as they were picked up change nothing. Three turns, or two mirrors, give back just what was held. | Both are **proved.** That it's no step of Undo is tested. |
+| Join changes the joints at just the tapped point. | **Proved,** and that it changes no beam and no other choice, joins all of a crossing, and parts a joint just if every beam there goes straight on. The order of parted beams, the marks, and finding the point under the pointer are tested. |
 | An impossible loop is turned so that each lap ends lower than it began. | **Proved** for every loop in the page's list, after it has been moved to start from its top. That the page puts the ball on one of those, and that the ball laps it, or comes to rest on a possible loop, is tested. |
 | In the side view, separate pieces never touch, and are two steps or more apart wherever they cross. They keep the front view's order whenever sliding them can. | **Proved** for the slides that are chosen: the two steps at every crossing, and that the order is kept if any slides keep it without grazing a broken end. That some slides are always found is checked on every call. Which slides graze, the rule for a tangle, and that the picture has those depths are tested, by reading its faces back and trying every slide on whole cubes. |
 | Removing an earlier drawing takes just that one, and the rest keep their order. Putting it back lists it once. | **Proved** for the saved list of codes. That each bin has its own drawing's code, and what other tabs and a reload then show, is tested. |
 | A link whose code is cut short is refused. | **Proved** for every figure's code, wherever it's cut. That a whole code gives its figure back, that a changed character is caught, and that the page says so and keeps your drawing, is tested. So are older links. |
 
-Everything else is only tested: snapping, the keys, undo, keeping a replaced drawing, the side view's
-picture, saved files, and what the page shows.
+Everything else is only tested: snapping, the keys, undo, keeping a replaced drawing, landing or
+letting go before another command, the side view's picture, saved files, and what the page shows.
 
 The proofs are about calls that return, so none of them rules out a panic or an endless search. They
-assume that a step along the grid doesn't overflow, which it can't anywhere near the sheet. The side
+assume that a step or a move on the grid doesn't overflow, which it can't anywhere near the sheet. The side
 view's search tries both sides of each broken end that it grazes, so a figure that was built to graze
 dozens could make it slow. Weaves that fill the sheet open in under a second.
 
@@ -68,6 +75,10 @@ they land. Each landing, removal, join or parting is one step of Undo.
   back where they began. **Pick all** lands what's held, and then takes everything.
 - Any drag moves the held pieces, wherever it starts. With nothing held, it picks up the piece that it
   starts on. A drag that's canceled, or becomes a pinch, puts them back where it found them.
+- The keys' pen taps as it does in every tool, by Space twice. While pieces are held, the arrows, Page Up
+  and Page Down carry them, even past the border. With Shift they move just the pen, to reach another piece.
+- Until they land, the list of loops is that of the stored figure, and the ball is hidden while they're out
+  of place. Pieces that can't land are faded, with a broken edge.
 - Escape, Undo, Redo or another tab's change to the figure lets go. Changing tool, the side view, saving,
   a new sheet or another figure lands them first, or lets go with the notice if they can't land.
 - Join makes a crossing a joint, and forgets its choice. It parts a joint only if every beam there goes
@@ -119,14 +130,15 @@ It's all in site/src, and x.tests has the tests of x.stet.
 | Part | Files |
 |-|-|
 | The figure | grid, stack, figure, sketch, examples, shelf |
+| Arranging it | pose, hold, meeting, landing |
 | Its loops | loops, survey, census, walks, wording |
 | From a pointer to beams | paper, runs, snap, picking |
 | From beams to a picture | facets, outline, picture, materials, slides, spacing, sculpture, poster, link |
 | The ball | ball, track |
-| The page's state | studio, hand, keyboard, commands, camera, inspection, rolling, peek |
-| Its views | app, header, saving, help, stage, toolbar, guides, labels, marble, side_view, panel, altimeter |
+| The page's state | studio, hand, arranging, keyboard, commands, camera, inspection, rolling, peek |
+| Its views | app, header, saving, help, stage, toolbar, guides, held, labels, marble, side_view, panel, altimeter |
 
-The first five rows have no vars or views. walks.stet never runs: it says what the claims mean by a
+The first six rows have no vars or views. walks.stet never runs: it says what the claims mean by a
 walk, "could be built", "nearer" and "cheats". The longer proofs are in site/src/proofs, and model.tests
 and space.tests build a figure in space the slow way, for the tests to compare with.
 

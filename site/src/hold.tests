@@ -133,6 +133,14 @@ test "an old drawing's crossing still cheats when it lands clear, though nobody 
   expect find_cheats(pick_all(old_cube).along_x(1).landed()).keys() == [Point { a: 2, b: -1 }]
 }
 
+test "a piece that lands clear keeps its cheat, while another that's held joins a third" {
+  figure = with_beam(with_beam(Example.cube.figure(), 9, 0, "+y2"), 10, 0, "+x2")
+  landed = pick(figure, strut_at(-1, -1, :x)).plus(strut_at(9, 0, :y)).along_x(1).landed()
+  expect pieces_of(landed).size == 2 and find_cheats(landed).keys() == [Point { a: 2, b: -1 }]
+  expect headline(take_census(landed)) == "Every loop adds up"
+    and take_census(landed).loops.size == 28
+}
+
 test "a piece is just the beams that are joined together" (scribbles: List<Scribble>) {
   figure = scribbled(scribbles)
   for piece in pieces_of(figure) {
