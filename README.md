@@ -41,7 +41,7 @@ It's written in Stet, whose pages are experimental. It has only been tried in Ch
 | Moving, turning, mirroring or copying never loses a held or resting beam, parts a joint, joins beams that crossed, or changes a choice within either side. | **Proved** for each stage: picking up takes whole pieces and loses none, the moved beams are the same figure in a new pose, and a landing keeps both sides and adds no beam or choice. That a tap or a drag picks the right piece and moves it as far as was asked, and that the page stores what landed, is tested. |
 | A landing has just the joints that the rules below give, and is refused only when it has to be. | **Proved,** with which refusal is given. A chosen crossing is the reason only if no order at all would keep both sides' choices. Where held beams go in a crossing's order is tested by examples, and the notices are read back from the page. |
 | A piece that lands clear of others keeps every loop's label, and the same crossings cheat. | **Proved** when all that's held lands clear: each of its loops is still one, with the same sum, and any two of its beams that cross cheat just if they did. That the page's list and count agree is tested. So is a piece that lands clear while another that's held meets something. |
-| Pieces that are put down just as they were picked up change nothing. Three turns, or two mirrors, give back just what was held. | Both are **proved.** That it's no step of Undo is tested. |
+| Pieces that are put down just as they were picked up change nothing. Three turns, or two mirrors, give back just what was held. | Both are **proved,** the second for turns round one point. That the held pieces keep that point, and that there's no new step of Undo, is tested. |
 | Join changes the joints at just the tapped point. | **Proved,** and that it changes no beam and no other choice, joins all of a crossing, and parts a joint just if every beam there goes straight on. The order of parted beams, the marks, and finding the point under the pointer are tested. |
 | An impossible loop is turned so that each lap ends lower than it began. | **Proved** for every loop in the page's list, after it has been moved to start from its top. That the page puts the ball on one of those, and that the ball laps it, or comes to rest on a possible loop, is tested. |
 | In the side view, separate pieces never touch, and are two steps or more apart wherever they cross. They keep the front view's order whenever sliding them can. | **Proved** for the slides that are chosen: the two steps at every crossing, and that the order is kept if any slides keep it without grazing a broken end. That some slides are always found is checked on every call. Which slides graze, the rule for a tangle, and that the picture has those depths are tested, by reading its faces back and trying every slide on whole cubes. |
@@ -52,9 +52,9 @@ Everything else is only tested: snapping, the keys, undo, keeping a replaced dra
 letting go before another command, the side view's picture, saved files, and what the page shows.
 
 The proofs are about calls that return, so none of them rules out a panic or an endless search. They
-assume that a step or a move on the grid doesn't overflow, which it can't anywhere near the sheet. The side
-view's search tries both sides of each broken end that it grazes, so a figure that was built to graze
-dozens could make it slow. Weaves that fill the sheet open in under a second.
+assume that a step or a move on the grid doesn't overflow, which it can't anywhere near the sheet.
+The side view's search tries both sides of each broken end that it grazes, so a figure that was built to
+graze dozens could make it slow. Weaves that fill the sheet open in under a second.
 
 ## Arranging and joining
 

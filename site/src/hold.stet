@@ -1,7 +1,7 @@
 // Pieces that have been picked up, and what would come of putting them down.
 part proofs/hold
 
-import ./figure { Figure, keeps_what_is_left }
+import ./figure { Figure, has_same_frame, keeps_what_is_left }
 import ./grid { Axis, Heading, Point, Strut }
 import ./landing { Refusal, adds_nothing, are_clear, has_same_order, keeps, land }
 import ./paper { points_near, position }
@@ -107,10 +107,11 @@ fn Hold.placed(self) -> Figure { @pose.figure(@picked) else fail Refusal.off_the
 pub fn Hold.landed(self) -> Figure {
   claim (fails Refusal.off_the_sheet)
     == any strut in @picked.struts { not @pose.strut(strut).is_on_sheet() }
-  claim if succeeds and @pose.figure(@picked) returns some(placed) {
+  claim if @pose == Pose {} { succeeds and result == @figure }
+  claim if @pose.figure(@picked) returns some(placed) {
     if placed.looks_like(@picked) {
-      result == @figure
-    } else {
+      succeeds and result == @figure
+    } else if succeeds {
       keeps(@resting, result)
         and keeps(placed, result)
         and adds_nothing(@resting, placed, result)
@@ -121,6 +122,10 @@ pub fn Hold.landed(self) -> Figure {
   }
 
   placed = @placed()
+  prove if @pose == Pose {} { placed.looks_like(@picked) } by {
+    an_unmoved_figure_looks_the_same(@picked, placed)
+  }
+
   if placed.looks_like(@picked) { return @figure }
   landed = land(@resting, placed)
   prove if are_clear(@resting, placed) {

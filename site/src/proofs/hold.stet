@@ -72,3 +72,29 @@ proof fn found_twice(pose: Pose, picked: Figure, placed: Figure, landed: Figure,
   require Pose {}.finds_at(placed, landed, pose.point(point))
   claim pose.finds_at(picked, landed, point)
 }
+
+proof fn an_unmoved_figure_looks_the_same(picked: Figure, placed: Figure) {
+  require Pose {}.finds(picked, placed)
+  require every made in placed.struts {
+    any strut in picked.struts { Pose {}.strut(strut) == made }
+  }
+
+  claim placed.looks_like(picked)
+
+  prove every strut in picked.struts { placed.struts.has(strut) } by {
+    prove picked.has_arm(strut.foot, strut.axis.uphill())
+      and Pose {}.finds_at(picked, placed, strut.foot)
+  }
+
+  prove placed.struts == picked.struts
+  prove every point: Point {
+    has_same_order(picked, placed, point)
+      and (if placed.is_crossing(point) {
+        placed.stack(point).is_chosen == picked.stack(point).is_chosen
+      })
+  } by {
+    prove if picked.touches(point) { Pose {}.finds_at(picked, placed, point) }
+  }
+
+  prove has_same_frame(placed, picked)
+}
