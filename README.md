@@ -13,6 +13,7 @@ It's written in Stet, whose pages are experimental. It has only been tried in Ch
 ## Using it
 
 - **Drag** to draw. Bring a stroke back to its start to close a loop.
+- **Draw over a beam** to bring it forward at the crossings that you go through.
 - **Tap a crossing** to change which beam is in front.
 - **Arrange** picks up the pieces that you tap, to be dragged, turned, mirrored, copied or removed.
 - **Join** joins the beams of a crossing, which has a ring, or parts those of a joint, which has a dot.
@@ -56,6 +57,23 @@ assume that a step or a move on the grid doesn't overflow, which it can't anywhe
 The side view's search tries both sides of each broken end that it grazes, so a figure that was built to
 graze dozens could make it slow. Weaves that fill the sheet open in under a second.
 
+## Drawing over a beam
+
+Where a stroke goes straight through a crossing, along a beam that's already there, that beam comes to
+the front, with any that's joined to it there. Those that it overtakes keep their order. If a stroke goes
+through twice, its later pass is in front. It doesn't mark the crossing as chosen.
+
+- **Two older rules come first.** A crossing that was chosen by hand stays just as it is. And in a piece
+  that could be built, the nearer beam stays in front: it comes forward again, as far as it has to, even
+  past a third beam. A tap still changes either kind of crossing.
+- Starting, ending or turning at a crossing brings nothing forward. That includes a closed stroke that
+  meets its start there in a straight line, and a stroke that leaves the sheet there.
+- A beam that ends at a crossing comes forward if the stroke carries it on through, in either direction.
+- A stroke's new beams are laid and joined before anything comes forward. So one that ends on a crossing
+  joins the beam that was in front, even if the same stroke draws over the other.
+- A stroke that only goes over old beams changes no beam, joint or loop's label. If it changes the order,
+  it's one step of Undo, which gives back the figure just as it was. If not, it adds no step.
+
 ## Arranging and joining
 
 A piece is beams that are joined together. Held pieces act as one, and nothing is joined or stored until
@@ -98,7 +116,8 @@ they land. Each landing, removal, join or parting is one step of Undo.
   pen stops at the border, so a keyed stroke is always all drawn.
 - At a crossing that nobody has chosen, the nearer beam is in front if both are part of one piece that
   could be built, even if a third beam crosses there too. It comes forward just as far as it has to.
-  Otherwise, or if they're equally near, the order stays as it was, and a new beam starts in front.
+  Otherwise, or if they're equally near, the order stays as it was until a beam is drawn over, and a new
+  beam starts in front.
 - A crossing never changes a loop's label. If it shows the further beam in front, as in Escher's cube,
   the page says that it cheats. The side view shows true depth within a piece, whatever was chosen.
 - In the side view, each separate piece slides toward the eye by whole steps, as far as it has to. It
