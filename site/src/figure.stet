@@ -207,7 +207,8 @@ pub spec fn Figure.shows_true_depths(self) -> Bool {
   every point: Point { @stack(point).is_chosen or not cheats_at(self, point) }
 }
 
-// Adds a stroke's beams, apart from any part of them that's off the sheet.
+// Adds a stroke's beams, apart from any part of them that's off the sheet, and brings forward those
+// that it goes over.
 pub fn Figure.draw(edit self, stroke: Stroke) {
   claim preserves(old self, self)
   claim @shows_true_depths()
@@ -219,6 +220,38 @@ pub fn Figure.draw(edit self, stroke: Stroke) {
     }
   }
 
+  passes = @passes_to_bring_forward(stroke)
+
+  // The order decides which beam a new one joins, so it's left alone until they've all been laid.
+  @lay_along(stroke)
+  for (point, axis) in passes { @bring_forward(point, axis) }
+  @settle()
+}
+
+// Where a stroke goes straight through a point, along a beam that's there already or for a second
+// time, in the order that it does so. A stroke that leaves the sheet ends at the border.
+fn Figure.passes_to_bring_forward(self, stroke: Stroke) -> List<(Point, Axis)> {
+  points = stroke.points()
+  var passes = List<(Point, Axis)>(), passed = Set<Point>()
+  for i in 1..stroke.steps.size {
+    (point, heading) = (points[i], stroke.steps[i])
+    if stroke.steps[i - 1] != heading { continue }
+    if not points[i - 1].is_on_sheet() or not points[i + 1].is_on_sheet() { continue }
+    if @has_beam(point, heading.axis) or passed.has(point) { passes.push((point, heading.axis)) }
+    passed.add(point)
+  }
+
+  passes
+}
+
+// A crossing that someone has chosen stays as it is.
+fn Figure.bring_forward(edit self, point: Point, axis: Axis) {
+  if not @stack(point).is_chosen and Axis.all.any(other => @covers(point, other, axis)) {
+    @stacks[point] = @stack(point).raised(axis)
+  }
+}
+
+fn Figure.lay_along(edit self, stroke: Stroke) {
   var at = stroke.start
   for i, heading in stroke.steps {
     invariant preserves(old self, self) and stroke.is_at(i, at)
@@ -231,8 +264,6 @@ pub fn Figure.draw(edit self, stroke: Stroke) {
     @lay(at, heading, previous: stroke.step_at(i - 1), next: stroke.step_at(i + 1))
     at = at.step(heading)
   }
-
-  @settle()
 }
 
 // Whether a stroke that has been drawn goes from one beam onto another that it isn't joined to.

@@ -1,5 +1,6 @@
 import ./census { take_census }
-import ./helpers { Scribble, scribbled }
+import ./helpers { Scribble, Strand, scribbled, woven }
+import ./model { is_nearer_in, layers_at, painted_over, pieces_of }
 import ./sketch { figure_of, stroke }
 import ./survey { find_cheats }
 
@@ -52,9 +53,9 @@ fn through_middle(axis: Axis) -> Stroke {
   Stroke { start: middle.step(axis.downhill()), steps: List.filled(2, axis.uphill()) }
 }
 
-test "drawing a beam again, from either end, changes nothing" {
+test "drawing the front beam again, from either end, changes nothing" {
   var figure = cross()
-  figure.draw(stroke(2, 0, "-x4"))
+  figure.draw(each(stroke(0, -2, "+y4"), stroke(0, 2, "-y4")))
   expect figure == cross()
 }
 
@@ -251,4 +252,134 @@ test "joining or parting changes no other joint or choice" (scribbles: List<Scri
       }
     }
   }
+}
+
+fn drawn_over(take figure: Figure, later: Stroke) -> Figure {
+  figure.draw(later)
+  figure
+}
+
+test "drawing the back beam again, from either end, brings it forward and doesn't choose it" {
+  figure = drawn_over(cross(), each(stroke(-2, 0, "+x4"), stroke(2, 0, "-x4")))
+  expect figure.struts == cross().struts
+  expect figure.covers(middle, :x, :y) and not figure.stack(middle).is_chosen
+}
+
+test "drawing over a beam leaves a chosen crossing alone" {
+  var figure = drawn_over(cross(), stroke(2, 2, "+z4"))
+  figure.flip(middle)
+  expect drawn_over(figure, through_middle(each(Axis.x, Axis.y, Axis.z))) == figure
+}
+
+// The last run passes the middle three steps lower than the first does.
+const coil = stroke(-1, 0, "+x2 -z1 -x2 -y3")
+
+test "a beam that's drawn over stays behind a nearer one, and still overtakes a stray one" {
+  expect drawn_over(figure_of([coil]), through_middle(:y)).covers(middle, :x, :y)
+  figure = figure_of([stroke(-2, 0, "+x4"), stroke(0, 2, "-y4"), stroke(-2, 0, "-z2")])
+  crossed = drawn_over(figure, through_middle(:z))
+  expect crossed.beams_at(middle) == [:y, :x, :z]
+  expect drawn_over(crossed, through_middle(:y)).beams_at(middle) == [:z, :y, :x]
+}
+
+test "a stroke that makes its piece impossible can bring the further beam forward" {
+  figure = drawn_over(figure_of([coil]), stroke(0, 1, "-y3 +x1 +y1 +z1"))
+  expect figure.covers(middle, :y, :x)
+}
+
+test "a closed stroke that meets its start at a crossing brings nothing forward there" {
+  figure = drawn_over(cross(), stroke(0, 0, "+x2 +y3 -x4 -y3 +x2"))
+  expect figure.covers(middle, :y, :x)
+}
+
+test "a stroke that leaves the sheet at a crossing brings nothing forward there" {
+  var figure = figure_of([stroke(20, 2, "+y4"), stroke(18, 4, "+x2")])
+  edge = Point { a: 20, b: 4 }
+  figure.stacks[edge] = Stack { y: 1 }
+  expect drawn_over(figure, each(stroke(18, 4, "+x4"), stroke(22, 4, "-x4"))) == figure
+}
+
+// The x beam's second half has been erased, so it ends behind the y beam.
+fn cut_cross() -> Figure {
+  var figure = cross()
+  figure.erase([Strut { foot: middle, axis: :x }, Strut { foot: Point { a: 1 }, axis: :x }])
+  figure
+}
+
+test "a beam that ends at a crossing comes forward when it's drawn on through, either way" {
+  figure = drawn_over(cut_cross(), each(stroke(-2, 0, "+x4"), stroke(2, 0, "-x4")))
+  expect figure.struts == cross().struts and figure.covers(middle, :x, :y)
+}
+
+test "a new beam that joins the back of a crossing stays there" {
+  expect layers_at(drawn_over(cut_cross(), through_middle(:z)), middle) == [[:x, :z], [:y]]
+}
+
+test "a new beam that ends on a crossing joins the one that was in front before its stroke" {
+  // It climbs all the way, so the beams that it joins are then nearer than the one it went over.
+  expect layers_at(drawn_over(cross(), stroke(-2, 0, "+x5 +y3 +z3")), middle) == [[:x], [:y, :z]]
+  impossible = drawn_over(cross(), stroke(-2, 0, "+x5 +y3 +x1 +y1 +z4"))
+  expect layers_at(impossible, middle) == [[:y, :z], [:x]]
+}
+
+test "a stroke's later pass is in front, whether its beam is old or new" {
+  // The triangle on the way makes each of these impossible, so that no beam is nearer.
+  old_then_new = stroke(-2, 0, "+x5 +y1 +z1 +x1 +y3 +z5")
+  new_then_old = stroke(-2, -2, "-z5 +x1 +y1 +z1 -y4 -z1 -x6")
+  expect drawn_over(cross(), old_then_new).beams_at(middle) == [:y, :x, :z]
+  expect drawn_over(cross(), new_then_old).beams_at(middle) == [:y, :z, :x]
+  expect figure_of([stroke(-2, 0, "+x4 +y2 +z4 +y2 +x3")]).covers(middle, :x, :z)
+}
+
+// Laying is what a stroke did before it could bring beams forward.
+fn expect_fresh_paint(before: Figure, later: Stroke) {
+  var laid = copy before
+  laid.lay_along(later)
+  after = drawn_over(before, later)
+  pieces = pieces_of(after)
+  expect after.struts == laid.struts
+  for point in after.points() {
+    expected = painted_over(before, laid, later, point)
+    layers = layers_at(after, point)
+    cheats = any back in 0..expected.size {
+      expected[back + 1..].any(front => is_nearer_in(pieces, point, expected[back][0], front[0]))
+    }
+
+    is_chosen = before.stack(point).is_chosen
+    expect after.stack(point).is_chosen == is_chosen
+    if is_chosen or not cheats {
+      expect layers == expected
+    } else {
+      expect Set.of(layers) == Set.of(expected) and not find_cheats(after).has(point)
+    }
+  }
+}
+
+test "any stroke puts beams in the order that a slow model does" (
+  strands: List<Strand>,
+  taps: List<Bool>,
+  later: List<Scribble>,
+) {
+  var figure = woven(strands, taps)
+  for next in later.first_items(3).map(scribble => scribble.stroke()) {
+    expect_fresh_paint(figure, next)
+    figure.draw(next)
+  }
+}
+
+test "going over old strokes changes only the order, just as a slow model does" (
+  strands: List<Strand>,
+  taps: List<Bool>,
+  scribbles: List<Scribble>,
+) {
+  var figure = woven(strands, taps)
+  strokes = scribbles.first_items(3).map(scribble => scribble.stroke())
+  for next in strokes { figure.draw(next) }
+  loops = take_census(figure).loops
+  for again in strokes + strands.first_items(4).map(strand => strand.stroke()) {
+    expect_fresh_paint(figure, again)
+    figure.draw(again)
+  }
+
+  expect take_census(figure).loops == loops
 }

@@ -37,7 +37,7 @@ pub type Strand =
   | beam(axis: Axis, row: Near, lead_in: RunLength)
   | triangle(a: Near, b: Near, heading: Heading, is_large: Bool)
 
-fn Strand.stroke(self) -> Stroke {
+pub fn Strand.stroke(self) -> Stroke {
   match self {
     :beam(axis, row, lead_in) => Stroke {
       start: Point {}.step(axis.uphill().turned(2), row).step(axis.downhill(), 4 + lead_in),

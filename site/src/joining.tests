@@ -56,7 +56,7 @@ test "beams that have been parted stay so under a later stroke, and after a relo
   tab.click("Draw")
   draw(tab, cross[0])
   tab.reload()
-  expect shows(tab, figure_of(cross))
+  expect shows(tab, figure_of(cross.reversed())) and stored(tab).covers(middle, :x, :y)
 }
 
 test "Join marks each crossing and each joint that can be parted, and nothing else" {

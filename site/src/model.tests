@@ -1,5 +1,5 @@
 // A slow, plain way to build a figure in space, for the survey and the census to be compared with.
-import ./figure { Figure }
+import ./figure { Figure, Stroke }
 import ./grid { Axis, Heading, Point }
 
 // Where each beam at each point is in space. If a piece isn't buildable, some beam would have to be
@@ -53,4 +53,37 @@ pub fn is_nearer_in(pieces: [Piece], point: Point, one: Axis, other: Axis) -> Bo
     (other_x, other_y, other_z) = piece.spots.get((point, other)) else return false
     piece.is_buildable and x + y + z > other_x + other_y + other_z
   })
+}
+
+// The beams at a point from the back to the front, with those that are joined together.
+pub fn layers_at(figure: Figure, point: Point) -> List<List<Axis>> {
+  beams = figure.beams_at(point)
+  Set.of(
+    beams.map(axis => beams.filter(other => other == axis or figure.joins(point, axis, other)))
+  ).keys()
+}
+
+// The layers at a point once a stroke's paint is on it, if no beam were nearer than another. `laid`
+// has the stroke's new beams, and `before` doesn't.
+pub fn painted_over(
+  before: Figure,
+  laid: Figure,
+  stroke: Stroke,
+  point: Point,
+) -> List<List<Axis>> {
+  var layers = layers_at(laid, point), passes = 0
+  if before.stack(point).is_chosen { return layers }
+  track = stroke.points()
+  for i in 2..track.size {
+    for arm in Heading.all {
+      through = [point.step(arm, -1), point, point.step(arm)]
+      if track[i - 2..i + 1] != through or through.any(at => not at.is_on_sheet()) { continue }
+      passes += 1
+      if before.has_beam(point, arm.axis) or passes > 1 {
+        layers.sort_by(layer => layer.has(arm.axis))
+      }
+    }
+  }
+
+  layers
 }

@@ -49,12 +49,14 @@ pub fn Stack.with_beam(self, axis: Axis, arrival: Arrival) -> Stack {
   @ordered_by(other => if other == axis { key } else { Int(@level(other)) })
 }
 
-// Brings a beam to the front by hand, along with any that are joined to it.
-pub fn Stack.lifted(self, axis: Axis) -> Stack {
+// Brings a beam to the front, along with any that are joined to it.
+pub fn Stack.raised(self, axis: Axis) -> Stack {
   level = @level(axis)
-  raised = @ordered_by(other => if @level(other) == level { 3 } else { Int(@level(other)) })
-  Stack { ..raised, is_chosen: true }
+  @ordered_by(other => if @level(other) == level { 3 } else { Int(@level(other)) })
 }
+
+// Raises a beam by hand.
+pub fn Stack.lifted(self, axis: Axis) -> Stack { Stack { ..@raised(axis), is_chosen: true } }
 
 // Brings each level just far enough forward to be in front of those that it's nearer than. Some
 // levels may have no depth to compare, so this can't be a plain sort.
