@@ -63,6 +63,7 @@ test "the help opens and closes, and keys do nothing behind it" {
   tab.click("How it works")
   expect tab.is_visible("Roll or pause the ball")
   expect tab.texts(css("dialog h3")) == ["Drawing", "Arrange", "Join", "Keys"]
+  expect tab.has_text(css("dialog"), "Drawing over a beam brings it forward")
   tab.press("n")
   tab.click("Close")
   expect tab.count(css("dialog")) == 0 and tab.is_disabled("Undo")

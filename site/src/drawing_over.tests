@@ -1,15 +1,11 @@
 // Drawing over a beam to bring it forward, on the page.
-import test_tabs { BrowserTab, becomes_true, css, open_blank_tab, open_tab }
+import test_tabs { BrowserTab, css, open_blank_tab, open_tab }
 import ./driver {
-  click_at, draw, in_view, notices, numbers_in, press_all, sheet, sheet_of, shows, stored,
-  trace_out,
+  click_at, draw, in_view, notices, press_all, sheet, sheet_of, shows, stored, trace_out,
 }
-import ./examples { Example }
-import ./figure { Figure }
 import ./grid { Axis, Point }
 import ./model { layers_at, pieces_of }
 import ./paper { position }
-import ./picture { faces_of }
 import ./sketch { figure_of, stroke }
 
 with test_tabs

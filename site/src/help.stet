@@ -87,6 +87,10 @@ view Explanation() {
   <h3>"Drawing"</h3>
   <ul>
     <li>"Beams join where one ends or turns, and cross where both go straight on."</li>
+    <li>
+      "Drawing over a beam brings it forward, at each crossing that you go straight through. In a "
+      "piece that could be built, the nearer beam stays in front."
+    </li>
     <li>"Tap a crossing to change which is in front. Later strokes leave your choice alone."</li>
     <li>"Scroll, or use two fingers, to move the sheet. Pinch to zoom."</li>
     <li>

@@ -84,6 +84,16 @@ test "the side view follows a tap on the crossing of two separate beams" {
   expect side_view_shows(tab, cross)
 }
 
+test "the side view follows a beam that's drawn over" {
+  (bar, post) = (stroke(-2, 0, "+x4"), stroke(0, -2, "+y4"))
+  var flipped = figure_of([bar, post])
+  flipped.flip(Point {})
+  tab = open_tab("/")
+  tab.click("New sheet")
+  for beam in [bar, post, bar] { draw(tab, beam) }
+  expect side_view_shows(tab, flipped) and not side_view_shows(tab, figure_of([bar, post]))
+}
+
 test "a weave that the side view can't keep is just as it was from the front" {
   beams = [stroke(-1, 0, "+x5"), stroke(3, -1, "+y5"), stroke(4, 4, "+z5")]
   var weave = figure_of(beams)

@@ -63,6 +63,16 @@ test "the ball goes under a crossing, and a flip brings it out without starting 
   expect tab.attribute(css(".cover"), "d") == "" and ball_place(tab) == held
 }
 
+test "drawing over the ball's beam brings it out from under a crossing, where it is" {
+  tab = open_tab("/")
+  draw(tab, stroke(0, -3, "+y3"))
+  expect becomes_true(10s, () => tab.attribute(css(".cover"), "d") != "")
+  tab.click("Pause")
+  held = ball_place(tab)
+  draw(tab, stroke(-3, -1, "+x5"))
+  expect tab.attribute(css(".cover"), "d") == "" and ball_place(tab) == held
+}
+
 test "the ball goes when its loop does" {
   tab = open_tab("/")
   wait(1s)

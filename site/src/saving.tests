@@ -1,7 +1,8 @@
 import test_tabs { css, open_tab }
 import ./driver { draw, open_example, shows }
 import ./examples { Example }
-import ./sketch { stroke }
+import ./picture { faces_of }
+import ./sketch { figure_of, stroke }
 
 with test_tabs
 
@@ -34,6 +35,20 @@ test "in a rolling picture, the ball hides at the three crossings that it goes u
   // Each crossing hides it on the step before and the step after. The first is 2 steps into 18.
   expect text.split_text("<animate ").list().size == 7
   expect text.contains("keyTimes='0.00000;0.05556;0.11111' dur='6.30s'")
+}
+
+test "a saved picture follows a beam that's drawn over, and its ball no longer hides there" {
+  (triangle, bar) = (stroke(-3, -1, "+x5 +y5 +z5"), stroke(0, -3, "+y3"))
+  tab = open_tab("/")
+  for next in [bar, triangle] {
+    draw(tab, next)
+    tab.click("Save")
+    tab.click(rolling_picture)
+  }
+
+  [under, over] = tab.downloads().map(file => file.text()) else panic("two downloads")
+  expect under.contains("<animate ") and not over.contains("<animate ")
+  expect faces_of(figure_of([bar, triangle])).all(side => over.contains("<path d='{side.path}'"))
 }
 
 test "a saved ball rolls on an impossible loop, even if a possible one is being followed" {
