@@ -5,7 +5,7 @@ import json { Json }
 import ./grid { Axis, Heading, Point, Strut, is_track }
 import ./stack { Arrival, Stack }
 import ./survey { Survey, node_at }
-import ./walks { cheats_at, is_round_trip, leads, would_cheat }
+import ./walks { Walk, cheats_at, has_a_nearer_beam, is_round_trip, leads, would_cheat }
 
 // A stroke that has been snapped to the grid.
 pub data Stroke { start: Point, steps: List<Heading> = [] }
@@ -41,6 +41,28 @@ spec fn Stroke.steps_along(self, i: Int, strut: Strut) -> Bool {
 
   (@is_at(i, strut.foot) and @steps[i] == strut.axis.uphill())
     or (@is_at(i + 1, strut.foot) and @steps[i] == strut.axis.downhill())
+}
+
+// Whether the stroke goes straight through a point, with a step on the sheet to each side of it.
+// Step i is the one that leaves.
+spec fn Stroke.goes_through(self, i: Int, point: Point) -> Bool {
+  0 < i < @steps.size
+    and @is_at(i, point)
+    and @steps[i - 1] == @steps[i]
+    and point.is_on_sheet()
+    and point.step(@steps[i]).is_on_sheet()
+    and point.step(@steps[i].opposite()).is_on_sheet()
+}
+
+// Whether step i is the stroke's last pass through a point, of those before step `end`.
+spec fn Stroke.passes_last(self, i: Int, point: Point, end: Int) -> Bool {
+  i < end
+    and @goes_through(i, point)
+    and every later in i + 1..end { not @goes_through(later, point) }
+}
+
+spec fn Stroke.passes_along(self, point: Point, axis: Axis) -> Bool {
+  any i, step in @steps { @goes_through(i, point) and step.axis == axis }
 }
 
 // Whether the stroke is at a point after some number of steps.
@@ -191,6 +213,17 @@ pub spec fn preserves_at(before: Figure, after: Figure, point: Point) -> Bool {
   }
 }
 
+// Each beam that was in front of another still is.
+spec fn keeps_the_order(before: Figure, after: Figure) -> Bool {
+  every point: Point {
+    every front: Axis {
+      every back: Axis {
+        if before.covers(point, front, back) { after.covers(point, front, back) }
+      }
+    }
+  }
+}
+
 // Whether two figures have the same beams and joints, and so can only differ at their crossings.
 pub spec fn has_same_frame(first: Figure, second: Figure) -> Bool {
   first.struts == second.struts and every point: Point {
@@ -220,20 +253,61 @@ pub fn Figure.draw(edit self, stroke: Stroke) {
     }
   }
 
+  // Going over old beams changes no beam or joint, and so no loop. A label is a sum of its steps.
+  claim if @struts == old @struts { has_same_frame(old self, self) }
+  claim every start: Point {
+    every walk: Walk {
+      if @struts == old @struts {
+        is_round_trip(self, start, walk.steps) == is_round_trip(old self, start, walk.steps)
+      }
+    }
+  }
+
+  // The old beam that it last went through a point along is in front, unless a choice or true depth
+  // decides there.
+  claim every point: Point {
+    every i, step in stroke.steps {
+      if stroke.passes_last(i, point, stroke.steps.size) and old @has_beam(point, step.axis) {
+        @is_in_front(point, step.axis) or @stack(point).is_chosen or has_a_nearer_beam(self, point)
+      }
+    }
+  }
+
+  // No beam overtakes another, unless it or one that's joined to it was drawn over at that point.
+  claim every point: Point {
+    every front: Axis {
+      every back: Axis {
+        if old @covers(point, front, back) and not @covers(point, front, back) {
+          has_a_nearer_beam(self, point) or any axis: Axis {
+            stroke.passes_along(point, axis) and (axis == back or @joins(point, axis, back))
+          }
+        }
+      }
+    }
+  }
+
   passes = @passes_to_bring_forward(stroke)
 
   // The order decides which beam a new one joins, so it's left alone until they've all been laid.
   @lay_along(stroke)
-  for (point, axis) in passes { @bring_forward(point, axis) }
+  @bring_forward(passes)
   @settle()
+  proof walks.crossings_leave_loops_alone(old self, self)
 }
 
 // Where a stroke goes straight through a point, along a beam that's there already or for a second
 // time, in the order that it does so. A stroke that leaves the sheet ends at the border.
 fn Figure.passes_to_bring_forward(self, stroke: Stroke) -> List<(Point, Axis)> {
+  claim every (point, axis) in result { stroke.passes_along(point, axis) }
+  claim @lists_the_last_passes(stroke, stroke.steps.size, result)
+
   points = stroke.points()
+  proof a_track_has_the_struts(stroke, points)
   var passes = List<(Point, Axis)>(), passed = Set<Point>()
   for i in 1..stroke.steps.size {
+    invariant every (point, axis) in passes { stroke.passes_along(point, axis) }
+    invariant @lists_the_last_passes(stroke, i, passes)
+
     (point, heading) = (points[i], stroke.steps[i])
     if stroke.steps[i - 1] != heading { continue }
     if not points[i - 1].is_on_sheet() or not points[i + 1].is_on_sheet() { continue }
@@ -244,17 +318,31 @@ fn Figure.passes_to_bring_forward(self, stroke: Stroke) -> List<(Point, Axis)> {
   passes
 }
 
-// A crossing that someone has chosen stays as it is.
-fn Figure.bring_forward(edit self, point: Point, axis: Axis) {
-  if not @stack(point).is_chosen and Axis.all.any(other => @covers(point, other, axis)) {
-    @stacks[point] = @stack(point).raised(axis)
+// Brings each beam to the front in turn. A crossing that someone has chosen stays as it is.
+fn Figure.bring_forward(edit self, passes: [(Point, Axis)]) {
+  claim preserves(old self, self) and has_same_frame(old self, self)
+  claim @has_the_last_in_front(passes) and overtakes_only_by(old self, self, passes)
+
+  for i, (point, axis) in passes {
+    invariant preserves(old self, self) and has_same_frame(old self, self)
+    invariant @has_the_last_in_front(passes[..i]) and overtakes_only_by(old self, self, passes)
+
+    if not @stack(point).is_chosen and Axis.all.any(other => @covers(point, other, axis)) {
+      @stacks[point] = @stack(point).raised(axis)
+    }
   }
 }
 
 fn Figure.lay_along(edit self, stroke: Stroke) {
+  claim preserves(old self, self) and keeps_the_order(old self, self)
+  claim every strut: Strut {
+    @struts.has(strut)
+      == (old @struts.has(strut) or (strut.is_on_sheet() and stroke.runs_along(strut)))
+  }
+
   var at = stroke.start
   for i, heading in stroke.steps {
-    invariant preserves(old self, self) and stroke.is_at(i, at)
+    invariant preserves(old self, self) and keeps_the_order(old self, self) and stroke.is_at(i, at)
     invariant every strut: Strut {
       @struts.has(strut)
         == (old @struts.has(strut)
@@ -334,7 +422,8 @@ pub fn Figure.settle(edit self) {
   claim preserves(old self, self) and has_same_frame(old self, self)
   claim @shows_true_depths()
   claim every point: Point {
-    cheats_at(old self, point) or @stack(point) == old @stack(point)
+    (cheats_at(old self, point) and has_a_nearer_beam(self, point))
+      or @stack(point) == old @stack(point)
   }
 
   survey = Survey(self)
@@ -357,7 +446,7 @@ pub fn Figure.settle(edit self) {
 }
 
 fn Figure.lay(edit self, from: Point, heading: Heading, previous: Heading?, next: Heading?) {
-  claim preserves(old self, self)
+  claim preserves(old self, self) and keeps_the_order(old self, self)
   claim every other: Strut {
     @struts.has(other)
       == (old @struts.has(other) or (other == Strut.leaving(from, heading) and other.is_on_sheet()))
@@ -374,7 +463,7 @@ fn Figure.lay(edit self, from: Point, heading: Heading, previous: Heading?, next
 
 // Gives a level to a beam that's new at this point. The beams that are there keep their order.
 fn Figure.make_room(edit self, point: Point, axis: Axis, partner: Axis?, passes: Bool) {
-  claim preserves(old self, self) and @struts == old @struts
+  claim preserves(old self, self) and keeps_the_order(old self, self) and @struts == old @struts
   claim every other: Point { other == point or @stack(other) == old @stack(other) }
   claim every front: Axis {
     if @stack(point).is_chosen and old @is_in_front(point, front) {

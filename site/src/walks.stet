@@ -64,6 +64,17 @@ pub spec fn is_really_nearer(figure: Figure, near: Node, far: Node) -> Bool {
   }
 }
 
+// Whether true depth has a say at a point, since one of its beams is really nearer than another.
+pub spec fn has_a_nearer_beam(figure: Figure, point: Point) -> Bool {
+  any near: Axis {
+    any far: Axis {
+      figure.has_beam(point, near)
+        and figure.has_beam(point, far)
+        and is_really_nearer(figure, node_at(figure, point, near), node_at(figure, point, far))
+    }
+  }
+}
+
 // Whether a crossing shows a beam in front of one that's really nearer, as Escher's cube does.
 pub spec fn cheats_at(figure: Figure, point: Point) -> Bool {
   would_cheat(figure, point, figure.stack(point))

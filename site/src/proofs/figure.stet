@@ -56,3 +56,45 @@ proof fn a_closed_track_is_a_round_trip(figure: Figure, steps: [Heading], track:
   prove node_at(figure, track[0], steps[0].axis)
     == node_at(figure, track[0], steps[steps.size - 1].axis)
 }
+
+spec fn last_axis_at(passes: [(Point, Axis)], point: Point) -> Axis? {
+  last = try passes.last()
+  if last.0 == point { last.1 } else { last_axis_at(passes[..passes.size - 1], point) }
+}
+
+spec fn Figure.lists_the_last_passes(
+  self,
+  stroke: Stroke,
+  end: Int,
+  passes: [(Point, Axis)],
+) -> Bool {
+  every point: Point {
+    every i, step in stroke.steps {
+      if stroke.passes_last(i, point, end) and @has_beam(point, step.axis) {
+        last_axis_at(passes, point) == step.axis
+      }
+    }
+  }
+}
+
+spec fn Figure.has_the_last_in_front(self, passes: [(Point, Axis)]) -> Bool {
+  every point: Point {
+    if last_axis_at(passes, point) is some(axis) and @has_beam(point, axis) {
+      @is_in_front(point, axis) or @stack(point).is_chosen
+    }
+  }
+}
+
+spec fn overtakes_only_by(before: Figure, after: Figure, passes: [(Point, Axis)]) -> Bool {
+  every point: Point {
+    every front: Axis {
+      every back: Axis {
+        if before.covers(point, front, back) and not after.covers(point, front, back) {
+          any axis: Axis {
+            passes.has((point, axis)) and (axis == back or after.joins(point, axis, back))
+          }
+        }
+      }
+    }
+  }
+}

@@ -77,6 +77,7 @@ pub proof fn crossings_leave_depth_alone(before: Figure, after: Figure) {
   require has_same_frame(before, after)
   claim every point: Point {
     cheats_at(after, point) == would_cheat(before, point, after.stack(point))
+      and has_a_nearer_beam(after, point) == has_a_nearer_beam(before, point)
   } by {
     prove every near: Axis {
       every far: Axis {
@@ -88,6 +89,32 @@ pub proof fn crossings_leave_depth_alone(before: Figure, after: Figure) {
     } by {
       the_same_beam_is_nearer(before, after, point, near, far)
     }
+  }
+}
+
+pub proof fn crossings_leave_loops_alone(before: Figure, after: Figure) {
+  claim every start: Point {
+    every walk: Walk {
+      if has_same_frame(before, after) {
+        is_round_trip(after, start, walk.steps) == is_round_trip(before, start, walk.steps)
+      }
+    }
+  } by {
+    if has_same_frame(before, after) { the_same_trip_is_round(before, after, start, walk.steps) }
+  }
+}
+
+proof fn the_same_trip_is_round(before: Figure, after: Figure, start: Point, steps: [Heading]) {
+  require has_same_frame(before, after)
+  claim is_round_trip(after, start, steps) == is_round_trip(before, start, steps)
+
+  if steps.first() is some(first) {
+    if before.has_arm(start, first) {
+      the_same_walk_leads(before, after, (start, first.axis), steps, (start, first.axis))
+    }
+  } else {
+    prove leads(before, node_at(before, start, :x), steps, node_at(before, start, :x))
+    prove leads(after, node_at(after, start, :x), steps, node_at(after, start, :x))
   }
 }
 
