@@ -263,8 +263,8 @@ pub fn Figure.draw(edit self, stroke: Stroke) {
     }
   }
 
-  // The old beam that it last went through a point along is in front, unless a choice or true depth
-  // decides there.
+  // If its last pass through a point is along an old beam, that beam is in front, unless a choice
+  // or true depth decides there.
   claim every point: Point {
     every i, step in stroke.steps {
       if stroke.passes_last(i, point, stroke.steps.size) and old @has_beam(point, step.axis) {

@@ -57,6 +57,7 @@ proof fn a_closed_track_is_a_round_trip(figure: Figure, steps: [Heading], track:
     == node_at(figure, track[0], steps[steps.size - 1].axis)
 }
 
+// The axis of the last listed pass through a point.
 spec fn last_axis_at(passes: [(Point, Axis)], point: Point) -> Axis? {
   last = try passes.last()
   if last.0 == point { last.1 } else { last_axis_at(passes[..passes.size - 1], point) }

@@ -108,13 +108,8 @@ proof fn the_same_trip_is_round(before: Figure, after: Figure, start: Point, ste
   require has_same_frame(before, after)
   claim is_round_trip(after, start, steps) == is_round_trip(before, start, steps)
 
-  if steps.first() is some(first) {
-    if before.has_arm(start, first) {
-      the_same_walk_leads(before, after, (start, first.axis), steps, (start, first.axis))
-    }
-  } else {
-    prove leads(before, node_at(before, start, :x), steps, node_at(before, start, :x))
-    prove leads(after, node_at(after, start, :x), steps, node_at(after, start, :x))
+  if steps.first() is some(first) and before.has_arm(start, first) {
+    the_same_walk_leads(before, after, (start, first.axis), steps, (start, first.axis))
   }
 }
 
