@@ -36,6 +36,8 @@ It's written in Stet, whose pages are experimental. It has only been tried in Ch
 | A crossing is said to cheat exactly when it shows the further of two beams in front, in a piece that could be built. | **Proved** for the function that finds them, in terms of every walk along the beams. The count is read back from the page. |
 | Faces that point the same way share a shade. | All such faces are one SVG path, whose color comes from its axis alone. That the three shades differ is **proved**. Which way each face points is tested against a ray caster, for all 63 joints and for random figures that could be built. |
 | A stroke adds just the beams that it runs along on the sheet, and never removes a beam, parts a joint or joins two beams that crossed. | **Proved** for a stroke that has been snapped. Snapping, whether a new beam joins or crosses, and that a stroke is joined at its own corners, are tested. |
+| Drawing over a beam brings it forward, just where the stroke goes straight through. | **Proved** for a stroke that has been snapped, at each point where no beam is really nearer than another: if its last pass straight through is along an old beam, that beam is in front unless the crossing was chosen. And no beam overtakes another there, unless the stroke went straight through along it or one that's joined to it. It's also **proved** that no crossing becomes chosen. The whole order, with earlier passes and new beams, is tested against a slow model. The order beside a nearer beam, and what the page, the ball, the side view, saved pictures and links then show, are tested by examples. |
+| A stroke that only goes over old beams changes no beam, joint or loop's label, and one Undo gives back the figure. | **Proved** that the beams and joints are the same, and that just the same walks are loops, whose steps alone decide a label. That the page lists the same loops, that one Undo gives back the figure, and that a stroke which changes nothing adds no step, is tested. |
 | A stroke that isn't joined at one of its own corners, or isn't all drawn, says so, and no other stroke does. | **Proved** for the two functions that decide, given a stroke that has been snapped. It's also **proved** that a closed stroke which neither finds fault with is a way round the figure. That the page shows their notices, once each and only when a stroke ends, is tested by pointer and by keys. |
 | Erasing removes just the beams asked for. Those that are left keep their joints, and a chosen crossing keeps its order for as long as it's a crossing. | **Proved.** Finding the beam under the eraser is tested. |
 | A tap sends the front beam behind another, and changes no beam, joint or other crossing. | **Proved.** Finding the crossing under the pointer is tested. |
