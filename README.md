@@ -26,38 +26,64 @@ It's written in Stet, whose pages are experimental. It has only been tried in Ch
 
 ## The rules
 
-| Rule | How it's checked |
-|-|-|
-| A loop is labeled impossible exactly when its whole-number steps along x, y and z don't all add up to zero. | **Proved** for the function that decides, which adds up only the depth. It's also **proved** that each listed loop keeps to the beams and turns only at joints. The proofs would let a figure whose loops all add up list none of them. That a full list has every loop just once is tested against trying every walk, and the labels are read back from the page. |
-| If every listed loop adds up, so does every loop of the figure, even when the list is short. | **Proved** for the list, if it's made at all: that each search finds some way home is checked on every call. The headline's words are read back from the page. |
-| Any other loop is a combination of those in a short list. | Only tested, on random figures and tangles, by counting independent loops against Euler's formula. |
-| A crossing chosen by hand survives later strokes. | **Proved:** after any stroke, the crossing is still marked as chosen, each beam that was in front of another there still is, and no beam, old or new, covers the front one. That a new beam which passes through goes behind them all, and that the choice survives a reload or a link, is tested. |
-| A crossing that nobody has chosen shows the nearer beam in front, in a piece that could be built. | **Proved** after any stroke, erasing, join or parting, or a landing that meets other beams, and a tap keeps it so. A landing clear of the rest, or a removal, reorders nothing. A figure from a link or the browser's storage is shown as it was saved. That the picture follows this order is tested against a ray caster. |
-| A crossing is said to cheat exactly when it shows the further of two beams in front, in a piece that could be built. | **Proved** for the function that finds them, in terms of every walk along the beams. The count is read back from the page. |
-| Faces that point the same way share a shade. | All such faces are one SVG path, whose color comes from its axis alone. That the three shades differ is **proved**. Which way each face points is tested against a ray caster, for all 63 joints and for random figures that could be built. |
-| A stroke adds just the beams that it runs along on the sheet, and never removes a beam, parts a joint or joins two beams that crossed. | **Proved** for a stroke that has been snapped. Snapping, whether a new beam joins or crosses, and that a stroke is joined at its own corners, are tested. |
-| Drawing over a beam brings it forward, just where the stroke goes straight through. | **Proved** for a stroke that has been snapped, at each point where no beam is really nearer than another: if its last pass straight through is along an old beam, that beam is in front unless the crossing was chosen. And no beam overtakes another there, unless the stroke went straight through along it or one that's joined to it. It's also **proved** that no crossing becomes chosen. The whole order, with earlier passes and new beams, is tested against a slow model. The order beside a nearer beam, and what the page, the ball, the side view, saved pictures and links then show, are tested by examples. |
-| A stroke that only goes over old beams changes no beam, joint or loop's label, and one Undo gives back the figure. | **Proved** that the beams and joints are the same, and that just the same walks are loops, whose steps alone decide a label. That the page lists the same loops, that one Undo gives back the figure, and that a stroke which changes nothing adds no step, is tested. |
-| A stroke that isn't joined at one of its own corners, or isn't all drawn, says so, and no other stroke does. | **Proved** for the two functions that decide, given a stroke that has been snapped. It's also **proved** that a closed stroke which neither finds fault with is a way round the figure. That the page shows their notices, once each and only when a stroke ends, is tested by pointer and by keys. |
-| Erasing removes just the beams asked for. Those that are left keep their joints, and a chosen crossing keeps its order for as long as it's a crossing. | **Proved.** Finding the beam under the eraser is tested. |
-| A tap sends the front beam behind another, and changes no beam, joint or other crossing. | **Proved.** Finding the crossing under the pointer is tested. |
-| Moving, turning, mirroring or copying never loses a held or resting beam, parts a joint, joins beams that crossed, or changes a choice within either side. | **Proved** for each stage: picking up takes whole pieces and loses none, the moved beams are the same figure in a new pose, and a landing keeps both sides and adds no beam or choice. That a tap or a drag picks the right piece and moves it as far as was asked, and that the page stores what landed, is tested. |
-| A landing has just the joints that the rules below give, and is refused only when it has to be. | **Proved,** with which refusal is given. A chosen crossing is the reason only if no order at all would keep both sides' choices. Where held beams go in a crossing's order is tested by examples, and the notices are read back from the page. |
-| A piece that lands clear of others keeps every loop's label, and the same crossings cheat. | **Proved** when all that's held lands clear: each of its loops is still one, with the same sum, and any two of its beams that cross cheat just if they did. That the page's list and count agree is tested. So is a piece that lands clear while another that's held meets something. |
-| Pieces that are put down just as they were picked up change nothing. Three turns, or two mirrors, give back just what was held. | Both are **proved,** the second for turns round one point. That the held pieces keep that point, and that there's no new step of Undo, is tested. |
-| Join changes the joints at just the tapped point. | **Proved,** and that it changes no beam and no other choice, joins all of a crossing, and parts a joint just if every beam there goes straight on. The order of parted beams, the marks, and finding the point under the pointer are tested. |
-| An impossible loop is turned so that each lap ends lower than it began. | **Proved** for every loop in the page's list, after it has been moved to start from its top. That the page puts the ball on one of those, and that the ball laps it, or comes to rest on a possible loop, is tested. |
-| In the side view, separate pieces never touch, and are two steps or more apart wherever they cross. They keep the front view's order whenever sliding them can. | **Proved** for the slides that are chosen: the two steps at every crossing, and that the order is kept if any slides keep it without grazing a broken end. That some slides are always found is checked on every call. Which slides graze, the rule for a tangle, and that the picture has those depths are tested, by reading its faces back and trying every slide on whole cubes. |
-| Removing an earlier drawing takes just that one, and the rest keep their order. Putting it back lists it once. | **Proved** for the saved list of codes. That each bin has its own drawing's code, and what other tabs and a reload then show, is tested. |
-| A link whose code is cut short is refused. | **Proved** for every figure's code, wherever it's cut. That a whole code gives its figure back, that a changed character is caught, and that the page says so and keeps your drawing, is tested. So are older links. |
+The proofs are about the functions that change a figure or judge it. Three gaps apply to every rule:
 
-Everything else is only tested: snapping, the keys, undo, keeping a replaced drawing, landing or
-letting go before another command, the side view's picture, saved files, and what the page shows.
+- **Snapping is only tested.** A rule about a stroke is proved for the stroke once it's on the grid. That
+  can differ from where the pointer went, so tracing old beams can still add new ones (see REVIEWS.md).
+- **The page is only tested.** That means what a tap, a drag or a key picks, the preview, Undo, and all
+  that's shown, stored or saved, including the ball and the side view's picture.
+- **No proof rules out a panic or an endless search.** They also assume that a step on the grid doesn't
+  overflow, which it can't anywhere near the sheet.
 
-The proofs are about calls that return, so none of them rules out a panic or an endless search. They
-assume that a step or a move on the grid doesn't overflow, which it can't anywhere near the sheet.
-The side view's search tries both sides of each broken end that it grazes, so a figure that was built to
-graze dozens could make it slow. Weaves that fill the sheet open in under a second.
+A *piece* is beams that are joined together. It *could be built* if none of its loops is impossible, and
+only then is one of its beams really *nearer* than another. A crossing is *chosen* once it has been tapped.
+
+### Loops and shades
+
+| Rule | What's proved | What isn't |
+|-|-|-|
+| A loop is labeled impossible exactly when its steps along x, y and z don't all add up to zero. | All of it, and that each listed loop keeps to the beams and turns only at joints. | |
+| The list has every loop once, or else says that it's short, and has loops that all the rest are combinations of. | If the figure has an impossible loop, the list has one, even when it's short. | The rest is tested, against trying every walk and by counting loops. That the search finds a way round each loop is checked on every call. |
+| The ball goes round an impossible loop so that each lap ends lower. | Every impossible loop in the list runs in that direction. | That the ball laps it, and comes to rest on a possible loop, is tested. |
+| Faces that point the same way share a shade. | The three directions have three different shades. | Which way each face points is tested against a ray caster. Each direction's faces are one SVG path, with one color. |
+
+### Drawing, tapping, erasing and joining
+
+| Rule | What's proved | What isn't |
+|-|-|-|
+| A stroke adds just the beams that it runs along on the sheet. It never removes a beam, parts a joint or joins beams that crossed. | All of it. | Whether a new beam joins or crosses is tested. |
+| A chosen crossing survives later strokes. | It stays chosen, its beams keep their order, and no new beam covers the front one. | That a new beam passes behind all of them is tested. |
+| At a crossing that nobody has chosen, the nearer beam is in front. | It's so after a stroke, erasing, Join, or a landing on other beams. A tap, a removal or a landing clear of the rest doesn't spoil it. | A figure from a link or from storage is shown as it was saved. |
+| A crossing is said to cheat exactly when it shows the further beam in front. | All of it. | |
+| Drawing over a beam brings it forward, just where the stroke goes straight through. | Where no beam is nearer than another, an old beam that the stroke passed along last is in front, unless the crossing was chosen. No beam overtakes another there unless it, or one joined to it, was drawn over. No crossing becomes chosen. | The rest of the order is tested: against a slow model, and by examples where one beam is nearer. |
+| A stroke that only goes over old beams changes no beam, joint or loop's label, and one Undo gives back the figure. | If the snapped stroke keeps to old beams, then the beams, joints and loops are the same. | Snapping doesn't always keep it to them. Undo is tested. |
+| A stroke gets a notice exactly when it isn't joined at one of its own corners, or is partly off the sheet. | Which strokes get one, and that a closed stroke with no notice makes a loop. | |
+| A tap sends the front beam behind another, and changes no beam, joint or other crossing. | All of it. | |
+| Erasing removes just the beams asked for. The rest keep their joints, and a chosen crossing keeps its order while it's still a crossing. | All of it. | |
+| Join joins all the beams of a crossing, or parts a joint whose beams all go straight on. It changes no beam, and no other joint or choice. | All of it. | The order of the parted beams is tested. |
+
+### Arranging
+
+| Rule | What's proved | What isn't |
+|-|-|-|
+| Moving, turning, mirroring or copying loses no beam. Within the held pieces, and within the resting ones, it parts no joint, joins no beams that crossed and changes no choice. | All of it, for each stage: picking up, moving and landing. A landing also adds no beam or choice. | That just the tapped pieces are held, move as far as was asked and leave nothing behind is tested. |
+| A landing makes just the joints that "Arranging and joining" gives, and is refused only when it has to be. | The function that lands beams makes those joints, refuses only for the reasons given there, and names the right one. | Where held beams go in a crossing's order is tested. |
+| A piece that lands clear of others keeps its loops' labels, and the same crossings cheat. | All of it, when everything that's held lands clear. | It's tested when another held piece meets something. |
+| Pieces that are put down just as they were picked up change nothing. Nor do three turns, or two mirrors. | All of it, if the turns or mirrors are round one point. | That held pieces keep one such point is tested. |
+
+### The side view, earlier drawings and links
+
+| Rule | What's proved | What isn't |
+|-|-|-|
+| In the side view, separate pieces never touch, and are two steps or more apart wherever they cross. | The two steps at every crossing. | That they never touch, even at the broken ends of a gap, is tested. That some way to part them is found is checked on every call. |
+| Separate pieces keep the front view's order there, whenever sliding them toward the eye can. | They do if sliding can keep the order of the whole figure, and stay clear of broken ends. | Which slides touch a broken end is tested. So is the whole order, once any part of the figure is a tangle that no sliding can keep. |
+| Removing an earlier drawing takes just that one, and the rest keep their order. Putting it back lists it once. | All of it, for the saved list. | That it goes back to its old place is tested. |
+| A link gives back its figure, and one whose code is cut short is refused. | A cut code is refused, wherever it's cut. | That a whole code gives back the figure and its choices, and that a changed character is caught, is tested. So are older links. |
+
+Any rule that isn't in these tables is only tested, such as keeping a replaced drawing.
+
+The side view could be slow on a figure that was built so that dozens of pieces graze broken ends. Weaves
+that fill the sheet open in under a second.
 
 ## Drawing over a beam
 
