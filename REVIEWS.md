@@ -57,3 +57,60 @@ These look deliberate, and README.md names all but the first. Each could still s
   (-12, 0), (-10, 0) and so on, has just 12 loops. The page says "At least 12 loops can't exist".
 - **An older link that's damaged can open as another figure.** Penrose's triangle, without the first 16
   characters of its code, opens as "No loops yet", with no warning of damage.
+
+## 2027-01-09, second review, of d405b4b
+
+The code is the same as in the review above, so its two bugs still stand. The notation is the same too.
+Each case starts on a new sheet, and was seen in the released page in Chromium.
+
+**What I tried.** Mostly what that review left. Touch at 390 wide, and the layout at five more sizes. 700
+random moves by finger and keys, with pinches, canceled touches and a second tab drawing in mid-stroke:
+nothing panicked, no pinch or cancel changed the figure, and the tabs always agreed. A frozen tab, Back
+after a link, blocked storage, and 300 earlier drawings. Shortcuts while the help or a menu is open, and
+letting go outside the sheet. A saved rolling picture, a scribble of 3,000 moves, and a loop of 2,268
+steps. All of those worked. Then new strokes and more shapes through the snapping, which is where the
+bugs are. I tried no other browser, and no real touch screen.
+
+### Bugs
+
+A beam reaches 0.29 of a step to each side of its line. In all three, the pointer stays within 0.2 of a
+step of the line, and there's no notice. The rates are from 100 simulated trails with a smooth wobble.
+
+1. **A narrow U vanishes, whole or in part.**
+   - Input: press at (-3, 0). Drag straight to (3, 0), to (3, 1.2) and to (-3, 0.8), and let go. A finger
+     does the same as the mouse.
+   - Right answer: "+x6 +y1 -x6" from (-3, 0), which is what an exact trail gives. SPEC.md says that each
+     rough stroke snaps to the grid and becomes a beam.
+   - What it did: it drew nothing at all, from a stroke of 13 steps. With a wobble of up to a sixth of a
+     step, 45 of 100 trails of this U drew nothing.
+   - A shorter U loses most of itself. Drag exactly from (-3, 0) to (3, 0) and (3, 1), and end at
+     (0.4, 0.8). That should be "+x6 +y1 -x3", and it drew just "+x3".
+   - It spoils drawing over, too. Draw the long U exactly, and "+y5" from (0, -2) across it. The first
+     trail above goes straight through both crossings, along the U, and brings neither forward.
+2. **Going over a jog of one step adds beams beside it, and makes a loop.**
+   - Input: draw "+x2 -z1 +x3" from (-3, 0). Go over it from (-3, 0) to (-1, 0.1), to (0, 0.9) and to
+     (3, 1). That misses each corner by a tenth of a step, or about 7 pixels.
+   - Right answer: nothing changes. The ticket says: "A stroke that only goes over old beams changes no
+     beam, no joint and no loop's label."
+   - What it did: it added "+x3 -z1" from (-1, 0), where the pointer never went, and "No loops yet" became
+     "This loop could exist". One Undo gives the figure back.
+   - On the stairs "+x2 -z1 +x2 -z1 +x2", a wobble of up to a tenth of a step added beams in 38 of 100.
+3. **Going over a loop that was left open closes it.**
+   - Input: draw "+x5 +y5 +z4" from (-3, -2), a triangle with a gap of one step. Go over it from end to
+     end, through (-3, -2), (-2, -2.2), (1, -1.8), (2, -2), (2.2, -1), (1.8, 2), (2, 3), (0.8, 2),
+     (-0.8, 0) and (-2, -1). The pointer never enters the gap.
+   - Right answer: nothing changes, by the same rule of the ticket.
+   - What it did: it filled the gap, and "No loops yet" became "This loop can't exist". One Undo gives the
+     figure back.
+   - On "+x4 +y4 +z3", a wobble of up to a sixth of a step added beams in 48 of 100.
+
+### For the owner to decide
+
+- **A new beam beside an old one can be taken for drawing over it.** On the ticket's cross, drag from
+  (-1.6, 0.8) to (2.4, 0.8). That's 0.17 of a step from the next line, and well clear of the x beam, but
+  it adds nothing and brings x forward. The pull toward beams is deliberate. Should it reach that far?
+- **Notices for removed drawings can't be told apart.** Remove the first earlier drawing three times
+  running. All three notices say "Earlier drawing 1 was removed.", so "Put it back" is a guess.
+- **A tap just after a quick drag can be lost.** With simulated touch, flick a piece with Arrange and tap
+  Copy within 0.6 of a second: nothing happens. It works after 1.5 seconds, or if the finger stops before
+  it lifts. A bare test page lost the tap too, so it comes from Chromium. It's worth trying on a phone.
