@@ -1,0 +1,92 @@
+// What a drag draws on and beside other beams, on the page. Places are in the grid's units.
+import json
+import test_tabs { BrowserTab, css, open_blank_tab }
+import ./driver { in_view, move_along, notices, sheet, shows, stored }
+import ./figure { Figure, Stroke }
+import ./helpers { place }
+import ./paper { Vector }
+import ./sketch { figure_of, stroke }
+
+with test_tabs
+
+type Pointer = mouse | finger
+
+// A page that has these beams, drawn exactly, and nothing to undo.
+fn page_with(strokes: [Stroke], pointer: Pointer = :mouse) -> BrowserTab {
+  tab = open_blank_tab()
+  if pointer == :finger { tab.add_touch_screen() }
+  tab.visit("/")
+  tab.store(:local, "figure", json.encode(figure_of(strokes)))
+  tab.reload()
+  tab
+}
+
+// The pointer is reported four times on its way from each place to the next.
+fn drag_through(tab: BrowserTab, places: [(F64, F64)], pointer: Pointer = :mouse) {
+  corners = places.map(((a, b)) => place(a, b))
+  var trail: List<Vector> = [corners[0]]
+  for i in 1..corners.size {
+    for share in [0.25, 0.5, 0.75, 1.0] { trail.push(corners[i - 1].toward(corners[i], share)) }
+  }
+
+  if pointer == :mouse {
+    move_along(tab, trail[..1])
+    tab.pointer_down()
+    move_along(tab, trail[1..])
+    tab.pointer_up()
+  } else {
+    seen = in_view(tab, trail)
+    tab.finger_down(sheet, seen[0].x, seen[0].y)
+    for at in seen[1..] { tab.finger_move(sheet, at.x, at.y) }
+    tab.finger_up()
+  }
+}
+
+fn expect_sheet(tab: BrowserTab, strokes: [Stroke], headline: Str) {
+  expected = figure_of(strokes)
+  expect stored(tab).looks_like(expected) and shows(tab, expected)
+  expect tab.texts(css("h2")) == [headline] and notices(tab) == []
+}
+
+test "going round a triangle from just past a corner only brings it forward" {
+  set_time_limit(120s)
+  (first, second) = (stroke(-4, -2, "+x6 +y6 +z6"), stroke(4, 2, "-x6 -y6 -z6"))
+  pointer = each(Pointer.all)
+  tab = page_with([first, second], pointer)
+  drag_through(tab, [(-3.4, -2.0), (2.0, -2.0), (2.0, 4.0), (-4.0, -2.0)], pointer)
+  expect_sheet(tab, [second, first], "2 of 2 loops can't exist")
+  tab.click("Undo")
+  expect_sheet(tab, [first, second], "2 of 2 loops can't exist")
+  expect tab.is_disabled("Undo")
+}
+
+const jog = stroke(-3, 0, "+x2 -z1 +x3")
+const over_the_jog = [(-3.0, 0.0), (-1.0, 0.1), (0.0, 0.9), (3.0, 1.0)]
+
+test "going over a jog changes nothing" {
+  tab = page_with([jog])
+  drag_through(tab, over_the_jog)
+  expect_sheet(tab, [jog], "No loops yet")
+  expect tab.is_disabled("Undo")
+}
+
+test "going over a jog brings it forward at a crossing beyond it" {
+  post = stroke(2, -1, "+y4")
+  tab = page_with([jog, post])
+  drag_through(tab, over_the_jog)
+  expect_sheet(tab, [post, jog], "No loops yet")
+}
+
+test "going over an open triangle leaves it open, unless the drag crosses the gap" {
+  open = stroke(-3, -2, "+x5 +y5 +z4")
+  tab = page_with([open])
+  drag_through(tab, [
+    (-3.0, -2.0), (-2.0, -2.2), (1.0, -1.8), (2.0, -2.0), (2.2, -1.0), (1.8, 2.0), (2.0, 3.0),
+    (0.8, 2.0), (-0.8, 0.0), (-2.0, -1.0),
+  ])
+
+  expect_sheet(tab, [open], "No loops yet")
+  expect tab.is_disabled("Undo")
+  drag_through(tab, [(-3.0, -2.0), (2.0, -2.0), (2.0, 3.0), (-3.0, -2.0)])
+  expect_sheet(tab, [stroke(-3, -2, "+x5 +y5 +z5")], "This loop can't exist")
+}
