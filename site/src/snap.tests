@@ -1,6 +1,8 @@
 import math { pi }
+import random
 import ./census { take_census }
-import ./helpers { Near, RunLength }
+import ./helpers { Near, RunLength, Scribble, scribbled }
+import ./model { pieces_of }
 import ./sketch { figure_of, stroke }
 
 fn traced(neat: Stroke) -> List<Vector> { neat.points().map(position) }
@@ -110,4 +112,72 @@ test "any trail can be snapped, and never doubles back" (trail: List<(i8, i8)>) 
   snapped =
     snap([Vector {}] + trail.map(((x, y)) => Vector { x: F64(x), y: F64(y) } * 3.0), Figure())
   for i in 1..snapped.steps.size { expect snapped.steps[i] != snapped.steps[i - 1].opposite() }
+}
+
+type Strokes = List<Scribble> where 1 <= it.size <= 4
+
+test "a drag that follows old beams goes over just those, wherever it starts and stops" (
+  strokes: Strokes,
+  seed: u16,
+) {
+  figure = scribbled(strokes)
+  var rng = random.new(Int(seed))
+  for start in figure.points().keys().first_items(8) {
+    var way = Stroke { start }, trail: List<Vector> = [position(start) + shake(edit rng)]
+    for _ in 0..rng.below(14) + 1 {
+      way.steps.push(any_arm(figure, way.end(), edit rng))
+      trail.push(position(way.end()) + shake(edit rng))
+    }
+
+    (first, last) =
+      (part_way_from(start, figure, edit rng), part_way_from(way.end(), figure, edit rng))
+    expect snap([first] + trail + [last], figure) == without_backtracking(way)
+  }
+}
+
+fn any_arm(figure: Figure, point: Point, edit rng: random.Rng) -> Heading {
+  arms = Heading.all.filter(arm => figure.has_arm(point, arm))
+  arms[rng.below(arms.size)]
+}
+
+// A position on a beam that's nearer to this point than to any other.
+fn part_way_from(point: Point, figure: Figure, edit rng: random.Rng) -> Vector {
+  position(point) + stride(any_arm(figure, point, edit rng)) * (0.49 * rng.float())
+}
+
+// An offset of up to a quarter of a step, and often all of that.
+fn shake(edit rng: random.Rng) -> Vector {
+  angle = 2.0 * pi * rng.float()
+  Vector { x: angle.cos(), y: angle.sin() } * min(0.25, 0.4 * rng.float()) * step_length
+}
+
+// Whether a straight move keeps within a quarter of a step of beams, measured the slow way.
+fn keeps_to(figure: Figure, from: Vector, to: Vector) -> Bool {
+  List.filled_by(41, i => from.toward(to, F64(i) / 40.0)).all(at => {
+    figure.struts.keys().any(strut => {
+      (foot, head) = (position(strut.foot), position(strut.head()))
+      share = (at - foot).dot(head - foot) / step_length / step_length
+      at.distance_to(foot.toward(head, share.clamp(0.0, 1.0))) <= 0.25 * step_length
+    })
+  })
+}
+
+test "a drag that wanders anywhere near old beams changes no beam or joint" (
+  strokes: Strokes,
+  seed: u16,
+) {
+  figure = scribbled(strokes)
+  start = figure.points().keys().first() else return
+  var rng = random.new(Int(seed)), trail: List<Vector> = [position(start)]
+  for _ in 0..150 {
+    at = trail[trail.size - 1]
+    next = at + shake(edit rng) * 5.0
+    if keeps_to(figure, at, next) { trail.push(next) }
+  }
+
+  for from in 0..trail.size by 4 {
+    var after = copy figure
+    after.draw(snap(trail[from..], figure))
+    expect after.struts == figure.struts and pieces_of(after) == pieces_of(figure)
+  }
 }
