@@ -15,6 +15,19 @@ pub fn Stroke.points(self) -> List<Point> { @start.walk(@steps) }
 
 pub fn Stroke.end(self) -> Point { @points()[@steps.size] }
 
+// Going back over the last step takes it away, so an overshoot can be put right.
+pub fn Stroke.add_step(edit self, heading: Heading) {
+  claim every end: Point {
+    if old @is_at(old @steps.size, end) {
+      @is_at(@steps.size, end.step(heading)) and every strut: Strut {
+        if @runs_along(strut) { old @runs_along(strut) or strut == Strut.leaving(end, heading) }
+      }
+    }
+  }
+
+  if @steps.last() == heading.opposite() { @steps.pop() } else { @steps.push(heading) }
+}
+
 // A stroke that comes back to its start has a step before its first, and one after its last.
 fn Stroke.step_at(self, i: Int) -> Heading? {
   if 0 <= i < @steps.size { return @steps[i] }
@@ -32,7 +45,7 @@ pub fn Stroke.leaves_the_sheet(self) -> Bool {
 }
 
 // Whether a step of the stroke goes from one end of a strut to the other.
-spec fn Stroke.runs_along(self, strut: Strut) -> Bool {
+pub spec fn Stroke.runs_along(self, strut: Strut) -> Bool {
   any i in 0..@steps.size { @steps_along(i, strut) }
 }
 
@@ -66,7 +79,7 @@ spec fn Stroke.passes_along(self, point: Point, axis: Axis) -> Bool {
 }
 
 // Whether the stroke is at a point after some number of steps.
-spec fn Stroke.is_at(self, count: Int, point: Point) -> Bool {
+pub spec fn Stroke.is_at(self, count: Int, point: Point) -> Bool {
   require 0 <= count <= @steps.size
 
   point.a == @start.a + @steps[..count].sum(step => step.dx - step.dz)

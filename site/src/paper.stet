@@ -29,6 +29,19 @@ pub fn position(point: Point) -> Vector { step_a * F64(point.a) + step_b * F64(p
 // One step on the page.
 pub fn stride(heading: Heading) -> Vector { position(Point {}.step(heading)) }
 
+// A pointer that's within a quarter of a step of a line is following it. The little extra is for
+// rounding.
+pub const close = 0.251 * step_length
+
+// How far a position is from an arm that starts at the origin.
+pub fn gap(offset: Vector, arm: Heading) -> F64 {
+  if offset.dot(stride(arm)) < 0.0 {
+    offset.length()
+  } else {
+    offset.cross(stride(arm)).abs() / step_length
+  }
+}
+
 // The four points of the grid that surround a position, with the nearest first.
 pub fn points_near(at: Vector) -> List<Point> {
   area = step_a.cross(step_b)

@@ -1,7 +1,7 @@
 // What's under the pointer.
 import ./figure { Figure, Stroke }
 import ./grid { Heading, Point, Strut }
-import ./paper { Vector, points_near, position, step_length, stride }
+import ./paper { Vector, gap, points_near, position, step_length }
 
 // A little more than half of a beam's width.
 const beam_reach = 0.33 * step_length
@@ -26,15 +26,6 @@ pub fn beam_at(figure: Figure, at: Vector) -> List<Strut> {
   arm = arms.min_by(arm => (-Int(figure.stack(point).level(arm.axis)), gap(offset, arm)))
     else return []
   figure.beam_through(Strut.leaving(point, arm))
-}
-
-// How far a position is from an arm that starts at the origin.
-fn gap(offset: Vector, arm: Heading) -> F64 {
-  if offset.dot(stride(arm)) < 0.0 {
-    offset.length()
-  } else {
-    offset.cross(stride(arm)).abs() / step_length
-  }
 }
 
 // The struts of every beam that the eraser passes over. A fast drag has few events, so this looks

@@ -4,6 +4,7 @@ import ./figure { Figure, Stroke }
 import ./grid { Axis, Heading, Point }
 import ./paper { Vector, points_near, position, step_length, stride }
 import ./runs { Run, runs_of }
+import ./tracing { way_along_beams }
 
 // The end of a stroke is drawn to a beam that's this near.
 const pull = 0.7 * step_length
@@ -19,6 +20,7 @@ fn nearest_where(at: Vector, is_taken: fn(Point) -> Bool) -> Point? {
 
 // The trail has at least one position.
 pub fn snap(trail: [Vector], figure: Figure) -> Stroke {
+  if way_along_beams(trail, figure) is some(way) { return way }
   (start, end) = (trail[0], trail[trail.size - 1])
   runs = runs_of(trail)
   last = runs.last() else return Stroke { start: anchor(start, figure) }
@@ -107,16 +109,9 @@ pub fn without_backtracking(path: Stroke) -> Stroke {
   stroke
 }
 
-// Going back over the last step takes it away, so an overshoot can be put right.
 fn go(edit stroke: Stroke, heading: Heading, count: Int) {
   step = if count < 0 { heading.opposite() } else { heading }
-  for _ in 0..count.abs() {
-    if stroke.steps.last() == step.opposite() {
-      stroke.steps.pop()
-    } else {
-      stroke.steps.push(step)
-    }
-  }
+  for _ in 0..count.abs() { stroke.add_step(step) }
 }
 
 fn whole(number: F64) -> Int {

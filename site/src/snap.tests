@@ -151,13 +151,15 @@ fn shake(edit rng: random.Rng) -> Vector {
   Vector { x: angle.cos(), y: angle.sin() } * min(0.25, 0.4 * rng.float()) * step_length
 }
 
-// Whether a straight move keeps within a quarter of a step of beams, measured the slow way.
+// Whether a straight move keeps within a quarter of a step of beams, measured the slow way. Each
+// look leaves room for the move to stray before the next.
 fn keeps_to(figure: Figure, from: Vector, to: Vector) -> Bool {
-  List.filled_by(41, i => from.toward(to, F64(i) / 40.0)).all(at => {
+  limit = 0.25 * step_length - from.distance_to(to) / 200.0
+  List.filled_by(101, i => from.toward(to, F64(i) / 100.0)).all(at => {
     figure.struts.keys().any(strut => {
       (foot, head) = (position(strut.foot), position(strut.head()))
       share = (at - foot).dot(head - foot) / step_length / step_length
-      at.distance_to(foot.toward(head, share.clamp(0.0, 1.0))) <= 0.25 * step_length
+      at.distance_to(foot.toward(head, share.clamp(0.0, 1.0))) <= limit
     })
   })
 }
