@@ -29,6 +29,10 @@ fn drag_through(tab: BrowserTab, places: [(F64, F64)], pointer: Pointer = :mouse
     for share in [0.25, 0.5, 0.75, 1.0] { trail.push(corners[i - 1].toward(corners[i], share)) }
   }
 
+  drag_along(tab, trail, pointer)
+}
+
+fn drag_along(tab: BrowserTab, trail: [Vector], pointer: Pointer) {
   if pointer == :mouse {
     move_along(tab, trail[..1])
     tab.pointer_down()
@@ -89,4 +93,17 @@ test "going over an open triangle leaves it open, unless the drag crosses the ga
   expect tab.is_disabled("Undo")
   drag_through(tab, [(-3.0, -2.0), (2.0, -2.0), (2.0, 3.0), (-3.0, -2.0)])
   expect_sheet(tab, [stroke(-3, -2, "+x5 +y5 +z5")], "This loop can't exist")
+}
+
+// Here the corner is within the few pixels that a press can move and still be a tap.
+test "a drag that rounds a corner as it sets off is still following the beams" {
+  set_time_limit(120s)
+  (pointer, lead_in) = each((Pointer.mouse, 0.45), (Pointer.finger, 0.9))
+  hooked = stroke(-3, -1, "+y1 +x2 -z1 +x3")
+  tab = page_with([hooked], pointer)
+  tab.resize(390, 800)
+  while tab.is_enabled("Zoom out") { tab.click("Zoom out") }
+  places = [(-3.0, -lead_in), (-3.0, 0.0), (-1.0, 0.1), (0.0, 0.9), (3.0, 1.0)]
+  drag_along(tab, places.map(((a, b)) => place(a, b)), pointer)
+  expect_sheet(tab, [hooked], "No loops yet")
 }
