@@ -15,9 +15,11 @@ import ./wording { shortfalls }
 pub type Tool = brush | eraser | arranger | joiner
 
 // An abandoned gesture is idle, even though its pointer may still be down. The keys' pen is on the
-// grid already, so its path is never snapped.
+// grid already, so its path is never snapped. The brush is poised while its press may still be a
+// tap.
 type Gesture =
   | idle
+  | poised(pointer: Int, trail: List<Vector>)
   | drawing(trail: List<Vector>)
   | erasing(last: Vector, struts: Set<Strut>)
   | stepping(path: Stroke)
@@ -36,13 +38,13 @@ pub var hover: Vector? = none
 pub live is_idle = @gesture == :idle
 
 pub live trail: List<Vector> = match @gesture {
-  :drawing(so_far) => so_far
+  :poised(_, so_far) | :drawing(so_far) => so_far
   :stepping(path) => path.points().map(position)
   else => []
 }
 
 live draft: Stroke? = match @gesture {
-  :drawing(so_far) if so_far.size > 1 => snap(so_far, studio.figure)
+  :drawing(so_far) => snap(so_far, studio.figure)
   :stepping(path) if @tool == :brush and not path.steps.is_empty() => without_backtracking(path)
   else => none
 }
@@ -78,17 +80,24 @@ pub fn press(event: PointerEvent) {
     carry_to(Point {})
     @gesture = :panning
   } else {
-    begin(camera.under(event))
+    begin(event.id, camera.under(event))
   }
 }
 
 pub fn move(event: PointerEvent) {
   if @pointers.count() == 0 and not event.touch { point_at(camera.under(event)) }
-  motion = @pointers.move(event) else return
+  motion = @pointers.move(event) else return creep(event)
   match @gesture {
     :panning => camera.follow(motion, event)
     :turning => peek.drag(Vector { x: motion.dx, y: motion.dy })
     else => drag_to(camera.under(event))
+  }
+}
+
+// A stroke can turn a corner within the few pixels that a tap is allowed.
+fn creep(event: PointerEvent) {
+  if @gesture is :poised(pointer, so_far) and pointer == event.id {
+    @gesture = :poised(pointer, so_far + [camera.under(event)])
   }
 }
 
@@ -101,11 +110,11 @@ pub fn lift(event: PointerEvent) {
 
 pub fn point_at(at: Vector) { @hover = at }
 
-fn begin(at: Vector) {
+fn begin(pointer: Int, at: Vector) {
   if not peek.is_on { peek.stop() }  // A press doesn't wait for the figure to finish turning back.
   @gesture = match @tool {
     _ if peek.is_on => :turning
-    :brush => :drawing([at])
+    :brush => :poised(pointer, [at])
     :eraser => :erasing(at, Set.of(beam_at(studio.figure, at)))
     :arranger | :joiner => :pressing(at)
   }
@@ -122,7 +131,7 @@ pub fn start_carrying() {
 fn drag_to(at: Vector) {
   start_carrying()
   @gesture = match @gesture {
-    :drawing(so_far) => :drawing(so_far + [at])
+    :poised(_, so_far) | :drawing(so_far) => :drawing(so_far + [at])
     :erasing(last, struts) =>
       :erasing(at, Set.of(struts.keys() + beams_along(studio.figure, last, at)))
     :carrying(start, _) => return carry_to(points_near(at - start)[0])
@@ -156,7 +165,7 @@ pub fn step_pen(heading: Heading) {
 
 pub fn finish(at: Vector, is_tap: Bool) {
   match (@tool, @gesture) {
-    (:brush, :drawing(_) | :stepping(_)) if is_tap => flip_at(at)
+    (:brush, :poised(_, _) | :drawing(_) | :stepping(_)) if is_tap => flip_at(at)
     (:brush | :eraser, _) => keep_preview()
     (:arranger, :pressing(_)) if is_tap => arranging.tap(at)
     (:joiner, :pressing(_)) if is_tap => join_or_part_at(at)
