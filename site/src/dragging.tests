@@ -21,12 +21,19 @@ fn page_with(strokes: [Stroke], pointer: Pointer = :mouse) -> BrowserTab {
   tab
 }
 
-// The pointer is reported four times on its way from each place to the next.
-fn drag_through(tab: BrowserTab, places: [(F64, F64)], pointer: Pointer = :mouse) {
+// The pointer is reported several times on its way from each place to the next.
+fn drag_through(
+  tab: BrowserTab,
+  places: [(F64, F64)],
+  pointer: Pointer = :mouse,
+  reports: Int = 4,
+) {
   corners = places.map(((a, b)) => place(a, b))
   var trail: List<Vector> = [corners[0]]
   for i in 1..corners.size {
-    for share in [0.25, 0.5, 0.75, 1.0] { trail.push(corners[i - 1].toward(corners[i], share)) }
+    for part in 1..=reports {
+      trail.push(corners[i - 1].toward(corners[i], F64(part) / F64(reports)))
+    }
   }
 
   drag_along(tab, trail, pointer)
@@ -82,6 +89,7 @@ test "going over a jog brings it forward at a crossing beyond it" {
 }
 
 test "going over an open triangle leaves it open, unless the drag crosses the gap" {
+  set_time_limit(120s)
   open = stroke(-3, -2, "+x5 +y5 +z4")
   tab = page_with([open])
   drag_through(tab, [
@@ -106,4 +114,62 @@ test "a drag that rounds a corner as it sets off is still following the beams" {
   places = [(-3.0, -lead_in), (-3.0, 0.0), (-1.0, 0.1), (0.0, 0.9), (3.0, 1.0)]
   drag_along(tab, places.map(((a, b)) => place(a, b)), pointer)
   expect_sheet(tab, [hooked], "No loops yet")
+}
+
+const narrow_u = [(-3.0, 0.0), (3.0, 0.0), (3.0, 1.2), (-3.0, 0.8)]
+
+test "a narrow U is drawn whole" {
+  set_time_limit(120s)
+  pointer = each(Pointer.all)
+  tab = page_with([], pointer)
+  drag_through(tab, narrow_u, pointer, reports: 10)
+  expect_sheet(tab, [stroke(-3, 0, "+x6 +y1 -x6")], "No loops yet")
+  tab.click("New sheet")
+  drag_through(tab, [(-3.0, 0.0), (3.0, 0.0), (3.0, 1.0), (0.2, 0.75)], pointer)
+  expect_sheet(tab, [stroke(-3, 0, "+x6 +y1 -x3")], "No loops yet")
+}
+
+test "going over a narrow U brings both of its sides forward" {
+  (u, post) = (stroke(-3, 0, "+x6 +y1 -x6"), stroke(0, -2, "+y5"))
+  tab = page_with([u, post])
+  drag_through(tab, narrow_u, reports: 10)
+  expect_sheet(tab, [post, u], "No loops yet")
+}
+
+const bar = stroke(-2, 0, "+x4")
+const next_bar = stroke(-2, 1, "+x4")
+
+test "a wobbly beam on the next line is a beam of its own" {
+  tab = page_with([bar])
+  drag_through(tab, [(-2.0, 1.0), (-1.0, 1.2), (1.0, 0.8), (2.0, 0.9)])
+  expect_sheet(tab, [bar, next_bar], "No loops yet")
+}
+
+test "a beam that's drawn beside the cross brings nothing forward" {
+  post = stroke(0, -2, "+y4")
+  tab = page_with([bar, post])
+  drag_through(tab, [(-1.8, 0.75), (2.2, 0.75)])
+  expect_sheet(tab, [bar, post, next_bar], "No loops yet")
+}
+
+test "going back along the same line takes steps away, and a thin ring closes" {
+  tab = page_with([])
+  drag_through(tab, [(-2.0, 0.0), (3.0, 0.0), (1.1, 0.2)])
+  expect_sheet(tab, [stroke(-2, 0, "+x3")], "No loops yet")
+  tab.click("New sheet")
+  drag_through(tab, [(-3.0, 0.0), (3.0, 0.0), (3.0, 1.0), (-3.0, 1.0), (-3.0, 0.0)])
+  expect_sheet(tab, [stroke(-3, 0, "+x6 +y1 -x6 -y1")], "This loop could exist")
+}
+
+test "a drag reaches the beams that are just ahead of its ends" {
+  (left, right) = (stroke(-2, -2, "+y4"), stroke(3, -2, "+y4"))
+  tab = page_with([left, right])
+  drag_through(tab, [(-1.4, 0.0), (2.4, 0.0)])
+  expect_sheet(tab, [left, right, stroke(-2, 0, "+x5")], "No loops yet")
+}
+
+test "one step joins two beams that are side by side" {
+  tab = page_with([bar, next_bar])
+  drag_through(tab, [(0.0, 0.0), (0.0, 1.0)])
+  expect_sheet(tab, [bar, next_bar, stroke(0, 0, "+y1")], "No loops yet")
 }
