@@ -1,7 +1,8 @@
 import math { pi }
 import random
 import ./census { take_census }
-import ./helpers { Near, RunLength, Scribble, scribbled }
+import ./grid { Strut }
+import ./helpers { Near, RunLength, Scribble, place, scribbled }
 import ./model { pieces_of }
 import ./sketch { figure_of, stroke }
 
@@ -181,5 +182,101 @@ test "a drag that wanders anywhere near old beams changes no beam or joint" (
     var after = copy figure
     after.draw(snap(trail[from..], figure))
     expect after.struts == figure.struts and pieces_of(after) == pieces_of(figure)
+  }
+}
+
+// A hand's version of a stroke, each side of which keeps within a quarter of a step of its line. It
+// wobbles about once a step, and the pointer is reported up to twelve times in between.
+fn steadily(neat: Stroke, edit rng: random.Rng) -> List<Vector> {
+  corners = neat.points().map(point => position(point) + shake(edit rng))
+  reports = rng.below(12) + 1
+  var trail: List<Vector> = [corners[0]]
+  for i in 1..corners.size {
+    for part in 1..=reports {
+      trail.push(corners[i - 1].toward(corners[i], F64(part) / F64(reports)))
+    }
+  }
+
+  trail
+}
+
+// What comes before or after a side: a run that leaves its line, and then perhaps one alongside it.
+data Detour { turn: Bend, length: RunLength, alongside: Near }
+type Bend = Int where -2 <= it <= 2 and it != 0
+
+// The steps of a detour that follows a side with this heading.
+fn Detour.steps(self, heading: Heading) -> List<Heading> {
+  List.filled(@length, heading.turned(@turn)) + List.filled(max(@alongside, 0) * 2, heading)
+}
+
+test "a steady side between old beams stays on its line, and so does an end that's on it" (
+  heading: Heading,
+  length: RunLength,
+  before: Detour?,
+  after: Detour?,
+  seed: u16,
+) {
+  beside = figure_of([-1, 1].map(turn => Stroke {
+    start: Point {}.step(heading.turned(turn)).step(heading, -9),
+    steps: List.filled(22, heading),
+  }))
+
+  lead_in = before.map(detour => detour.steps(heading).reversed()) else []
+  lead_out = after.map(detour => detour.steps(heading)) else []
+  neat = Stroke {
+    start: Point {}.minus(Stroke { start: Point {}, steps: lead_in }.end()),
+    steps: lead_in + List.filled(length + 2, heading) + lead_out,
+  }
+
+  var rng = random.new(Int(seed))
+  snapped = snap(steadily(neat, edit rng), beside)
+  expect figure_of([snapped]).struts.has(Strut.leaving(Point {}.step(heading), heading))
+  if before is none { expect snapped.start == neat.start }
+  if after is none { expect snapped.end() == neat.end() }
+}
+
+test "a stroke that winds to and fro keeps each steady side on its own line" (
+  heading: Heading,
+  is_clockwise: Bool,
+  first: RunLength,
+  bends: List<(Bool, RunLength)>,
+  seed: u16,
+) {
+  var neat = Stroke { start: Point {}, steps: List.filled(first + 2, heading) }
+  var middles: List<Strut> = [Strut.leaving(Point {}.step(heading), heading)], course = heading
+  for (is_sharp, length) in bends.first_items(3) {
+    neat.steps.push(
+      heading.turned((if is_sharp { 2 } else { 1 }) * (if is_clockwise { 1 } else { -1 }))
+    )
+    course = course.opposite()
+    middles.push(Strut.leaving(neat.end().step(course), course))
+    neat.steps.grow_by(length + 2, course)
+  }
+
+  var rng = random.new(Int(seed))
+  snapped = snap(steadily(neat, edit rng), Figure())
+  expect middles.all(strut => figure_of([snapped]).struts.has(strut))
+  expect snapped.start == neat.start and snapped.end() == neat.end()
+}
+
+test "a side of just two steps, at the very edge of its line, isn't pulled across" {
+  (heading, turn) = (each(Heading.all), each(-1, 1))
+  own = Stroke { start: Point {}, steps: [heading, heading] }
+  beside = Stroke {
+    start: Point {}.step(heading.turned(turn)).step(heading, -3),
+    steps: List.filled(8, heading),
+  }
+
+  across = stride(heading.turned(turn)) + stride(heading.turned(2 * turn))
+  offset = across * (0.25 * step_length / across.length()) + stride(heading) * 0.4
+  trail = traced(own).map(at => at + offset)
+  expect snap(trail, figure_of([beside])) == own
+}
+
+test "a stroke that has no steady side is still drawn to the beam beside it" {
+  bar = stroke(-3, 0, "+x8")
+  for (from, to) in [(0.6, 0.6), (0.0, 0.8), (-0.65, 0.3)] {
+    expect snap([place(-3.0 + from / 2.0, from), place(5.0 + to / 2.0, to)], figure_of([bar]))
+      == bar
   }
 }
