@@ -1,5 +1,5 @@
 // Where the grid lies on the page, in SVG's units, with y pointing down.
-import ./grid { Heading, Point }
+import ./grid { Axis, Heading, Point }
 
 pub data Vector { x: F64 = 0.0, y: F64 = 0.0 }
 pub Vector is vector
@@ -27,7 +27,9 @@ fn at_angle(degrees: F64) -> Vector {
 pub fn position(point: Point) -> Vector { step_a * F64(point.a) + step_b * F64(point.b) }
 
 // One step on the page.
-pub fn stride(heading: Heading) -> Vector { position(Point {}.step(heading)) }
+pub fn stride(heading: Heading) -> Vector { strides[Int(heading)] }
+
+const strides = Heading.all.map(heading => position(Point {}.step(heading)))
 
 // A pointer that's within a quarter of a step of a line is following it. The little extra is for
 // rounding.
@@ -40,6 +42,24 @@ pub fn gap(offset: Vector, arm: Heading) -> F64 {
   } else {
     offset.cross(stride(arm)).abs() / step_length
   }
+}
+
+// How many steps a position is from the origin, in the direction of a heading.
+pub fn along(at: Vector, heading: Heading) -> F64 {
+  at.dot(stride(heading)) / step_length / step_length
+}
+
+pub const row_spacing = step_length * 0.75.sqrt()
+
+// The ruled lines along an axis are numbered, and this says where a position is among them.
+pub fn row(at: Vector, axis: Axis) -> F64 {
+  stride(axis.uphill()).cross(at) / step_length / row_spacing
+}
+
+pub fn line_near(at: Vector, axis: Axis) -> Int { whole(row(at, axis)) }
+
+pub fn whole(number: F64) -> Int {
+  number.round().to_int() else panic("a position isn't finite")
 }
 
 // The four points of the grid that surround a position, with the nearest first.

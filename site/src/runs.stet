@@ -1,6 +1,7 @@
 // Cuts the trail of a pointer into straight runs, each along one of the six headings.
 import ./grid { Heading }
 import ./paper { Vector, step_length, stride }
+import ./sides { Side }
 
 const spacing = step_length / 5.0
 
@@ -10,13 +11,28 @@ const turn_cost = 0.9
 // A run that's shorter than this is a hook or a wobble.
 const min_run_length = 0.55 * step_length
 
-pub data Run { heading: Heading, samples: List<Vector> }
+// A run has a `line` if it's a steady side that has to be kept there.
+pub data Run { heading: Heading, samples: List<Vector>, line: Int? = none }
 
 pub fn Run.end(self) -> Vector { @samples[@samples.size - 1] }
 
 fn Run.length(self) -> F64 { (@end() - @samples[0]).dot(stride(@heading)) / step_length }
 
-pub fn runs_of(trail: [Vector]) -> List<Run> {
+pub fn runs_of(trail: [Vector]) -> List<Run> { merged(without_rounded_corners(cut(trail))) }
+
+// The same, but each of these sides is a run of its own. They were found among these samples.
+pub fn runs_keeping(sides: [Side], samples: [Vector]) -> List<Run> {
+  var runs = List<Run>(), done = 0
+  for side in sides.sorted_by(side => side.first) {
+    if done < side.first { runs += cut(samples[done..=side.first]) }
+    runs.push(Run { heading: side.heading, samples: samples[side.first..=side.last], line: side.line })
+    done = side.last
+  }
+
+  merged(without_rounded_corners(runs + cut(samples[done..])))
+}
+
+fn cut(trail: [Vector]) -> List<Run> {
   samples = evenly_spaced(trail)
   var runs = List<Run>()
   for i, heading in best_headings(samples) {
@@ -25,7 +41,7 @@ pub fn runs_of(trail: [Vector]) -> List<Run> {
   }
 
   runs.retain(run => run.length() >= min_run_length)
-  merged(without_rounded_corners(runs))
+  runs
 }
 
 // This makes the result the same however fast the pointer moved, and smooths out a tremor.
@@ -89,12 +105,13 @@ fn rounds_corner(before: Run, run: Run, after: Run) -> Bool {
     turn => before.heading.turned(turn) == run.heading and run.heading.turned(turn) == after.heading
   )
   is_between
+    and run.line is none
     and run.length() < 0.45 * min(before.length(), after.length())
     and run.length() < 1.7 * step_length
 }
 
 fn merged(runs: [Run]) -> List<Run> {
   runs
-    .chunks_by(run => run.heading)
-    .map(same => Run { heading: same[0].heading, samples: same.flat_map(run => run.samples) })
+    .chunks_by(run => (run.heading, run.line))
+    .map(same => Run { ..same[0], samples: same.flat_map(run => run.samples) })
 }
