@@ -1,5 +1,5 @@
 import test_tabs { BrowserTab, css, open_blank_tab }
-import ./driver { sheet }
+import ./driver { open_example, sheet }
 import ./link
 import ./sketch { figure_of, stroke }
 
@@ -35,4 +35,48 @@ test "a link, and Show all, leave the beams and the label in view" {
   for _ in 0..2 { tab.click("Zoom in") }
   tab.click("Show all")
   expect_all_in_view(tab)
+}
+
+// As wide as the sheet, as tall as it, and two loops at opposite borders.
+const far_flung = [
+  figure_of([stroke(0, -19, "+y38 -z1 -y38 +z1")]),
+  figure_of([stroke(-19, -19, "-z38 +x1 +z38 -x1")]),
+  figure_of([stroke(-20, -20, "+x2 +y2 +z2"), stroke(0, 18, "+x2 +y2 +z2")]),
+  figure_of([border]),
+]
+
+test "Show all leaves everything in view on any screen, with any tool and any loop's label" {
+  set_time_limit(120s)
+  figure = each(far_flung)
+  tab = opened_at(1280, 800, figure)
+  for (width, height) in [
+    (320, 568), (667, 375), (700, 490), (820, 1180), (900, 900), (1920, 1080),
+  ] {
+    tab.resize(width, height)
+    for tool in ["Draw", "Arrange"] {
+      tab.click(tool)
+      tab.click("Show all")
+      for name in tab.texts(css(".loops .name")) {
+        tab.click(css(".loops .name", text: name))
+        expect_all_in_view(tab)
+      }
+    }
+  }
+}
+
+test "an earlier drawing opens in view, and so does a reload" {
+  set_time_limit(120s)
+  (width, height) = each((1366, 650), (390, 800))
+  tab = opened_at(width, height, figure_of([border]))
+  tab.click("New sheet")
+  tab.click("Arrange")
+  open_example(tab, "Earlier drawing 1")
+  expect_all_in_view(tab)
+  tab.reload()
+  expect_all_in_view(tab)
+}
+
+test "the label doesn't hide the corner that it stands by, however far out the view is" {
+  tab = opened_at(390, 800, figure_of([border]))
+  expect not tab.bounding_box(css(".tag")).overlaps(tab.bounding_box(css(".beams")))
 }
