@@ -1,5 +1,5 @@
 import test_tabs { BrowserTab, css, open_blank_tab }
-import ./driver { open_example, sheet }
+import ./driver { numbers_in, open_example, sheet }
 import ./link
 import ./sketch { figure_of, stroke }
 
@@ -49,6 +49,7 @@ test "Show all leaves everything in view on any screen, with any tool and any lo
   set_time_limit(120s)
   figure = each(far_flung)
   tab = opened_at(1280, 800, figure)
+  tab.click(css(".toast-dismiss"))  // The link's own notice is over the list of loops.
   for (width, height) in [
     (320, 568), (667, 375), (700, 490), (820, 1180), (900, 900), (1920, 1080),
   ] {
@@ -79,4 +80,14 @@ test "an earlier drawing opens in view, and so does a reload" {
 test "the label doesn't hide the corner that it stands by, however far out the view is" {
   tab = opened_at(390, 800, figure_of([border]))
   expect not tab.bounding_box(css(".tag")).overlaps(tab.bounding_box(css(".beams")))
+}
+
+test "a figure as large as the sheet can be moved without a jump in size, and shown again" {
+  tab = opened_at(390, 800, figure_of([border]))
+  fitted = numbers_in(tab, ".world", "transform")
+  tab.scroll_by(sheet, 200.0, 0.0)
+  moved = numbers_in(tab, ".world", "transform")
+  expect moved[0] < fitted[0] and moved[2] == fitted[2] and tab.is_enabled("Show all")
+  tab.click("Show all")
+  expect numbers_in(tab, ".world", "transform") == fitted
 }

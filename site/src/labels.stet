@@ -1,5 +1,6 @@
 // The marks on the sheet that pick out the loop that's being followed.
 import ./camera
+import ./framing { label_distance, label_size }
 import ./loops { Loop }
 import ./paper { polygon, position }
 import ./picture { clear_spot_beside }
@@ -13,14 +14,16 @@ pub view Halo(found: Loop) {
 
 // It stands beside the loop, and is the same size at any zoom.
 pub view Tag(found: Loop) {
-  live at = clear_spot_beside(found, studio.figure)
+  live spot = clear_spot_beside(found, studio.figure)
+  live scale = camera.placement.scale
+  live at = @spot.at(label_distance(@scale) / @scale)
 
   <g
     class="tag"
     class.impossible={found.is_impossible()}
-    transform="translate({@at.svg()}) scale({1.0 / camera.placement.scale})"
+    transform="translate({@at.svg()}) scale({1.0 / @scale})"
   >
-    <rect x="-62" y="-13" width="124" height="26" rx="13"/>
+    <rect x={-label_size.x / 2.0} y={-label_size.y / 2.0} width={label_size.x} height={label_size.y} rx="13"/>
     <text y="4.5">"{verdict(found)} loop"</text>
   </g>
 }

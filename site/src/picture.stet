@@ -1,6 +1,7 @@
 // A figure as SVG paths. The page and the saved file both draw these.
 import ./facets { cubes_per_step, visible_facets }
 import ./figure { Figure }
+import ./framing { label_offset }
 import ./grid { Axis, Heading, Point, sheet_radius }
 import ./loops { Loop }
 import ./outline { outlines }
@@ -32,12 +33,15 @@ pub fn bounds_of(figure: Figure) -> Bounds? {
     .flat_map(strut => [position(strut.foot), position(strut.head())]))
 }
 
-// A place for a label, just above or below a point of a loop. It's the lowest one that's clear of
-// every beam, if any is.
-pub fn clear_spot_beside(found: Loop, figure: Figure) -> Vector {
-  offset = Vector { y: 64.0 }
-  spots = found.points().flat_map(point => [position(point) + offset, position(point) - offset])
-  spots.min_by(spot => (not is_clear(spot, figure), -spot.y)) else panic("a loop has no points")
+// A place for a label, which is below a point if `side` is 1, and above it if that's -1.
+pub data Spot { point: Point, side: F64 }
+
+pub fn Spot.at(self, distance: F64) -> Vector { position(@point) + Vector { y: @side * distance } }
+
+// The lowest spot by a loop that's clear of every beam, if any is.
+pub fn clear_spot_beside(found: Loop, figure: Figure) -> Spot {
+  spots = found.points().flat_map(point => [Spot { point, side: 1.0 }, Spot { point, side: -1.0 }])
+  spots.min_by(spot => (not is_clear(spot.at(label_offset), figure), -spot.at(label_offset).y)) else panic("a loop has no points")
 }
 
 fn is_clear(spot: Vector, figure: Figure) -> Bool {
