@@ -13,7 +13,8 @@ It's written in Stet, whose pages are experimental. It has only been tried in Ch
 ## Using it
 
 - **Drag** to draw. Bring a stroke back to its start to close a loop.
-- **Draw over a beam** to bring it forward at the crossings that you go through.
+- **Draw over a beam** to bring it forward at the crossings that you go through. Going back takes a
+  stroke's steps away, so rubbing to and fro may bring nothing forward.
 - **Tap a crossing** to change which beam is in front.
 - **Arrange** picks up the pieces that you tap, to be dragged, turned, mirrored, copied or removed.
 - **Join** joins the beams of a crossing, which has a ring, or parts those of a joint, which has a dot.
@@ -22,14 +23,15 @@ It's written in Stet, whose pages are experimental. It has only been tried in Ch
 - **Save** gives an SVG, still or with the ball rolling, or a link. The browser keeps your drawing too.
 - **Examples** has figures to start from, and then your own earlier drawings. The bin beside one
   removes it. By keys, the arrows reach the bin, and F8 reaches the notice's **Put it back**.
-- Scroll or pinch to move and zoom. The **?** button lists the keys, which can draw, arrange and join as well.
+- Scroll or pinch to move and zoom, and **Show all** to see the whole figure with its label.
+- The **?** button lists the keys, which can draw, arrange and join as well.
 
 ## The rules
 
 The proofs are about the functions that change a figure or judge it. Three gaps apply to every rule:
 
-- **Snapping is only tested.** A rule about a stroke is proved for the stroke once it's on the grid. That
-  can differ from where the pointer went, so tracing old beams can still add new ones (see REVIEWS.md).
+- **Where the pointer went is only tested.** A rule about a stroke is proved for the stroke once it's on
+  the grid. "Snapping", below, says how it gets there.
 - **The page is only tested.** That means what a tap, a drag or a key picks, the preview, Undo, and all
   that's shown, stored or saved, including the ball and the side view's picture.
 - **No proof rules out a panic or an endless search.** They also assume that a step on the grid doesn't
@@ -56,7 +58,8 @@ only then is one of its beams really *nearer* than another. A crossing is *chose
 | At a crossing that nobody has chosen, the nearer beam is in front. | It's so after a stroke, erasing, Join, or a landing on other beams. A tap, a removal or a landing clear of the rest doesn't spoil it. | A figure from a link or from storage is shown as it was saved. |
 | A crossing is said to cheat exactly when it shows the further beam in front. | All of it. | |
 | Drawing over a beam brings it forward, just where the stroke goes straight through. | Where no beam is nearer than another, an old beam that the stroke passed along last is in front, unless the crossing was chosen. No beam overtakes another there unless it, or one joined to it, was drawn over. No crossing becomes chosen. | The rest of the order is tested: against a slow model, and by examples where one beam is nearer. |
-| A stroke that only goes over old beams changes no beam, joint or loop's label, and one Undo gives back the figure. | If the snapped stroke keeps to old beams, then the beams, joints and loops are the same. | Snapping doesn't always keep it to them. Undo is tested. |
+| A drag that stays within a quarter of a step of old beams changes no beam, joint or loop's label, and one Undo gives back the figure. | A drag that's found to follow old beams becomes a stroke along old beams alone. Such a stroke leaves the beams, joints and loops the same. | That every such drag is found, and goes over the beams that the pointer followed, is tested on random figures. Undo is tested. |
+| A side that's drawn within a quarter of a step of its line is never lost to a beam beside it. | Nothing. | It's tested on random sides between old beams, and on strokes that wind to and fro. |
 | A stroke gets a notice exactly when it isn't joined at one of its own corners, or is partly off the sheet. | Which strokes get one, and that a closed stroke with no notice makes a loop. | |
 | A tap sends the front beam behind another, and changes no beam, joint or other crossing. | All of it. | |
 | Erasing removes just the beams asked for. The rest keep their joints, and a chosen crossing keeps its order while it's still a crossing. | All of it. | |
@@ -80,10 +83,32 @@ only then is one of its beams really *nearer* than another. A crossing is *chose
 | Removing an earlier drawing takes just that one, and the rest keep their order. Putting it back lists it once. | All of it, for the saved list. | That it goes back to its old place is tested. |
 | A link gives back its figure, and one whose code is cut short is refused. | A cut code is refused, wherever it's cut. | That a whole code gives back the figure and its choices, and that a changed character is caught, is tested. So are older links. |
 
-Any rule that isn't in these tables is only tested, such as keeping a replaced drawing.
+Any rule that isn't in these tables is only tested, such as keeping a replaced drawing, or showing all
+of a figure.
 
 The side view could be slow on a figure that was built so that dozens of pieces graze broken ends. Weaves
 that fill the sheet open in under a second.
+
+## Snapping
+
+Two rules hold for any figure. Between two reported positions, the pointer counts as going straight.
+
+1. **A drag that stays within a quarter of a step of old beams' middle lines adds nothing.** It goes over
+   the beams that the pointer followed, from the grid's point that's nearest to its start to the one
+   that's nearest to its end.
+2. **A steady side is never put onto a beam on the next line,** whether that's old or the stroke's own. A
+   side is steady if the whole of it, from one corner or end to the next, is two steps or longer and
+   stays within a quarter of a step of one ruled line. If the drag starts or stops on that side, that
+   end isn't pulled across to the beam either. A corner is a turn of about 25° or more.
+
+Beyond those, snapping is a forgiving guess. Rough triangles close, an end reaches a beam that's just
+ahead, and going back along the same line takes steps away. So the rules have limits:
+
+- Once any part of a drag leaves the old beams, all of it is guessed.
+- A side that's shorter or shakier, or that drifts from line to line, can be taken for the beam beside
+  it. If it's the way back of a narrow U, it then takes away the way out.
+- A steady side can still move to a line that has no beam beside it, as it does to close a triangle.
+- A new one-step jog or cut corner may be smoothed away. The keys draw those exactly.
 
 ## Drawing over a beam
 
@@ -99,6 +124,7 @@ through twice, its later pass is in front. It doesn't mark the crossing as chose
 - A beam that ends at a crossing comes forward if the stroke carries it on through, in either direction.
 - A stroke's new beams are laid and joined before anything comes forward. So one that ends on a crossing
   joins the beam that was in front, even if the same stroke draws over the other.
+- Going back takes a stroke's steps away, by the keys too, and a step that's gone brings nothing forward.
 - A stroke that only goes over old beams changes no beam, joint or loop's label. If it changes the order,
   it's one step of Undo, which gives back the figure just as it was. If not, it adds no step.
 
@@ -134,6 +160,9 @@ they land. Each landing, removal, join or parting is one step of Undo.
 
 - The grid is isometric paper turned by 15°, so that all three directions slant. It reaches 20 steps
   from its middle, and any part of a stroke beyond that is left out.
+- Opening a figure, and **Show all**, center it with every beam and the whole label in view, clear of the
+  bars, the hint and the zoom buttons. There's room for the label of any loop that's picked. Resizing the
+  window doesn't fit it again.
 - Down is into the page, so every beam slopes. An impossible loop may have climbs as well as its net
   drop, and the ball is helped over those. "Forever downhill" means that every lap ends lower.
 - Beams join where one ends or turns, and cross where all go straight on. A loop never turns at a crossing.
@@ -179,8 +208,8 @@ It's all in site/src, and x.tests has the tests of x.stet.
 | The figure | grid, stack, figure, sketch, examples, shelf |
 | Arranging it | pose, hold, meeting, landing |
 | Its loops | loops, survey, census, walks, wording |
-| From a pointer to beams | paper, runs, snap, picking |
-| From beams to a picture | facets, outline, picture, materials, slides, spacing, sculpture, poster, link |
+| From a pointer to beams | paper, tracing, runs, sides, legs, snap, picking |
+| From beams to a picture | facets, outline, picture, framing, materials, slides, spacing, sculpture, poster, link |
 | The ball | ball, track |
 | The page's state | studio, hand, arranging, keyboard, commands, camera, inspection, rolling, peek |
 | Its views | app, header, saving, help, stage, toolbar, guides, held, labels, marble, side_view, panel, altimeter |

@@ -64,6 +64,7 @@ test "the help opens and closes, and keys do nothing behind it" {
   expect tab.is_visible("Roll or pause the ball")
   expect tab.texts(css("dialog h3")) == ["Drawing", "Arrange", "Join", "Keys"]
   expect tab.has_text(css("dialog"), "Drawing over a beam brings it forward")
+  expect tab.has_text(css("dialog"), "rubbing to and fro may bring nothing forward")
   tab.press("n")
   tab.click("Close")
   expect tab.count(css("dialog")) == 0 and tab.is_disabled("Undo")

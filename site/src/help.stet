@@ -91,6 +91,10 @@ view Explanation() {
       "Drawing over a beam brings it forward, at each crossing that you go straight through. In a "
       "piece that could be built, the nearer beam stays in front."
     </li>
+    <li>
+      "Going back along a stroke takes its steps away, so rubbing to and fro may bring nothing "
+      "forward."
+    </li>
     <li>"Tap a crossing to change which is in front. Later strokes leave your choice alone."</li>
     <li>"Scroll, or use two fingers, to move the sheet. Pinch to zoom."</li>
     <li>
