@@ -20,7 +20,9 @@ pub fn Stroke.add_step(edit self, heading: Heading) {
   claim every end: Point {
     if old @is_at(old @steps.size, end) {
       @is_at(@steps.size, end.step(heading)) and every strut: Strut {
-        if @runs_along(strut) { old @runs_along(strut) or strut == Strut.leaving(end, heading) }
+        if @runs_along(strut) {
+          old @runs_along(strut) or strut == Strut.leaving(end, heading)
+        }
       }
     }
   }

@@ -23,7 +23,13 @@ pub view Tag(found: Loop) {
     class.impossible={found.is_impossible()}
     transform="translate({@at.svg()}) scale({1.0 / @scale})"
   >
-    <rect x={-label_size.x / 2.0} y={-label_size.y / 2.0} width={label_size.x} height={label_size.y} rx="13"/>
+    <rect
+      x={-label_size.x / 2.0}
+      y={-label_size.y / 2.0}
+      width={label_size.x}
+      height={label_size.y}
+      rx="13"
+    />
     <text y="4.5">"{verdict(found)} loop"</text>
   </g>
 }

@@ -41,7 +41,8 @@ pub fn Spot.at(self, distance: F64) -> Vector { position(@point) + Vector { y: @
 // The lowest spot by a loop that's clear of every beam, if any is.
 pub fn clear_spot_beside(found: Loop, figure: Figure) -> Spot {
   spots = found.points().flat_map(point => [Spot { point, side: 1.0 }, Spot { point, side: -1.0 }])
-  spots.min_by(spot => (not is_clear(spot.at(label_offset), figure), -spot.at(label_offset).y)) else panic("a loop has no points")
+  spots.min_by(spot => (not is_clear(spot.at(label_offset), figure), -spot.at(label_offset).y))
+    else panic("a loop has no points")
 }
 
 fn is_clear(spot: Vector, figure: Figure) -> Bool {

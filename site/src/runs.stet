@@ -25,7 +25,12 @@ pub fn runs_keeping(sides: [Side], samples: [Vector]) -> List<Run> {
   var runs = List<Run>(), done = 0
   for side in sides.sorted_by(side => side.first) {
     if done < side.first { runs += cut(samples[done..=side.first]) }
-    runs.push(Run { heading: side.heading, samples: samples[side.first..=side.last], line: side.line })
+    runs.push(Run {
+      heading: side.heading,
+      samples: samples[side.first..=side.last],
+      line: side.line,
+    })
+
     done = side.last
   }
 

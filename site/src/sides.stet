@@ -64,7 +64,9 @@ pub fn steady_sides(samples: [Vector]) -> List<Side> {
       if close_line(stretch[0], axis) is not none {
         turns = turning_points(stretch.map(at => along(at, axis.uphill())))
         for i in 1..turns.size {
-          sides.push(side_between(samples, from + turns[i - 1], from + turns[i], axis) else continue)
+          sides.push(
+            side_between(samples, from + turns[i - 1], from + turns[i], axis) else continue
+          )
         }
       }
 
@@ -109,7 +111,16 @@ fn side_between(samples: [Vector], first: Int, last: Int, axis: Axis) -> Side? {
   after =
     samples[last..].first_where(at => at.distance_to(to) >= corner_span) else try samples.last()
   if carries_on(from - before, heading) or carries_on(after - to, heading) { return none }
-  Side { heading, line: line_near(from, axis), first, last, low, high, starts_the_drag: first == 0, stops_the_drag: last == samples.size - 1 }
+  Side {
+    heading,
+    line: line_near(from, axis),
+    first,
+    last,
+    low,
+    high,
+    starts_the_drag: first == 0,
+    stops_the_drag: last == samples.size - 1,
+  }
 }
 
 // Where a trail ends, there's no move to carry on with.

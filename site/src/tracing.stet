@@ -40,5 +40,7 @@ pub fn way_along_beams(trail: [Vector], figure: Figure) -> Stroke? {
 
 // Drawing such a stroke changes no beam, joint or loop, as `Figure.draw` claims.
 spec fn keeps_to(way: Stroke, figure: Figure) -> Bool {
-  every strut: Strut { if way.runs_along(strut) { figure.struts.has(strut) } }
+  every strut: Strut {
+    if way.runs_along(strut) { figure.struts.has(strut) }
+  }
 }
