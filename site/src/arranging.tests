@@ -6,6 +6,7 @@ import ./driver {
 }
 import ./examples { Example }
 import ./figure { Stroke }
+import ./fixtures { bar, cross, post, triangle }
 import ./grid { Axis, Point }
 import ./link
 import ./model { pieces_of }
@@ -15,8 +16,6 @@ import ./survey { find_cheats }
 
 with test_tabs
 
-const bar = stroke(-2, 0, "+x4")
-const post = stroke(0, -2, "+y4")
 const far_post = stroke(-4, -2, "+y4")
 
 fn arranging(strokes: [Stroke]) -> BrowserTab {
@@ -55,13 +54,13 @@ test "taps add and drop pieces, until something has moved" {
   click_at(tab, 2, 0)
   expect marks(tab, figure_of([bar]))
   click_at(tab, 0, 2)
-  expect marks(tab, figure_of([bar, post]))
+  expect marks(tab, cross)
   click_at(tab, -2, 0)
   expect marks(tab, figure_of([post]))
   drag(tab, (0, 2), 1)
   click_at(tab, -2, 0)
   click_at(tab, 1, 2)
-  expect marks(tab, figure_of([post])) and stored(tab) == figure_of([bar, post])
+  expect marks(tab, figure_of([post])) and stored(tab) == cross
   expect numbers_in(tab, ".held-halo", "transform") == [42.4, 42.4]
 }
 
@@ -85,7 +84,7 @@ test "Undo lets go, and undoes nothing, even if there's nothing to undo" {
   drag(tab, (0, -1), 1)
   expect tab.count(css(".ball")) == 0 and tab.is_visible("This loop can't exist")
   tab.click("Undo")
-  expect shows(tab, Example.triangle.figure()) and tab.is_disabled("Undo")
+  expect shows(tab, triangle) and tab.is_disabled("Undo")
   expect tab.count(css(".ball")) == 1
 
   drag(tab, (0, -1), 1)
@@ -99,9 +98,9 @@ test "another tab's change lets go, and isn't overwritten" {
   tab = arranging([bar])
   drag(tab, (0, 0), 1)
   draw(open_tab("/"), post)
-  expect not is_holding(tab) and shows(tab, figure_of([bar, post]))
+  expect not is_holding(tab) and shows(tab, cross)
   tap_bare_paper(tab)
-  expect stored(tab) == figure_of([bar, post])
+  expect stored(tab) == cross
 }
 
 test "a triangle that's moved and brought back is still woven, with no step to undo" {
@@ -126,7 +125,7 @@ test "a drag that's canceled, or becomes a pinch, puts the pieces back" {
   tab.finger_move(sheet, to.x, to.y)
   expect shows(tab, figure_of([stroke(-1, -1, "+x5 +y5 +z5")]))
   if each(true, false) { tab.cancel_touch() } else { tab.finger_down(sheet, 0.0, 99.0, finger: 2) }
-  expect shows(tab, Example.triangle.figure()) and is_holding(tab)
+  expect shows(tab, triangle) and is_holding(tab)
 }
 
 fn holding_all_of(example: Str) -> BrowserTab {
@@ -195,7 +194,7 @@ test "removing one of two beams that were parted leaves the other whole, and is 
   tab.click("Remove")
   expect stored(tab) == figure_of([bar]) and shows(tab, figure_of([bar]))
   tab.click("Undo")
-  expect shows(tab, figure_of([bar, post]))
+  expect shows(tab, cross)
 }
 
 test "a copy that lands on just the same beams is no step to undo" {

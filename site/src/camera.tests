@@ -1,11 +1,10 @@
 import test_tabs { BrowserTab, css, open_blank_tab }
 import ./driver { numbers_in, open_example, sheet }
+import ./fixtures { border }
 import ./link
 import ./sketch { figure_of, stroke }
 
 with test_tabs
-
-const border = stroke(-20, -20, "+x20 -z20 +y20 -x20 +z20 -y20")
 
 fn opened_at(width: Int, height: Int, figure: Figure) -> BrowserTab {
   tab = open_blank_tab()

@@ -3,6 +3,7 @@ import json
 import test_tabs { BrowserTab, css, open_blank_tab }
 import ./driver { in_view, move_along, notices, sheet, shows, stored }
 import ./figure { Figure, Stroke }
+import ./fixtures { bar, post }
 import ./helpers { place }
 import ./paper { Vector }
 import ./sketch { figure_of, stroke }
@@ -82,10 +83,10 @@ test "going over a jog changes nothing" {
 }
 
 test "going over a jog brings it forward at a crossing beyond it" {
-  post = stroke(2, -1, "+y4")
-  tab = page_with([jog, post])
+  beyond = stroke(2, -1, "+y4")
+  tab = page_with([jog, beyond])
   drag_through(tab, over_the_jog)
-  expect_sheet(tab, [post, jog], "No loops yet")
+  expect_sheet(tab, [beyond, jog], "No loops yet")
 }
 
 test "going over an open triangle leaves it open, unless the drag crosses the gap" {
@@ -130,13 +131,12 @@ test "a narrow U is drawn whole" {
 }
 
 test "going over a narrow U brings both of its sides forward" {
-  (u, post) = (stroke(-3, 0, "+x6 +y1 -x6"), stroke(0, -2, "+y5"))
-  tab = page_with([u, post])
+  (u, across) = (stroke(-3, 0, "+x6 +y1 -x6"), stroke(0, -2, "+y5"))
+  tab = page_with([u, across])
   drag_through(tab, narrow_u, reports: 10)
-  expect_sheet(tab, [post, u], "No loops yet")
+  expect_sheet(tab, [across, u], "No loops yet")
 }
 
-const bar = stroke(-2, 0, "+x4")
 const next_bar = stroke(-2, 1, "+x4")
 
 test "a wobbly beam on the next line is a beam of its own" {
@@ -146,7 +146,6 @@ test "a wobbly beam on the next line is a beam of its own" {
 }
 
 test "a beam that's drawn beside the cross brings nothing forward" {
-  post = stroke(0, -2, "+y4")
   tab = page_with([bar, post])
   drag_through(tab, [(-1.8, 0.75), (2.2, 0.75)])
   expect_sheet(tab, [bar, post, next_bar], "No loops yet")

@@ -3,6 +3,7 @@ import test_tabs { BrowserTab, css, open_blank_tab, open_tab }
 import ./driver {
   click_at, draw, in_view, notices, press_all, sheet, sheet_of, shows, stored, trace_out,
 }
+import ./fixtures { bar, coil, cross, middle, post }
 import ./grid { Axis, Point }
 import ./model { layers_at, pieces_of }
 import ./paper { position }
@@ -10,12 +11,8 @@ import ./sketch { figure_of, stroke }
 
 with test_tabs
 
-const middle = Point {}
-const bar = stroke(-2, 0, "+x4")
-const post = stroke(0, -2, "+y4")
-
 // These get their order from which beam is drawn first, and not from drawing over one.
-const y_in_front = figure_of([bar, post])
+const y_in_front = cross
 const x_in_front = figure_of([post, bar])
 
 // The beams that are stored and shown in the middle, from the back to the front.
@@ -130,7 +127,7 @@ test "a stroke whose second pass undoes its first adds no step" {
 }
 
 test "drawing over a chosen crossing, or a beam that's really further, adds no step" {
-  tab = sheet_of([stroke(-1, 0, "+x2 -z1 -x2 -y3")])
+  tab = sheet_of([coil])
   honest = stored(tab)
   draw(tab, stroke(0, 1, "-y3"))
   expect stored(tab) == honest and honest.covers(middle, :x, :y)

@@ -1,32 +1,29 @@
 import ./census { take_census }
+import ./fixtures { bar, chosen_cross, coil, cross, middle, post, with_stroke }
 import ./helpers { Scribble, Strand, scribbled, woven }
 import ./model { is_nearer_in, layers_at, painted_over, pieces_of }
 import ./sketch { figure_of, stroke }
 import ./survey { find_cheats }
 
-const middle = Point {}
-
-fn cross() -> Figure { figure_of([stroke(-2, 0, "+x4"), stroke(0, -2, "+y4")]) }
-
 test "a stroke that passes over a beam crosses in front of it" {
-  expect cross().crossings() == [middle]
-  expect cross().covers(middle, :y, :x)
+  expect cross.crossings() == [middle]
+  expect cross.covers(middle, :y, :x)
 }
 
 test "beams join at a corner and at a T, whichever is drawn first" {
-  (bar, stem) = (stroke(-2, 0, "+x4"), stroke(0, 0, "+y2"))
+  stem = stroke(0, 0, "+y2")
   expect figure_of([bar, stem]).joins(middle, :x, :y)
   expect figure_of([stem, bar]).joins(middle, :x, :y)
   expect figure_of([stroke(-2, 0, "+x2 +y2")]).joins(middle, :x, :y)
 }
 
 test "a joint stays joined when its beams are drawn on past it" {
-  figure = figure_of([stroke(-2, 0, "+x2 +y2"), stroke(-2, 0, "+x4"), stroke(0, -2, "+y4")])
+  figure = figure_of([stroke(-2, 0, "+x2 +y2"), bar, post])
   expect figure.joins(middle, :x, :y) and figure.crossings() == []
 }
 
 test "a triangle closes on a crossing, when one of its sides runs along the back beam" {
-  var figure = cross()
+  var figure = cross
   figure.draw(stroke(0, 0, "+x2 +y2 +z2"))
   expect take_census(figure).loops.map(found => found.is_impossible()) == [true]
 }
@@ -54,9 +51,9 @@ fn through_middle(axis: Axis) -> Stroke {
 }
 
 test "drawing the front beam again, from either end, changes nothing" {
-  var figure = cross()
-  figure.draw(each(stroke(0, -2, "+y4"), stroke(0, 2, "-y4")))
-  expect figure == cross()
+  var figure = cross
+  figure.draw(each(post, stroke(0, 2, "-y4")))
+  expect figure == cross
 }
 
 test "the part of a stroke that's off the sheet is left out" {
@@ -64,9 +61,9 @@ test "the part of a stroke that's off the sheet is left out" {
 }
 
 test "a flip swaps two beams, and does nothing anywhere else" {
-  var figure = cross()
+  var figure = cross
   figure.flip(Point { a: 1 })
-  expect figure == cross()
+  expect figure == cross
   figure.flip(middle)
   expect figure.covers(middle, :x, :y)
   figure.flip(middle)
@@ -74,7 +71,7 @@ test "a flip swaps two beams, and does nothing anywhere else" {
 }
 
 test "each of three beams comes to the front in turn" {
-  var figure = cross()
+  var figure = cross
   figure.draw(stroke(2, 2, "+z4"))
   expect figure.beams_at(middle) == [:x, :y, :z]
   figure.flip(middle)
@@ -84,28 +81,26 @@ test "each of three beams comes to the front in turn" {
 }
 
 test "a third beam goes behind a crossing that was chosen by hand" {
-  var figure = cross()
-  figure.flip(middle)
+  var figure = chosen_cross
   figure.draw(stroke(2, 2, "+z4"))
   expect figure.beams_at(middle) == [:z, :y, :x]
 }
 
 test "a beam runs through crossings, and stops at joints" {
-  var figure = cross()
+  var figure = cross
   figure.draw(stroke(1, 0, "+y1"))
   beam = figure.beam_through(Strut { foot: Point { a: -1 }, axis: :x })
   expect beam.map(strut => strut.foot.a) == [-2, -1, 0]
 }
 
 test "erasing a beam forgets the choice at its crossing" {
-  var figure = cross()
-  figure.flip(middle)
+  var figure = chosen_cross
   figure.erase(figure.beam_through(Strut { foot: middle, axis: :y }))
-  expect figure == figure_of([stroke(-2, 0, "+x4")])
+  expect figure == figure_of([bar])
 }
 
 test "erasing one of three beams keeps the order that was chosen for the other two" {
-  var figure = cross()
+  var figure = cross
   figure.draw(stroke(2, 2, "+z4"))
   figure.flip(middle)
   gone = each(Axis.x, Axis.y, Axis.z)
@@ -206,7 +201,7 @@ fn stops_at(figure: Figure, point: Point, axis: Axis) -> Bool {
 }
 
 test "joining a crossing closes its loop, and parting it again puts the nearer beam in front" {
-  var figure = cross()
+  var figure = cross
   figure.draw(stroke(-2, 0, "+x2 +y2 +z2"))
   figure.flip(middle)
   expect figure.covers(middle, :y, :x) and find_cheats(figure).size == 1
@@ -254,41 +249,33 @@ test "joining or parting changes no other joint or choice" (scribbles: List<Scri
   }
 }
 
-fn drawn_over(take figure: Figure, later: Stroke) -> Figure {
-  figure.draw(later)
-  figure
-}
-
 test "drawing the back beam again, from either end, brings it forward and doesn't choose it" {
-  figure = drawn_over(cross(), each(stroke(-2, 0, "+x4"), stroke(2, 0, "-x4")))
-  expect figure.struts == cross().struts
+  figure = with_stroke(cross, each(bar, stroke(2, 0, "-x4")))
+  expect figure.struts == cross.struts
   expect figure.covers(middle, :x, :y) and not figure.stack(middle).is_chosen
 }
 
 test "drawing over a beam leaves a chosen crossing alone" {
-  var figure = drawn_over(cross(), stroke(2, 2, "+z4"))
+  var figure = with_stroke(cross, stroke(2, 2, "+z4"))
   figure.flip(middle)
-  expect drawn_over(figure, through_middle(each(Axis.x, Axis.y, Axis.z))) == figure
+  expect with_stroke(figure, through_middle(each(Axis.x, Axis.y, Axis.z))) == figure
 }
 
-// The last run passes the middle three steps lower than the first does.
-const coil = stroke(-1, 0, "+x2 -z1 -x2 -y3")
-
 test "a beam that's drawn over stays behind a nearer one, and still overtakes a stray one" {
-  expect drawn_over(figure_of([coil]), through_middle(:y)).covers(middle, :x, :y)
-  figure = figure_of([stroke(-2, 0, "+x4"), stroke(0, 2, "-y4"), stroke(-2, 0, "-z2")])
-  crossed = drawn_over(figure, through_middle(:z))
+  expect with_stroke(figure_of([coil]), through_middle(:y)).covers(middle, :x, :y)
+  figure = figure_of([bar, stroke(0, 2, "-y4"), stroke(-2, 0, "-z2")])
+  crossed = with_stroke(figure, through_middle(:z))
   expect crossed.beams_at(middle) == [:y, :x, :z]
-  expect drawn_over(crossed, through_middle(:y)).beams_at(middle) == [:z, :y, :x]
+  expect with_stroke(crossed, through_middle(:y)).beams_at(middle) == [:z, :y, :x]
 }
 
 test "a stroke that makes its piece impossible can bring the further beam forward" {
-  figure = drawn_over(figure_of([coil]), stroke(0, 1, "-y3 +x1 +y1 +z1"))
+  figure = with_stroke(figure_of([coil]), stroke(0, 1, "-y3 +x1 +y1 +z1"))
   expect figure.covers(middle, :y, :x)
 }
 
 test "a closed stroke that meets its start at a crossing brings nothing forward there" {
-  figure = drawn_over(cross(), stroke(0, 0, "+x2 +y3 -x4 -y3 +x2"))
+  figure = with_stroke(cross, stroke(0, 0, "+x2 +y3 -x4 -y3 +x2"))
   expect figure.covers(middle, :y, :x)
 }
 
@@ -296,29 +283,29 @@ test "a stroke that leaves the sheet at a crossing brings nothing forward there"
   var figure = figure_of([stroke(20, 2, "+y4"), stroke(18, 4, "+x2")])
   edge = Point { a: 20, b: 4 }
   figure.stacks[edge] = Stack { y: 1 }
-  expect drawn_over(figure, each(stroke(18, 4, "+x4"), stroke(22, 4, "-x4"))) == figure
+  expect with_stroke(figure, each(stroke(18, 4, "+x4"), stroke(22, 4, "-x4"))) == figure
 }
 
 // The x beam's second half has been erased, so it ends behind the y beam.
 fn cut_cross() -> Figure {
-  var figure = cross()
+  var figure = cross
   figure.erase([Strut { foot: middle, axis: :x }, Strut { foot: Point { a: 1 }, axis: :x }])
   figure
 }
 
 test "a beam that ends at a crossing comes forward when it's drawn on through, either way" {
-  figure = drawn_over(cut_cross(), each(stroke(-2, 0, "+x4"), stroke(2, 0, "-x4")))
-  expect figure.struts == cross().struts and figure.covers(middle, :x, :y)
+  figure = with_stroke(cut_cross(), each(bar, stroke(2, 0, "-x4")))
+  expect figure.struts == cross.struts and figure.covers(middle, :x, :y)
 }
 
 test "a new beam that joins the back of a crossing stays there" {
-  expect layers_at(drawn_over(cut_cross(), through_middle(:z)), middle) == [[:x, :z], [:y]]
+  expect layers_at(with_stroke(cut_cross(), through_middle(:z)), middle) == [[:x, :z], [:y]]
 }
 
 test "a new beam that ends on a crossing joins the one that was in front before its stroke" {
   // It climbs all the way, so the beams that it joins are then nearer than the one it went over.
-  expect layers_at(drawn_over(cross(), stroke(-2, 0, "+x5 +y3 +z3")), middle) == [[:x], [:y, :z]]
-  impossible = drawn_over(cross(), stroke(-2, 0, "+x5 +y3 +x1 +y1 +z4"))
+  expect layers_at(with_stroke(cross, stroke(-2, 0, "+x5 +y3 +z3")), middle) == [[:x], [:y, :z]]
+  impossible = with_stroke(cross, stroke(-2, 0, "+x5 +y3 +x1 +y1 +z4"))
   expect layers_at(impossible, middle) == [[:y, :z], [:x]]
 }
 
@@ -326,16 +313,16 @@ test "a stroke's later pass is in front, whether its beam is old or new" {
   // The triangle on the way makes each of these impossible, so that no beam is nearer.
   old_then_new = stroke(-2, 0, "+x5 +y1 +z1 +x1 +y3 +z5")
   new_then_old = stroke(-2, -2, "-z5 +x1 +y1 +z1 -y4 -z1 -x6")
-  expect drawn_over(cross(), old_then_new).beams_at(middle) == [:y, :x, :z]
-  expect drawn_over(cross(), new_then_old).beams_at(middle) == [:y, :z, :x]
+  expect with_stroke(cross, old_then_new).beams_at(middle) == [:y, :x, :z]
+  expect with_stroke(cross, new_then_old).beams_at(middle) == [:y, :z, :x]
   expect figure_of([stroke(-2, 0, "+x4 +y2 +z4 +y2 +x3")]).covers(middle, :x, :z)
 }
 
-// Laying is what a stroke did before it could bring beams forward.
+// The model takes the new beams from `lay_along`, and works out their order for itself.
 fn expect_fresh_paint(before: Figure, later: Stroke) {
   var laid = copy before
   laid.lay_along(later)
-  after = drawn_over(before, later)
+  after = with_stroke(before, later)
   pieces = pieces_of(after)
   expect after.struts == laid.struts
   for point in after.points() {

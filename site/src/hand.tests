@@ -1,20 +1,13 @@
 import test_tabs { BrowserTab, css, open_blank_tab, open_tab }
 import ./driver { click_at, draw, in_view, move_along, numbers_in, sheet, shows, trace_out }
-import ./examples { Example }
+import ./fixtures { across_triangle, flipped_at, triangle, with_stroke }
 import ./grid { Point }
 import ./paper { position }
 import ./sketch { figure_of, stroke }
 
 with test_tabs
 
-// It crosses the opening triangle's x beam at (0, -1).
-const bar = stroke(0, -3, "+y3")
-
-fn triangle_and(strokes: [Stroke]) -> Figure {
-  var figure = Example.triangle.figure()
-  for next in strokes { figure.draw(next) }
-  figure
-}
+const crossed = with_stroke(triangle, across_triangle)
 
 fn touch_screen() -> BrowserTab {
   tab = open_blank_tab()
@@ -25,22 +18,21 @@ fn touch_screen() -> BrowserTab {
 
 test "a stroke shows as a beam while it's drawn, and stays" {
   tab = open_tab("/")
-  trace_out(tab, bar)
-  expect shows(tab, triangle_and([bar])) and tab.count(css(".trail")) == 1
+  trace_out(tab, across_triangle)
+  expect shows(tab, crossed) and tab.count(css(".trail")) == 1
   tab.pointer_up()
-  expect shows(tab, triangle_and([bar])) and tab.count(css(".trail")) == 0
+  expect shows(tab, crossed) and tab.count(css(".trail")) == 0
 }
 
 test "a click flips a crossing, and the choice survives a later stroke" {
   tab = open_tab("/")
-  draw(tab, bar)
+  draw(tab, across_triangle)
   click_at(tab, 0, -1)
   expect tab.count(css(".crossing")) == 1
-  var expected = triangle_and([bar])
-  expected.flip(Point { a: 0, b: -1 })
-  expect shows(tab, expected) and not shows(tab, triangle_and([bar]))
+  var expected = flipped_at(crossed, Point { a: 0, b: -1 })
+  expect shows(tab, expected) and not shows(tab, crossed)
 
-  draw(tab, bar)
+  draw(tab, across_triangle)
   draw(tab, stroke(1, 0, "+z3"))
   expected.draw(stroke(1, 0, "+z3"))
   expect shows(tab, expected) and expected.beams_at(Point { a: 0, b: -1 }) == [:z, :y, :x]
@@ -50,16 +42,16 @@ test "a click on a joint or on bare paper changes nothing" {
   tab = open_tab("/")
   click_at(tab, 2, -1)
   click_at(tab, 0, 0)
-  expect shows(tab, triangle_and([]))
+  expect shows(tab, triangle)
 }
 
 test "Escape abandons a stroke" {
   tab = open_tab("/")
-  trace_out(tab, bar)
+  trace_out(tab, across_triangle)
   tab.press("escape")
   move_along(tab, [position(Point { a: 0, b: 1 })])
   tab.pointer_up()
-  expect shows(tab, triangle_and([]))
+  expect shows(tab, triangle)
 }
 
 test "a stroke lands under the pointer after a zoom and a pan" {
@@ -69,21 +61,22 @@ test "a stroke lands under the pointer after a zoom and a pan" {
   tab.scroll_by(sheet, 60.0, 40.0)
   after = numbers_in(tab, ".world", "transform")
   expect after[0] < before[0] and after[2] < before[2]
-  draw(tab, bar)
-  expect shows(tab, triangle_and([bar]))
+  draw(tab, across_triangle)
+  expect shows(tab, crossed)
 }
 
 test "a finger draws, unless its touch is canceled" {
   tab = touch_screen()
-  [from, to] = in_view(tab, [position(bar.start), position(bar.end())]) else panic("two positions")
+  [from, to] = in_view(tab, [position(across_triangle.start), position(across_triangle.end())])
+    else panic("two positions")
   tab.finger_down(sheet, from.x, from.y)
   tab.finger_move(sheet, to.x, to.y)
   tab.cancel_touch()
-  expect shows(tab, triangle_and([]))
+  expect shows(tab, triangle)
   tab.finger_down(sheet, from.x, from.y)
   tab.finger_move(sheet, to.x, to.y)
   tab.finger_up()
-  expect shows(tab, triangle_and([bar]))
+  expect shows(tab, crossed)
 }
 
 test "a second finger turns a stroke into a pinch" {
@@ -95,18 +88,18 @@ test "a second finger turns a stroke into a pinch" {
   tab.finger_up(finger: 2)
   tab.finger_move(sheet, 0.0, 200.0)
   tab.finger_up()
-  expect shows(tab, triangle_and([]))
+  expect shows(tab, triangle)
   expect numbers_in(tab, ".world", "transform")[2].is_near(2.0, 0.01)
 }
 
 test "the eraser takes the beam that's in front at a crossing, from joint to joint" {
   tab = open_tab("/")
-  draw(tab, bar)
+  draw(tab, across_triangle)
   tab.click("Erase")
   move_along(tab, [position(Point { a: 0, b: -1 })])
   expect tab.count(css(".doomed")) == 1
   click_at(tab, 0, -1)
-  expect shows(tab, triangle_and([]))
+  expect shows(tab, triangle)
 }
 
 test "one sweep of the eraser takes every beam that it passes, and is one step to undo" {
@@ -118,14 +111,14 @@ test "one sweep of the eraser takes every beam that it passes, and is one step t
   tab.pointer_up()
   expect shows(tab, figure_of([stroke(2, 4, "+z5")]))
   tab.click("Undo")
-  expect shows(tab, triangle_and([])) and tab.is_disabled("Undo")
+  expect shows(tab, triangle) and tab.is_disabled("Undo")
 }
 
 test "Undo in the middle of a stroke abandons it" {
   tab = open_tab("/")
-  draw(tab, bar)
+  draw(tab, across_triangle)
   trace_out(tab, stroke(1, 0, "+z3"))
   tab.press("ctrl+z")
   tab.pointer_up()
-  expect shows(tab, triangle_and([])) and tab.is_enabled("Redo")
+  expect shows(tab, triangle) and tab.is_enabled("Redo")
 }

@@ -1,5 +1,6 @@
 import ./census { take_census }
 import ./examples { Example }
+import ./fixtures { chosen_cross, cross, middle, with_stroke }
 import ./helpers { Scribble, Strand, scribbled, woven }
 import ./link
 import ./model { pieces_of }
@@ -7,19 +8,6 @@ import ./sketch { figure_of, stroke }
 import ./stack { Stack }
 import ./survey { find_cheats }
 import ./wording { headline }
-
-const middle = Point {}
-const cross = figure_of([stroke(-2, 0, "+x4"), stroke(0, -2, "+y4")])
-
-fn chosen(take figure: Figure) -> Figure {
-  figure.flip(middle)
-  figure
-}
-
-fn with_beam(take figure: Figure, a: Int, b: Int, runs: Str) -> Figure {
-  figure.draw(stroke(a, b, runs))
-  figure
-}
 
 fn strut_at(a: Int, b: Int, axis: Axis) -> Strut { Strut { foot: Point { a, b }, axis } }
 
@@ -43,8 +31,8 @@ fn choices(figure: Figure) -> List<(Int, Int)> {
 }
 
 test "two copies of a triangle make one piece with eleven loops" {
-  triangle = figure_of([stroke(0, 0, "+x3 +y3 +z3")])
-  second = pick_all(triangle).copied().along_x(3).copied()
+  first = figure_of([stroke(0, 0, "+x3 +y3 +z3")])
+  second = pick_all(first).copied().along_x(3).copied()
   expect headline(take_census(second.figure)) == "2 of 2 loops can't exist"
   three = second.after([:shift(Point { b: 3 })]).landed()
   expect pieces_of(three).size == 1 and three.crossings() == []
@@ -82,35 +70,35 @@ test "the star's triangles keep their weave together, and forget it apart" {
 }
 
 test "a beam goes behind a chosen cross, whichever of them is moved" {
-  figure = with_beam(chosen(cross), 7, 2, "+z4")
+  figure = with_stroke(chosen_cross, stroke(7, 2, "+z4"))
   beam_moved = pick(figure, strut_at(7, 2, :z)).along_x(-5).landed()
   expect beam_moved.beams_at(middle) == [:z, :y, :x] and choices(beam_moved) == [(0, 0)]
   cross_moved = pick(figure, strut_at(0, 0, :x)).plus(strut_at(0, 0, :y)).along_x(5).landed()
   expect cross_moved.beams_at(Point { a: 5 }) == [:z, :y, :x] and choices(cross_moved) == [(5, 0)]
 
-  plain = with_beam(cross, 7, 2, "+z4")
+  plain = with_stroke(cross, stroke(7, 2, "+z4"))
   landed = pick(plain, strut_at(7, 2, :z)).along_x(-5).landed()
   expect landed.beams_at(middle) == [:x, :y, :z] and choices(landed) == []
 }
 
 test "taking one of three beams away keeps the choice between the other two" {
-  figure = with_beam(chosen(cross), 2, 2, "+z4")
+  figure = with_stroke(chosen_cross, stroke(2, 2, "+z4"))
   landed = pick(figure, strut_at(0, 0, :x)).along_x(9).landed()
   expect landed.beams_at(middle) == [:z, :y] and choices(landed) == [(0, 0)]
 }
 
 test "each refusal is given for landing and for copying, and the sheet's comes first" {
-  figure = with_beam(chosen(cross), 5, 0, "+x2 +y2")
+  figure = with_stroke(chosen_cross, stroke(5, 0, "+x2 +y2"))
   corner = pick(figure, strut_at(5, 0, :x)).along_x(-7)
   expect corner.landed() fails Refusal.joins_a_crossing
   expect corner.copied() fails Refusal.joins_a_crossing
-  both = pick_all(chosen(cross))
+  both = pick_all(chosen_cross)
   expect both.copied().after([:mirror]).landed() fails Refusal.changes_a_choice
   expect both.along_x(19).landed() fails Refusal.off_the_sheet
   expect choices(both.along_x(18).landed()) == [(18, 0)]
 
-  long = with_beam(chosen(cross), -20, 0, "+x1")
-  wide = with_beam(long, 5, 0, "+x2 +y2")
+  long = with_stroke(chosen_cross, stroke(-20, 0, "+x1"))
+  wide = with_stroke(long, stroke(5, 0, "+x2 +y2"))
   expect pick(wide, strut_at(5, 0, :x))
     .plus(strut_at(-20, 0, :x))
     .along_x(-7)
@@ -134,7 +122,8 @@ test "an old drawing's crossing still cheats when it lands clear, though nobody 
 }
 
 test "a piece that lands clear keeps its cheat, while another that's held joins a third" {
-  figure = with_beam(with_beam(Example.cube.figure(), 9, 0, "+y2"), 10, 0, "+x2")
+  cube_and_post = with_stroke(Example.cube.figure(), stroke(9, 0, "+y2"))
+  figure = with_stroke(cube_and_post, stroke(10, 0, "+x2"))
   landed = pick(figure, strut_at(-1, -1, :x)).plus(strut_at(9, 0, :y)).along_x(1).landed()
   expect pieces_of(landed).size == 2 and find_cheats(landed).keys() == [Point { a: 2, b: -1 }]
   expect headline(take_census(landed)) == "Every loop adds up"

@@ -1,14 +1,12 @@
 // The Join tool, on the page.
 import test_tabs { BrowserTab, css, wait }
 import ./driver { click_at, draw, notices, numbers_in, press_all, sheet, sheet_of, shows, stored }
+import ./fixtures { bar, cross, middle, post }
 import ./grid { Point }
 import ./paper { Vector, points_near }
 import ./sketch { figure_of, stroke }
 
 with test_tabs
-
-const middle = Point {}
-const cross = [stroke(-2, 0, "+x4"), stroke(0, -2, "+y4")]
 
 fn marked(tab: BrowserTab, selector: Str) -> List<Point> {
   numbers = numbers_in(tab, selector, "d")
@@ -16,7 +14,7 @@ fn marked(tab: BrowserTab, selector: Str) -> List<Point> {
 }
 
 test "Join closes a loop at a crossing, and opens it again, but can't part a corner" {
-  tab = sheet_of(cross + [stroke(-2, 0, "+x2 +y2 +z2")])
+  tab = sheet_of([bar, post, stroke(-2, 0, "+x2 +y2 +z2")])
   wait(9s)  // The last stroke turned at the crossing, and its notice has to go.
   click_at(tab, 0, 0)
   cheating = stored(tab)
@@ -48,19 +46,19 @@ test "Join closes a loop at a crossing, and opens it again, but can't part a cor
 }
 
 test "beams that have been parted stay so under a later stroke, and after a reload" {
-  tab = sheet_of([stroke(0, -2, "+y4"), stroke(-2, 0, "+x2"), stroke(0, 0, "+x2")])
+  tab = sheet_of([post, stroke(-2, 0, "+x2"), stroke(0, 0, "+x2")])
   expect stored(tab).joins(middle, :x, :y)
   tab.click("Join")
   click_at(tab, 0, 0)
-  expect shows(tab, figure_of(cross))
+  expect shows(tab, cross)
   tab.click("Draw")
-  draw(tab, cross[0])
+  draw(tab, bar)
   tab.reload()
-  expect shows(tab, figure_of(cross.reversed())) and stored(tab).covers(middle, :x, :y)
+  expect shows(tab, figure_of([post, bar])) and stored(tab).covers(middle, :x, :y)
 }
 
 test "Join marks each crossing and each joint that can be parted, and nothing else" {
-  tab = sheet_of([stroke(-3, 0, "+x6 +y2"), stroke(0, -2, "+y4"), stroke(2, 0, "+y2")])
+  tab = sheet_of([stroke(-3, 0, "+x6 +y2"), post, stroke(2, 0, "+y2")])
   expect tab.count(css(".marks")) == 0
   tab.press("j")
   expect tab.is_visible("Tap a ring to join the beams that cross there, or a dot to part them.")
@@ -70,15 +68,15 @@ test "Join marks each crossing and each joint that can be parted, and nothing el
 }
 
 test "Join does nothing on a drag, a lone beam or bare paper" {
-  tab = sheet_of(cross)
+  tab = sheet_of([bar, post])
   tab.click("Join")
   draw(tab, stroke(2, 2, "+z2"))
   for a in [1, 2, 3] { click_at(tab, a, 0) }
-  expect shows(tab, figure_of(cross)) and notices(tab) == []
+  expect shows(tab, cross) and notices(tab) == []
 }
 
 test "Space twice joins the crossing under the pen, unless the pen moved in between" {
-  tab = sheet_of(cross)
+  tab = sheet_of([bar, post])
   tab.focus(sheet)
   press_all(tab, "j left space right space")
   expect stored(tab).is_crossing(middle)

@@ -3,6 +3,7 @@ import ./driver {
   is_holding, key_for, key_in, notices, numbers_in, press_all, sheet, shows, stored,
 }
 import ./figure { Figure, Stroke }
+import ./fixtures { bar, chosen_cross }
 import ./grid { Heading, Point, Strut }
 import ./link
 import ./paper { position }
@@ -89,7 +90,7 @@ test "going back takes a step away, and going all the way back isn't a tap" {
 }
 
 test "a rung of one step can be erased without its rails" {
-  rails = [stroke(-2, 0, "+x4"), stroke(-2, 1, "+x4")]
+  rails = [bar, stroke(-2, 1, "+x4")]
   tab = sheet_with(figure_of(rails + [stroke(0, 0, "+y1")]))
   press_all(tab, "e space left space")
   expect shows(tab, figure_of(rails))
@@ -115,7 +116,7 @@ test "going along any one beam of a wheel erases just that beam" {
 }
 
 test "a sweep across beams by keys erases each one" {
-  tab = sheet_with(figure_of([stroke(-2, 0, "+x4"), stroke(-2, 1, "+x4"), stroke(-2, 3, "+x4")]))
+  tab = sheet_with(figure_of([bar, stroke(-2, 1, "+x4"), stroke(-2, 3, "+x4")]))
   press_all(tab, "e space left left space")
   expect shows(tab, figure_of([stroke(-2, 3, "+x4")]))
 }
@@ -158,7 +159,6 @@ test "a triangle is copied twice by keys alone, and two Undos leave the first" {
 }
 
 test "a beam that's carried over another, a key at a time, lands whole and alone" {
-  bar = stroke(-2, 0, "+x4")
   tab = sheet_with(figure_of([bar, stroke(-4, -2, "+y4")]))
   press_all(tab, "a pageup pageup pageup pageup space")
   press_times(tab, "pagedown", 8)
@@ -167,14 +167,12 @@ test "a beam that's carried over another, a key at a time, lands whole and alone
 }
 
 test "the keys carry pieces past the border, where they can't land, and the view follows" {
-  var cross = figure_of([stroke(-2, 0, "+x4"), stroke(0, -2, "+y4")])
-  cross.flip(Point {})
-  tab = sheet_with(cross)
+  tab = sheet_with(chosen_cross)
   wait(6s)  // The link's own notice has to go.
   press_all(tab, "a pagedown pagedown ctrl+a")
   press_times(tab, "pagedown", 19)
   tab.press("enter")
-  expect notices(tab) == ["That doesn't fit on the sheet."] and stored(tab) == cross
+  expect notices(tab) == ["That doesn't fit on the sheet."] and stored(tab) == chosen_cross
   expect numbers_in(tab, ".ghost-beams", "transform") == [806.1, 806.1]
   expect numbers_in(tab, ".world", "transform")[0].is_near(240.0 - 806.1, 0.1)
   press_all(tab, "pageup enter")

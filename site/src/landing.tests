@@ -1,9 +1,8 @@
+import ./fixtures { cross, middle }
 import ./grid { Axis, Heading, Point, Strut }
 import ./helpers { Scribble, scribbled }
 import ./model { is_nearer_in, pieces_of }
 import ./sketch { figure_of, stroke }
-
-const middle = Point {}
 
 // Beams through the middle, from the back to the front. "xz y" has y over a joint of x and z. A
 // beam that's written in capitals ends there, and "!" marks a chosen crossing.
@@ -95,13 +94,12 @@ test "a joined crossing is reported before a changed choice, whichever is met fi
 }
 
 test "a crossing that a landing ties into one piece shows its nearer beam" {
-  cross = figure_of([stroke(-2, 0, "+x4"), stroke(0, -2, "+y4")])
   expect land(cross, figure_of([stroke(0, 2, "+z2")])).covers(middle, :x, :y)
 }
 
 const pairs = Axis.all.flat_map(one => Axis.all.map(other => (one, other)))
 
-// The ticket's rule for joints, applied until nothing more follows from it.
+// The rule for a landing's joints, applied until nothing more follows from it.
 fn joints_by_the_rule(sides: [Figure], point: Point) -> Set<(Axis, Axis)> {
   beams = sides.flat_map(side => side.beams_at(point))
   stops = sides.any(side => Heading.all.any(arm => {

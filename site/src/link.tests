@@ -1,4 +1,5 @@
 import ./examples { Example }
+import ./fixtures { border }
 import ./helpers { Scribble, scribbled }
 import ./picture { faces_of }
 import ./sketch { figure_of, stroke }
@@ -11,8 +12,7 @@ test "a code gives back the same beams, picture and choices" (scribbles: List<Sc
 }
 
 test "a figure at the border of the sheet has a code too" {
-  border = figure_of([stroke(-20, -20, "+x20 -z20 +y20 -x20 +z20 -y20")])
-  expect decode(encode(border))?.struts.size == 120
+  expect decode(encode(figure_of([border])))?.struts.size == 120
 }
 
 fn code_of(bytes: [u8]) -> Text { sealed(codec.base64_url(bytes)) }

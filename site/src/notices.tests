@@ -2,6 +2,7 @@
 import test_tabs { BrowserTab, css, open_tab }
 import ./driver { click_at, draw, key_for, key_in, notices, sheet, shows, trace_out }
 import ./figure { Figure, Stroke }
+import ./fixtures { bar, chosen_cross, cross, post, with_stroke }
 import ./grid { Axis, Heading, Point }
 import ./sketch { figure_of, stroke }
 
@@ -12,8 +13,6 @@ const unjoined =
 
 const cut_off = "Part of your stroke was off the sheet, and was left out."
 
-const cross = [stroke(-2, 0, "+x4"), stroke(0, -2, "+y4")]
-
 fn new_sheet() -> BrowserTab {
   tab = open_tab("/")
   tab.click("New sheet")
@@ -22,7 +21,7 @@ fn new_sheet() -> BrowserTab {
 
 fn crossed_sheet() -> BrowserTab {
   tab = new_sheet()
-  for beam in cross { draw(tab, beam) }
+  for beam in [bar, post] { draw(tab, beam) }
   tab
 }
 
@@ -35,9 +34,7 @@ test "a closed stroke that turns at a crossing says why it made no loop" {
   tab = crossed_sheet()
   click_at(tab, 0, 0)
   draw(tab, triangle)
-  var expected = figure_of(cross)
-  expected.flip(Point {})
-  expected.draw(stroke(0, 2, "+z2"))
+  expected = with_stroke(chosen_cross, stroke(0, 2, "+z2"))
   expect shows(tab, expected) and expected.covers(Point {}, :x, :y)
   expect tab.texts(css("h2")) == ["No loops yet"] and notices(tab) == [unjoined]
 }
@@ -100,7 +97,7 @@ test "a stroke says that it's unjoined just when it turns from one beam of a cro
 
     for path in if leaving == arriving { [open].list() } else { [open, closed].list() } {
       if uses_keys { key_out(tab, path) } else { draw(tab, path) }
-      expect what_it_said(tab, figure_of(cross)) == only_if(is_unjoined, unjoined)
+      expect what_it_said(tab, cross) == only_if(is_unjoined, unjoined)
     }
   }
 }

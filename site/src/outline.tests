@@ -1,5 +1,6 @@
 import ./facets { in_cubes, visible_facets }
 import ./figure { Figure, Stroke }
+import ./fixtures { cross }
 import ./helpers { Scribble, scribbled }
 import ./sketch { figure_of, stroke }
 import ./survey { Survey, node_at }
@@ -127,7 +128,7 @@ test "Penrose's triangle is three faces, one in each shade" {
 }
 
 test "a flip changes which beam's faces are seen at a crossing" {
-  var figure = figure_of([stroke(-2, 0, "+x4"), stroke(0, -2, "+y4")])
+  var figure = cross
 
   // Just below the crossing's middle is the side of the front beam, which faces along the other.
   expect painted(shapes_of(figure), 0.7, 0.3) == [:x]

@@ -1,5 +1,6 @@
 import test_tabs { BrowserTab, css, open_tab }
 import ./driver { click_at, draw, numbers_in, open_example }
+import ./fixtures { across_triangle }
 import ./helpers { trellis }
 import ./link
 import ./sketch { stroke }
@@ -56,7 +57,7 @@ test "a new loop is followed, and stays so through a stroke that closes none" {
   expect numbers_in(tab, ".halo", "d") == diamond
   expect numbers_in(tab, "[aria-pressed=true] .loop-line", "d") == diamond
   expect tab.texts(css(".impossible")) == ["Impossible"]
-  draw(tab, stroke(0, -3, "+y3"))
+  draw(tab, across_triangle)
   expect followed_name(tab) == ["Loop 2 4 steps"]
 }
 

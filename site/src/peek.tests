@@ -2,7 +2,7 @@ import test_tabs { BrowserTab, css, open_tab, wait }
 import ./driver { click_at, draw, numbers_in, open_example, shows }
 import ./examples { Example }
 import ./figure { Figure }
-import ./grid { Point }
+import ./fixtures { bar, chosen_cross, cross, flipped_at, middle, post, triangle }
 import ./sculpture { Sculpture }
 import ./sketch { figure_of, stroke }
 
@@ -22,7 +22,7 @@ test "the side view opens the triangle's gap, and closes it on the way back" {
   expect gap_length(tab) == 239.0
   tab.click("Side view")
   wait(2s)
-  expect tab.count(css(".sculpture")) == 0 and shows(tab, Example.triangle.figure())
+  expect tab.count(css(".sculpture")) == 0 and shows(tab, triangle)
 }
 
 test "a drag in the side view turns the figure as far as it can go, and draws nothing" {
@@ -38,7 +38,7 @@ test "picking up a tool or an example leaves the side view at once" {
   tab.press("s")
   wait(500ms)
   tab.click("Erase")
-  expect shows(tab, Example.triangle.figure())
+  expect shows(tab, triangle)
   tab.press("s")
   open_example(tab, "Waterfall")
   expect shows(tab, Example.waterfall.figure())
@@ -72,32 +72,25 @@ fn side_view_shows(tab: BrowserTab, figure: Figure) -> Bool {
 }
 
 test "the side view follows a tap on the crossing of two separate beams" {
-  (bar, post) = (stroke(-2, 0, "+x4"), stroke(0, -2, "+y4"))
-  var cross = figure_of([bar, post])
   tab = open_tab("/")
   tab.click("New sheet")
   for beam in [bar, post] { draw(tab, beam) }
   expect side_view_shows(tab, cross)
   click_at(tab, 0, 0)
   expect not side_view_shows(tab, cross)
-  cross.flip(Point {})
-  expect side_view_shows(tab, cross)
+  expect side_view_shows(tab, chosen_cross)
 }
 
 test "the side view follows a beam that's drawn over" {
-  (bar, post) = (stroke(-2, 0, "+x4"), stroke(0, -2, "+y4"))
-  var flipped = figure_of([bar, post])
-  flipped.flip(Point {})
   tab = open_tab("/")
   tab.click("New sheet")
   for beam in [bar, post, bar] { draw(tab, beam) }
-  expect side_view_shows(tab, flipped) and not side_view_shows(tab, figure_of([bar, post]))
+  expect side_view_shows(tab, chosen_cross) and not side_view_shows(tab, cross)
 }
 
 test "a weave that the side view can't keep is just as it was from the front" {
   beams = [stroke(-1, 0, "+x5"), stroke(3, -1, "+y5"), stroke(4, 4, "+z5")]
-  var weave = figure_of(beams)
-  weave.flip(Point {})
+  weave = flipped_at(figure_of(beams), middle)
   tab = open_tab("/")
   tab.click("New sheet")
   for beam in beams { draw(tab, beam) }

@@ -1,5 +1,6 @@
 import test_tabs { BrowserTab, becomes_true, css, open_blank_tab, open_tab, wait }
 import ./driver { click_at, draw, numbers_in, open_example }
+import ./fixtures { across_triangle }
 import ./sketch { stroke }
 
 with test_tabs
@@ -55,7 +56,7 @@ test "the ball waits for someone who prefers less motion" {
 
 test "the ball goes under a crossing, and a flip brings it out without starting it again" {
   tab = open_tab("/")
-  draw(tab, stroke(0, -3, "+y3"))
+  draw(tab, across_triangle)
   expect becomes_true(10s, () => tab.attribute(css(".cover"), "d") != "")
   tab.click("Pause")
   held = ball_place(tab)
@@ -65,7 +66,7 @@ test "the ball goes under a crossing, and a flip brings it out without starting 
 
 test "drawing over the ball's beam brings it out from under a crossing, where it is" {
   tab = open_tab("/")
-  draw(tab, stroke(0, -3, "+y3"))
+  draw(tab, across_triangle)
   expect becomes_true(10s, () => tab.attribute(css(".cover"), "d") != "")
   tab.click("Pause")
   held = ball_place(tab)

@@ -1,6 +1,7 @@
 import test_tabs { css, open_tab }
 import ./driver { draw, open_example, shows }
 import ./examples { Example }
+import ./fixtures { across_triangle, triangle }
 import ./picture { faces_of }
 import ./sketch { figure_of, stroke }
 
@@ -38,9 +39,9 @@ test "in a rolling picture, the ball hides at the three crossings that it goes u
 }
 
 test "a saved picture follows a beam that's drawn over, and its ball no longer hides there" {
-  (triangle, bar) = (stroke(-3, -1, "+x5 +y5 +z5"), stroke(0, -3, "+y3"))
+  strokes = [across_triangle, stroke(-3, -1, "+x5 +y5 +z5")]
   tab = open_tab("/")
-  for next in [bar, triangle] {
+  for next in strokes {
     draw(tab, next)
     tab.click("Save")
     tab.click(rolling_picture)
@@ -48,7 +49,7 @@ test "a saved picture follows a beam that's drawn over, and its ball no longer h
 
   [under, over] = tab.downloads().map(file => file.text()) else panic("two downloads")
   expect under.contains("<animate ") and not over.contains("<animate ")
-  expect faces_of(figure_of([bar, triangle])).all(side => over.contains("<path d='{side.path}'"))
+  expect faces_of(figure_of(strokes)).all(side => over.contains("<path d='{side.path}'"))
 }
 
 test "a saved ball rolls on an impossible loop, even if a possible one is being followed" {
@@ -85,14 +86,14 @@ test "a link opens the same figure and colors in another browser, where it can b
   expect friend.attribute(css(".beams .faces-z"), "fill") == "#d9f7e8"
   expect friend.is_visible("This figure came from a link. The one you had is under Examples.")
   friend.click("Undo")
-  expect shows(friend, Example.triangle.figure())
+  expect shows(friend, triangle)
 }
 
 test "a damaged link says so, and leaves the drawing alone" {
   for code in ["FBQ", ""] {
     tab = open_tab("/?figure={code}")
     expect tab.is_visible(damaged)
-    expect shows(tab, Example.triangle.figure())
+    expect shows(tab, triangle)
   }
 }
 
@@ -112,5 +113,5 @@ test "a whole link opens, even an older one that has no size or checksum" {
   seal = each("", "80.3917080643.")
   open_example(open_tab("/"), "Waterfall")
   tab = open_tab("/?figure={seal}{triangle_body}&colors=sunset")
-  expect shows(tab, Example.triangle.figure()) and not tab.is_visible(damaged)
+  expect shows(tab, triangle) and not tab.is_visible(damaged)
 }

@@ -1,4 +1,5 @@
 import ./examples { Example }
+import ./fixtures { chosen_cross, cross }
 import ./helpers { Scribble, Strand, scribbled, woven }
 import ./landing { land }
 import ./model { pieces_of }
@@ -81,10 +82,8 @@ fn steps_nearer(figure: Figure, a: Int, b: Int, front: Axis, back: Axis) -> Int 
 }
 
 test "two beams that only cross are shown apart, in the order that the front view has" {
-  var cross = figure_of([stroke(-2, 0, "+x4"), stroke(0, -2, "+y4")])
   expect steps_nearer(cross, 0, 0, :y, :x) == 2 and cubes_shown(cross).size == 2 * 13
-  cross.flip(Point {})
-  expect steps_nearer(cross, 0, 0, :x, :y) == 2 and cubes_shown(cross).size == 2 * 13
+  expect steps_nearer(chosen_cross, 0, 0, :x, :y) == 2 and cubes_shown(chosen_cross).size == 2 * 13
 }
 
 fn check_pieces(figure: Figure) {

@@ -1,9 +1,8 @@
 import json
 import test_tabs { BrowserTab, css, open_blank_tab, open_tab, wait }
-import ./driver { click_at, draw, notices, open_example, shows }
-import ./examples { Example }
+import ./driver { click_at, draw, notices, open_example, shows, stored }
 import ./figure { Figure }
-import ./grid { Point }
+import ./fixtures { bar, chosen_cross, post, triangle }
 import ./link
 import ./picture { faces_of }
 import ./sketch { figure_of, stroke }
@@ -11,14 +10,14 @@ import ./sketch { figure_of, stroke }
 with test_tabs
 
 // The drawings here are told apart by the length of their one beam.
-fn bar(length: Int) -> Figure { figure_of([stroke(0, 0, "+x{length}")]) }
+fn drawing(length: Int) -> Figure { figure_of([stroke(0, 0, "+x{length}")]) }
 
 // This spells the list out as browsers have it already.
 fn shelve(tab: BrowserTab, codes: List<Text>) {
   tab.store(:local, "earlier", `{"codes":` + json.encode(codes) + "}")
 }
 
-fn codes_of(lengths: [Int]) -> List<Text> { lengths.map(length => link.encode(bar(length))) }
+fn codes_of(lengths: [Int]) -> List<Text> { lengths.map(length => link.encode(drawing(length))) }
 
 fn tab_with(lengths: [Int]) -> BrowserTab {
   tab = open_tab("/")
@@ -26,12 +25,12 @@ fn tab_with(lengths: [Int]) -> BrowserTab {
   tab
 }
 
-// The bars that the menu lists, going by their pictures. Any other drawing counts as 0.
+// The lengths of the drawings that the menu lists, going by their pictures. Any other counts as 0.
 fn listed(tab: BrowserTab) -> List<Int> {
   tab.click("Examples")
   lengths = List.filled_by(tab.count(css(".earlier")), i => {
     path = tab.attribute(css(".earlier:nth-of-type({i + 1}) .thumbnail > :last-child"), "d")
-    [1, 2, 3, 4].first_where(length => faces_of(bar(length))[2].path == path) else 0
+    [1, 2, 3, 4].first_where(length => faces_of(drawing(length))[2].path == path) else 0
   })
 
   tab.press("escape")
@@ -52,21 +51,20 @@ test "the keys remove one earlier drawing, for every tab and for good, and leave
   for key in ["end", "up", "up"] { tab.press(key) }
   expect tab.is_focused("Remove earlier drawing 2")
   tab.press("enter")
-  expect notices(tab) == ["Earlier drawing 2 was removed."] and shows(tab, bar(4))
+  expect notices(tab) == ["Earlier drawing 2 was removed."] and shows(tab, drawing(4))
   expect listed(tab) == [1, 3] and listed(other) == [1, 3]
   tab.click("Undo")
   expect shows(tab, Figure())
   tab.click("Redo")
   tab.reload()
-  expect listed(tab) == [1, 3] and shows(tab, bar(4))
+  expect listed(tab) == [1, 3] and shows(tab, drawing(4))
 }
 
 test "a drawing that's put back is listed once, and still has its chosen crossing" {
   set_time_limit(120s)
-  cross = [stroke(-2, 0, "+x4"), stroke(0, -2, "+y4")]
   tab = open_tab("/")
   tab.click("New sheet")
-  for beam in cross { draw(tab, beam) }
+  for beam in [bar, post] { draw(tab, beam) }
   click_at(tab, 0, 0)
   tab.click("New sheet")
   remove(tab, 1)
@@ -75,9 +73,7 @@ test "a drawing that's put back is listed once, and still has its chosen crossin
   tab.reload()
   expect listed(tab).size == 1
   open_example(tab, "Earlier drawing 1")
-  var chosen = figure_of(cross)
-  chosen.flip(Point {})
-  expect json.try_decode<Figure>(tab.stored(:local, "figure") else "") == chosen
+  expect stored(tab) == chosen_cross
 }
 
 test "each removal has its own notice, and the keys can put each drawing back in its place" {
@@ -115,7 +111,7 @@ test "a finger removes a drawing on a small phone, and the examples have no way 
   bin = tab.bounding_box("Remove earlier drawing 1")
   expect bin.width >= 40.0 and bin.height >= 40.0 and bin.x + bin.width <= 320.0
   tab.tap("Remove earlier drawing 1")
-  expect listed(tab) == [2] and shows(tab, Example.triangle.figure()) and tab.is_disabled("Undo")
+  expect listed(tab) == [2] and shows(tab, triangle) and tab.is_disabled("Undo")
 }
 
 test "the one that's picked goes, even if the list has a damaged or a repeated code before it" {
@@ -144,7 +140,7 @@ test "a removed drawing that's still on the sheet is kept when it's replaced, an
   tab = tab_with([1, 2])
   open_example(tab, "Earlier drawing 1")
   remove(tab, 1)
-  expect listed(tab) == [2] and shows(tab, bar(1))
+  expect listed(tab) == [2] and shows(tab, drawing(1))
   tab.click("New sheet")
   tab.click("Put it back")
   expect listed(tab) == [2, 1]

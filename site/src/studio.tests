@@ -1,13 +1,10 @@
-import json
 import test_tabs { BrowserTab, css, open_tab }
-import ./driver { click_at, draw, open_example, shows }
+import ./driver { click_at, draw, open_example, shows, stored }
+import ./fixtures { bar, cross, post, triangle }
 import ./link
 import ./sketch { figure_of, stroke }
 
 with test_tabs
-
-const bar = stroke(-2, 0, "+x4")
-const post = stroke(0, -2, "+y4")
 
 test "strokes, flips and a new sheet are undone and redone one at a time" {
   tab = open_tab("/")
@@ -17,13 +14,13 @@ test "strokes, flips and a new sheet are undone and redone one at a time" {
   draw(tab, post)
   click_at(tab, 0, 0)
   tab.click("Undo")
-  expect shows(tab, figure_of([bar, post]))
+  expect shows(tab, cross)
   tab.press("ctrl+z")
   expect shows(tab, figure_of([bar]))
   tab.press("ctrl+shift+z")
-  expect shows(tab, figure_of([bar, post]))
+  expect shows(tab, cross)
   for _ in 0..3 { tab.click("Undo") }
-  expect shows(tab, Example.triangle.figure()) and tab.is_disabled("Undo")
+  expect shows(tab, triangle) and tab.is_disabled("Undo")
 }
 
 test "a stroke that adds nothing isn't a step to undo" {
@@ -40,7 +37,7 @@ test "the figure, its chosen crossings and its colors are there after a reload" 
   tab.reload()
   expect shows(tab, Example.star.figure())
   expect tab.attribute(css(".beams .faces-z"), "fill") == "#c9f0ff"
-  expect json.try_decode<Figure>(tab.stored(:local, "figure") else "") == Example.star.figure()
+  expect stored(tab) == Example.star.figure()
 }
 
 test "another tab's drawing appears, and can't be undone from here" {
@@ -55,7 +52,7 @@ test "a saved figure that's damaged, or off the sheet, gives way to the triangle
     tab = open_tab("/")
     tab.store(:local, "figure", text)
     tab.reload()
-    expect shows(tab, Example.triangle.figure())
+    expect shows(tab, triangle)
   }
 }
 
@@ -65,7 +62,7 @@ test "drawing goes on when the browser's storage is full" {
   tab.click("New sheet")
   draw(tab, bar)
   draw(tab, post)
-  expect shows(tab, figure_of([bar, post]))
+  expect shows(tab, cross)
 }
 
 test "a drawing can be had back after a link has replaced it, and that tab has been closed" {

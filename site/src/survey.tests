@@ -1,13 +1,11 @@
 import ./examples { Example }
 import ./figure { Stroke }
+import ./fixtures { bar, coil, middle }
 import ./helpers { Scribble, scribbled_over }
 import ./model { is_nearer_in, pieces_of }
 import ./sketch { figure_of, stroke }
 
-const middle = Point {}
-
-// The last run passes the middle three steps lower than the first does.
-fn sinking_coil() -> Figure { figure_of([stroke(-1, 0, "+x2 -z1 -x2 -y3")]) }
+const sinking_coil = figure_of([coil])
 
 test "a figure that could be built has no misfit, and Penrose's triangle has one" {
   expect Survey(figure_of([stroke(0, 0, "+x3 +y2 -x3 -y2")])).misfits.size == 0
@@ -15,8 +13,8 @@ test "a figure that could be built has no misfit, and Penrose's triangle has one
 }
 
 test "a crossing follows the true depth of its beams, and not the order of drawing" {
-  expect sinking_coil().covers(middle, :x, :y)
-  expect not Survey(sinking_coil()).is_defied_at(sinking_coil(), middle)
+  expect sinking_coil.covers(middle, :x, :y)
+  expect not Survey(sinking_coil).is_defied_at(sinking_coil, middle)
 }
 
 test "a crossing is put right when a later stroke connects its beams" {
@@ -36,7 +34,7 @@ test "a crossing that was chosen by hand isn't put right, and defies depth" {
 }
 
 test "a piece with an impossible loop has no true heights to defy" {
-  var figure = sinking_coil()
+  var figure = sinking_coil
   figure.flip(middle)
   (upper, lower) = (node_at(figure, middle, :x), node_at(figure, middle, :y))
   expect Survey(figure).is_nearer(upper, lower)
@@ -53,7 +51,7 @@ test "a cheat is still reported when a stray beam passes through it" {
 }
 
 test "two beams are put right even if a stray one crosses them too" {
-  (upper, lower, stray) = (stroke(-2, 0, "+x4"), stroke(0, 2, "-y4"), stroke(1, 1, "+z2"))
+  (upper, lower, stray) = (bar, stroke(0, 2, "-y4"), stroke(1, 1, "+z2"))
   ramp = stroke(-2, 0, "-z2")
   expect figure_of([stray, upper, lower, ramp]).beams_at(middle) == [:z, :y, :x]
   expect figure_of([upper, stray, lower, ramp]).beams_at(middle) == [:z, :y, :x]
@@ -62,14 +60,15 @@ test "two beams are put right even if a stray one crosses them too" {
 }
 
 test "beams that are equally near stay in the order that they were drawn" {
-  (bar, post, level) = (stroke(-2, 0, "+x4"), stroke(0, 2, "-y4"), stroke(2, 0, "+y2 -x2"))
-  expect figure_of([bar, post, level]).beams_at(middle) == [:x, :y]
-  expect figure_of([post, bar, level]).beams_at(middle) == [:y, :x]
+  level = stroke(2, 0, "+y2 -x2")
+  back_post = stroke(0, 2, "-y4")
+  expect figure_of([bar, back_post, level]).beams_at(middle) == [:x, :y]
+  expect figure_of([back_post, bar, level]).beams_at(middle) == [:y, :x]
 
   // That holds when both come forward past a third, too.
   below = stroke(1, 1, "+z3 +y2")
-  expect figure_of([bar, post, level, below]).beams_at(middle) == [:z, :x, :y]
-  expect figure_of([post, bar, level, below]).beams_at(middle) == [:z, :y, :x]
+  expect figure_of([bar, back_post, level, below]).beams_at(middle) == [:z, :x, :y]
+  expect figure_of([back_post, bar, level, below]).beams_at(middle) == [:z, :y, :x]
 }
 
 // The crossings that are said to cheat are those that the model says do, and each was chosen by
@@ -109,7 +108,7 @@ test "crossings show true depths after any strokes and erasing" (
   scribbles: List<Scribble>,
   cuts: List<u8>,
 ) {
-  var figure = scribbled_over(each(Figure(), sinking_coil()), scribbles)
+  var figure = scribbled_over(each(Figure(), sinking_coil), scribbles)
   expect_true_depths(figure)
   for cut in cuts {
     if figure.is_empty() { return }
