@@ -1,5 +1,5 @@
 import test_tabs { BrowserTab, css, open_tab }
-import ./driver { move_along, numbers_in, open_example, press_all, sheet }
+import ./driver { move_along, numbers_in, open_example, open_page, press_all, sheet }
 import ./paper { Vector }
 
 with test_tabs
@@ -47,8 +47,7 @@ test "the hint follows the held pieces, and on a phone that doesn't resize the s
 }
 
 test "tracing the triangle on a new sheet makes an impossible loop" {
-  tab = open_tab("/")
-  tab.click("New sheet")
+  tab = open_page(:drawn([]))
   outline = numbers_in(tab, ".template", "d").chunks(2).list()
   trail = outline.map(pair => Vector { x: pair[0], y: pair[1] })
   move_along(tab, trail[..1])

@@ -1,8 +1,8 @@
 // The Arrange tool, on the page.
-import test_tabs { BrowserTab, css, open_blank_tab, open_tab }
+import test_tabs { BrowserTab, css, open_tab }
 import ./driver {
-  click_at, drag, draw, in_view, is_holding, notices, numbers_in, open_example, sheet, sheet_of,
-  shows, stored,
+  click_at, copy_link, drag, draw, in_view, is_holding, notices, numbers_in, open_as_friend,
+  open_example, open_page, sheet, shows, stored,
 }
 import ./examples { Example }
 import ./figure { Stroke }
@@ -19,7 +19,7 @@ with test_tabs
 const far_post = stroke(-4, -2, "+y4")
 
 fn arranging(strokes: [Stroke]) -> BrowserTab {
-  tab = sheet_of(strokes)
+  tab = open_page(:drawn(strokes))
   tab.click("Arrange")
   tab
 }
@@ -65,7 +65,7 @@ test "taps add and drop pieces, until something has moved" {
 }
 
 test "a corner can't land on a crossing, and looks different there" {
-  tab = sheet_of([bar, post, stroke(3, 0, "+x2 +y2")])
+  tab = open_page(:drawn([bar, post, stroke(3, 0, "+x2 +y2")]))
   click_at(tab, 0, 0)
   before = stored(tab)
   tab.click("Arrange")
@@ -115,9 +115,7 @@ test "a triangle that's moved and brought back is still woven, with no step to u
 }
 
 test "a drag that's canceled, or becomes a pinch, puts the pieces back" {
-  tab = open_blank_tab()
-  tab.add_touch_screen()
-  tab.visit("/")
+  tab = open_page(:first_visit, pointer: :finger)
   tab.click("Arrange")
   [from, to] = in_view(tab, [position(Point { b: -1 }), position(Point { a: 2, b: -1 })])
     else panic("two positions")
@@ -166,14 +164,11 @@ test "the star is woven as before when it's moved whole, also after a reload and
   for (a, b) in [(0, -2), (4, 0), (2, 2)] { star.flip(Point { a, b }) }
   tab.reload()
   expect shows(tab, star) and stored(tab).looks_like(star)
-  tab.click("Save")
-  tab.click("Copy a link to it")
-  query = (tab.copied() else "").cut('?').1 else panic("the link has no query")
-  expect stored(open_tab("/?{query}", browser: "friend")).looks_like(star)
+  expect stored(open_as_friend(copy_link(tab))).looks_like(star)
 }
 
 test "a mirrored copy can't be put down or copied on its original's chosen crossing" {
-  tab = sheet_of([bar, post])
+  tab = open_page(:drawn([bar, post]))
   click_at(tab, 0, 0)
   before = stored(tab)
   for button in ["Arrange", "Pick all", "Copy", "Mirror"] { tab.click(button) }
@@ -185,7 +180,7 @@ test "a mirrored copy can't be put down or copied on its original's chosen cross
 }
 
 test "removing one of two beams that were parted leaves the other whole, and is one step" {
-  tab = sheet_of([post, stroke(-2, 0, "+x2"), stroke(0, 0, "+x2")])
+  tab = open_page(:drawn([post, stroke(-2, 0, "+x2"), stroke(0, 0, "+x2")]))
   tab.click("Join")
   click_at(tab, 0, 0)
   tab.click("Arrange")
@@ -208,10 +203,7 @@ test "a copy that lands on just the same beams is no step to undo" {
 }
 
 test "a triangle is copied twice by touch, on a phone" {
-  tab = open_blank_tab()
-  tab.add_touch_screen()
-  tab.resize(390, 800)
-  tab.visit("/")
+  tab = open_page(:first_visit, pointer: :finger, size: (390, 800))
   tab.tap("New sheet")
   touch(tab, [(0, 0), (3, 0), (3, 3), (0, 0)])
   tab.tap("Arrange")
@@ -298,9 +290,7 @@ test "a picture that's saved with pieces held has the ball on the loop as it lan
 test "a link that's copied with pieces held has them as they landed" {
   tab = arranging([bar])
   drag(tab, (0, 0), 1)
-  tab.click("Save")
-  tab.click("Copy a link to it")
-  expect (tab.copied() else "").contains(link.encode(figure_of([stroke(-1, 0, "+x4")])))
+  expect copy_link(tab).contains(link.encode(figure_of([stroke(-1, 0, "+x4")])))
 }
 
 test "Show all finds pieces that have been carried away" {

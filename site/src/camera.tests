@@ -1,17 +1,9 @@
-import test_tabs { BrowserTab, css, open_blank_tab }
-import ./driver { numbers_in, open_example, sheet }
+import test_tabs { BrowserTab, css }
+import ./driver { numbers_in, open_example, open_page, sheet }
 import ./fixtures { border }
-import ./link
 import ./sketch { figure_of, stroke }
 
 with test_tabs
-
-fn opened_at(width: Int, height: Int, figure: Figure) -> BrowserTab {
-  tab = open_blank_tab()
-  tab.resize(width, height)
-  tab.visit("/?figure={link.encode(figure)}")
-  tab
-}
 
 // Every beam and the whole label are on the sheet, and nothing covers them.
 fn expect_all_in_view(tab: BrowserTab) {
@@ -29,7 +21,7 @@ test "a link, and Show all, leave the beams and the label in view" {
   set_time_limit(120s)
   (width, height) = each((1280, 800), (1366, 650), (390, 800))
   outline = each(stroke(-4, -4, "+x8 +y8 +z8"), stroke(-8, -8, "+x16 +y16 +z16"), border)
-  tab = opened_at(width, height, figure_of([outline]))
+  tab = open_page(:linked(figure_of([outline])), size: (width, height))
   expect_all_in_view(tab)
   for _ in 0..2 { tab.click("Zoom in") }
   tab.click("Show all")
@@ -47,7 +39,7 @@ const far_flung = [
 test "Show all leaves everything in view on any screen, with any tool and any loop's label" {
   set_time_limit(120s)
   figure = each(far_flung)
-  tab = opened_at(1280, 800, figure)
+  tab = open_page(:linked(figure), size: (1280, 800))
   tab.click(css(".toast-dismiss"))  // The link's own notice is over the list of loops.
   for (width, height) in [
     (320, 568), (667, 375), (700, 490), (820, 1180), (900, 900), (1920, 1080),
@@ -67,7 +59,7 @@ test "Show all leaves everything in view on any screen, with any tool and any lo
 test "an earlier drawing opens in view, and so does a reload" {
   set_time_limit(120s)
   (width, height) = each((1366, 650), (390, 800))
-  tab = opened_at(width, height, figure_of([border]))
+  tab = open_page(:linked(figure_of([border])), size: (width, height))
   tab.click("New sheet")
   tab.click("Arrange")
   open_example(tab, "Earlier drawing 1")
@@ -77,12 +69,12 @@ test "an earlier drawing opens in view, and so does a reload" {
 }
 
 test "the label doesn't hide the corner that it stands by, however far out the view is" {
-  tab = opened_at(390, 800, figure_of([border]))
+  tab = open_page(:linked(figure_of([border])), size: (390, 800))
   expect not tab.bounding_box(css(".tag")).overlaps(tab.bounding_box(css(".beams")))
 }
 
 test "a figure as large as the sheet can be moved without a jump in size, and shown again" {
-  tab = opened_at(390, 800, figure_of([border]))
+  tab = open_page(:linked(figure_of([border])), size: (390, 800))
   fitted = numbers_in(tab, ".world", "transform")
   tab.scroll_by(sheet, 200.0, 0.0)
   moved = numbers_in(tab, ".world", "transform")

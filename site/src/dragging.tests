@@ -1,26 +1,16 @@
 // What a drag draws on and beside other beams, on the page. Places are in the grid's units.
 import json
-import test_tabs { BrowserTab, css, open_blank_tab }
-import ./driver { in_view, move_along, notices, sheet, shows, stored }
+import test_tabs { BrowserTab, css }
+import ./driver {
+  Pointer, in_view, move_along, notices, open_page, sheet, shows, stored, zoom_right_out,
+}
 import ./figure { Figure, Stroke }
-import ./fixtures { bar, post }
+import ./fixtures { bar, cross, post }
 import ./helpers { place }
 import ./paper { Vector }
 import ./sketch { figure_of, stroke }
 
 with test_tabs
-
-type Pointer = mouse | finger
-
-// A page that has these beams, drawn exactly, and nothing to undo.
-fn page_with(strokes: [Stroke], pointer: Pointer = :mouse) -> BrowserTab {
-  tab = open_blank_tab()
-  if pointer == :finger { tab.add_touch_screen() }
-  tab.visit("/")
-  tab.store(:local, "figure", json.encode(figure_of(strokes)))
-  tab.reload()
-  tab
-}
 
 // The pointer is reported several times on its way from each place to the next.
 fn drag_through(
@@ -64,7 +54,7 @@ test "going round a triangle from just past a corner only brings it forward" {
   set_time_limit(120s)
   (first, second) = (stroke(-4, -2, "+x6 +y6 +z6"), stroke(4, 2, "-x6 -y6 -z6"))
   pointer = each(Pointer.all)
-  tab = page_with([first, second], pointer)
+  tab = open_page(:stored(figure_of([first, second])), pointer)
   drag_through(tab, [(-3.4, -2.0), (2.0, -2.0), (2.0, 4.0), (-4.0, -2.0)], pointer)
   expect_sheet(tab, [second, first], "2 of 2 loops can't exist")
   tab.click("Undo")
@@ -76,7 +66,7 @@ const jog = stroke(-3, 0, "+x2 -z1 +x3")
 const over_the_jog = [(-3.0, 0.0), (-1.0, 0.1), (0.0, 0.9), (3.0, 1.0)]
 
 test "going over a jog changes nothing" {
-  tab = page_with([jog])
+  tab = open_page(:stored(figure_of([jog])))
   drag_through(tab, over_the_jog)
   expect_sheet(tab, [jog], "No loops yet")
   expect tab.is_disabled("Undo")
@@ -84,7 +74,7 @@ test "going over a jog changes nothing" {
 
 test "going over a jog brings it forward at a crossing beyond it" {
   beyond = stroke(2, -1, "+y4")
-  tab = page_with([jog, beyond])
+  tab = open_page(:stored(figure_of([jog, beyond])))
   drag_through(tab, over_the_jog)
   expect_sheet(tab, [beyond, jog], "No loops yet")
 }
@@ -92,7 +82,7 @@ test "going over a jog brings it forward at a crossing beyond it" {
 test "going over an open triangle leaves it open, unless the drag crosses the gap" {
   set_time_limit(120s)
   open = stroke(-3, -2, "+x5 +y5 +z4")
-  tab = page_with([open])
+  tab = open_page(:stored(figure_of([open])))
   drag_through(tab, [
     (-3.0, -2.0), (-2.0, -2.2), (1.0, -1.8), (2.0, -2.0), (2.2, -1.0), (1.8, 2.0), (2.0, 3.0),
     (0.8, 2.0), (-0.8, 0.0), (-2.0, -1.0),
@@ -109,9 +99,9 @@ test "a drag that rounds a corner as it sets off is still following the beams" {
   set_time_limit(120s)
   (pointer, lead_in) = each((Pointer.mouse, 0.45), (Pointer.finger, 0.9))
   hooked = stroke(-3, -1, "+y1 +x2 -z1 +x3")
-  tab = page_with([hooked], pointer)
+  tab = open_page(:stored(figure_of([hooked])), pointer)
   tab.resize(390, 800)
-  while tab.is_enabled("Zoom out") { tab.click("Zoom out") }
+  zoom_right_out(tab)
   places = [(-3.0, -lead_in), (-3.0, 0.0), (-1.0, 0.1), (0.0, 0.9), (3.0, 1.0)]
   drag_along(tab, places.map(((a, b)) => place(a, b)), pointer)
   expect_sheet(tab, [hooked], "No loops yet")
@@ -122,7 +112,7 @@ const narrow_u = [(-3.0, 0.0), (3.0, 0.0), (3.0, 1.2), (-3.0, 0.8)]
 test "a narrow U is drawn whole" {
   set_time_limit(120s)
   pointer = each(Pointer.all)
-  tab = page_with([], pointer)
+  tab = open_page(:stored(Figure()), pointer)
   drag_through(tab, narrow_u, pointer, reports: 10)
   expect_sheet(tab, [stroke(-3, 0, "+x6 +y1 -x6")], "No loops yet")
   tab.click("New sheet")
@@ -132,7 +122,7 @@ test "a narrow U is drawn whole" {
 
 test "going over a narrow U brings both of its sides forward" {
   (u, across) = (stroke(-3, 0, "+x6 +y1 -x6"), stroke(0, -2, "+y5"))
-  tab = page_with([u, across])
+  tab = open_page(:stored(figure_of([u, across])))
   drag_through(tab, narrow_u, reports: 10)
   expect_sheet(tab, [across, u], "No loops yet")
 }
@@ -140,19 +130,19 @@ test "going over a narrow U brings both of its sides forward" {
 const next_bar = stroke(-2, 1, "+x4")
 
 test "a wobbly beam on the next line is a beam of its own" {
-  tab = page_with([bar])
+  tab = open_page(:stored(figure_of([bar])))
   drag_through(tab, [(-2.0, 1.0), (-1.0, 1.2), (1.0, 0.8), (2.0, 0.9)])
   expect_sheet(tab, [bar, next_bar], "No loops yet")
 }
 
 test "a beam that's drawn beside the cross brings nothing forward" {
-  tab = page_with([bar, post])
+  tab = open_page(:stored(cross))
   drag_through(tab, [(-1.8, 0.75), (2.2, 0.75)])
   expect_sheet(tab, [bar, post, next_bar], "No loops yet")
 }
 
 test "going back along the same line takes steps away, and a thin ring closes" {
-  tab = page_with([])
+  tab = open_page(:stored(Figure()))
   drag_through(tab, [(-2.0, 0.0), (3.0, 0.0), (1.1, 0.2)])
   expect_sheet(tab, [stroke(-2, 0, "+x3")], "No loops yet")
   tab.click("New sheet")
@@ -162,13 +152,13 @@ test "going back along the same line takes steps away, and a thin ring closes" {
 
 test "a drag reaches the beams that are just ahead of its ends" {
   (left, right) = (stroke(-2, -2, "+y4"), stroke(3, -2, "+y4"))
-  tab = page_with([left, right])
+  tab = open_page(:stored(figure_of([left, right])))
   drag_through(tab, [(-1.4, 0.0), (2.4, 0.0)])
   expect_sheet(tab, [left, right, stroke(-2, 0, "+x5")], "No loops yet")
 }
 
 test "one step joins two beams that are side by side" {
-  tab = page_with([bar, next_bar])
+  tab = open_page(:stored(figure_of([bar, next_bar])))
   drag_through(tab, [(0.0, 0.0), (0.0, 1.0)])
   expect_sheet(tab, [bar, next_bar, stroke(0, 0, "+y1")], "No loops yet")
 }

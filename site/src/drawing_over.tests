@@ -1,7 +1,8 @@
 // Drawing over a beam to bring it forward, on the page.
-import test_tabs { BrowserTab, css, open_blank_tab, open_tab }
+import test_tabs { BrowserTab, css }
 import ./driver {
-  click_at, draw, in_view, notices, press_all, sheet, sheet_of, shows, stored, trace_out,
+  click_at, copy_link, draw, in_view, notices, open_as_friend, open_page, press_all, sheet, shows,
+  stored, trace_out,
 }
 import ./fixtures { bar, coil, cross, middle, post }
 import ./grid { Axis, Point }
@@ -33,7 +34,7 @@ test "drawing over the back beam brings it forward, in one step that a reload an
   (again, longer) =
     each((bar, bar), (stroke(1, 0, "-x2"), bar), (stroke(-1, 0, "+x5"), stroke(-2, 0, "+x6")))
   expected = figure_of([post, longer])
-  tab = sheet_of([bar, post, again])
+  tab = open_page(:drawn([bar, post, again]))
   expect shows(tab, expected) and layers(tab) == [[:y], [:x]] and notices(tab) == []
   expect pieces_of(stored(tab)).size == 2 and not stored(tab).stack(middle).is_chosen
   tab.click("Undo")
@@ -42,10 +43,7 @@ test "drawing over the back beam brings it forward, in one step that a reload an
   expect shows(tab, expected)
   tab.reload()
   expect shows(tab, expected)
-  tab.click("Save")
-  tab.click("Copy a link to it")
-  (_, some(query)) = (tab.copied() else "").cut('?') else panic("the link has no query")
-  expect shows(open_tab("/?{query}", browser: "friend"), expected)
+  expect shows(open_as_friend(copy_link(tab)), expected)
 }
 
 test "a stroke that ends, starts or turns at a crossing, or goes over its front, adds no step" {
@@ -54,7 +52,7 @@ test "a stroke that ends, starts or turns at a crossing, or goes over its front,
     "Your stroke turned at a crossing. Those beams only pass each other, so they weren't joined."
   turning = stroke(0, -2, "+y2 +x2")
   later = each(stroke(-2, 0, "+x2"), stroke(0, 0, "+x2"), post, turning)
-  tab = sheet_of([bar, post, later])
+  tab = open_page(:drawn([bar, post, later]))
   expect notices(tab) == List<Text>.filled(if later == turning { 1 } else { 0 }, unjoined)
   expect_no_new_step(tab)
 }
@@ -63,7 +61,7 @@ test "one stroke brings a triangle in front of another, at just the crossings th
   set_time_limit(120s)
   (first, second) = (stroke(-4, -2, "+x6 +y6 +z6"), stroke(4, 2, "-x6 -y6 -z6"))
   second_struts = figure_of([second]).struts
-  tab = sheet_of([first])
+  tab = open_page(:drawn([first]))
   var seen = List<Set<Point>>()
   for next in [second, first, stroke(4, 2, "-x6")] {
     draw(tab, next)
@@ -81,7 +79,7 @@ test "one stroke brings a triangle in front of another, at just the crossings th
 }
 
 test "the two beams that are overtaken keep their order" {
-  tab = sheet_of([bar, post, stroke(2, 2, "+z4")])
+  tab = open_page(:drawn([bar, post, stroke(2, 2, "+z4")]))
   expect layers(tab) == [[:x], [:y], [:z]]
   draw(tab, bar)
   expect layers(tab) == [[:y], [:z], [:x]]
@@ -90,7 +88,7 @@ test "the two beams that are overtaken keep their order" {
 }
 
 test "a beam that's joined to the one drawn over comes with it" {
-  tab = sheet_of([post, stroke(-2, 0, "+x2"), stroke(0, 0, "+x2"), stroke(2, 2, "+z4")])
+  tab = open_page(:drawn([post, stroke(-2, 0, "+x2"), stroke(0, 0, "+x2"), stroke(2, 2, "+z4")]))
   expect layers(tab) == [[:x, :y], [:z]]
   draw(tab, bar)
   expect layers(tab) == [[:z], [:x, :y]]
@@ -100,7 +98,7 @@ const eight = stroke(0, 0, "+x4 +y2 +z4 +y2")
 
 test "a figure of eight shows the pass that was drawn last" {
   set_time_limit(120s)
-  tab = sheet_of([])
+  tab = open_page(:drawn([]))
   for (next, order) in [
     (eight, [Axis.x, :z]),
     (stroke(0, 0, "+x4"), [Axis.z, :x]),
@@ -115,7 +113,7 @@ test "a figure of eight shows the pass that was drawn last" {
 
 // A parted crossing has a spare level, which drawing over it would renumber.
 test "a stroke whose second pass undoes its first adds no step" {
-  tab = sheet_of([eight])
+  tab = open_page(:drawn([eight]))
   tab.click("Join")
   for _ in 0..2 { click_at(tab, 2, 0) }
   parted = stored(tab)
@@ -127,7 +125,7 @@ test "a stroke whose second pass undoes its first adds no step" {
 }
 
 test "drawing over a chosen crossing, or a beam that's really further, adds no step" {
-  tab = sheet_of([coil])
+  tab = open_page(:drawn([coil]))
   honest = stored(tab)
   draw(tab, stroke(0, 1, "-y3"))
   expect stored(tab) == honest and honest.covers(middle, :x, :y)
@@ -142,7 +140,7 @@ test "drawing over a chosen crossing, or a beam that's really further, adds no s
 }
 
 test "the mouse shows the new order while it draws, and Escape puts it back" {
-  tab = sheet_of([bar, post])
+  tab = open_page(:drawn([bar, post]))
   trace_out(tab, stroke(-2, 0, "+x3"))
   expect shows(tab, x_in_front) and stored(tab) == y_in_front
   tab.press("escape")
@@ -151,8 +149,7 @@ test "the mouse shows the new order while it draws, and Escape puts it back" {
 }
 
 test "the keys show the new order while they draw, and keep it only if the pen is lifted" {
-  tab = sheet_of([bar, post])
-  tab.focus(sheet)
+  tab = open_page(:drawn([bar, post]), focus: true)
   press_all(tab, "pageup pageup space pagedown pagedown")
   expect shows(tab, y_in_front)
   tab.press("pagedown")
@@ -167,11 +164,7 @@ test "the keys show the new order while they draw, and keep it only if the pen i
 }
 
 test "a finger on a phone shows the new order while it draws, and keeps it only if it's lifted" {
-  tab = open_blank_tab()
-  tab.add_touch_screen()
-  tab.resize(390, 800)
-  tab.visit("/")
-  tab.click("New sheet")
+  tab = open_page(:drawn([]), pointer: :finger, size: (390, 800))
   for next in [bar, post, stroke(-2, 0, "+x3")] {
     if next != bar { tab.finger_up() }
     [from, to] =

@@ -1,12 +1,67 @@
 // Steps for page tests, which work the sheet as a person would and read the picture back.
 import json
-import test_tabs { BrowserTab, css, open_tab }
+import test_tabs { BrowserTab, css, open_blank_tab, open_tab }
 import ./figure { Figure, Stroke }
 import ./grid { Heading, Point }
+import ./link
 import ./paper { Vector, position }
 import ./picture { faces_of }
 
 pub const sheet = css("#sheet")
+
+pub type Pointer = mouse | finger
+
+// What's on the sheet when a test begins, and how it got there.
+pub type Start =
+  | first_visit
+  | drawn(List<Stroke>)  // On a new sheet, so each stroke is a step of Undo.
+  | linked(Figure)
+  | stored(Figure)  // From an earlier visit, so there's nothing to undo.
+
+// `size` is the window's. With `focus`, the keys go to the sheet.
+pub fn open_page(
+  start: Start,
+  pointer: Pointer = :mouse,
+  size: (Int, Int)? = none,
+  focus: Bool = false,
+) -> BrowserTab {
+  tab = open_blank_tab()
+  if pointer == :finger { tab.add_touch_screen() }
+  if size is some((width, height)) { tab.resize(width, height) }
+  tab.visit(if start is :linked(figure) { link_to(figure) } else { "/" })
+  match start {
+    :drawn(strokes) => {
+      tab.click("New sheet")
+      for next in strokes { draw(tab, next) }
+    }
+    :stored(figure) => {
+      tab.store(:local, "figure", json.encode(figure))
+      tab.reload()
+    }
+    :first_visit | :linked(_) => {}
+  }
+
+  if focus { tab.focus(sheet) }
+  tab
+}
+
+pub fn link_to(figure: Figure) -> Text { "/?figure={link.encode(figure)}" }
+
+pub fn copy_link(tab: BrowserTab) -> Text {
+  tab.click("Save")
+  tab.click("Copy a link to it")
+  tab.copied() else panic("nothing was copied")
+}
+
+// Opens a link that was copied, in a browser that has never seen the page.
+pub fn open_as_friend(address: Str) -> BrowserTab {
+  query = address.cut('?').1 else panic("the link has no query")
+  open_tab("/?{query}", browser: "friend")
+}
+
+pub fn zoom_right_out(tab: BrowserTab) {
+  while tab.is_enabled("Zoom out") { tab.click("Zoom out") }
+}
 
 // The numbers in an attribute, such as a transform.
 pub fn numbers_in(tab: BrowserTab, selector: Str, attribute: Str) -> List<F64> {
@@ -76,14 +131,6 @@ pub fn drag(tab: BrowserTab, from: (Int, Int), x: Int, y: Int = 0) {
 }
 
 pub fn is_holding(tab: BrowserTab) -> Bool { tab.count(css(".held-halo")) == 1 }
-
-// Starts a new sheet, and draws on it.
-pub fn sheet_of(strokes: [Stroke]) -> BrowserTab {
-  tab = open_tab("/")
-  tab.click("New sheet")
-  for next in strokes { draw(tab, next) }
-  tab
-}
 
 pub fn press_all(tab: BrowserTab, keys: Str) {
   for key in keys.words() { tab.press(key) }

@@ -1,5 +1,7 @@
-import test_tabs { BrowserTab, css, open_blank_tab, open_tab }
-import ./driver { click_at, draw, in_view, move_along, numbers_in, sheet, shows, trace_out }
+import test_tabs { css, open_tab }
+import ./driver {
+  click_at, draw, in_view, move_along, numbers_in, open_page, sheet, shows, trace_out,
+}
 import ./fixtures { across_triangle, flipped_at, triangle, with_stroke }
 import ./grid { Point }
 import ./paper { position }
@@ -8,13 +10,6 @@ import ./sketch { figure_of, stroke }
 with test_tabs
 
 const crossed = with_stroke(triangle, across_triangle)
-
-fn touch_screen() -> BrowserTab {
-  tab = open_blank_tab()
-  tab.add_touch_screen()
-  tab.visit("/")
-  tab
-}
 
 test "a stroke shows as a beam while it's drawn, and stays" {
   tab = open_tab("/")
@@ -66,7 +61,7 @@ test "a stroke lands under the pointer after a zoom and a pan" {
 }
 
 test "a finger draws, unless its touch is canceled" {
-  tab = touch_screen()
+  tab = open_page(:first_visit, pointer: :finger)
   [from, to] = in_view(tab, [position(across_triangle.start), position(across_triangle.end())])
     else panic("two positions")
   tab.finger_down(sheet, from.x, from.y)
@@ -80,7 +75,7 @@ test "a finger draws, unless its touch is canceled" {
 }
 
 test "a second finger turns a stroke into a pinch" {
-  tab = touch_screen()
+  tab = open_page(:first_visit, pointer: :finger)
   tab.finger_down(sheet, -200.0, 0.0)
   tab.finger_move(sheet, 0.0, 0.0)
   tab.finger_down(sheet, 100.0, 0.0, finger: 2)

@@ -1,6 +1,6 @@
 // The Join tool, on the page.
 import test_tabs { BrowserTab, css, wait }
-import ./driver { click_at, draw, notices, numbers_in, press_all, sheet, sheet_of, shows, stored }
+import ./driver { click_at, draw, notices, numbers_in, open_page, press_all, shows, stored }
 import ./fixtures { bar, cross, middle, post }
 import ./grid { Point }
 import ./paper { Vector, points_near }
@@ -14,7 +14,7 @@ fn marked(tab: BrowserTab, selector: Str) -> List<Point> {
 }
 
 test "Join closes a loop at a crossing, and opens it again, but can't part a corner" {
-  tab = sheet_of([bar, post, stroke(-2, 0, "+x2 +y2 +z2")])
+  tab = open_page(:drawn([bar, post, stroke(-2, 0, "+x2 +y2 +z2")]))
   wait(9s)  // The last stroke turned at the crossing, and its notice has to go.
   click_at(tab, 0, 0)
   cheating = stored(tab)
@@ -46,7 +46,7 @@ test "Join closes a loop at a crossing, and opens it again, but can't part a cor
 }
 
 test "beams that have been parted stay so under a later stroke, and after a reload" {
-  tab = sheet_of([post, stroke(-2, 0, "+x2"), stroke(0, 0, "+x2")])
+  tab = open_page(:drawn([post, stroke(-2, 0, "+x2"), stroke(0, 0, "+x2")]))
   expect stored(tab).joins(middle, :x, :y)
   tab.click("Join")
   click_at(tab, 0, 0)
@@ -58,7 +58,7 @@ test "beams that have been parted stay so under a later stroke, and after a relo
 }
 
 test "Join marks each crossing and each joint that can be parted, and nothing else" {
-  tab = sheet_of([stroke(-3, 0, "+x6 +y2"), post, stroke(2, 0, "+y2")])
+  tab = open_page(:drawn([stroke(-3, 0, "+x6 +y2"), post, stroke(2, 0, "+y2")]))
   expect tab.count(css(".marks")) == 0
   tab.press("j")
   expect tab.is_visible("Tap a ring to join the beams that cross there, or a dot to part them.")
@@ -68,7 +68,7 @@ test "Join marks each crossing and each joint that can be parted, and nothing el
 }
 
 test "Join does nothing on a drag, a lone beam or bare paper" {
-  tab = sheet_of([bar, post])
+  tab = open_page(:drawn([bar, post]))
   tab.click("Join")
   draw(tab, stroke(2, 2, "+z2"))
   for a in [1, 2, 3] { click_at(tab, a, 0) }
@@ -76,8 +76,7 @@ test "Join does nothing on a drag, a lone beam or bare paper" {
 }
 
 test "Space twice joins the crossing under the pen, unless the pen moved in between" {
-  tab = sheet_of([bar, post])
-  tab.focus(sheet)
+  tab = open_page(:drawn([bar, post]), focus: true)
   press_all(tab, "j left space right space")
   expect stored(tab).is_crossing(middle)
   tab.press("space")

@@ -1,6 +1,8 @@
 // What the page says when a stroke ends.
-import test_tabs { BrowserTab, css, open_tab }
-import ./driver { click_at, draw, key_for, key_in, notices, sheet, shows, trace_out }
+import test_tabs { BrowserTab, css }
+import ./driver {
+  click_at, draw, key_for, key_in, notices, open_page, sheet, shows, trace_out, zoom_right_out,
+}
 import ./figure { Figure, Stroke }
 import ./fixtures { bar, chosen_cross, cross, post, with_stroke }
 import ./grid { Axis, Heading, Point }
@@ -13,25 +15,9 @@ const unjoined =
 
 const cut_off = "Part of your stroke was off the sheet, and was left out."
 
-fn new_sheet() -> BrowserTab {
-  tab = open_tab("/")
-  tab.click("New sheet")
-  tab
-}
-
-fn crossed_sheet() -> BrowserTab {
-  tab = new_sheet()
-  for beam in [bar, post] { draw(tab, beam) }
-  tab
-}
-
-fn show_whole_sheet(tab: BrowserTab) {
-  while tab.is_enabled("Zoom out") { tab.click("Zoom out") }
-}
-
 test "a closed stroke that turns at a crossing says why it made no loop" {
   triangle = each(stroke(-2, 0, "+x2 +y2 +z2"), stroke(0, 0, "+y2 +z2 +x2"))
-  tab = crossed_sheet()
+  tab = open_page(:drawn([bar, post]))
   click_at(tab, 0, 0)
   draw(tab, triangle)
   expected = with_stroke(chosen_cross, stroke(0, 2, "+z2"))
@@ -40,15 +26,15 @@ test "a closed stroke that turns at a crossing says why it made no loop" {
 }
 
 test "a closed stroke that leaves the sheet says why it made no loop" {
-  tab = new_sheet()
-  show_whole_sheet(tab)
+  tab = open_page(:drawn([]))
+  zoom_right_out(tab)
   draw(tab, stroke(18, 0, "+x4 +y4 +z4"))
   expect shows(tab, figure_of([stroke(18, 0, "+x2"), stroke(20, 2, "+z2")]))
   expect tab.texts(css("h2")) == ["No loops yet"] and notices(tab) == [cut_off]
 }
 
 test "strokes that cross, or that are joined on a crossing, say nothing" {
-  tab = crossed_sheet()
+  tab = open_page(:drawn([bar, post]))
   draw(tab, stroke(0, 0, "+x2 +y2 +z2"))
   expect tab.texts(css("h2")) == ["This loop can't exist"] and notices(tab) == []
 }
@@ -81,7 +67,7 @@ fn key_out(tab: BrowserTab, path: Stroke) {
 test "a stroke says that it's unjoined just when it turns from one beam of a crossing to the other" {
   set_time_limit(120s)
   (arriving, uses_keys) = (each(Heading.plus_x, Heading.minus_y, Heading.plus_z), each(false, true))
-  tab = crossed_sheet()
+  tab = open_page(:drawn([bar, post]))
   for leaving in [-2, -1, 0, 1, 2].map(turn => arriving.turned(turn)) {
     is_unjoined = arriving.axis != leaving.axis and arriving.axis != :z and leaving.axis != :z
 
@@ -104,8 +90,8 @@ test "a stroke says that it's unjoined just when it turns from one beam of a cro
 
 test "a stroke says that it's cut off just when it goes past the border, on any side" {
   set_time_limit(120s)
-  tab = new_sheet()
-  show_whole_sheet(tab)
+  tab = open_page(:drawn([]))
+  zoom_right_out(tab)
   for out in Heading.all {
     // The first ends on the border, the next crosses it, and the last is wholly beyond it.
     for (from, to) in [(17, 20), (18, 21), (20, 23)] {
@@ -116,8 +102,8 @@ test "a stroke says that it's cut off just when it goes past the border, on any 
 }
 
 test "a stroke that does both, twice over, says each once" {
-  tab = new_sheet()
-  show_whole_sheet(tab)
+  tab = open_page(:drawn([]))
+  zoom_right_out(tab)
   for beam in [stroke(14, 0, "+x4"), stroke(16, -2, "+y8"), stroke(14, 4, "+x4")] {
     draw(tab, beam)
   }
@@ -128,8 +114,8 @@ test "a stroke that does both, twice over, says each once" {
 
 test "an abandoned stroke, a tap and the eraser say nothing" {
   set_time_limit(120s)
-  tab = crossed_sheet()
-  show_whole_sheet(tab)
+  tab = open_page(:drawn([bar, post]))
+  zoom_right_out(tab)
   corner = stroke(-2, 0, "+x2 +y23")
   trace_out(tab, corner)
   expect notices(tab) == []

@@ -1,8 +1,7 @@
 import test_tabs { BrowserTab, css, open_tab }
-import ./driver { click_at, draw, numbers_in, open_example }
+import ./driver { click_at, draw, numbers_in, open_example, open_page }
 import ./fixtures { across_triangle }
 import ./helpers { trellis }
-import ./link
 import ./sketch { stroke }
 
 with test_tabs
@@ -23,9 +22,7 @@ test "the opening triangle is reported as impossible, with its sums" {
 }
 
 test "a loop is reported once it's closed, and no longer once it's cut" {
-  tab = open_tab("/")
-  tab.click("New sheet")
-  draw(tab, stroke(0, 0, "+x3 +y2 -x3"))
+  tab = open_page(:drawn([stroke(0, 0, "+x3 +y2 -x3")]))
   expect headline_of(tab) == "No loops yet" and tab.count(css(".tag")) == 0
   draw(tab, stroke(0, 2, "-y2"))
   expect headline_of(tab) == "This loop could exist"
@@ -74,7 +71,7 @@ test "Escher's cube cheats at a crossing, though its loops add up" {
 
 test "a tangle says that its list is short, and adds up until one beam spoils it" {
   too_many = "There are too many ways round to list. Any other loop is a combination of these."
-  tab = open_tab("/?figure={link.encode(trellis())}")
+  tab = open_page(:linked(trellis()))
   expect headline_of(tab) == "Every loop adds up" and tab.is_visible(too_many)
   draw(tab, stroke(3, 3, "+x2 +y2 +z2"))
   expect headline_of(tab) == "At least 1 loop can't exist" and tab.is_visible(too_many)

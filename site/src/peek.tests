@@ -1,5 +1,5 @@
 import test_tabs { BrowserTab, css, open_tab, wait }
-import ./driver { click_at, draw, numbers_in, open_example, shows }
+import ./driver { click_at, draw, numbers_in, open_example, open_page, shows }
 import ./examples { Example }
 import ./figure { Figure }
 import ./fixtures { bar, chosen_cross, cross, flipped_at, middle, post, triangle }
@@ -45,9 +45,7 @@ test "picking up a tool or an example leaves the side view at once" {
 }
 
 test "the side view keeps a shade for each axis" {
-  tab = open_tab("/")
-  tab.click("New sheet")
-  draw(tab, stroke(0, 0, "+x1"))
+  tab = open_page(:drawn([stroke(0, 0, "+x1")]))
   tab.click("Side view")
 
   // A beam of four cubes along x shows just one face toward x, and four toward each other axis.
@@ -72,9 +70,7 @@ fn side_view_shows(tab: BrowserTab, figure: Figure) -> Bool {
 }
 
 test "the side view follows a tap on the crossing of two separate beams" {
-  tab = open_tab("/")
-  tab.click("New sheet")
-  for beam in [bar, post] { draw(tab, beam) }
+  tab = open_page(:drawn([bar, post]))
   expect side_view_shows(tab, cross)
   click_at(tab, 0, 0)
   expect not side_view_shows(tab, cross)
@@ -82,18 +78,14 @@ test "the side view follows a tap on the crossing of two separate beams" {
 }
 
 test "the side view follows a beam that's drawn over" {
-  tab = open_tab("/")
-  tab.click("New sheet")
-  for beam in [bar, post, bar] { draw(tab, beam) }
+  tab = open_page(:drawn([bar, post, bar]))
   expect side_view_shows(tab, chosen_cross) and not side_view_shows(tab, cross)
 }
 
 test "a weave that the side view can't keep is just as it was from the front" {
   beams = [stroke(-1, 0, "+x5"), stroke(3, -1, "+y5"), stroke(4, 4, "+z5")]
   weave = flipped_at(figure_of(beams), middle)
-  tab = open_tab("/")
-  tab.click("New sheet")
-  for beam in beams { draw(tab, beam) }
+  tab = open_page(:drawn(beams))
   click_at(tab, 0, 0)
   expect side_view_shows(tab, weave) and shows(tab, weave)
 }

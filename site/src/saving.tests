@@ -1,5 +1,5 @@
 import test_tabs { css, open_tab }
-import ./driver { draw, open_example, shows }
+import ./driver { copy_link, draw, open_as_friend, open_example, open_page, shows }
 import ./examples { Example }
 import ./fixtures { across_triangle, triangle }
 import ./picture { faces_of }
@@ -62,8 +62,7 @@ test "a saved ball rolls on an impossible loop, even if a possible one is being 
 }
 
 test "there's nothing to save on an empty sheet, and no ball without an impossible loop" {
-  tab = open_tab("/")
-  tab.click("New sheet")
+  tab = open_page(:drawn([]))
   expect tab.is_disabled("Save")
   draw(tab, stroke(0, 0, "+x2 +y2 -x2 -y2"))
   tab.click("Save")
@@ -75,13 +74,11 @@ test "a link opens the same figure and colors in another browser, where it can b
   open_example(tab, "Woven star")
   tab.click("Colors")
   tab.click("Lagoon")
-  tab.click("Save")
-  tab.click("Copy a link to it")
+  address = copy_link(tab)
   expect tab.is_visible("The link is copied.")
-  (page, some(query)) = (tab.copied() else "").cut('?') else panic("the link has no query")
-  expect page.starts_with("http") and page.ends_with("/")
+  expect address.starts_with("http") and address.cut('?').0.ends_with("/")
 
-  friend = open_tab("/?{query}", browser: "friend")
+  friend = open_as_friend(address)
   expect shows(friend, Example.star.figure()) and friend.address() == "/"
   expect friend.attribute(css(".beams .faces-z"), "fill") == "#d9f7e8"
   expect friend.is_visible("This figure came from a link. The one you had is under Examples.")

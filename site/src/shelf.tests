@@ -1,6 +1,6 @@
 import json
-import test_tabs { BrowserTab, css, open_blank_tab, open_tab, wait }
-import ./driver { click_at, draw, notices, open_example, shows, stored }
+import test_tabs { BrowserTab, css, open_tab, wait }
+import ./driver { click_at, draw, notices, open_example, open_page, shows, stored }
 import ./figure { Figure }
 import ./fixtures { bar, chosen_cross, post, triangle }
 import ./link
@@ -62,9 +62,7 @@ test "the keys remove one earlier drawing, for every tab and for good, and leave
 
 test "a drawing that's put back is listed once, and still has its chosen crossing" {
   set_time_limit(120s)
-  tab = open_tab("/")
-  tab.click("New sheet")
-  for beam in [bar, post] { draw(tab, beam) }
+  tab = open_page(:drawn([bar, post]))
   click_at(tab, 0, 0)
   tab.click("New sheet")
   remove(tab, 1)
@@ -101,10 +99,7 @@ test "a drawing stays gone when its notice does, and no copy is left in storage"
 }
 
 test "a finger removes a drawing on a small phone, and the examples have no way to be removed" {
-  tab = open_blank_tab()
-  tab.add_touch_screen()
-  tab.resize(320, 640)
-  tab.visit("/")
+  tab = open_page(:first_visit, pointer: :finger, size: (320, 640))
   shelve(tab, codes_of([1, 2]))
   tab.tap("Examples")
   expect tab.count(css("[aria-label^=Remove]")) == 2

@@ -1,7 +1,6 @@
 import test_tabs { BrowserTab, css, open_tab }
-import ./driver { click_at, draw, open_example, shows, stored }
+import ./driver { click_at, draw, link_to, open_example, open_page, shows, stored }
 import ./fixtures { bar, cross, post, triangle }
-import ./link
 import ./sketch { figure_of, stroke }
 
 with test_tabs
@@ -66,10 +65,8 @@ test "drawing goes on when the browser's storage is full" {
 }
 
 test "a drawing can be had back after a link has replaced it, and that tab has been closed" {
-  tab = open_tab("/")
-  tab.click("New sheet")
-  draw(tab, bar)
-  open_tab("/?figure={link.encode(Example.star.figure())}").close()
+  tab = open_page(:drawn([bar]))
+  open_tab(link_to(Example.star.figure())).close()
   expect shows(tab, Example.star.figure())
   open_example(tab, "Earlier drawing 1")
   expect shows(tab, figure_of([bar]))
@@ -79,7 +76,7 @@ test "a drawing can be had back after a link has replaced it, and that tab has b
 type Replacement = new_sheet | example | link | link_in_another_tab | earlier_drawing
 
 fn replace_by(tab: BrowserTab, way: Replacement) {
-  address = "/?figure={link.encode(figure_of([stroke(0, 0, "+z2")]))}"
+  address = link_to(figure_of([stroke(0, 0, "+z2")]))
   match way {
     :new_sheet => tab.click("New sheet")
     :example => open_example(tab, "Waterfall")
@@ -104,9 +101,7 @@ fn can_get_back(tab: BrowserTab, wanted: Figure) -> Bool {
 test "no drawing is lost, whatever replaces it and whatever comes next" {
   set_time_limit(120s)
   way = each(Replacement.all)
-  tab = open_tab("/")
-  tab.click("New sheet")
-  draw(tab, post)
+  tab = open_page(:drawn([post]))
   tab.click("New sheet")
   draw(tab, bar)
   replace_by(tab, way)
@@ -116,8 +111,7 @@ test "no drawing is lost, whatever replaces it and whatever comes next" {
 }
 
 test "each earlier drawing is listed once, and an example or an empty sheet isn't one" {
-  tab = open_tab("/")
-  tab.click("New sheet")
+  tab = open_page(:drawn([]))
   open_example(tab, "Woven star")
   draw(tab, bar)
   for label in ["Waterfall", "Earlier drawing 1", "Waterfall"] { open_example(tab, label) }
