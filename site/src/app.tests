@@ -1,5 +1,5 @@
 import test_tabs { BrowserTab, css, open_tab }
-import ./driver { move_along, numbers_in, open_example, open_page, press_all, sheet }
+import ./driver { drag, numbers_in, open_example, open_page, press_all, sheet }
 import ./paper { Vector }
 
 with test_tabs
@@ -49,11 +49,7 @@ test "the hint follows the held pieces, and on a phone that doesn't resize the s
 test "tracing the triangle on a new sheet makes an impossible loop" {
   tab = open_page(:drawn([]))
   outline = numbers_in(tab, ".template", "d").chunks(2).list()
-  trail = outline.map(pair => Vector { x: pair[0], y: pair[1] })
-  move_along(tab, trail[..1])
-  tab.pointer_down()
-  move_along(tab, trail)
-  tab.pointer_up()
+  drag(tab, outline.map(pair => Vector { x: pair[0], y: pair[1] }))
   expect tab.is_visible("This loop can't exist") and tab.count(css(".template")) == 0
 }
 

@@ -2,7 +2,7 @@
 import test_tabs { BrowserTab, css, open_tab }
 import ./driver {
   click_at, copy_link, drag, draw, in_view, is_holding, notices, numbers_in, open_as_friend,
-  open_example, open_page, sheet, shows, stored,
+  open_example, open_page, sheet, shows, start_drag, stored,
 }
 import ./examples { Example }
 import ./figure { Stroke }
@@ -13,6 +13,7 @@ import ./model { pieces_of }
 import ./picture { skeleton_of }
 import ./sketch { figure_of, stroke }
 import ./survey { find_cheats }
+import ./trails { through }
 
 with test_tabs
 
@@ -36,12 +37,12 @@ test "a beam joins the end of another, crosses its middle in front, or lands cle
   tab = arranging([bar, far_post])
   (before, after) = (figure_of([bar, far_post]), figure_of([bar, stroke(steps - 4, -2, "+y4")]))
   click_at(tab, -4, 1)
-  drag(tab, (-4, 1), steps)
+  drag(tab, through([(-4, 1), (steps - 4, 1)]))
   expect shows(tab, after) and stored(tab) == before
   tab.press("escape")
   expect shows(tab, before) and stored(tab) == before and not is_holding(tab)
 
-  drag(tab, (-4, 1), steps)
+  drag(tab, through([(-4, 1), (steps - 4, 1)]))
   tap_bare_paper(tab)
   expect shows(tab, after) and stored(tab).looks_like(after) and not is_holding(tab)
   expect pieces_of(stored(tab)).size == pieces and stored(tab).crossings().size == crossings
@@ -57,7 +58,7 @@ test "taps add and drop pieces, until something has moved" {
   expect marks(tab, cross)
   click_at(tab, -2, 0)
   expect marks(tab, figure_of([post]))
-  drag(tab, (0, 2), 1)
+  drag(tab, through([(0, 2), (1, 2)]))
   click_at(tab, -2, 0)
   click_at(tab, 1, 2)
   expect marks(tab, figure_of([post])) and stored(tab) == cross
@@ -69,34 +70,34 @@ test "a corner can't land on a crossing, and looks different there" {
   click_at(tab, 0, 0)
   before = stored(tab)
   tab.click("Arrange")
-  drag(tab, (4, 0), -5)
+  drag(tab, through([(4, 0), (-1, 0)]))
   expect tab.count(css(".ghost-beams")) == 1 and notices(tab) == []
   tap_bare_paper(tab)
   expect notices(tab) == ["That would join beams that only cross."]
   expect stored(tab) == before and is_holding(tab)
-  drag(tab, (-1, 0), 1)
+  drag(tab, through([(-1, 0), (0, 0)]))
   expect tab.count(css(".ghost-beams")) == 0
 }
 
 test "Undo lets go, and undoes nothing, even if there's nothing to undo" {
   tab = open_tab("/")
   tab.click("Arrange")
-  drag(tab, (0, -1), 1)
+  drag(tab, through([(0, -1), (1, -1)]))
   expect tab.count(css(".ball")) == 0 and tab.is_visible("This loop can't exist")
   tab.click("Undo")
   expect shows(tab, triangle) and tab.is_disabled("Undo")
   expect tab.count(css(".ball")) == 1
 
-  drag(tab, (0, -1), 1)
+  drag(tab, through([(0, -1), (1, -1)]))
   tap_bare_paper(tab)
-  drag(tab, (0, -1), 1)
+  drag(tab, through([(0, -1), (1, -1)]))
   tab.press("ctrl+z")
   expect shows(tab, figure_of([stroke(-2, -1, "+x5 +y5 +z5")])) and not is_holding(tab)
 }
 
 test "another tab's change lets go, and isn't overwritten" {
   tab = arranging([bar])
-  drag(tab, (0, 0), 1)
+  drag(tab, through([(0, 0), (1, 0)]))
   draw(open_tab("/"), post)
   expect not is_holding(tab) and shows(tab, cross)
   tap_bare_paper(tab)
@@ -108,8 +109,8 @@ test "a triangle that's moved and brought back is still woven, with no step to u
   open_example(tab, "Woven star")
   tab.reload()
   tab.click("Arrange")
-  drag(tab, (-4, -2), 1)
-  drag(tab, (-3, -2), -1)
+  drag(tab, through([(-4, -2), (-3, -2)]))
+  drag(tab, through([(-3, -2), (-4, -2)]))
   click_at(tab, 0, 0)
   expect not is_holding(tab) and stored(tab) == Example.star.figure() and tab.is_disabled("Undo")
 }
@@ -117,10 +118,7 @@ test "a triangle that's moved and brought back is still woven, with no step to u
 test "a drag that's canceled, or becomes a pinch, puts the pieces back" {
   tab = open_page(:first_visit, pointer: :finger)
   tab.click("Arrange")
-  [from, to] = in_view(tab, [position(Point { b: -1 }), position(Point { a: 2, b: -1 })])
-    else panic("two positions")
-  tab.finger_down(sheet, from.x, from.y)
-  tab.finger_move(sheet, to.x, to.y)
+  start_drag(tab, through([(0, -1), (2, -1)]), :finger)
   expect shows(tab, figure_of([stroke(-1, -1, "+x5 +y5 +z5")]))
   if each(true, false) { tab.cancel_touch() } else { tab.finger_down(sheet, 0.0, 99.0, finger: 2) }
   expect shows(tab, triangle) and is_holding(tab)
@@ -158,7 +156,7 @@ test "three turns, or two mirrors, leave the cube as it was, with no step to und
 
 test "the star is woven as before when it's moved whole, also after a reload and by a link" {
   tab = holding_all_of("Woven star")
-  drag(tab, (0, 0), 2)
+  drag(tab, through([(0, 0), (2, 0)]))
   tab.click("Put down")
   var star = figure_of([stroke(-2, -2, "+x6 +y6 +z6"), stroke(6, 2, "-x6 -y6 -z6")])
   for (a, b) in [(0, -2), (4, 0), (2, 2)] { star.flip(Point { a, b }) }
@@ -196,7 +194,7 @@ test "a copy that lands on just the same beams is no step to undo" {
   tab = arranging([bar, stroke(-2, 1, "+x4")])
   click_at(tab, 0, 0)
   tab.click("Copy")
-  drag(tab, (0, 0), 0, y: 1)
+  drag(tab, through([(0, 0), (0, 1)]))
   tab.click("Put down")
   tab.click("Undo")
   expect stored(tab) == figure_of([bar])
@@ -205,25 +203,18 @@ test "a copy that lands on just the same beams is no step to undo" {
 test "a triangle is copied twice by touch, on a phone" {
   tab = open_page(:first_visit, pointer: :finger, size: (390, 800))
   tab.tap("New sheet")
-  touch(tab, [(0, 0), (3, 0), (3, 3), (0, 0)])
+  drag(tab, through([(0, 0), (3, 0), (3, 3), (0, 0)]), :finger)
   tab.tap("Arrange")
-  touch(tab, [(1, 0)])
+  drag(tab, through([(1, 0)]), :finger)
   tab.tap("Copy")
-  touch(tab, [(0, 0), (3, 0)])
+  drag(tab, through([(0, 0), (3, 0)]), :finger)
   tab.tap("Copy")
   expect tab.texts(css("h2")) == ["2 of 2 loops can't exist"] and tab.count(css(".ball")) == 1
-  touch(tab, [(3, 0), (3, 3)])
+  drag(tab, through([(3, 0), (3, 3)]), :finger)
   tab.tap("Put down")
   expect tab.texts(css("h2")) == ["8 of 11 loops can't exist"]
   for _ in 0..2 { tab.tap("Undo") }
   expect shows(tab, figure_of([stroke(0, 0, "+x3 +y3 +z3")]))
-}
-
-fn touch(tab: BrowserTab, points: [(Int, Int)]) {
-  trail = in_view(tab, points.map(((a, b)) => position(Point { a, b })))
-  tab.finger_down(sheet, trail[0].x, trail[0].y)
-  for at in trail[1..] { tab.finger_move(sheet, at.x, at.y) }
-  tab.finger_up()
 }
 
 test "both bars fit, on phones and on wider screens" {
@@ -265,7 +256,7 @@ test "changing tool, saving or opening a figure lands the pieces, or lets go and
 
 test "choosing Arrange again, or other colors, keeps the pieces held" {
   tab = arranging([bar])
-  drag(tab, (0, 0), 1)
+  drag(tab, through([(0, 0), (1, 0)]))
   for button in ["Arrange", "Colors", "Midnight"] { tab.click(button) }
   expect is_holding(tab) and stored(tab) == figure_of([bar])
 }
@@ -281,7 +272,7 @@ test "a picture that's saved with pieces held has the ball on the loop as it lan
     each([stroke(-1, 0, "+x2 +y2 +z2")], [stroke(0, 0, "+x2 +y2"), stroke(1, 2, "+z2")])
   )
 
-  drag(tab, (0, 1), 1)
+  drag(tab, through([(0, 1), (1, 1)]))
   first = rolling_picture(tab)
   expect shows(tab, figure_of([stroke(0, 0, "+x2 +y2 +z2")]))
   expect first.contains("<animateTransform") and first == rolling_picture(tab)
@@ -289,13 +280,13 @@ test "a picture that's saved with pieces held has the ball on the loop as it lan
 
 test "a link that's copied with pieces held has them as they landed" {
   tab = arranging([bar])
-  drag(tab, (0, 0), 1)
+  drag(tab, through([(0, 0), (1, 0)]))
   expect copy_link(tab).contains(link.encode(figure_of([stroke(-1, 0, "+x4")])))
 }
 
 test "Show all finds pieces that have been carried away" {
   tab = arranging([bar])
-  drag(tab, (0, 0), 3)
+  drag(tab, through([(0, 0), (3, 0)]))
   tab.click("Show all")
-  expect in_view(tab, [position(Point { a: 3 })])[0].length() < 0.1
+  expect in_view(tab, through([(3, 0)]))[0].length() < 0.1
 }

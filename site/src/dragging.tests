@@ -1,48 +1,12 @@
 // What a drag draws on and beside other beams, on the page. Places are in the grid's units.
-import json
 import test_tabs { BrowserTab, css }
-import ./driver {
-  Pointer, in_view, move_along, notices, open_page, sheet, shows, stored, zoom_right_out,
-}
+import ./driver { Pointer, drag, notices, open_page, shows, stored, zoom_right_out }
 import ./figure { Figure, Stroke }
 import ./fixtures { bar, cross, post }
-import ./helpers { place }
-import ./paper { Vector }
 import ./sketch { figure_of, stroke }
+import ./trails { by_way_of }
 
 with test_tabs
-
-// The pointer is reported several times on its way from each place to the next.
-fn drag_through(
-  tab: BrowserTab,
-  places: [(F64, F64)],
-  pointer: Pointer = :mouse,
-  reports: Int = 4,
-) {
-  corners = places.map(((a, b)) => place(a, b))
-  var trail: List<Vector> = [corners[0]]
-  for i in 1..corners.size {
-    for part in 1..=reports {
-      trail.push(corners[i - 1].toward(corners[i], F64(part) / F64(reports)))
-    }
-  }
-
-  drag_along(tab, trail, pointer)
-}
-
-fn drag_along(tab: BrowserTab, trail: [Vector], pointer: Pointer) {
-  if pointer == :mouse {
-    move_along(tab, trail[..1])
-    tab.pointer_down()
-    move_along(tab, trail[1..])
-    tab.pointer_up()
-  } else {
-    seen = in_view(tab, trail)
-    tab.finger_down(sheet, seen[0].x, seen[0].y)
-    for at in seen[1..] { tab.finger_move(sheet, at.x, at.y) }
-    tab.finger_up()
-  }
-}
 
 fn expect_sheet(tab: BrowserTab, strokes: [Stroke], headline: Str) {
   expected = figure_of(strokes)
@@ -55,7 +19,7 @@ test "going round a triangle from just past a corner only brings it forward" {
   (first, second) = (stroke(-4, -2, "+x6 +y6 +z6"), stroke(4, 2, "-x6 -y6 -z6"))
   pointer = each(Pointer.all)
   tab = open_page(:stored(figure_of([first, second])), pointer)
-  drag_through(tab, [(-3.4, -2.0), (2.0, -2.0), (2.0, 4.0), (-4.0, -2.0)], pointer)
+  drag(tab, by_way_of([(-3.4, -2.0), (2.0, -2.0), (2.0, 4.0), (-4.0, -2.0)]), pointer)
   expect_sheet(tab, [second, first], "2 of 2 loops can't exist")
   tab.click("Undo")
   expect_sheet(tab, [first, second], "2 of 2 loops can't exist")
@@ -67,7 +31,7 @@ const over_the_jog = [(-3.0, 0.0), (-1.0, 0.1), (0.0, 0.9), (3.0, 1.0)]
 
 test "going over a jog changes nothing" {
   tab = open_page(:stored(figure_of([jog])))
-  drag_through(tab, over_the_jog)
+  drag(tab, by_way_of(over_the_jog))
   expect_sheet(tab, [jog], "No loops yet")
   expect tab.is_disabled("Undo")
 }
@@ -75,7 +39,7 @@ test "going over a jog changes nothing" {
 test "going over a jog brings it forward at a crossing beyond it" {
   beyond = stroke(2, -1, "+y4")
   tab = open_page(:stored(figure_of([jog, beyond])))
-  drag_through(tab, over_the_jog)
+  drag(tab, by_way_of(over_the_jog))
   expect_sheet(tab, [beyond, jog], "No loops yet")
 }
 
@@ -83,14 +47,14 @@ test "going over an open triangle leaves it open, unless the drag crosses the ga
   set_time_limit(120s)
   open = stroke(-3, -2, "+x5 +y5 +z4")
   tab = open_page(:stored(figure_of([open])))
-  drag_through(tab, [
+  drag(tab, by_way_of([
     (-3.0, -2.0), (-2.0, -2.2), (1.0, -1.8), (2.0, -2.0), (2.2, -1.0), (1.8, 2.0), (2.0, 3.0),
     (0.8, 2.0), (-0.8, 0.0), (-2.0, -1.0),
-  ])
+  ]))
 
   expect_sheet(tab, [open], "No loops yet")
   expect tab.is_disabled("Undo")
-  drag_through(tab, [(-3.0, -2.0), (2.0, -2.0), (2.0, 3.0), (-3.0, -2.0)])
+  drag(tab, by_way_of([(-3.0, -2.0), (2.0, -2.0), (2.0, 3.0), (-3.0, -2.0)]))
   expect_sheet(tab, [stroke(-3, -2, "+x5 +y5 +z5")], "This loop can't exist")
 }
 
@@ -103,7 +67,7 @@ test "a drag that rounds a corner as it sets off is still following the beams" {
   tab.resize(390, 800)
   zoom_right_out(tab)
   places = [(-3.0, -lead_in), (-3.0, 0.0), (-1.0, 0.1), (0.0, 0.9), (3.0, 1.0)]
-  drag_along(tab, places.map(((a, b)) => place(a, b)), pointer)
+  drag(tab, by_way_of(places, reports: 1), pointer)
   expect_sheet(tab, [hooked], "No loops yet")
 }
 
@@ -113,17 +77,17 @@ test "a narrow U is drawn whole" {
   set_time_limit(120s)
   pointer = each(Pointer.all)
   tab = open_page(:stored(Figure()), pointer)
-  drag_through(tab, narrow_u, pointer, reports: 10)
+  drag(tab, by_way_of(narrow_u, reports: 10), pointer)
   expect_sheet(tab, [stroke(-3, 0, "+x6 +y1 -x6")], "No loops yet")
   tab.click("New sheet")
-  drag_through(tab, [(-3.0, 0.0), (3.0, 0.0), (3.0, 1.0), (0.2, 0.75)], pointer)
+  drag(tab, by_way_of([(-3.0, 0.0), (3.0, 0.0), (3.0, 1.0), (0.2, 0.75)]), pointer)
   expect_sheet(tab, [stroke(-3, 0, "+x6 +y1 -x3")], "No loops yet")
 }
 
 test "going over a narrow U brings both of its sides forward" {
   (u, across) = (stroke(-3, 0, "+x6 +y1 -x6"), stroke(0, -2, "+y5"))
   tab = open_page(:stored(figure_of([u, across])))
-  drag_through(tab, narrow_u, reports: 10)
+  drag(tab, by_way_of(narrow_u, reports: 10))
   expect_sheet(tab, [across, u], "No loops yet")
 }
 
@@ -131,34 +95,34 @@ const next_bar = stroke(-2, 1, "+x4")
 
 test "a wobbly beam on the next line is a beam of its own" {
   tab = open_page(:stored(figure_of([bar])))
-  drag_through(tab, [(-2.0, 1.0), (-1.0, 1.2), (1.0, 0.8), (2.0, 0.9)])
+  drag(tab, by_way_of([(-2.0, 1.0), (-1.0, 1.2), (1.0, 0.8), (2.0, 0.9)]))
   expect_sheet(tab, [bar, next_bar], "No loops yet")
 }
 
 test "a beam that's drawn beside the cross brings nothing forward" {
   tab = open_page(:stored(cross))
-  drag_through(tab, [(-1.8, 0.75), (2.2, 0.75)])
+  drag(tab, by_way_of([(-1.8, 0.75), (2.2, 0.75)]))
   expect_sheet(tab, [bar, post, next_bar], "No loops yet")
 }
 
 test "going back along the same line takes steps away, and a thin ring closes" {
   tab = open_page(:stored(Figure()))
-  drag_through(tab, [(-2.0, 0.0), (3.0, 0.0), (1.1, 0.2)])
+  drag(tab, by_way_of([(-2.0, 0.0), (3.0, 0.0), (1.1, 0.2)]))
   expect_sheet(tab, [stroke(-2, 0, "+x3")], "No loops yet")
   tab.click("New sheet")
-  drag_through(tab, [(-3.0, 0.0), (3.0, 0.0), (3.0, 1.0), (-3.0, 1.0), (-3.0, 0.0)])
+  drag(tab, by_way_of([(-3.0, 0.0), (3.0, 0.0), (3.0, 1.0), (-3.0, 1.0), (-3.0, 0.0)]))
   expect_sheet(tab, [stroke(-3, 0, "+x6 +y1 -x6 -y1")], "This loop could exist")
 }
 
 test "a drag reaches the beams that are just ahead of its ends" {
   (left, right) = (stroke(-2, -2, "+y4"), stroke(3, -2, "+y4"))
   tab = open_page(:stored(figure_of([left, right])))
-  drag_through(tab, [(-1.4, 0.0), (2.4, 0.0)])
+  drag(tab, by_way_of([(-1.4, 0.0), (2.4, 0.0)]))
   expect_sheet(tab, [left, right, stroke(-2, 0, "+x5")], "No loops yet")
 }
 
 test "one step joins two beams that are side by side" {
   tab = open_page(:stored(figure_of([bar, next_bar])))
-  drag_through(tab, [(0.0, 0.0), (0.0, 1.0)])
+  drag(tab, by_way_of([(0.0, 0.0), (0.0, 1.0)]))
   expect_sheet(tab, [bar, next_bar, stroke(0, 0, "+y1")], "No loops yet")
 }

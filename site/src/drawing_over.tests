@@ -1,14 +1,14 @@
 // Drawing over a beam to bring it forward, on the page.
 import test_tabs { BrowserTab, css }
 import ./driver {
-  click_at, copy_link, draw, in_view, notices, open_as_friend, open_page, press_all, sheet, shows,
-  stored, trace_out,
+  click_at, copy_link, draw, notices, open_as_friend, open_page, press_all, shows, start_drag,
+  stored, unjoined,
 }
 import ./fixtures { bar, coil, cross, middle, post }
 import ./grid { Axis, Point }
 import ./model { layers_at, pieces_of }
-import ./paper { position }
 import ./sketch { figure_of, stroke }
+import ./trails { roughly, through }
 
 with test_tabs
 
@@ -48,8 +48,6 @@ test "drawing over the back beam brings it forward, in one step that a reload an
 
 test "a stroke that ends, starts or turns at a crossing, or goes over its front, adds no step" {
   set_time_limit(120s)
-  unjoined =
-    "Your stroke turned at a crossing. Those beams only pass each other, so they weren't joined."
   turning = stroke(0, -2, "+y2 +x2")
   later = each(stroke(-2, 0, "+x2"), stroke(0, 0, "+x2"), post, turning)
   tab = open_page(:drawn([bar, post, later]))
@@ -141,7 +139,7 @@ test "drawing over a chosen crossing, or a beam that's really further, adds no s
 
 test "the mouse shows the new order while it draws, and Escape puts it back" {
   tab = open_page(:drawn([bar, post]))
-  trace_out(tab, stroke(-2, 0, "+x3"))
+  start_drag(tab, roughly(stroke(-2, 0, "+x3")))
   expect shows(tab, x_in_front) and stored(tab) == y_in_front
   tab.press("escape")
   tab.pointer_up()
@@ -164,15 +162,8 @@ test "the keys show the new order while they draw, and keep it only if the pen i
 }
 
 test "a finger on a phone shows the new order while it draws, and keeps it only if it's lifted" {
-  tab = open_page(:drawn([]), pointer: :finger, size: (390, 800))
-  for next in [bar, post, stroke(-2, 0, "+x3")] {
-    if next != bar { tab.finger_up() }
-    [from, to] =
-      in_view(tab, [position(next.start), position(next.end())]) else panic("two positions")
-    tab.finger_down(sheet, from.x, from.y)
-    tab.finger_move(sheet, to.x, to.y)
-  }
-
+  tab = open_page(:drawn([bar, post]), pointer: :finger, size: (390, 800))
+  start_drag(tab, through([(-2, 0), (1, 0)]), :finger)
   expect shows(tab, x_in_front) and stored(tab) == y_in_front
   if each(true, false) {
     tab.finger_up()

@@ -4,8 +4,9 @@ import test_tabs { BrowserTab, css, open_blank_tab, open_tab }
 import ./figure { Figure, Stroke }
 import ./grid { Heading, Point }
 import ./link
-import ./paper { Vector, position }
+import ./paper { Vector }
 import ./picture { faces_of }
+import ./trails { roughly }
 
 pub const sheet = css("#sheet")
 
@@ -32,7 +33,7 @@ pub fn open_page(
   match start {
     :drawn(strokes) => {
       tab.click("New sheet")
-      for next in strokes { draw(tab, next) }
+      for next in strokes { draw(tab, next, pointer) }
     }
     :stored(figure) => {
       tab.store(:local, "figure", json.encode(figure))
@@ -80,17 +81,26 @@ pub fn move_along(tab: BrowserTab, positions: [Vector]) {
   for at in in_view(tab, positions) { tab.point_at(sheet, at.x, at.y) }
 }
 
-// Traces a stroke, a little to one side of the grid, and leaves the pointer down.
-pub fn trace_out(tab: BrowserTab, stroke: Stroke) {
-  trail = stroke.points().map(point => position(point) + Vector { x: 7.0, y: -5.0 })
-  move_along(tab, trail[..1])
-  tab.pointer_down()
-  move_along(tab, trail[1..])
+// Presses at the start of a trail, follows it, and leaves the pointer down.
+pub fn start_drag(tab: BrowserTab, trail: [Vector], pointer: Pointer = :mouse) {
+  if pointer == :mouse {
+    move_along(tab, trail[..1])
+    tab.pointer_down()
+    move_along(tab, trail[1..])
+  } else {
+    seen = in_view(tab, trail)
+    tab.finger_down(sheet, seen[0].x, seen[0].y)
+    for at in seen[1..] { tab.finger_move(sheet, at.x, at.y) }
+  }
 }
 
-pub fn draw(tab: BrowserTab, stroke: Stroke) {
-  trace_out(tab, stroke)
-  tab.pointer_up()
+pub fn drag(tab: BrowserTab, trail: [Vector], pointer: Pointer = :mouse) {
+  start_drag(tab, trail, pointer)
+  if pointer == :mouse { tab.pointer_up() } else { tab.finger_up() }
+}
+
+pub fn draw(tab: BrowserTab, stroke: Stroke, pointer: Pointer = :mouse) {
+  drag(tab, roughly(stroke), pointer)
 }
 
 pub fn click_at(tab: BrowserTab, a: Int, b: Int) { draw(tab, Stroke { start: Point { a, b } }) }
@@ -121,15 +131,6 @@ pub fn shows(tab: BrowserTab, figure: Figure) -> Bool {
     .all(side => tab.attribute(css(".beams .faces-{side.facing.name}"), "d") == side.path)
 }
 
-// Drags from a point of the grid by some steps along x and y.
-pub fn drag(tab: BrowserTab, from: (Int, Int), x: Int, y: Int = 0) {
-  start = Point { a: from.0, b: from.1 }
-  move_along(tab, [position(start)])
-  tab.pointer_down()
-  move_along(tab, [position(start.plus(Point { a: x, b: y }))])
-  tab.pointer_up()
-}
-
 pub fn is_holding(tab: BrowserTab) -> Bool { tab.count(css(".held-halo")) == 1 }
 
 pub fn press_all(tab: BrowserTab, keys: Str) {
@@ -142,3 +143,6 @@ pub fn stored(tab: BrowserTab) -> Figure {
 }
 
 pub fn notices(tab: BrowserTab) -> List<Text> { tab.texts(css(".toast > span")) }
+
+pub const unjoined =
+  "Your stroke turned at a crossing. Those beams only pass each other, so they weren't joined."

@@ -1,11 +1,11 @@
 import test_tabs { css, open_tab }
 import ./driver {
-  click_at, draw, in_view, move_along, numbers_in, open_page, sheet, shows, trace_out,
+  click_at, drag, draw, move_along, numbers_in, open_page, sheet, shows, start_drag,
 }
 import ./fixtures { across_triangle, flipped_at, triangle, with_stroke }
 import ./grid { Point }
-import ./paper { position }
 import ./sketch { figure_of, stroke }
+import ./trails { roughly, through }
 
 with test_tabs
 
@@ -13,7 +13,7 @@ const crossed = with_stroke(triangle, across_triangle)
 
 test "a stroke shows as a beam while it's drawn, and stays" {
   tab = open_tab("/")
-  trace_out(tab, across_triangle)
+  start_drag(tab, roughly(across_triangle))
   expect shows(tab, crossed) and tab.count(css(".trail")) == 1
   tab.pointer_up()
   expect shows(tab, crossed) and tab.count(css(".trail")) == 0
@@ -42,9 +42,9 @@ test "a click on a joint or on bare paper changes nothing" {
 
 test "Escape abandons a stroke" {
   tab = open_tab("/")
-  trace_out(tab, across_triangle)
+  start_drag(tab, roughly(across_triangle))
   tab.press("escape")
-  move_along(tab, [position(Point { a: 0, b: 1 })])
+  move_along(tab, through([(0, 1)]))
   tab.pointer_up()
   expect shows(tab, triangle)
 }
@@ -62,15 +62,11 @@ test "a stroke lands under the pointer after a zoom and a pan" {
 
 test "a finger draws, unless its touch is canceled" {
   tab = open_page(:first_visit, pointer: :finger)
-  [from, to] = in_view(tab, [position(across_triangle.start), position(across_triangle.end())])
-    else panic("two positions")
-  tab.finger_down(sheet, from.x, from.y)
-  tab.finger_move(sheet, to.x, to.y)
+  across = through([(0, -3), (0, 0)])
+  start_drag(tab, across, :finger)
   tab.cancel_touch()
   expect shows(tab, triangle)
-  tab.finger_down(sheet, from.x, from.y)
-  tab.finger_move(sheet, to.x, to.y)
-  tab.finger_up()
+  drag(tab, across, :finger)
   expect shows(tab, crossed)
 }
 
@@ -91,7 +87,7 @@ test "the eraser takes the beam that's in front at a crossing, from joint to joi
   tab = open_tab("/")
   draw(tab, across_triangle)
   tab.click("Erase")
-  move_along(tab, [position(Point { a: 0, b: -1 })])
+  move_along(tab, through([(0, -1)]))
   expect tab.count(css(".doomed")) == 1
   click_at(tab, 0, -1)
   expect shows(tab, triangle)
@@ -100,10 +96,7 @@ test "the eraser takes the beam that's in front at a crossing, from joint to joi
 test "one sweep of the eraser takes every beam that it passes, and is one step to undo" {
   tab = open_tab("/")
   tab.press("e")
-  move_along(tab, [position(Point { a: -1, b: -2 })])
-  tab.pointer_down()
-  move_along(tab, [position(Point { a: 3, b: 2 })])
-  tab.pointer_up()
+  drag(tab, through([(-1, -2), (3, 2)]))
   expect shows(tab, figure_of([stroke(2, 4, "+z5")]))
   tab.click("Undo")
   expect shows(tab, triangle) and tab.is_disabled("Undo")
@@ -112,7 +105,7 @@ test "one sweep of the eraser takes every beam that it passes, and is one step t
 test "Undo in the middle of a stroke abandons it" {
   tab = open_tab("/")
   draw(tab, across_triangle)
-  trace_out(tab, stroke(1, 0, "+z3"))
+  start_drag(tab, roughly(stroke(1, 0, "+z3")))
   tab.press("ctrl+z")
   tab.pointer_up()
   expect shows(tab, triangle) and tab.is_enabled("Redo")

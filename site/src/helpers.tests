@@ -1,7 +1,6 @@
 // Figures for tests to draw at random. They're kept near the middle, so that their strokes meet.
 import ./figure { Figure, Stroke }
 import ./grid { Axis, Heading, Point }
-import ./paper { Vector, stride }
 import ./sketch { figure_of, stroke }
 
 pub type Near = Int where -2 <= it <= 2
@@ -62,6 +61,3 @@ pub fn woven(strands: [Strand], taps: [Bool]) -> Figure {
 
   figure
 }
-
-// A place on the sheet in the grid's units, which needn't be whole.
-pub fn place(a: F64, b: F64) -> Vector { stride(:plus_x) * a + stride(:plus_y) * b }

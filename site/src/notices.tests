@@ -1,17 +1,16 @@
 // What the page says when a stroke ends.
 import test_tabs { BrowserTab, css }
 import ./driver {
-  click_at, draw, key_for, key_in, notices, open_page, sheet, shows, trace_out, zoom_right_out,
+  click_at, draw, key_for, key_in, notices, open_page, sheet, shows, start_drag, unjoined,
+  zoom_right_out,
 }
 import ./figure { Figure, Stroke }
 import ./fixtures { bar, chosen_cross, cross, post, with_stroke }
 import ./grid { Axis, Heading, Point }
 import ./sketch { figure_of, stroke }
+import ./trails { roughly }
 
 with test_tabs
-
-const unjoined =
-  "Your stroke turned at a crossing. Those beams only pass each other, so they weren't joined."
 
 const cut_off = "Part of your stroke was off the sheet, and was left out."
 
@@ -117,7 +116,7 @@ test "an abandoned stroke, a tap and the eraser say nothing" {
   tab = open_page(:drawn([bar, post]))
   zoom_right_out(tab)
   corner = stroke(-2, 0, "+x2 +y23")
-  trace_out(tab, corner)
+  start_drag(tab, roughly(corner))
   expect notices(tab) == []
   tab.press("escape")
   tab.pointer_up()

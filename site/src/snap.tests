@@ -2,11 +2,10 @@ import math { pi }
 import random
 import ./census { take_census }
 import ./grid { Strut }
-import ./helpers { Near, RunLength, Scribble, place, scribbled }
+import ./helpers { Near, RunLength, Scribble, scribbled }
 import ./model { pieces_of }
 import ./sketch { figure_of, stroke }
-
-fn traced(neat: Stroke) -> List<Vector> { neat.points().map(position) }
+import ./trails { exactly, place, reported }
 
 // A hand's version of a path. It wobbles by up to `wobble`, and rounds the corners off.
 fn by_hand(corners: [Vector], wobble: F64, phase: F64) -> List<Vector> {
@@ -41,12 +40,12 @@ test "a neat stroke is kept as it is" (a: Near, b: Near, legs: List<(Bool, RunLe
     neat.steps.grow_by(length + 1, heading)
   }
 
-  expect snap(traced(neat), Figure()) == neat
+  expect snap(exactly(neat), Figure()) == neat
 }
 
 test "a jog of one step is kept" {
   for runs in ["+x3 -z1 +x3", "+x3 +y1 +x3", "+x1 -z1 +y1 -x1 +z1 -y1", "+x1 +y1 +z1"] {
-    expect snap(traced(stroke(0, 0, runs)), Figure()) == stroke(0, 0, runs)
+    expect snap(exactly(stroke(0, 0, runs)), Figure()) == stroke(0, 0, runs)
   }
 }
 
@@ -85,12 +84,12 @@ test "a short, crooked stroke from a loose end isn't pulled back to it" {
 
 test "a neat stroke can start and end a step away from loose ends" {
   beside = stroke(0, 1, "+x4")
-  expect snap(traced(beside), figure_of([stroke(0, 0, "+x4")])) == beside
+  expect snap(exactly(beside), figure_of([stroke(0, 0, "+x4")])) == beside
 }
 
 test "a neat stroke that stops a step short of its start stays open" {
   open = stroke(0, 0, "+x4 +y4 +z3")
-  expect snap(traced(open), Figure()) == open
+  expect snap(exactly(open), Figure()) == open
 }
 
 test "going back along a stroke shortens it" {
@@ -189,15 +188,7 @@ test "a drag that wanders anywhere near old beams changes no beam or joint" (
 // wobbles about once a step, and the pointer is reported up to twelve times in between.
 fn steadily(neat: Stroke, edit rng: random.Rng) -> List<Vector> {
   corners = neat.points().map(point => position(point) + shake(edit rng))
-  reports = rng.below(12) + 1
-  var trail: List<Vector> = [corners[0]]
-  for i in 1..corners.size {
-    for part in 1..=reports {
-      trail.push(corners[i - 1].toward(corners[i], F64(part) / F64(reports)))
-    }
-  }
-
-  trail
+  reported(corners, rng.below(12) + 1)
 }
 
 // What comes before or after a side: a run that leaves its line, and then perhaps one alongside it.
@@ -269,7 +260,7 @@ test "a side of just two steps, at the very edge of its line, isn't pulled acros
 
   across = stride(heading.turned(turn)) + stride(heading.turned(2 * turn))
   offset = across * (0.25 * step_length / across.length()) + stride(heading) * 0.4
-  trail = traced(own).map(at => at + offset)
+  trail = exactly(own).map(at => at + offset)
   expect snap(trail, figure_of([beside])) == own
 }
 
