@@ -95,6 +95,15 @@ test "Undo lets go, and undoes nothing, even if there's nothing to undo" {
   expect shows(tab, figure_of([stroke(-2, -1, "+x5 +y5 +z5")])) and not is_holding(tab)
 }
 
+test "Redo lets go, and then redoes" {
+  tab = open_page(:drawn([bar, post]))
+  for button in ["Undo", "Arrange"] { tab.click(button) }
+  drag(tab, through([(0, 0), (1, 0)]))
+  expect is_holding(tab) and shows(tab, figure_of([stroke(-1, 0, "+x4")]))
+  tab.click("Redo")
+  expect not is_holding(tab) and shows(tab, cross) and stored(tab) == cross
+}
+
 test "another tab's change lets go, and isn't overwritten" {
   tab = arranging([bar])
   drag(tab, through([(0, 0), (1, 0)]))

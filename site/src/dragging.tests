@@ -126,3 +126,15 @@ test "one step joins two beams that are side by side" {
   drag(tab, by_way_of([(0.0, 0.0), (0.0, 1.0)]))
   expect_sheet(tab, [bar, next_bar, stroke(0, 0, "+y1")], "No loops yet")
 }
+
+test "a triangle that's begun mid-side stays open, if its last side is steady on the next line" {
+  tab = open_page(:drawn([]))
+  drag(tab, by_way_of([(0.0, 0.0), (3.0, 0.0), (3.0, 7.0), (-3.0, 1.0), (0.0, 1.0)]))
+  expect_sheet(tab, [stroke(0, 0, "+x3 +y7 +z6 +x3")], "No loops yet")
+}
+
+test "a drag that follows old beams and then leaves them adds only the new part" {
+  tab = open_page(:stored(figure_of([jog])))
+  drag(tab, by_way_of([(-3.0, 0.0), (-1.0, 0.0), (0.0, 1.0), (3.0, 1.0), (3.0, 4.0)]))
+  expect_sheet(tab, [jog, stroke(3, 1, "+y3")], "No loops yet")
+}

@@ -2,7 +2,7 @@ import test_tabs { css, open_tab }
 import ./driver {
   click_at, drag, draw, move_along, numbers_in, open_page, sheet, shows, start_drag,
 }
-import ./fixtures { across_triangle, flipped_at, triangle, with_stroke }
+import ./fixtures { across_triangle, bar, flipped_at, triangle, with_stroke }
 import ./grid { Point }
 import ./sketch { figure_of, stroke }
 import ./trails { roughly, through }
@@ -58,6 +58,18 @@ test "a stroke lands under the pointer after a zoom and a pan" {
   expect after[0] < before[0] and after[2] < before[2]
   draw(tab, across_triangle)
   expect shows(tab, crossed)
+}
+
+test "the wheel moves the view, but not under a stroke" {
+  tab = open_page(:drawn([]))
+  before = numbers_in(tab, ".world", "transform")
+  start_drag(tab, through([(-2, 0), (2, 0)]))
+  tab.scroll_by(sheet, 60.0, 40.0)
+  expect numbers_in(tab, ".world", "transform") == before
+  tab.pointer_up()
+  expect shows(tab, figure_of([bar]))
+  tab.scroll_by(sheet, 60.0, 40.0)
+  expect numbers_in(tab, ".world", "transform") != before
 }
 
 test "a finger draws, unless its touch is canceled" {

@@ -1,8 +1,13 @@
 import test_tabs { BrowserTab, css, open_tab, wait }
-import ./driver { click_at, draw, numbers_in, open_example, open_page, shows }
+import ./driver {
+  click_at, draw, numbers_in, open_example, open_page, press_all, sheet, shows, stored,
+}
 import ./examples { Example }
 import ./figure { Figure }
-import ./fixtures { bar, chosen_cross, cross, flipped_at, middle, post, triangle }
+import ./fixtures {
+  across_triangle, bar, chosen_cross, cross, flipped_at, middle, post, triangle, with_stroke,
+}
+import ./grid { Point }
 import ./sculpture { Sculpture }
 import ./sketch { figure_of, stroke }
 
@@ -31,6 +36,27 @@ test "a drag in the side view turns the figure as far as it can go, and draws no
   draw(tab, stroke(0, 2, "-y6"))
   wait(2s)
   expect gap_length(tab) == 349.0 and tab.is_disabled("Undo")
+}
+
+test "in the side view the arrows turn the figure, and neither Space nor a click changes it" {
+  tab = open_tab("/")
+  draw(tab, across_triangle)
+  tab.focus(sheet)
+  press_all(tab, "right s")  // The pen goes to the crossing at (0, -1).
+  wait(2s)
+  expect gap_length(tab) == 239.0
+  tab.press("left")
+  wait(2s)
+  expect gap_length(tab) == 175.0
+  crossed = with_stroke(triangle, across_triangle)
+  press_all(tab, "space space")
+  expect stored(tab) == crossed
+  click_at(tab, 0, -1)
+  expect stored(tab) == crossed
+
+  // From the front, the same keys do flip it.
+  press_all(tab, "b space space")
+  expect stored(tab) == flipped_at(crossed, Point { b: -1 })
 }
 
 test "picking up a tool or an example leaves the side view at once" {

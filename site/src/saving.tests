@@ -1,7 +1,9 @@
 import test_tabs { css, open_tab }
-import ./driver { copy_link, draw, open_as_friend, open_example, open_page, shows }
+import ./driver {
+  copy_link, draw, link_to, notices, open_as_friend, open_example, open_page, shows,
+}
 import ./examples { Example }
-import ./fixtures { across_triangle, triangle }
+import ./fixtures { across_triangle, bar, triangle }
 import ./picture { faces_of }
 import ./sketch { figure_of, stroke }
 
@@ -23,6 +25,15 @@ test "a still picture has the same faces and shades as the page" {
     path = tab.attribute(css(".beams .faces-{axis}"), "d") else panic("the faces aren't drawn")
     expect file.text().contains("<path d='{path}' fill='{shade}'")
   }
+}
+
+test "a still picture has a margin round the figure, and paper that just fills it" {
+  tab = open_tab("/")
+  tab.click("Save")
+  tab.click("Still picture (SVG)")
+  text = tab.downloads()[0].text()
+  expect text.contains("viewBox='-227 -222.8 449.8 449.8'")
+  expect text.contains("<rect x='-227' y='-222.8' width='449.8' height='449.8' fill='#fbf3e4'/>")
 }
 
 test "in a rolling picture, the ball hides at the three crossings that it goes under" {
@@ -84,6 +95,26 @@ test "a link opens the same figure and colors in another browser, where it can b
   expect friend.is_visible("This figure came from a link. The one you had is under Examples.")
   friend.click("Undo")
   expect shows(friend, triangle)
+}
+
+test "Undo takes back a link's figure, and leaves its colors" {
+  tab = open_tab("{link_to(figure_of([bar]))}&colors=lagoon")
+  expect shows(tab, figure_of([bar]))
+  tab.click("Undo")
+  expect shows(tab, triangle) and tab.attribute(css(".beams .faces-z"), "fill") == "#d9f7e8"
+}
+
+test "a link whose colors aren't known opens in the colors that were there" {
+  tab = open_tab("/")
+  tab.click("Colors")
+  tab.click("Midnight")
+  tab.visit("{link_to(figure_of([bar]))}&colors=plaid")
+  expect shows(tab, figure_of([bar])) and tab.attribute(css(".beams .faces-z"), "fill") == "#c9f0ff"
+}
+
+test "a link to the figure that's on the sheet has no notice, and is no step to undo" {
+  tab = open_page(:linked(triangle))
+  expect shows(tab, triangle) and notices(tab) == [] and tab.is_disabled("Undo")
 }
 
 test "a damaged link says so, and leaves the drawing alone" {
