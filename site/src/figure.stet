@@ -30,6 +30,12 @@ pub fn Stroke.add_step(edit self, heading: Heading) {
   if @steps.last() == heading.opposite() { @steps.pop() } else { @steps.push(heading) }
 }
 
+pub fn Stroke.without_backtracking(self) -> Stroke {
+  var shortened = Stroke { start: @start }
+  for heading in @steps { shortened.add_step(heading) }
+  shortened
+}
+
 // A stroke that comes back to its start has a step before its first, and one after its last.
 fn Stroke.step_at(self, i: Int) -> Heading? {
   if 0 <= i < @steps.size { return @steps[i] }

@@ -8,7 +8,7 @@ import ./grid { Heading, Point, Strut }
 import ./paper { Vector, points_near, position }
 import ./peek
 import ./picking { beam_at, beams_along, beams_under, crossing_at, junction_at }
-import ./snap { snap, without_backtracking }
+import ./snap { snap }
 import ./studio
 import ./wording { shortfalls }
 
@@ -45,7 +45,7 @@ pub live trail: List<Vector> = match @gesture {
 
 live draft: Stroke? = match @gesture {
   :drawing(so_far) => snap(so_far, studio.figure)
-  :stepping(path) if @tool == :brush and not path.steps.is_empty() => without_backtracking(path)
+  :stepping(path) if @tool == :brush and not path.steps.is_empty() => path.without_backtracking()
   else => none
 }
 

@@ -14,28 +14,36 @@ fn Leg.struts(self) -> List<Strut> {
   List.filled_by(count.abs(), i => Strut.leaving(@from.step(heading, min(count, 0) + i), heading))
 }
 
-// Whether a side was put onto a beam on another line, or an end of the drag that's on the side was
-// pulled across to one.
+// A side is lost if the guess has moved it, or an end of the drag that's on it, onto a beam.
 pub fn loses(legs: [Leg], side: Side, figure: Figure) -> Bool {
-  for i, leg in legs {
-    var strays = List<Strut>()
-    if leg.run.heading == side.heading
-        and is_off(side, leg.from)
-        and leg.run.samples.any(at => side.has(at)) {
-      strays = leg.struts().filter(strut => side.is_level_with(position(strut.foot), margin: 1.5))
-    }
+  puts_side_on_a_beam(legs, side, figure) or pulls_an_end_to_a_beam(legs, side, figure)
+}
 
-    if i == 0 and side.starts_the_drag { strays += arms_if_off(side, leg.from) }
-    if i == legs.size - 1 and side.stops_the_drag { strays += arms_if_off(side, leg.to) }
-    if strays.is_empty() { continue }
-    if strays.any(strut => figure.struts.has(strut)) { return true }
-    for j, other in legs {
-      is_parallel = j != i and other.run.heading.axis == side.heading.axis
-      if is_parallel and other.struts().any(strut => strays.has(strut)) { return true }
-    }
+fn puts_side_on_a_beam(legs: [Leg], side: Side, figure: Figure) -> Bool {
+  any i, leg in legs { has_a_beam_on(leg.strays_from(side), legs, i, figure) }
+}
+
+// The struts that a leg has beside a side, if it's that side and has been put on another line.
+fn Leg.strays_from(self, side: Side) -> List<Strut> {
+  is_moved =
+    @run.heading == side.heading and is_off(side, @from) and @run.samples.any(at => side.has(at))
+  if not is_moved { return [] }
+  @struts().filter(strut => side.is_level_with(position(strut.foot), margin: 1.5))
+}
+
+fn pulls_an_end_to_a_beam(legs: [Leg], side: Side, figure: Figure) -> Bool {
+  if legs.is_empty() { return false }
+  last = legs.size - 1
+  (side.starts_the_drag and has_a_beam_on(arms_if_off(side, legs[0].from), legs, 0, figure))
+    or (side.stops_the_drag and has_a_beam_on(arms_if_off(side, legs[last].to), legs, last, figure))
+}
+
+// Whether the figure, or any leg but the one at index `own`, has one of these parallel struts.
+fn has_a_beam_on(struts: [Strut], legs: [Leg], own: Int, figure: Figure) -> Bool {
+  axis = struts.first()?.axis else return false
+  struts.any(strut => figure.struts.has(strut)) or any i, leg in legs {
+    i != own and leg.run.heading.axis == axis and leg.struts().any(strut => struts.has(strut))
   }
-
-  false
 }
 
 fn is_off(side: Side, point: Point) -> Bool {

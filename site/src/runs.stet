@@ -1,9 +1,8 @@
 // Cuts the trail of a pointer into straight runs, each along one of the six headings.
 import ./grid { Heading }
 import ./paper { Vector, step_length, stride }
+import ./sampling { smoothed_samples, smoothed_spacing }
 import ./sides { Side }
-
-const spacing = step_length / 5.0
 
 // A turn has to save this much misfit. A sample that's 60 degrees off its heading adds a half.
 const turn_cost = 0.9
@@ -38,7 +37,7 @@ pub fn runs_keeping(sides: [Side], samples: [Vector]) -> List<Run> {
 }
 
 fn cut(trail: [Vector]) -> List<Run> {
-  samples = evenly_spaced(trail)
+  samples = smoothed_samples(trail)
   var runs = List<Run>()
   for i, heading in best_headings(samples) {
     if runs.last()?.heading != heading { runs.push(Run { heading, samples: [samples[i]] }) }
@@ -47,20 +46,6 @@ fn cut(trail: [Vector]) -> List<Run> {
 
   runs.retain(run => run.length() >= min_run_length)
   runs
-}
-
-// This makes the result the same however fast the pointer moved, and smooths out a tremor.
-fn evenly_spaced(trail: [Vector]) -> List<Vector> {
-  var last = trail.first() else return []
-  var samples: List<Vector> = [last]
-  for at in trail {
-    while last.distance_to(at) >= spacing {
-      last = last.toward(at, spacing / last.distance_to(at))
-      samples.push(last)
-    }
-  }
-
-  samples
 }
 
 // A heading for each gap between samples, with the least total of misfits and turns. This is
@@ -86,7 +71,7 @@ fn best_headings(samples: [Vector]) -> List<Heading> {
 }
 
 fn misfit(gap: Vector, heading: Heading) -> F64 {
-  1.0 - gap.dot(stride(heading)) / (spacing * step_length)
+  1.0 - gap.dot(stride(heading)) / (smoothed_spacing * step_length)
 }
 
 fn cheapest(costs: [F64]) -> Heading {

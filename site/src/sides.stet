@@ -3,8 +3,6 @@
 import ./grid { Axis, Heading }
 import ./paper { Vector, along, close, line_near, row, row_spacing, step_length, stride, whole }
 
-const spacing = step_length / 10.0
-
 // In steps. A side of two may have been drawn a quarter short at each end.
 const min_length = 1.5
 
@@ -36,24 +34,6 @@ pub fn Side.is_level_with(self, at: Vector, margin: F64) -> Bool {
 // Whether a position is on a side, and clear of its corners.
 pub fn Side.has(self, at: Vector) -> Bool {
   @is_level_with(at, margin: -0.3) and close_line(at, @heading.axis) == @line
-}
-
-// Both ends of a trail, and positions at even distances along it. They cut no corner, so a stretch
-// that's close to a line has all of its samples close to it.
-pub fn samples_on(trail: [Vector]) -> List<Vector> {
-  var samples = List<Vector>(), ahead = 0.0
-  for i in 1..trail.size {
-    length = trail[i - 1].distance_to(trail[i])
-    while ahead < length {
-      samples.push(trail[i - 1].toward(trail[i], ahead / length))
-      ahead += spacing
-    }
-
-    ahead -= length
-  }
-
-  samples.push(trail[trail.size - 1])
-  samples
 }
 
 pub fn steady_sides(samples: [Vector]) -> List<Side> {

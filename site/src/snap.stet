@@ -6,7 +6,8 @@ import ./grid { Heading, Point }
 import ./legs { Leg, loses }
 import ./paper { Vector, along, line_near, points_near, position, row, step_length, stride, whole }
 import ./runs { Run, runs_keeping, runs_of }
-import ./sides { Side, samples_on, steady_sides }
+import ./sampling { exact_samples }
+import ./sides { Side, steady_sides }
 import ./tracing { way_along_beams }
 
 // The end of a stroke is drawn to a beam that's this near.
@@ -25,7 +26,7 @@ fn nearest_where(at: Vector, is_taken: fn(Point) -> Bool) -> Point? {
 pub fn snap(trail: [Vector], figure: Figure) -> Stroke {
   if way_along_beams(trail, figure) is some(way) { return way }
   (start, end) = (trail[0], trail[trail.size - 1])
-  samples = samples_on(trail)
+  samples = exact_samples(trail)
   var runs = runs_of(trail), free = steady_sides(samples), kept = List<Side>()
 
   // Each steady side that a guess loses to a beam is kept on its line in the next.
@@ -166,12 +167,6 @@ fn go_to(edit stroke: Stroke, goal: Point, heading: Heading) {
     while at.step(course).steps_to(goal) >= at.steps_to(goal) { course = course.turned(1) }
     go(edit stroke, course, 1)
   }
-}
-
-pub fn without_backtracking(path: Stroke) -> Stroke {
-  var stroke = Stroke { start: path.start }
-  for heading in path.steps { go(edit stroke, heading, 1) }
-  stroke
 }
 
 fn go(edit stroke: Stroke, heading: Heading, count: Int) {

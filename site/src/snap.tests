@@ -131,7 +131,7 @@ test "a drag that follows old beams goes over just those, wherever it starts and
 
     (first, last) =
       (part_way_from(start, figure, edit rng), part_way_from(way.end(), figure, edit rng))
-    expect snap([first] + trail + [last], figure) == without_backtracking(way)
+    expect snap([first] + trail + [last], figure) == way.without_backtracking()
   }
 }
 
