@@ -1,9 +1,9 @@
 // Marks on the sheet that show what the pointer is doing, or what a press would do.
+import ./ends { anchor }
 import ./grid { Point }
 import ./hand
 import ./paper { Vector, polygon, polyline, position }
 import ./picking { beam_at, crossing_at, junction_at }
-import ./snap { anchor }
 import ./studio
 
 pub view Guides() {

@@ -1,4 +1,4 @@
-// Where snapping has put each run of a trail, and whether that loses a steady side to a beam.
+// A leg is a run that has been laid on the grid. This says whether some legs lose a steady side.
 import ./figure { Figure }
 import ./grid { Point, Strut }
 import ./paper { along, line_near, position, whole }

@@ -1,107 +1,85 @@
-// Cuts the trail of a pointer into straight runs, each along one of the six headings.
-import ./grid { Heading }
-import ./paper { Vector, step_length, stride }
-import ./sampling { smoothed_samples, smoothed_spacing }
+// A run is a straight part of a trail. A guess asks each run how it's to be laid, and this is the
+// only file that knows how a fixed run's answers differ from a free one's.
+import ./grid { Heading, Point }
+import ./paper { Vector, along, line_near, position, row, step_length, stride, whole }
 import ./sides { Side }
 
-// A turn has to save this much misfit. A sample that's 60 degrees off its heading adds a half.
-const turn_cost = 0.9
+// A free run goes wherever the guess finds best. A fixed one is a steady side, and stays on the
+// ruled line where it was drawn.
+type Freedom = free | fixed(line: Int)
 
-// A run that's shorter than this is a hook or a wobble.
-const min_run_length = 0.55 * step_length
+pub type Run { pub readonly heading: Heading, pub readonly samples: List<Vector>, freedom: Freedom }
 
-// A run has a `line` if it's a steady side that has to be kept there.
-pub data Run { heading: Heading, samples: List<Vector>, line: Int? = none }
+pub fn Run.free(heading: Heading, take samples: List<Vector>) -> Run {
+  Run { heading, samples, freedom: :free }
+}
+
+// The side was found among these samples.
+pub fn Run.fixed(side: Side, samples: [Vector]) -> Run {
+  Run {
+    heading: side.heading,
+    samples: samples[side.first..=side.last],
+    freedom: :fixed(side.line),
+  }
+}
 
 pub fn Run.end(self) -> Vector { @samples[@samples.size - 1] }
 
-fn Run.length(self) -> F64 { (@end() - @samples[0]).dot(stride(@heading)) / step_length }
+pub fn Run.length(self) -> F64 { (@end() - @samples[0]).dot(stride(@heading)) / step_length }
 
-pub fn runs_of(trail: [Vector]) -> List<Run> { merged(without_rounded_corners(cut(trail))) }
-
-// The same, but each of these sides is a run of its own. They were found among these samples.
-pub fn runs_keeping(sides: [Side], samples: [Vector]) -> List<Run> {
-  var runs = List<Run>(), done = 0
-  for side in sides.sorted_by(side => side.first) {
-    if done < side.first { runs += cut(samples[done..=side.first]) }
-    runs.push(Run {
-      heading: side.heading,
-      samples: samples[side.first..=side.last],
-      line: side.line,
-    })
-
-    done = side.last
-  }
-
-  merged(without_rounded_corners(runs + cut(samples[done..])))
+pub fn Run.mean_row(self) -> F64 {
+  @samples.sum(at => row(at, @heading.axis)) / F64(@samples.size)
 }
 
-fn cut(trail: [Vector]) -> List<Run> {
-  samples = smoothed_samples(trail)
-  var runs = List<Run>()
-  for i, heading in best_headings(samples) {
-    if runs.last()?.heading != heading { runs.push(Run { heading, samples: [samples[i]] }) }
-    runs[runs.size - 1].samples.push(samples[i + 1])
-  }
+// The point of a ruled line that's level with the run's start.
+pub fn Run.start_on(self, line: Int) -> Point {
+  on_line = Point {}.step(@heading.axis.uphill().turned(1), line)
+  on_line.step(@heading, whole(along(@samples[0] - position(on_line), @heading)))
+}
 
-  runs.retain(run => run.length() >= min_run_length)
+// Neighbors that go the same way become one, unless they may need different lines.
+pub fn merged(runs: [Run]) -> List<Run> {
   runs
-}
-
-// A heading for each gap between samples, with the least total of misfits and turns. This is
-// Viterbi's method: `costs[i][h]` is the least that the first i + 1 gaps can cost if the last has
-// heading h.
-fn best_headings(samples: [Vector]) -> List<Heading> {
-  var costs = List<List<F64>>(), latest = List.filled(6, 0.0)
-  for i in 1..samples.size {
-    gap = samples[i] - samples[i - 1]
-    after_turn = latest[Int(cheapest(latest))] + turn_cost
-    latest =
-      Heading.all.map(heading => min(latest[Int(heading)], after_turn) + misfit(gap, heading))
-    costs.push(latest)
-  }
-
-  var headings = List<Heading>(), heading = cheapest(latest)
-  for row in reverse costs {
-    if row[Int(cheapest(row))] + turn_cost < row[Int(heading)] { heading = cheapest(row) }
-    headings.push(heading)
-  }
-
-  headings.reversed()
-}
-
-fn misfit(gap: Vector, heading: Heading) -> F64 {
-  1.0 - gap.dot(stride(heading)) / (smoothed_spacing * step_length)
-}
-
-fn cheapest(costs: [F64]) -> Heading {
-  Heading.all.min_by(heading => costs[Int(heading)]) else panic("there are no headings")
-}
-
-// A hand that's moving fast swings round a sharp corner, which leaves a short run across it.
-fn without_rounded_corners(runs: [Run]) -> List<Run> {
-  var kept = List<Run>()
-  for i, run in runs {
-    if not (0 < i < runs.size - 1 and rounds_corner(runs[i - 1], run, runs[i + 1])) {
-      kept.push(run)
-    }
-  }
-
-  kept
-}
-
-fn rounds_corner(before: Run, run: Run, after: Run) -> Bool {
-  is_between = [1, -1].any(
-    turn => before.heading.turned(turn) == run.heading and run.heading.turned(turn) == after.heading
-  )
-  is_between
-    and run.line is none
-    and run.length() < 0.45 * min(before.length(), after.length())
-    and run.length() < 1.7 * step_length
-}
-
-fn merged(runs: [Run]) -> List<Run> {
-  runs
-    .chunks_by(run => (run.heading, run.line))
+    .chunks_by(run => (run.heading, run.freedom))
     .map(same => Run { ..same[0], samples: same.flat_map(run => run.samples) })
+}
+
+pub fn Run.may_be_left_out(self) -> Bool { @freedom == :free }
+
+// Where the run begins, if it's the first of a stroke that starts at this point.
+pub fn Run.entry_from(self, start: Point) -> Point {
+  match @freedom {
+    :free => start
+    :fixed(line) => @start_on(line)
+  }
+}
+
+// The row that the run is laid along, if it should end on `goal`.
+pub fn Run.row_toward(self, goal: Point?) -> F64 {
+  match @freedom {
+    :free => goal.map(point => row(position(point), @heading.axis)) else @mean_row()
+    :fixed(line) => F64(line)
+  }
+}
+
+// Whether the next run, which is along the same axis, just carries on or goes back along this one.
+pub fn Run.shares_its_line_with(self, next: Run) -> Bool {
+  @freedom == :free and next.freedom == :free
+}
+
+// Whether an end of the drag may be pulled to a point. One that's on a fixed line stays on it.
+pub fn Run.may_pull(self, end: Vector, to: Point) -> Bool {
+  match @freedom {
+    :free => true
+    :fixed(line) =>
+      line_near(end, @heading.axis) != line or line_near(position(to), @heading.axis) == line
+  }
+}
+
+// How far the last run of a drag keeps to its line, or none if it makes straight for the goal.
+pub fn Run.exit_toward(self, end: Vector, goal: Point?) -> Vector? {
+  match @freedom {
+    :free => if goal is none { end } else { none }
+    :fixed(_) => @end()
+  }
 }

@@ -1,9 +1,10 @@
 import math { pi }
 import random
 import ./census { take_census }
-import ./grid { Strut }
+import ./grid { Heading, Point, Strut }
 import ./helpers { Near, RunLength, Scribble, scribbled }
 import ./model { pieces_of }
+import ./paper { position, step_length, stride }
 import ./sketch { figure_of, stroke }
 import ./trails { exactly, place, reported }
 
