@@ -5,13 +5,13 @@ import ./driver {
   open_example, open_page, sheet, shows, start_drag, stored,
 }
 import ./examples { Example }
-import ./figure { Stroke }
 import ./fixtures { bar, cross, post, triangle }
 import ./grid { Axis, Point }
 import ./link
 import ./model { pieces_of }
 import ./picture { skeleton_of }
 import ./sketch { figure_of, stroke }
+import ./strokes { Stroke }
 import ./survey { find_cheats }
 import ./trails { through }
 

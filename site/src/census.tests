@@ -1,8 +1,8 @@
-import ./figure { Stroke }
 import ./grid { Axis, Point }
 import ./helpers { Scribble, scribbled, scribbled_over, trellis }
 import ./model { count_windows, pieces_of }
 import ./sketch { figure_of, stroke }
+import ./strokes { Stroke }
 
 // The length of each loop, and how far it drops in a lap.
 fn summary(strokes: [Stroke]) -> List<(Int, Int)> {

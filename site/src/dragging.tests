@@ -1,9 +1,10 @@
 // What a drag draws on and beside other beams, on the page. Places are in the grid's units.
 import test_tabs { BrowserTab, css }
 import ./driver { Pointer, drag, notices, open_page, shows, stored, zoom_right_out }
-import ./figure { Figure, Stroke }
+import ./figure { Figure }
 import ./fixtures { bar, cross, post }
 import ./sketch { figure_of, stroke }
+import ./strokes { Stroke }
 import ./trails { by_way_of }
 
 with test_tabs

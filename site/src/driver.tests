@@ -1,11 +1,12 @@
 // Steps for page tests, which work the sheet as a person would and read the picture back.
 import json
 import test_tabs { BrowserTab, css, open_blank_tab, open_tab }
-import ./figure { Figure, Stroke }
+import ./figure { Figure }
 import ./grid { Heading, Point }
 import ./link
 import ./paper { Vector }
 import ./picture { faces_of }
+import ./strokes { Stroke }
 import ./trails { roughly }
 
 pub const sheet = css("#sheet")

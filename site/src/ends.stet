@@ -1,8 +1,9 @@
 // Picks the points that a drag was probably meant to start and end on.
-import ./figure { Figure, Stroke }
+import ./figure { Figure }
 import ./grid { Point }
 import ./paper { Vector, points_near, position, row, step_length }
 import ./runs { Run }
+import ./strokes { Stroke }
 
 // The end of a stroke is drawn to a beam that's this near.
 const pull = 0.7 * step_length

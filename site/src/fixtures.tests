@@ -1,8 +1,9 @@
 // The strokes and figures that many tests start from.
 import ./examples { Example }
-import ./figure { Figure, Stroke }
+import ./figure { Figure }
 import ./grid { Point }
 import ./sketch { figure_of, stroke }
+import ./strokes { Stroke }
 
 pub const middle = Point {}
 

@@ -1,11 +1,12 @@
 // Lays runs on the grid, one leg each. Each is put on a ruled line near to where it was drawn, and
 // the corners are where those lines meet, so errors don't add up along a stroke.
 import ./ends { Ends, anchor }
-import ./figure { Figure, Stroke }
+import ./figure { Figure }
 import ./grid { Heading, Point }
 import ./legs { Leg }
 import ./paper { Vector, along, position, row, stride, whole }
 import ./runs { Run }
+import ./strokes { Stroke }
 
 // While a guess is being made, its last leg has begun and isn't laid yet.
 pub type Guess { pub readonly stroke: Stroke, pub readonly legs: List<Leg> = [] }

@@ -3,12 +3,13 @@ import extra/gestures
 import widgets/toasts
 import ./arranging
 import ./camera
-import ./figure { Figure, Stroke }
+import ./figure { Figure }
 import ./grid { Heading, Point, Strut }
 import ./paper { Vector, points_near, position }
 import ./peek
 import ./picking { beam_at, beams_along, beams_under, crossing_at, junction_at }
 import ./snap { snap }
+import ./strokes { Stroke }
 import ./studio
 import ./wording { shortfalls }
 

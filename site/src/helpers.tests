@@ -1,7 +1,8 @@
 // Figures for tests to draw at random. They're kept near the middle, so that their strokes meet.
-import ./figure { Figure, Stroke }
+import ./figure { Figure }
 import ./grid { Axis, Heading, Point }
 import ./sketch { figure_of, stroke }
+import ./strokes { Stroke }
 
 pub type Near = Int where -2 <= it <= 2
 pub type RunLength = Int where 1 <= it <= 4

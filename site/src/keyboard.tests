@@ -2,11 +2,11 @@ import test_tabs { BrowserTab, css, wait }
 import ./driver {
   is_holding, key_for, key_in, notices, numbers_in, open_page, press_all, sheet, shows, stored,
 }
-import ./figure { Figure, Stroke }
 import ./fixtures { bar, chosen_cross }
 import ./grid { Heading, Point, Strut }
 import ./paper { position }
 import ./sketch { figure_of, stroke }
+import ./strokes { Stroke }
 
 with test_tabs
 

@@ -1,6 +1,7 @@
 // A slow, plain way to build a figure in space, for the survey and the census to be compared with.
-import ./figure { Figure, Stroke }
+import ./figure { Figure }
 import ./grid { Axis, Heading, Point }
+import ./strokes { Stroke }
 
 // Where each beam at each point is in space. If a piece isn't buildable, some beam would have to be
 // in two places.

@@ -4,10 +4,11 @@ import ./driver {
   click_at, draw, key_for, key_in, notices, open_page, sheet, shows, start_drag, unjoined,
   zoom_right_out,
 }
-import ./figure { Figure, Stroke }
+import ./figure { Figure }
 import ./fixtures { bar, chosen_cross, cross, post, with_stroke }
 import ./grid { Axis, Heading, Point }
 import ./sketch { figure_of, stroke }
+import ./strokes { Stroke }
 import ./trails { roughly }
 
 with test_tabs

@@ -1,8 +1,9 @@
 import ./facets { in_cubes, visible_facets }
-import ./figure { Figure, Stroke }
+import ./figure { Figure }
 import ./fixtures { cross }
 import ./helpers { Scribble, scribbled }
 import ./sketch { figure_of, stroke }
+import ./strokes { Stroke }
 import ./survey { Survey, node_at }
 
 // The shades that are painted at a position, by the rule that SVG fills a path with.

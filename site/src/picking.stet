@@ -1,7 +1,8 @@
 // What's under the pointer.
-import ./figure { Figure, Stroke }
+import ./figure { Figure }
 import ./grid { Heading, Point, Strut }
 import ./paper { Vector, gap, points_near, position, step_length }
+import ./strokes { Stroke }
 
 // A little more than half of a beam's width.
 const beam_reach = 0.33 * step_length

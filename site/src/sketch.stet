@@ -1,6 +1,7 @@
 // A short way to write a stroke down, for the examples and the tests.
-import ./figure { Figure, Stroke }
+import ./figure { Figure }
 import ./grid { Heading, Point }
+import ./strokes { Stroke }
 
 // A stroke from the point (a, b), along runs such as "+x4 -z2".
 pub fn stroke(a: Int, b: Int, runs: Str) -> Stroke {

@@ -15,12 +15,13 @@
 // 4. legs.stet looks for steady sides that the guess has lost to a beam. If there are any, the
 //    trail is cut again with those as fixed runs, and goes back to stage 3.
 import ./cutting { free_runs, runs_fixing }
-import ./figure { Figure, Stroke }
+import ./figure { Figure }
 import ./guessing { Guess }
 import ./legs { loses }
 import ./paper { Vector }
 import ./sampling { exact_samples }
 import ./sides { Side, steady_sides }
+import ./strokes { Stroke }
 import ./tracing { way_along_beams }
 
 // The trail has at least one position.

@@ -1,9 +1,9 @@
 import ./examples { Example }
-import ./figure { Stroke }
 import ./fixtures { bar, coil, middle }
 import ./helpers { Scribble, scribbled_over }
 import ./model { is_nearer_in, pieces_of }
 import ./sketch { figure_of, stroke }
+import ./strokes { Stroke }
 
 const sinking_coil = figure_of([coil])
 

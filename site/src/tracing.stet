@@ -1,7 +1,8 @@
 // Follows a pointer along old beams. Its way is from one nearest point of the grid to the next.
-import ./figure { Figure, Stroke }
+import ./figure { Figure }
 import ./grid { Heading, Strut }
 import ./paper { Vector, close, gap, points_near, position, step_length }
+import ./strokes { Stroke }
 
 // Whatever is this near to a strut is nearer to one of its ends than to any other point. That holds
 // as far as the middles of the grid's triangles, at 0.289 of a step.

@@ -1,7 +1,7 @@
 // Trails for a pointer to follow. A trail is the positions that are reported, in the sheet's units.
-import ./figure { Stroke }
 import ./grid { Point }
 import ./paper { Vector, position, stride }
+import ./strokes { Stroke }
 
 // A place on the sheet in the grid's units, which needn't be whole.
 pub fn place(a: F64, b: F64) -> Vector { stride(:plus_x) * a + stride(:plus_y) * b }

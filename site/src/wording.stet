@@ -1,9 +1,10 @@
 // The sentences that report on a figure.
 import ./ball { Ball, progress }
 import ./census { Census }
-import ./figure { Figure, Stroke }
+import ./figure { Figure }
 import ./landing { Refusal }
 import ./loops { Loop }
+import ./strokes { Stroke }
 
 pub fn verdict(found: Loop) -> Str {
   if found.is_impossible() { "Impossible" } else { "Possible" }

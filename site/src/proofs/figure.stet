@@ -1,23 +1,5 @@
 part of figure
 
-spec fn strut_of(track: [Point], steps: [Heading], i: Int) -> Strut {
-  require 0 <= i < steps.size < track.size
-
-  Strut { foot: track[if steps[i].rise() > 0 { i } else { i + 1 }], axis: steps[i].axis }
-}
-
-proof fn a_track_has_the_struts(stroke: Stroke, track: [Point]) {
-  require is_track(track, stroke.start, stroke.steps)
-  claim every i in 0..track.size { stroke.is_at(i, track[i]) }
-
-  claim every i in 0..stroke.steps.size {
-    stroke.steps_along(i, strut_of(track, stroke.steps, i))
-      and stroke.runs_along(strut_of(track, stroke.steps, i))
-      and strut_of(track, stroke.steps, i).is_on_sheet()
-        == (track[i].is_on_sheet() and track[i + 1].is_on_sheet())
-  }
-}
-
 proof fn a_joined_track_leads(figure: Figure, steps: [Heading], track: [Point], from: Int) {
   require track.size > 0 and is_track(track, track[0], steps) and 0 <= from < steps.size
   require every i, step in steps {
