@@ -49,10 +49,10 @@ pub fn is_available(id: Action) -> Bool {
 pub fn run(id: Action) {
   hand.abandon()
   match id {
-    :draw => hand.pick_up(:brush)
-    :erase => hand.pick_up(:eraser)
-    :arrange => hand.pick_up(:arranger)
-    :join => hand.pick_up(:joiner)
+    :draw => hand.choose_tool(:brush)
+    :erase => hand.choose_tool(:eraser)
+    :arrange => hand.choose_tool(:arranger)
+    :join => hand.choose_tool(:joiner)
     :undo if arranging.is_holding => arranging.let_go()
     :undo => studio.undo()
     :redo => {
@@ -81,5 +81,5 @@ pub fn run(id: Action) {
 pub fn start_on(figure: Figure) {
   arranging.finish()
   studio.open(figure)
-  hand.pick_up(:brush)
+  hand.choose_tool(:brush)
 }

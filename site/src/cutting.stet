@@ -3,7 +3,7 @@ import ./grid { Heading }
 import ./paper { Vector, step_length, stride }
 import ./runs { Run, merged }
 import ./sampling { smoothed_samples, smoothed_spacing }
-import ./sides { Side }
+import ./sides { SteadySide }
 
 // A turn has to save this much misfit. A sample that's 60 degrees off its heading adds a half.
 const turn_cost = 0.9
@@ -15,7 +15,7 @@ pub fn free_runs(trail: [Vector]) -> List<Run> { tidied(cut(trail)) }
 
 // Each of these sides is a fixed run, and what's between them is cut into free ones. The sides were
 // found among these samples.
-pub fn runs_fixing(sides: [Side], samples: [Vector]) -> List<Run> {
+pub fn runs_fixing(sides: [SteadySide], samples: [Vector]) -> List<Run> {
   var runs = List<Run>(), done = 0
   for side in sides.sorted_by(side => side.first) {
     if done < side.first { runs += cut(samples[done..=side.first]) }

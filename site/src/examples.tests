@@ -15,7 +15,7 @@ expect counts(:star) == (2, 0, 6)
 expect counts(:cube) == (0, 28, 2)
 expect counts(:ring) == (0, 1, 0)
 
-test "one of the cube's crossings defies depth" {
+test "one of the cube's crossings cheats" {
   cube = Example.cube.figure()
-  expect Survey(cube).defiant_crossings(cube) == [Point { a: 1, b: -1 }]
+  expect Survey(cube).cheating_crossings(cube) == [Point { a: 1, b: -1 }]
 }

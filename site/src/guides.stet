@@ -47,9 +47,8 @@ view Pen(at: Vector) {
 
 // A ring on each crossing, which can be joined, and a dot on each joint that can be parted.
 view JoinMarks() {
-  live joinable = spots(studio.figure.crossings())
-  live partable =
-    spots(studio.figure.points().keys().filter(point => studio.figure.can_part(point)))
+  live joinable = dots(studio.figure.crossings())
+  live partable = dots(studio.figure.points().keys().filter(point => studio.figure.can_part(point)))
 
   <g class="marks">
     <path class="rim" d="{@joinable}{@partable}" stroke={studio.material.paper}/>
@@ -60,7 +59,7 @@ view JoinMarks() {
 }
 
 // Lines of no length, which round caps turn into dots. A sheet can have over a thousand.
-fn spots(points: [Point]) -> Text { points.map(point => polygon([position(point)])).join("") }
+fn dots(points: [Point]) -> Text { points.map(point => polygon([position(point)])).join("") }
 
 view JoinGuide(at: Vector) {
   if junction_at(studio.figure, at) is some(point)

@@ -65,7 +65,7 @@ fn changed(take figure: Figure, drawn: Stroke?, struts: [Strut]) -> Figure {
   figure
 }
 
-pub fn pick_up(chosen: Tool) {
+pub fn choose_tool(chosen: Tool) {
   if chosen != @tool { arranging.finish() }
   @tool = chosen
   peek.stop()

@@ -5,7 +5,7 @@ import ./studio
 import ./survey { find_cheats }
 
 pub live census = take_census(studio.figure)
-pub live defiant_crossings = find_cheats(studio.figure).size
+pub live cheat_count = find_cheats(studio.figure).size
 
 pub var followed: Loop? = none
 var known_loops = List<Loop>()

@@ -10,7 +10,7 @@ pub type Loop { pub readonly start: Point, pub readonly steps: List<Heading> }
   claim @steps.sum(step => step.dy) == @steps.sum(step => step.dz)
 
 // How far a walk goes along each axis of space.
-pub data Travel { x: Int, y: Int, z: Int }
+data Travel { x: Int, y: Int, z: Int }
 
 fn travel_of(steps: [Heading]) -> Travel {
   Travel {
@@ -28,8 +28,6 @@ pub fn Loop.closed(start: Point, steps: [Heading]) -> Loop? {
   if steps.is_empty() or travel.x != travel.z or travel.y != travel.z { return none }
   Loop { start, steps: steps.list() }
 }
-
-pub fn Loop.travel(self) -> Travel { travel_of(@steps) }
 
 // How many steps deeper a lap ends than it began. It's negative for a lap that climbs.
 pub fn Loop.drop(self) -> Int {

@@ -3,7 +3,7 @@ fn closed(steps: [Heading]) -> Loop { Loop.closed(Point {}, steps) else panic("i
 test "Penrose's triangle closes on the page, and is impossible" {
   triangle = closed([:plus_x, :plus_x, :plus_y, :plus_y, :plus_z, :plus_z])
   expect triangle.is_impossible()
-  expect triangle.travel() == Travel { x: 2, y: 2, z: 2 }
+  expect travel_of(triangle.steps) == Travel { x: 2, y: 2, z: 2 }
   expect triangle.drop() == -6
   expect triangle.downhill().steps == [:minus_z, :minus_z, :minus_y, :minus_y, :minus_x, :minus_x]
   expect triangle.downhill().heights() == [0, -1, -2, -3, -4, -5, -6]

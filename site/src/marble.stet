@@ -4,10 +4,10 @@ import ./hand
 import ./loops { Loop }
 import ./rolling
 import ./studio
-import ./track { ball_radius, cover_at, pose_at }
+import ./track { ball_position, ball_radius, cover_at }
 
 pub view Marble(course: Loop) {
-  live pose = pose_at(course, rolling.ball.distance)
+  live ball = ball_position(course, rolling.ball.distance)
   live step = progress(course, rolling.ball.distance).step
   live cover = cover_at(hand.preview, course, @step)
 
@@ -21,8 +21,8 @@ pub view Marble(course: Loop) {
     <stop offset="1" stop-color="black" stop-opacity="0.4"/>
   </radialGradient>
   <g mask="url(#uncovered)">
-    <circle r="8" opacity="0.3" transform="translate({@pose.contact.svg()})"/>
-    <g class="ball" transform="translate({@pose.middle.svg()})">
+    <circle r="8" opacity="0.3" transform="translate({@ball.contact.svg()})"/>
+    <g class="ball" transform="translate({@ball.middle.svg()})">
       <circle
         r={ball_radius}
         fill={studio.material.ball}

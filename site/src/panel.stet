@@ -6,13 +6,13 @@ import ./loops { Loop }
 import ./paper { polygon, position }
 import ./picture { bounds_of, skeleton_of }
 import ./studio
-import ./wording { defiance, explanation, headline, signed, verdict }
+import ./wording { cheat_report, explanation, headline, signed, verdict }
 
 pub view Panel() {
   <aside class="panel" aria-label="Loops">
     <h2 aria-live="polite">{headline(inspection.census)}</h2>
-    if inspection.defiant_crossings > 0 {
-      <p class="cheat">{defiance(inspection.defiant_crossings)}</p>
+    if inspection.cheat_count > 0 {
+      <p class="cheat">{cheat_report(inspection.cheat_count)}</p>
     }
     if inspection.followed is some(found) {
       <Ledger found={found}/>

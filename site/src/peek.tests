@@ -59,7 +59,7 @@ test "in the side view the arrows turn the figure, and neither Space nor a click
   expect stored(tab) == flipped_at(crossed, Point { b: -1 })
 }
 
-test "picking up a tool or an example leaves the side view at once" {
+test "choosing a tool or an example leaves the side view at once" {
   tab = open_tab("/")
   tab.press("s")
   wait(500ms)

@@ -5,7 +5,7 @@ import ./paper { Vector, gap, points_near, position, step_length }
 import ./strokes { Stroke }
 
 // A little more than half of a beam's width.
-const beam_reach = 0.33 * step_length
+const pick_radius = 0.33 * step_length
 
 pub fn crossing_at(figure: Figure, at: Vector) -> Point? {
   points_in_reach(at).first_where(point => figure.is_crossing(point))
@@ -23,7 +23,7 @@ fn points_in_reach(at: Vector) -> List<Point> {
 pub fn beam_at(figure: Figure, at: Vector) -> List<Strut> {
   point = points_near(at)[0]
   offset = at - position(point)
-  arms = Heading.all.filter(arm => figure.has_arm(point, arm) and gap(offset, arm) <= beam_reach)
+  arms = Heading.all.filter(arm => figure.has_arm(point, arm) and gap(offset, arm) <= pick_radius)
   arm = arms.min_by(arm => (-Int(figure.stack(point).level(arm.axis)), gap(offset, arm)))
     else return []
   figure.beam_through(Strut.leaving(point, arm))
@@ -32,7 +32,7 @@ pub fn beam_at(figure: Figure, at: Vector) -> List<Strut> {
 // The struts of every beam that the eraser passes over. A fast drag has few events, so this looks
 // between them too.
 pub fn beams_along(figure: Figure, from: Vector, to: Vector) -> List<Strut> {
-  looks = (from.distance_to(to) / beam_reach).ceil().to_int_clamped(1, 1000)
+  looks = (from.distance_to(to) / pick_radius).ceil().to_int_clamped(1, 1000)
   List.filled_by(looks + 1, i => beam_at(figure, from.toward(to, F64(i) / F64(looks)))).flatten()
 }
 

@@ -8,11 +8,11 @@ import ./loops { Loop }
 import ./materials { Material }
 import ./paper { Bounds, Vector }
 import ./picture { bounds_of, faces_of }
-import ./track { ball_radius, cover_at, pose_at }
+import ./track { ball_position, ball_radius, cover_at }
 
 const margin = 80.0
 const seconds_a_step = 0.35
-const poses_a_step = 4
+const frames_a_step = 4
 
 // There's a ball if `course` is given, which has to be one of the figure's loops.
 pub fn poster(figure: Figure, material: Material, course: Loop?) -> Text {
@@ -42,8 +42,8 @@ fn area(bounds: Bounds) -> Text {
 fn rolling_ball(figure: Figure, material: Material, course: Loop, bounds: Bounds) -> Text {
   size = course.steps.size
   covers = List.filled_by(size, step => cover_during(figure, course, step))
-  poses = List.filled_by(size * poses_a_step + 1, i => pose_at(course, F64(i) / F64(poses_a_step)))
-  places = poses.map(pose => pose.middle.svg())
+  distances = List.filled_by(size * frames_a_step + 1, i => F64(i) / F64(frames_a_step))
+  places = distances.map(distance => ball_position(course, distance).middle.svg())
 
   """
     <mask id='uncovered' maskUnits='userSpaceOnUse' {area(bounds)}>

@@ -2,7 +2,7 @@
 // only file that knows how a fixed run's answers differ from a free one's.
 import ./grid { Heading, Point }
 import ./paper { Vector, along, line_near, position, row, step_length, stride, whole }
-import ./sides { Side }
+import ./sides { SteadySide }
 
 // A free run goes wherever the guess finds best. A fixed one is a steady side, and stays on the
 // ruled line where it was drawn.
@@ -15,7 +15,7 @@ pub fn Run.free(heading: Heading, take samples: List<Vector>) -> Run {
 }
 
 // The side was found among these samples.
-pub fn Run.fixed(side: Side, samples: [Vector]) -> Run {
+pub fn Run.fixed(side: SteadySide, samples: [Vector]) -> Run {
   Run {
     heading: side.heading,
     samples: samples[side.first..=side.last],

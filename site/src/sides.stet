@@ -15,7 +15,7 @@ const min_reversal = 0.55
 const corner_cosine = 0.92
 const corner_span = 0.5 * step_length
 
-pub data Side {
+pub data SteadySide {
   heading: Heading,
   line: Int,
   first: Int,  // The indexes of its first and last samples.
@@ -27,17 +27,17 @@ pub data Side {
 }
 
 // Whether a position is level with a side, or within some steps of its ends.
-pub fn Side.is_level_with(self, at: Vector, margin: F64) -> Bool {
+pub fn SteadySide.is_level_with(self, at: Vector, margin: F64) -> Bool {
   @low - margin < along(at, @heading) < @high + margin
 }
 
 // Whether a position is on a side, and clear of its corners.
-pub fn Side.has(self, at: Vector) -> Bool {
+pub fn SteadySide.has(self, at: Vector) -> Bool {
   @is_level_with(at, margin: -0.3) and close_line(at, @heading.axis) == @line
 }
 
-pub fn steady_sides(samples: [Vector]) -> List<Side> {
-  var sides = List<Side>()
+pub fn steady_sides(samples: [Vector]) -> List<SteadySide> {
+  var sides = List<SteadySide>()
   for axis in Axis.all {
     var from = 0
     for stretch in samples.chunks_by(at => close_line(at, axis)) {
@@ -80,7 +80,7 @@ fn turning_points(distances: [F64]) -> List<Int> {
 }
 
 // Returns none if these samples, which are close to one line, are too short or only part of a side.
-fn side_between(samples: [Vector], first: Int, last: Int, axis: Axis) -> Side? {
+fn side_between(samples: [Vector], first: Int, last: Int, axis: Axis) -> SteadySide? {
   (from, to) = (samples[first], samples[last])
   heading = if along(to - from, axis.uphill()) > 0.0 { axis.uphill() } else { axis.downhill() }
   distances = samples[first..=last].map(at => along(at, heading))
@@ -91,7 +91,7 @@ fn side_between(samples: [Vector], first: Int, last: Int, axis: Axis) -> Side? {
   after =
     samples[last..].first_where(at => at.distance_to(to) >= corner_span) else try samples.last()
   if carries_on(from - before, heading) or carries_on(after - to, heading) { return none }
-  Side {
+  SteadySide {
     heading,
     line: line_near(from, axis),
     first,

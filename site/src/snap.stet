@@ -20,7 +20,7 @@ import ./guessing { Guess }
 import ./legs { loses }
 import ./paper { Vector }
 import ./sampling { exact_samples }
-import ./sides { Side, steady_sides }
+import ./sides { SteadySide, steady_sides }
 import ./strokes { Stroke }
 import ./tracing { way_along_beams }
 
@@ -28,7 +28,7 @@ import ./tracing { way_along_beams }
 pub fn snap(trail: [Vector], figure: Figure) -> Stroke {
   if way_along_beams(trail, figure) is some(way) { return way }
   samples = exact_samples(trail)
-  var runs = free_runs(trail), unfixed = steady_sides(samples), fixed = List<Side>()
+  var runs = free_runs(trail), unfixed = steady_sides(samples), fixed = List<SteadySide>()
 
   // This ends because each further guess has fixed at least one more side, and a side that's fixed
   // is never checked again.

@@ -49,14 +49,16 @@ pub fn Stack.with_beam(self, axis: Axis, arrival: Arrival) -> Stack {
   @ordered_by(other => if other == axis { key } else { Int(@level(other)) })
 }
 
-// Brings a beam to the front, along with any that are joined to it.
-pub fn Stack.raised(self, axis: Axis) -> Stack {
+// Brings a beam to the front, along with any that are joined to it. That isn't a choice.
+pub fn Stack.brought_forward(self, axis: Axis) -> Stack {
   level = @level(axis)
   @ordered_by(other => if @level(other) == level { 3 } else { Int(@level(other)) })
 }
 
-// Raises a beam by hand.
-pub fn Stack.lifted(self, axis: Axis) -> Stack { Stack { ..@raised(axis), is_chosen: true } }
+// The same, but by hand, so the order is recorded as chosen.
+pub fn Stack.chosen_in_front(self, axis: Axis) -> Stack {
+  Stack { ..@brought_forward(axis), is_chosen: true }
+}
 
 // Brings each level just far enough forward to be in front of those that it's nearer than. Some
 // levels may have no depth to compare, so this can't be a plain sort.

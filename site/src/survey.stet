@@ -229,19 +229,19 @@ pub fn Survey.true_order(self, figure: Figure, point: Point) -> Stack {
 pub fn find_cheats(figure: Figure) -> Set<Point> {
   claim every point: Point { result.has(point) == cheats_at(figure, point) }
 
-  Set.of(Survey(figure).defiant_crossings(figure))
+  Set.of(Survey(figure).cheating_crossings(figure))
 }
 
-pub fn Survey.defiant_crossings(self, figure: Figure) -> List<Point> {
+pub fn Survey.cheating_crossings(self, figure: Figure) -> List<Point> {
   proved require @describes(figure)
   claim every point: Point { result.has(point) == cheats_at(figure, point) }
 
   proof the_survey_knows_what_is_nearer(self, figure)
-  prove every point: Point { @is_defied_at(figure, point) == cheats_at(figure, point) }
-  figure.crossings().filter(point => @is_defied_at(figure, point))
+  prove every point: Point { @finds_a_cheat_at(figure, point) == cheats_at(figure, point) }
+  figure.crossings().filter(point => @finds_a_cheat_at(figure, point))
 }
 
-fn Survey.is_defied_at(self, figure: Figure, point: Point) -> Bool {
+fn Survey.finds_a_cheat_at(self, figure: Figure, point: Point) -> Bool {
   Axis.all.any(front => Axis.all.any(back => {
     figure.covers(point, front, back)
       and @is_nearer(node_at(figure, point, back), node_at(figure, point, front))

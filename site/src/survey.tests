@@ -14,7 +14,7 @@ test "a figure that could be built has no misfit, and Penrose's triangle has one
 
 test "a crossing follows the true depth of its beams, and not the order of drawing" {
   expect sinking_coil.covers(middle, :x, :y)
-  expect not Survey(sinking_coil).is_defied_at(sinking_coil, middle)
+  expect not Survey(sinking_coil).finds_a_cheat_at(sinking_coil, middle)
 }
 
 test "a crossing is put right when a later stroke connects its beams" {
@@ -24,30 +24,30 @@ test "a crossing is put right when a later stroke connects its beams" {
   expect figure.covers(middle, :x, :y)
 }
 
-test "a crossing that was chosen by hand isn't put right, and defies depth" {
+test "a crossing that was chosen by hand isn't put right, and cheats" {
   var figure = figure_of([stroke(-1, 0, "+x2"), stroke(0, 1, "-y3")])
   figure.flip(middle)
   figure.flip(middle)
   figure.draw(stroke(1, 0, "-z1 -x2"))
   expect figure.covers(middle, :y, :x)
-  expect Survey(figure).is_defied_at(figure, middle)
+  expect Survey(figure).finds_a_cheat_at(figure, middle)
 }
 
-test "a piece with an impossible loop has no true heights to defy" {
+test "a piece with an impossible loop has no true heights, and so no cheats" {
   var figure = sinking_coil
   figure.flip(middle)
   (upper, lower) = (node_at(figure, middle, :x), node_at(figure, middle, :y))
   expect Survey(figure).is_nearer(upper, lower)
   figure.draw(stroke(-1, 0, "-x1 -y1 -z1"))
   expect not Survey(figure).is_nearer(upper, lower) and not Survey(figure).is_nearer(lower, upper)
-  expect not Survey(figure).is_defied_at(figure, middle)
+  expect not Survey(figure).finds_a_cheat_at(figure, middle)
 }
 
 test "a cheat is still reported when a stray beam passes through it" {
   var cube = Example.cube.figure()
   point = Point { a: 1, b: -1 }
   cube.draw(stroke(2, 0, "+z2"))
-  expect cube.beams_at(point).size == 3 and Survey(cube).defiant_crossings(cube) == [point]
+  expect cube.beams_at(point).size == 3 and Survey(cube).cheating_crossings(cube) == [point]
 }
 
 test "two beams are put right even if a stray one crosses them too" {
@@ -79,7 +79,7 @@ fn expect_true_depths(figure: Figure) {
     figure.covers(point, front, back) and is_nearer_in(pieces, point, back, front)
   })))
 
-  expect Survey(figure).defiant_crossings(figure) == cheats
+  expect Survey(figure).cheating_crossings(figure) == cheats
   expect cheats.all(point => figure.stack(point).is_chosen)
 }
 

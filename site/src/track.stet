@@ -11,13 +11,13 @@ import ./picture { cube_position }
 pub const ball_radius = 13.0
 
 // The ball's middle, and the point where it touches its beam.
-pub data Pose { middle: Vector, contact: Vector }
+pub data BallPosition { middle: Vector, contact: Vector }
 
-pub fn pose_at(course: Loop, distance: F64) -> Pose {
+pub fn ball_position(course: Loop, distance: F64) -> BallPosition {
   at = progress(course, distance)
   axle = position(course.points()[at.step]) + stride(course.steps[at.step]) * at.share
   lift = lift_at(course, at.step, at.share)
-  Pose { middle: axle + lift, contact: axle + lift * 0.5 }
+  BallPosition { middle: axle + lift, contact: axle + lift * 0.5 }
 }
 
 // The way from the middle of a beam to the middle of the ball, which is one cube long. At a corner

@@ -5,12 +5,12 @@ import ./sketch { figure_of, stroke }
 test "the ball never jumps, and never leaves its beam" {
   for example in Example.all {
     for course in take_census(example.figure()).loops {
-      var last = pose_at(course, 0.0)
+      var last = ball_position(course, 0.0)
       for tenths in 1..=course.steps.size * 10 {
-        pose = pose_at(course, F64(tenths) / 10.0)
-        expect pose.middle.distance_to(last.middle) < 12.0
-        expect pose.middle.distance_to(pose.contact) < ball_radius
-        last = pose
+        ball = ball_position(course, F64(tenths) / 10.0)
+        expect ball.middle.distance_to(last.middle) < 12.0
+        expect ball.middle.distance_to(ball.contact) < ball_radius
+        last = ball
       }
     }
   }
@@ -18,7 +18,7 @@ test "the ball never jumps, and never leaves its beam" {
 
 test "at a corner of a flat frame, the ball is on top" {
   frame = take_census(figure_of([stroke(-2, -2, "+x2 +y2 -x2 -y2")])).loops[0]
-  expect pose_at(frame, 0.0).middle.distance_to(stride(:plus_z) / 3.0) < 0.001
+  expect ball_position(frame, 0.0).middle.distance_to(stride(:plus_z) / 3.0) < 0.001
 }
 
 test "a beam hides the ball only where it crosses in front" {

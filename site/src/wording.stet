@@ -40,7 +40,7 @@ pub fn ball_report(course: Loop, ball: Ball) -> Text {
   "{lap}: {steps} {if fallen > 0 { "down" } else { "up" }}"
 }
 
-pub fn defiance(crossings: Int) -> Text {
+pub fn cheat_report(crossings: Int) -> Text {
   cheats = crossings.with_noun("crossing cheats", "crossings cheat")
   "{cheats}: the beam that's shown in front is really the further one."
 }

@@ -49,7 +49,7 @@ fn Figure.bring_forward(edit self, passes: [(Point, Axis)]) {
     invariant @has_the_last_in_front(passes[..i]) and overtakes_only_by(old self, self, passes)
 
     if not @stack(point).is_chosen and Axis.all.any(other => @covers(point, other, axis)) {
-      @stacks[point] = @stack(point).raised(axis)
+      @stacks[point] = @stack(point).brought_forward(axis)
     }
   }
 }

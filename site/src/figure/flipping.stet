@@ -20,6 +20,6 @@ pub fn Figure.flip(edit self, point: Point) {
   claim if old @shows_true_depths() { @shows_true_depths() }
 
   if not @is_crossing(point) { return }
-  @stacks[point] = @stack(point).lifted(@beams_at(point)[0])
+  @stacks[point] = @stack(point).chosen_in_front(@beams_at(point)[0])
   proof walks.crossings_leave_depth_alone(old self, self)
 }

@@ -11,7 +11,7 @@ pub fn Figure.settle(edit self) {
   }
 
   survey = Survey(self)
-  orders = survey.defiant_crossings(self).map(point => (point, survey.true_order(self, point)))
+  orders = survey.cheating_crossings(self).map(point => (point, survey.true_order(self, point)))
   for i, (point, order) in orders {
     invariant preserves(old self, self) and has_same_frame(old self, self)
     invariant every at: Point {
