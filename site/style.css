@@ -281,7 +281,7 @@
   .masthead h1 { font-size: 1.05rem }
   .panel { border-top: 1px solid var(--border); border-left: 0 }
   .loops { max-height: 20rem }
-  .tag > * { scale: 1.3 }  /* framing.stet leaves room for this. */
+  .tag > * { scale: 1.3 }  /* label_place.stet leaves room for this. */
 }
 
 @media (max-width: 40rem), (max-height: 30rem) {

@@ -16,7 +16,8 @@ const max_scale = 4.0
 // A window can be too small to have any room that's clear.
 const least_fit = 0.02
 
-// What floats over the sheet.
+// What floats over the sheet, and so has to be left room: Toolbar, ArrangeBar, Hint and the zoom
+// buttons. One that isn't found counts as not showing, so these have to match those views' classes.
 const overlays: List<Text> = [".paper > .toolbar", ".arrange-bar", ".hint", ".zoomable-buttons"]
 
 pub var placement = Placement {}

@@ -11,6 +11,8 @@ import ./peek
 import ./sketch { stroke }
 import ./studio
 
+// It floats over the sheet, so `camera.overlays` finds it by its class, to fit a figure clear of
+// it.
 pub view Hint() {
   <p class="hint">{next_thing_to_try()}</p>
 }

@@ -1,9 +1,8 @@
 // The marks on the sheet that pick out the loop that's being followed.
 import ./camera
-import ./framing { label_distance, label_size }
+import ./label_place { LabelPlace, label_size }
 import ./loops { Loop }
 import ./paper { polygon, position }
-import ./picture { clear_spot_beside }
 import ./studio
 import ./wording { verdict }
 
@@ -14,9 +13,9 @@ pub view Halo(found: Loop) {
 
 // It stands beside the loop, and is the same size at any zoom.
 pub view Tag(found: Loop) {
-  live spot = clear_spot_beside(found, studio.figure)
+  live place = LabelPlace.beside(found, studio.figure)
   live scale = camera.placement.scale
-  live at = @spot.at(label_distance(@scale) / @scale)
+  live at = @place.middle(@scale)
 
   <g
     class="tag"

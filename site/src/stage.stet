@@ -52,6 +52,8 @@ view Sheet() {
         if peek.is_showing { <SideView/> } else { <FrontView/> }
       </g>
     </svg>
+    // Whatever floats over the sheet has to be in `camera.overlays`, which finds these two by their
+    // classes, and the toolbar by its being a child of .paper.
     <Toolbar/>
     <buttons.Buttons
       can_zoom_in={camera.can_zoom_in}

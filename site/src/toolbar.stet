@@ -1,4 +1,5 @@
-// The buttons that float over the sheet.
+// The buttons that float over the sheet. `camera.overlays` finds both bars by their classes, to fit
+// a figure clear of them.
 import icons { Icon }
 import ./arranging
 import ./commands { Action, is_available, run }
