@@ -65,7 +65,7 @@ pub fn move(next: Move) {
 // Pieces that can't land stay held.
 pub fn put_down() {
   held = @hold else return
-  keep(held.landed() catch refusal { return explain(refusal) })
+  studio.change_to(held.landed() catch refusal { return explain(refusal) })
   let_go()
 }
 
@@ -78,7 +78,7 @@ pub fn finish() {
 pub fn put_down_a_copy() {
   held = @hold else return
   duplicate = held.copied() catch refusal { return explain(refusal) }
-  keep(duplicate.figure)
+  studio.change_to(duplicate.figure)
   @hold = duplicate
 }
 
@@ -89,14 +89,10 @@ pub fn pick_all() {
 
 pub fn remove() {
   held = @hold else return
-  keep(held.resting)
+  studio.change_to(held.resting)
   let_go()
 }
 
 pub fn let_go() { @hold = none }
-
-fn keep(figure: Figure) {
-  if not figure.looks_like(studio.figure) { studio.change_to(figure) }
-}
 
 fn explain(refusal: Refusal) { toasts.show(excuse(refusal)) }

@@ -182,8 +182,7 @@ fn keep_preview() {
     for notice in shortfalls(@preview, stroke) { toasts.show(notice, duration: 8s) }
   }
 
-  // A beam that comes forward and is overtaken again can leave other levels, in the same order.
-  if not @preview.looks_like(studio.figure) { studio.change_to(@preview) }
+  studio.change_to(@preview)
 }
 
 fn flip_at(at: Vector) {

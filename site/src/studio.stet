@@ -38,16 +38,25 @@ fn give_way_to_another_tab() {
   arranging.let_go()
 }
 
-pub fn change_to(next: Figure) {
-  if next == @figure { return }
-  @history.record(@figure)
-  @saved_figure.set(next)
+// An edit is a step of Undo only if it changes what the figure looks like. `==` wouldn't do, since
+// a beam that comes forward and is overtaken again can leave other levels in the same order.
+pub fn change_to(edited: Figure) {
+  if not edited.looks_like(@figure) { step_to(edited) }
 }
 
+// This isn't an edit: the other figure is taken exactly as it is, even if it looks the same.
 pub fn open(other: Figure) {
-  if other != @figure { set_aside(@figure) }
-  change_to(other)
+  if other != @figure {
+    set_aside(@figure)
+    step_to(other)
+  }
+
   camera.fit(other)
+}
+
+fn step_to(next: Figure) {
+  @history.record(@figure)
+  @saved_figure.set(next)
 }
 
 fn set_aside(drawing: Figure) {

@@ -1,6 +1,6 @@
 import test_tabs { BrowserTab, css, open_tab }
 import ./driver { click_at, draw, link_to, open_example, open_page, shows, stored }
-import ./fixtures { bar, cross, post, triangle }
+import ./fixtures { bar, cross, middle, post, triangle }
 import ./sketch { figure_of, stroke }
 
 with test_tabs
@@ -26,6 +26,18 @@ test "a stroke that adds nothing isn't a step to undo" {
   tab = open_tab("/")
   draw(tab, stroke(-3, -1, "+x3"))
   expect tab.is_disabled("Undo")
+}
+
+// Parting gives the three axes a level each, and drawing gives these two beams other numbers.
+test "opening a figure that looks the same, but is stored otherwise, is a step to undo" {
+  var parted = cross
+  for _ in 0..2 { _ = parted.join_or_part(middle) }
+  expect parted.looks_like(cross) and parted != cross
+  tab = open_page(:stored(cross))
+  tab.visit(link_to(parted))
+  expect stored(tab) == parted
+  tab.click("Undo")
+  expect stored(tab) == cross
 }
 
 test "the figure, its chosen crossings and its colors are there after a reload" {
