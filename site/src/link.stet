@@ -3,6 +3,9 @@
 // A code is SIZE.CHECKSUM.BODY. The start of a body is often a figure too, so it takes the size to
 // tell that the rest is missing.
 //
+// An older link's code is just a BODY, which never has a dot. Every link has its colors after its
+// code, so an older one is taken as whole if those are there. Other damage to it can go unnoticed.
+//
 // In the body, each point that has something takes four bytes: its a and b, a bit for each strut
 // that rises from it, and its stack. A stack has two bits for each level, and one to say that it
 // was chosen by hand.
@@ -10,12 +13,24 @@ import codec
 import crc
 import ./figure { Figure }
 import ./grid { Axis, Point, Strut, sheet_radius }
+import ./materials { Material }
 import ./stack { Level, Stack }
 
 pub fn encode(figure: Figure) -> Text { sealed(encode_body(figure)) }
 
 // Returns none if the code is damaged.
 pub fn decode(code: Str) -> Figure? { decode_body(try unsealed(code)) }
+
+// The part of a link that follows its question mark.
+pub fn query(figure: Figure, colors: Material) -> Text {
+  "figure={encode(figure)}&colors={colors.name}"
+}
+
+// The figure of a link that has this code and these colors, whether it's an older link or not.
+pub fn shared_figure(code: Str, colors: Material?) -> Figure? {
+  is_old_and_whole = not code.has('.') and colors is not none
+  if is_old_and_whole { decode_body(code) } else { decode(code) }
+}
 
 pub proof fn a_cut_code_is_refused(figure: Figure, part: Str) {
   claim if encode(figure) returns code {
@@ -68,7 +83,7 @@ fn encode_body(figure: Figure) -> Text {
 }
 
 // This can't tell whether the body has been cut short.
-pub fn decode_body(body: Str) -> Figure? {
+fn decode_body(body: Str) -> Figure? {
   var struts = Set<Strut>(), stacks = Map<Point, Stack>()
   bytes = try codec.from_base64_exact(body, codec.base64_url_safe)
   for entry in bytes.chunks(4) {

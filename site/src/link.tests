@@ -28,6 +28,12 @@ test "a code that has part of a point, is off the sheet or isn't a code at all i
 // Links that have been shared have to go on working.
 expect decode("6.2733014480.FBQBAA") == figure_of([stroke(0, 0, "+x1")])
 
+test "an older link opens just if its colors follow its code, and a newer one needs none" {
+  beam = figure_of([stroke(0, 0, "+x1")])
+  expect shared_figure("FBQBAA", Material.lagoon) == beam and shared_figure("FBQBAA", none) is none
+  expect shared_figure("6.2733014480.FBQBAA", none) == beam
+}
+
 test "a code is refused wherever it's cut" {
   code = encode(each(Example.triangle, Example.star).figure())
   expect List.filled_by(code.size, size => size).filter(size => decode(code[..size]) is not none)

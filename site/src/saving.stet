@@ -57,7 +57,7 @@ action copy_link() {
   skip if running
 
   arranging.finish()
-  query = "figure={link.encode(studio.figure)}&colors={studio.material.name}"
+  query = link.query(studio.figure, studio.material)
   address = "{browser.window.location.origin}{browser.window.location.pathname}?{query}"
   if await Clipboard.write(address) {
     toasts.show("The link is copied.", kind: :success)
@@ -72,10 +72,7 @@ task open_shared_figure {
   colors = Material.from_name(router.query("colors") else "")
   router.replace("?")
 
-  // Older links have just a body. Their colors come after it, and so show that it wasn't cut.
-  is_old_and_whole = not code.has('.') and colors is not none
-  decoded = if is_old_and_whole { link.decode_body(code) } else { link.decode(code) }
-  if decoded is some(shared) and not shared.is_empty() {
+  if link.shared_figure(code, colors) is some(shared) and not shared.is_empty() {
     replaces_one = not studio.figure.is_empty() and studio.figure != shared
     studio.open(shared)
     if colors is some(material) { studio.choose_material(material) }
