@@ -1,5 +1,5 @@
 import test_tabs { BrowserTab, css, open_tab }
-import ./driver { drag, numbers_in, open_example, open_page, press_all, sheet }
+import ./driver { click_at, drag, numbers_in, open_example, open_page, press_all, sheet }
 import ./paper { Vector }
 
 with test_tabs
@@ -50,7 +50,23 @@ test "tracing the triangle on a new sheet makes an impossible loop" {
   tab = open_page(:drawn([]))
   outline = numbers_in(tab, ".template", "d").chunks(2).list()
   drag(tab, outline.map(pair => Vector { x: pair[0], y: pair[1] }))
+  expect_the_first_figure(tab)
+}
+
+test "the README's keys draw its first figure" {
+  tab = open_page(:drawn([]))
+  expect tab.count(css(".template")) == 1
+  click_at(tab, 1, 2)
+  press_all(tab, "space {"pagedown ".repeat(4)}{"left ".repeat(4)}{"up ".repeat(4)}space")
+  expect_the_first_figure(tab)
+}
+
+// This is what README.md tells a newcomer that they'll see.
+fn expect_the_first_figure(tab: BrowserTab) {
   expect tab.is_visible("This loop can't exist") and tab.count(css(".template")) == 0
+  expect tab.is_visible("A lap looks as if it ends where it began, but it's 12 steps further down.")
+  expect tab.texts(css(".total")) == ["−4", "−4", "−4"]
+  expect tab.texts(css(".tag")) == ["Impossible loop"] and tab.count(css(".ball")) == 1
 }
 
 test "the help opens and closes, and keys do nothing behind it" {
