@@ -19,7 +19,7 @@ Stet's pages are experimental, and this one has only been tried in Chromium.
 1. Press **New sheet**. A dotted triangle appears.
 2. Click once on the paper, so that the keys go to it.
 3. Press Space to put the pen down.
-4. Press Page Down four times, the left arrow four times, and the up arrow four times.
+4. Press the up arrow four times, Page Down four times, and the left arrow four times.
 5. Press Space to lift the pen.
 
 You've drawn four steps along each of x, y and z. The triangle is labeled "Impossible loop", a ball sets

@@ -57,7 +57,7 @@ test "the README's keys draw its first figure" {
   tab = open_page(:drawn([]))
   expect tab.count(css(".template")) == 1
   click_at(tab, 1, 2)
-  press_all(tab, "space {"pagedown ".repeat(4)}{"left ".repeat(4)}{"up ".repeat(4)}space")
+  press_all(tab, "space {"up ".repeat(4)}{"pagedown ".repeat(4)}{"left ".repeat(4)}space")
   expect_the_first_figure(tab)
 }
 
